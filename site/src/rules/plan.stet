@@ -1,0 +1,115 @@
+// What the researcher supplies: the meanings, the persons, the tenses and how to ask about them. A
+// plan holds no answers, so a question that's made from it can't show one.
+import json { Json }
+import unicode
+import ./cell { Cell, Subject }
+import ./template
+
+// How a verb is put in the language of the interview, as "walked" is for the past of "walk". With
+// no subject, it stands for every subject that has no wording of its own.
+pub data Wording { tense: Text, subject: Subject?, words: Text }
+pub data Verb { key meaning: Text, wordings: List<Wording> = [] }
+pub data Pronoun { subject: Subject, words: Text }
+pub data Tense { key name: Text, templates: List<Text> }
+
+pub data Plan { verbs: List<Verb> = [], pronouns: List<Pronoun> = [], tenses: List<Tense> = [] }
+
+pub Plan is Json
+
+// A change that was refused, with the reason in words for the researcher.
+pub data Refusal { reason: Text }
+
+// Every form in the plan, by verb, then tense, then subject.
+pub fn Plan.cells(self) -> List<Cell> {
+  var cells = List<Cell>()
+  for verb in @verbs {
+    for tense in @tenses {
+      for pronoun in @pronouns {
+        cells.push(Cell { verb: verb.meaning, subject: pronoun.subject, tense: tense.name })
+      }
+    }
+  }
+
+  cells
+}
+
+// Each way to ask for a form. There are none if it isn't in the plan.
+pub fn Plan.questions(self, cell: Cell) -> List<Text> {
+  verb = @verbs.first_where(it => it.meaning == cell.verb) else return []
+  pronoun = @pronouns.first_where(it => it.subject == cell.subject) else return []
+  tense = @tenses.first_where(it => it.name == cell.tense) else return []
+  words = verb.words_for(cell.tense, cell.subject)
+  tense.templates.map(it => template.fill(it, pronoun.words, words))
+}
+
+pub fn Verb.wording(self, tense: Str, subject: Subject?) -> Text? {
+  found = try @wordings.first_where(it => it.tense == tense and it.subject == subject)
+  found.words
+}
+
+pub fn Verb.words_for(self, tense: Str, subject: Subject?) -> Text {
+  @wording(tense, subject) else @wording(tense, none) else @meaning
+}
+
+// Blank words go back to the more general wording.
+pub fn Verb.set_wording(edit self, tense: Str, subject: Subject?, words: Str) {
+  @wordings.retain(it => it.tense != tense or it.subject != subject)
+  trimmed = unicode.trim(words)
+  if not trimmed.is_empty() { @wordings.push(Wording { tense, subject, words: trimmed }) }
+}
+
+pub fn Plan.add_verb(edit self, meaning: Str) {
+  name = new_name(meaning, "meaning", @verbs.map(it => it.meaning))
+  @verbs.push(Verb { meaning: name })
+}
+
+pub fn Plan.add_pronoun(edit self, subject: Subject, words: Str) {
+  _ = new_name(subject.gloss(), "person", @pronouns.map(it => it.subject.gloss()))
+  @pronouns.push(Pronoun { subject, words: filled(words, "words for this person") })
+  @pronouns.sort_by(it => (Int(it.subject.number), Int(it.subject.person)))
+}
+
+pub fn Plan.set_pronoun_words(edit self, subject: Subject, words: Str) {
+  trimmed = filled(words, "words for this person")
+  for edit pronoun in @pronouns {
+    if pronoun.subject == subject { pronoun.words = trimmed }
+  }
+}
+
+pub fn Plan.add_tense(edit self, name: Str, lines: Str) {
+  fresh = new_name(name, "name of the tense", @tenses.map(it => it.name))
+  @tenses.push(Tense { name: fresh, templates: checked_templates(lines) })
+}
+
+pub fn Plan.set_templates(edit self, name: Str, lines: Str) {
+  templates = checked_templates(lines)
+  for edit tense in @tenses {
+    if tense.name == name { tense.templates = templates }
+  }
+}
+
+fn filled(text: Str, what: Str) -> Text {
+  trimmed = unicode.trim(text)
+  if trimmed.is_empty() { fail Refusal { reason: "Type the {what} first." } }
+  trimmed
+}
+
+// Names that differ only in case count as the same, or a declined verb could come back as "Die".
+fn new_name(text: Str, what: Str, taken: [Text]) -> Text {
+  name = filled(text, what)
+  if taken.first_where(it => unicode.name_key(it) == unicode.name_key(name)) is some(other) {
+    fail Refusal { reason: "“{other}” is already in the plan." }
+  }
+
+  name
+}
+
+fn checked_templates(lines: Str) -> List<Text> {
+  templates = template.from_lines(lines)
+  if templates.is_empty() { fail Refusal { reason: "Write at least one question." } }
+  for line in templates {
+    if template.problem(line) is some(reason) { fail Refusal { reason } }
+  }
+
+  templates
+}
