@@ -1,0 +1,146 @@
+// What the speaker has said, what they've asked for, and the question that's before them now. The
+// promises to the speaker are claims on this type, so nothing else in the page can break them.
+import json { Json }
+import ./cell { Cell, Scope }
+
+// How many other answers have to come between two answers for the same form.
+pub const recheck_gap = 3
+
+pub data Prompt { cell: Cell, question: Text }
+
+// What the researcher enters for a prompt.
+pub data Entry { form: Text, note: Text = "", is_unsure: Bool = false, is_private: Bool = false }
+
+pub data Answer {
+  cell: Cell,
+  question: Text,
+  session: Int,
+  form: Text,
+  note: Text = "",
+  is_unsure: Bool = false,
+  // A slip of the keyboard stays in the record, but doesn't count as something that was said.
+  is_slip: Bool = false,
+}
+
+pub type Record {
+  pub readonly answers: List<Answer> = [],
+  pub readonly declined: List<Scope> = [],
+  pub readonly private: List<Scope> = [],
+  pub readonly prompt: Prompt? = none,
+}
+  // The question on the screen is never one that was declined.
+  claim if @prompt is some(prompt) { not prompt.cell.is_within(@declined) }
+  // Nor is it for the same form as any of the last three answers.
+  claim if @prompt is some(prompt) {
+    every i in 0..@answers.size { @answers[i].cell != prompt.cell or @answers.size - i > 3 }
+  }
+  claim every method {
+    keeps_answers(old self, self) and keeps_declines(old self, self)
+  }
+
+pub Record is Json
+
+// No answer is ever removed, retyped or moved to another form.
+pub spec fn keeps_answers(was: Record, now: Record) -> Bool {
+  was.answers.size <= now.answers.size and every i in 0..was.answers.size {
+    now.answers[i].form == was.answers[i].form and now.answers[i].cell == was.answers[i].cell
+  }
+}
+
+// No refusal is ever forgotten.
+pub spec fn keeps_declines(was: Record, now: Record) -> Bool {
+  every scope in was.declined { now.declined.has(scope) }
+}
+
+pub fn Record.new() -> Record { Record {} }
+
+pub fn Record.is_declined(self, cell: Cell) -> Bool { cell.is_within(@declined) }
+
+pub fn Record.is_private(self, cell: Cell) -> Bool { cell.is_within(@private) }
+
+// Whether the form was answered so lately that the speaker would just repeat it.
+pub fn Record.is_recent(self, cell: Cell) -> Bool {
+  @answers[max(0, @answers.size - recheck_gap)..].any(answer => answer.cell == cell)
+}
+
+pub fn Record.may_ask(self, cell: Cell) -> Bool { not @is_declined(cell) and not @is_recent(cell) }
+
+pub fn Record.ask(edit self, take prompt: Prompt) {
+  proved require @may_ask(prompt.cell)
+  claim identical(self, Record { ..old self, prompt: some(old prompt) })
+
+  @prompt = prompt
+}
+
+pub fn Record.withdraw_prompt(edit self) { @prompt = none }
+
+// Adds the answer to the prompt, exactly as it was typed, beside any that came before it.
+pub fn Record.answer(edit self, entry: Entry, session: Int) {
+  claim if (old @prompt) is some(prompt) {
+    @answers.size == old @answers.size + 1
+      and @answers[@answers.size - 1].form == entry.form
+      and @answers[@answers.size - 1].cell == prompt.cell
+      and (@is_private(prompt.cell) or not entry.is_private)
+  } else {
+    identical(self, old self)
+  }
+
+  claim every scope in old @private { @private.has(scope) }
+
+  Prompt { cell, question } = @prompt.take() else return
+  if entry.is_private { @set_private(:form(cell), true) }
+  @answers.push(Answer {
+    cell,
+    question,
+    session,
+    form: entry.form,
+    note: entry.note,
+    is_unsure: entry.is_unsure,
+  })
+}
+
+// This can't be undone.
+pub fn Record.decline(edit self, scope: Scope) {
+  claim @declined.has(scope)
+
+  if @prompt is some(prompt) and prompt.cell.is_within([scope]) { @prompt = none }
+  if not @declined.has(scope) { @declined.push(scope) }
+}
+
+// Privacy belongs to a form and not to one answer, since a recheck would give the same words away.
+pub fn Record.set_private(edit self, scope: Scope, is_private: Bool) {
+  claim @private.has(scope) == is_private
+  claim every other in old @private { other == scope or @private.has(other) }
+
+  @private.retain(other => other != scope)
+  if is_private { @private.push(scope) }
+}
+
+pub fn Record.set_unsure(edit self, position: Int, is_unsure: Bool) {
+  if edit @answers.get(position) is some(answer) { answer.is_unsure = is_unsure }
+}
+
+pub fn Record.set_slip(edit self, position: Int, is_slip: Bool) {
+  if edit @answers.get(position) is some(answer) { answer.is_slip = is_slip }
+}
+
+// Every form that was given for a cell, in the order that they came. Two that differ by so much as
+// a space are both listed.
+pub fn Record.forms(self, cell: Cell) -> List<Text> {
+  claim every answer in @answers {
+    if answer.cell == cell and not answer.is_slip { result.has(answer.form) }
+  }
+
+  claim every form in result {
+    any answer in @answers { answer.cell == cell and answer.form == form }
+  }
+
+  var forms = List<Text>()
+  for answer in @answers {
+    if answer.cell == cell and not answer.is_slip and not forms.has(answer.form) {
+      forms.push(answer.form)
+    }
+  }
+
+  forms
+}

@@ -1,0 +1,72 @@
+import json
+import ./samples { at, you }
+
+fn put(edit record: Record, cell: Cell, entry: Entry) {
+  if not record.may_ask(cell) { panic("the test asks for a form too soon") }
+  record.ask(Prompt { cell, question: "?" })
+  record.answer(entry, 1)
+}
+
+fn put_others(edit record: Record) {
+  for verb in ["a", "b", "c"] { put(edit record, at(verb), Entry { form: verb }) }
+}
+
+test "a form can be asked again only after three other answers" {
+  var record = Record()
+  put(edit record, at("walk"), Entry { form: "purini" })
+  for verb in ["a", "b", "c"] {
+    expect not record.may_ask(at("walk"))
+    put(edit record, at(verb), Entry { form: verb })
+  }
+
+  expect record.may_ask(at("walk"))
+}
+
+test "differing answers are all kept as they were typed, and read back so" (
+  first: Text,
+  second: Text,
+) {
+  var record = Record()
+  for form in [first, second, first] {
+    put(edit record, at("walk"), Entry { form })
+    put_others(edit record)
+  }
+
+  expected: List<Text> = if first == second { [first] } else { [first, second] }
+  expect record.forms(at("walk")) == expected
+  expect json.decode<Record>(json.encode(record)) == record
+}
+
+test "a slip stays in the record but isn't one of the forms" {
+  var record = Record()
+  put(edit record, at("walk"), Entry { form: "pruini" })
+  record.set_slip(0, true)
+  expect record.forms(at("walk")).is_empty()
+  expect record.answers[0].form == "pruini"
+}
+
+test "declining a verb covers all of its forms, and takes its question away" {
+  var record = Record()
+  record.ask(Prompt { cell: at("die"), question: "?" })
+  record.decline(:form(at("walk")))
+  expect record.prompt is not none
+  record.decline(:verb("die"))
+  expect record.prompt is none
+  expect not record.may_ask(at("die", you, "past")) and not record.may_ask(at("walk"))
+  expect record.may_ask(at("walk", you))
+}
+
+test "a form stays private when its recheck isn't marked" {
+  var record = Record()
+  put(edit record, at("dream"), Entry { form: "musquni", is_private: true })
+  put_others(edit record)
+  put(edit record, at("dream"), Entry { form: "musquni" })
+  expect record.is_private(at("dream")) and not record.is_private(at("dream", you))
+}
+
+test "a saved record that would ask a declined question isn't read" {
+  cell = json.encode(at("die"))
+  asking = `"prompt":{"question":"?","cell":` + cell + "}}"
+  expect json.try_decode<Record>(`{"declined":[{"verb":"fly"}],` + asking) is not none
+  expect json.try_decode<Record>(`{"declined":[{"verb":"die"}],` + asking) is none
+}
