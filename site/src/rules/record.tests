@@ -1,15 +1,5 @@
 import json
-import ./samples { at, you }
-
-fn put(edit record: Record, cell: Cell, entry: Entry) {
-  if not record.may_ask(cell) { panic("the test asks for a form too soon") }
-  record.ask(Prompt { cell, question: "?" })
-  record.answer(entry, 1)
-}
-
-fn put_others(edit record: Record) {
-  for verb in ["a", "b", "c"] { put(edit record, at(verb), Entry { form: verb }) }
-}
+import ./samples { at, put, put_others, you }
 
 test "a form can be asked again only after three other answers" {
   var record = Record()

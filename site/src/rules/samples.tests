@@ -1,6 +1,7 @@
 // Small plans and cells that the tests of the rules share.
 import ./cell { Cell, Subject }
 import ./plan { Plan, Pronoun, Tense, Verb }
+import ./record { Entry, Prompt, Record }
 
 pub const me = Subject { person: :first, number: :singular }
 pub const you = Subject { person: :second, number: :singular }
@@ -24,4 +25,14 @@ pub fn plan_of(meanings: [Str]) -> Plan {
       Tense { name: "past", templates: [`Once {person} {verb}`] },
     ],
   }
+}
+
+pub fn put(edit record: Record, cell: Cell, entry: Entry) {
+  if not record.may_ask(cell) { panic("the test asks for a form too soon") }
+  record.ask(Prompt { cell, question: "?" })
+  record.answer(entry, 1)
+}
+
+pub fn put_others(edit record: Record) {
+  for verb in ["a", "b", "c"] { put(edit record, at(verb), Entry { form: verb }) }
 }

@@ -1,0 +1,99 @@
+// Where each form stands, worked out afresh from the answers so far.
+import unicode
+import ./cell { Cell }
+import ./pattern { Departure }
+import ./plan { Plan }
+import ./record { Answer, Record }
+
+pub table Doubt | label: Str {
+  unsure        | "Marked as unsure"
+  departs       | "Breaks the pattern"
+  differs       | "Two answers differ"
+}
+
+pub type Standing = open | declined | due(Doubt) | recorded | confirmed | varies
+
+pub data Finding { standing: Standing, departure: Departure? = none }
+
+// It has the plan's cells, in the plan's order.
+pub data Survey { findings: Map<Cell, Finding> }
+
+pub fn Standing.is_settled(self) -> Bool { self is :recorded | :confirmed | :varies }
+
+pub fn Standing.is_answered(self) -> Bool { @is_settled() or self is :due(_) }
+
+pub fn Standing.label(self) -> Text {
+  match self {
+    :open => "Not yet answered"
+    :declined => "Declined"
+    :due(doubt) => doubt.label
+    :recorded => "Given once"
+    :confirmed => "Confirmed"
+    :varies => "Varies"
+  }
+}
+
+// An accent can be typed as one character or two, and a stray space isn't speech. Case is left
+// alone, since some alphabets use it for different sounds.
+fn sounds_same(a: Str, b: Str) -> Bool {
+  a == b or unicode.nfc(unicode.trim(a)) == unicode.nfc(unicode.trim(b))
+}
+
+// `answers` are one form's, oldest first.
+pub fn standing_of(answers: [Answer], is_declined: Bool, departs: Bool) -> Standing {
+  claim (result == :declined) == is_declined
+  claim (result == :open) == (answers.is_empty() and not is_declined)
+  claim if not is_declined and answers.last() is some(latest) {
+    if latest.is_unsure or (departs and answers.size == 1) { result is :due(_) }
+  }
+
+  // A speaker who is sure isn't pressed a fourth time.
+  claim if result is :due(_) { answers.size < 3 or answers[answers.size - 1].is_unsure }
+
+  if is_declined { return :declined }
+  latest = answers.last() else return :open
+  if latest.is_unsure { return :due(:unsure) }
+  if answers.size == 1 {
+    return if departs { :due(:departs) } else { :recorded }
+  }
+
+  if answers.all(answer => sounds_same(answer.form, latest.form)) { return :confirmed }
+  if answers.size == 2 { :due(:differs) } else { :varies }
+}
+
+pub fn Survey.new(plan: Plan, record: Record) -> Survey {
+  var answers = Map<Cell, List<Answer>>(), latest = Map<Cell, Text>()
+  for answer in record.answers {
+    if answer.is_slip { continue }
+    answers.get_or_insert(answer.cell, []).push(answer)
+    latest[answer.cell] = answer.form
+  }
+
+  departures = pattern.departures(latest)
+  var findings = Map<Cell, Finding>()
+  for cell in plan.cells() {
+    departure = departures.get(cell)
+    given = answers.get(cell) else []
+    standing = standing_of(given, record.is_declined(cell), departure is not none)
+    findings[cell] = Finding { standing, departure }
+  }
+
+  Survey { findings }
+}
+
+pub fn Survey.finding(self, cell: Cell) -> Finding {
+  @findings.get(cell) else Finding { standing: :open }
+}
+
+pub fn Survey.cells_where(self, is_wanted: fn(Standing) -> Bool) -> List<Cell> {
+  var cells = List<Cell>()
+  for cell, finding in @findings {
+    if is_wanted(finding.standing) { cells.push(cell) }
+  }
+
+  cells
+}
+
+pub fn Survey.count(self, is_wanted: fn(Standing) -> Bool) -> Int {
+  @findings.count((_, finding) => is_wanted(finding.standing))
+}

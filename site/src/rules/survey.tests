@@ -1,0 +1,56 @@
+import ./record { Entry }
+import ./samples { at, me, plan_of, put, put_others, you }
+
+// A form that ends in a question mark was given unsurely.
+fn after(forms: [Str], departs: Bool = false) -> Standing {
+  answers = forms.map(form => Answer {
+    cell: at("walk"),
+    question: "",
+    session: 1,
+    form: form.strip_suffix("?") else form,
+    is_unsure: form.ends_with("?"),
+  })
+
+  standing_of(answers, false, departs)
+}
+
+expect after([]) == :open
+expect after(["a"]) == :recorded
+expect after(["a?"]) == :due(:unsure)
+expect after(["a?", "a"]) == :confirmed
+expect after(["a", "a?"]) == :due(:unsure)
+expect after(["a"], departs: true) == :due(:departs)
+expect after(["a", "a"], departs: true) == :confirmed
+expect after(["a", "b"]) == :due(:differs)
+expect after(["a", "b", "b"]) == :varies
+expect after(["ña", " n\u{303}a "]) == :confirmed
+expect after(["ta", "Ta"]) == :due(:differs)
+
+test "a form falls under doubt once later answers show the pattern, and a slip clears it" {
+  plan = plan_of(["sing", "walk", "speak"])
+  var record = Record()
+  put(edit record, at("sing"), Entry { form: "takini" })
+  put(edit record, at("sing", you), Entry { form: "takiki" })
+  expect Survey(plan, record).finding(at("sing", you)).standing == :recorded
+
+  for (verb, stem) in [("walk", "puri"), ("speak", "rima")] {
+    put(edit record, at(verb, me), Entry { form: "{stem}ni" })
+    put(edit record, at(verb, you), Entry { form: "{stem}nki" })
+  }
+
+  expect Survey(plan, record).finding(at("sing", you))
+    == Finding { standing: :due(:departs), departure: :expected("takinki") }
+
+  record.set_slip(1, true)
+  expect Survey(plan, record).finding(at("sing", you)).standing == :open
+}
+
+test "a declined form is never due, however unsure it was" {
+  var record = Record()
+  put(edit record, at("walk"), Entry { form: "purini", is_unsure: true })
+  put_others(edit record)
+  record.decline(:verb("walk"))
+  survey = Survey(plan_of(["walk", "sing"]), record)
+  expect survey.count(it => it == :declined) == 6
+  expect survey.count(it => it == :open) == 6
+}
