@@ -144,3 +144,8 @@ pub fn Record.forms(self, cell: Cell) -> List<Text> {
 
   forms
 }
+
+pub fn Record.last_question(self, cell: Cell) -> Text? {
+  answer = try @answers.last_where(it => it.cell == cell)
+  answer.question
+}
