@@ -15,6 +15,8 @@ pub data Cover {
   letters: Text = "",
 }
 
+pub Cover is Json
+
 pub type Reply = answered(Entry) | skipped | declined(scope: Scope, is_private: Bool)
 
 // The time and the chance that a step depends on, which the page passes in.
@@ -64,10 +66,13 @@ pub fn Notebook.advance(edit self, occasion: Occasion) {
   session = @current else return
   phase = session.phase(occasion.now)
   cell = order.choose(@survey(), @record, session, phase, occasion.seed) else return
-  question =
-    pick_question(@plan.questions(cell), @record.last_question(cell), occasion.seed) else return
+  question = @question_for(cell, occasion.seed) else return
   @record.ask(Prompt { cell, question })
   if edit @current is some(current) { current.asked.push(cell) }
+}
+
+pub fn Notebook.question_for(self, cell: Cell, seed: Int) -> Text? {
+  pick_question(@plan.questions(cell), @record.last_question(cell), seed)
 }
 
 // A recheck is put in other words than last time, if the plan has any.
@@ -162,5 +167,16 @@ pub fn Notebook.remove(edit self, part: Part) {
     :verb(meaning) => @plan.verbs.retain(verb => verb.meaning != meaning)
     :subject(subject) => @plan.pronouns.retain(pronoun => pronoun.subject != subject)
     :tense(name) => @plan.tenses.retain(tense => tense.name != name)
+  }
+}
+
+// A copy with nothing private in it, and no session under way.
+pub fn Notebook.public_part(self) -> Notebook {
+  verbs = @plan.verbs.filter(verb => not @record.is_private_verb(verb.meaning))
+  Notebook {
+    cover: Cover { ..@cover, speaker: if @cover.is_speaker_private { "" } else { @cover.speaker } },
+    plan: Plan { ..@plan, verbs },
+    record: @record.public_part(),
+    sessions: @sessions,
   }
 }

@@ -22,6 +22,8 @@ pub data Answer {
   is_slip: Bool = false,
 }
 
+pub Answer is Json
+
 pub type Record {
   pub readonly answers: List<Answer> = [],
   pub readonly declined: List<Scope> = [],
@@ -57,6 +59,8 @@ pub fn Record.new() -> Record { Record {} }
 pub fn Record.is_declined(self, cell: Cell) -> Bool { cell.is_within(@declined) }
 
 pub fn Record.is_private(self, cell: Cell) -> Bool { cell.is_within(@private) }
+
+pub fn Record.is_private_verb(self, meaning: Str) -> Bool { @private.has(:verb(meaning)) }
 
 // Whether the form was answered so lately that the speaker would just repeat it.
 pub fn Record.is_recent(self, cell: Cell) -> Bool {
@@ -148,4 +152,25 @@ pub fn Record.forms(self, cell: Cell) -> List<Text> {
 pub fn Record.last_question(self, cell: Cell) -> Text? {
   answer = try @answers.last_where(it => it.cell == cell)
   answer.question
+}
+
+// The record with nothing private in it. A private form leaves only its mark, so that a table can
+// say that it was withheld, and a private verb leaves nothing at all.
+pub fn Record.public_part(self) -> Record {
+  claim result.answers == @answers.filter(answer => not @is_private(answer.cell))
+  claim result.prompt is none
+  claim every scope in result.declined { not @private.has(:verb(scope.verb_name())) }
+  claim every scope in result.private {
+    @private.has(scope) and not @private.has(:verb(scope.verb_name()))
+  }
+
+  claim every scope in @declined {
+    result.declined.has(scope) or @private.has(:verb(scope.verb_name()))
+  }
+
+  Record {
+    answers: @answers.filter(answer => not @is_private(answer.cell)),
+    declined: @declined.filter(scope => not @is_private_verb(scope.verb_name())),
+    private: @private.filter(scope => not @is_private_verb(scope.verb_name())),
+  }
 }

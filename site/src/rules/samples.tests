@@ -1,7 +1,9 @@
 // Small plans and cells that the tests of the rules share.
+import json
 import ./cell { Cell, Subject }
+import ./notebook { Cover, Notebook }
 import ./plan { Plan, Pronoun, Tense, Verb }
-import ./record { Entry, Prompt, Record }
+import ./record { Answer, Entry, Prompt, Record }
 
 pub const me = Subject { person: :first, number: :singular }
 pub const you = Subject { person: :second, number: :singular }
@@ -35,4 +37,21 @@ pub fn put(edit record: Record, cell: Cell, entry: Entry) {
 
 pub fn put_others(edit record: Record) {
   for verb in ["a", "b", "c"] { put(edit record, at(verb), Entry { form: verb }) }
+}
+
+pub fn said(cell: Cell, form: Str, note: Str = "", is_unsure: Bool = false) -> Answer {
+  Answer { cell, question: "Q", session: 1, form, note, is_unsure }
+}
+
+// A notebook that has had one session. It's read from JSON, since the rules don't let a caller
+// choose what's asked.
+pub fn notebook_with(meanings: [Str], answers: List<Answer>) -> Notebook {
+  cover = Cover { language: "Quechua", speaker: "Rosa" }
+  text = json.fill(
+    `{"cover":?,"plan":?,"sessions":["2027-01-05T15:00:00Z"],"record":{"answers":?}}`,
+    cover,
+    plan_of(meanings),
+    answers,
+  )
+  json.try_decode<Notebook>(text) else panic("the sample is a notebook")
 }

@@ -1,0 +1,34 @@
+// The list for the next session. It has questions and no answers, so it's safe to have in sight of
+// the speaker.
+import ./cell { Cell }
+import ./notebook { Notebook }
+import ./sharing { Shared }
+import ./survey { Doubt, Survey }
+
+// `doubt` is none for a form that hasn't been answered yet.
+pub data Item { key cell: Cell, question: Text, doubt: Doubt? }
+
+// The rechecks come first.
+pub fn agenda(notebook: Notebook, survey: Survey) -> List<Item> {
+  claim every item in result { not item.cell.is_within(notebook.record.declined) }
+
+  cells = survey.cells_where(it => it is :due(_)) + survey.cells_where(it => it == :open)
+  cells.filter(cell => not notebook.record.is_declined(cell)).map(cell => Item {
+    cell,
+    question: next_question(notebook, cell),
+    doubt: if survey.finding(cell).standing is :due(doubt) { doubt } else { none },
+  })
+}
+
+// A private form has no answers in a shared notebook, but that doesn't make it one to ask.
+pub fn shared_agenda(shared: Shared) -> List<Item> {
+  claim every item in result { not item.cell.is_within(shared.notebook.record.private) }
+  claim every item in result { not item.cell.is_within(shared.notebook.record.declined) }
+
+  notebook = shared.notebook
+  agenda(notebook, notebook.survey()).filter(item => not notebook.record.is_private(item.cell))
+}
+
+fn next_question(notebook: Notebook, cell: Cell) -> Text {
+  notebook.question_for(cell, 0) else cell.label()
+}
