@@ -32,3 +32,5 @@ pub fn shared_agenda(shared: Shared) -> List<Item> {
 fn next_question(notebook: Notebook, cell: Cell) -> Text {
   notebook.question_for(cell, 0) else cell.label()
 }
+
+pub fn Item.reason(self) -> Text { @doubt?.label else "Not yet answered" }

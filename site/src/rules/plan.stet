@@ -113,3 +113,15 @@ fn checked_templates(lines: Str) -> List<Text> {
 
   templates
 }
+
+// Whether the plan is one that the functions above could have made.
+pub fn Plan.is_sound(self) -> Bool {
+  are_distinct(@verbs.map(it => it.meaning))
+    and are_distinct(@pronouns.map(it => it.subject.gloss()))
+    and are_distinct(@tenses.map(it => it.name))
+    and @tenses.all(tense => not tense.templates.is_empty())
+}
+
+fn are_distinct(names: [Text]) -> Bool {
+  Set.of(names.map(name => unicode.name_key(name))).size == names.size
+}

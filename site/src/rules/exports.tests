@@ -1,0 +1,103 @@
+import ./record { Answer }
+import ./samples { at, me, notebook_with, said, she, you }
+
+fn sample() -> Notebook {
+  var notebook = notebook_with(
+    ["walk"],
+    [
+      said(at("walk"), "purini"),
+      said(at("walk", you, "past"), "purirqanki ", note: "said <softly>, twice"),
+      Answer { ..said(at("walk", she), "pruin"), is_slip: true },
+      said(at("walk", you, "past"), "Puriranki", is_unsure: true),
+    ],
+  )
+  notebook.decline(:form(at("walk", she, "past")))
+  notebook.set_private(:form(at("walk", me, "past")), true)
+  notebook
+}
+
+test "the spreadsheet has every answer as it was typed" {
+  rows = csv.rows(contents(Shared(sample()), :answers), ',').map(row => row.join("|"))
+  expect rows[1..] == [
+    "1|walk|1|singular|1SG|present|Q|purini||no|no",
+    "1|walk|2|singular|2SG|past|Q|purirqanki |said <softly>, twice|no|no",
+    "1|walk|3|singular|3SG|present|Q|pruin||no|yes",
+    "1|walk|2|singular|2SG|past|Q|Puriranki||yes|no",
+  ]
+}
+
+test "the tables put each form in its place, and escape it" {
+  page = contents(Shared(sample()), :tables)
+  expect page.contains("From 1 session with Rosa.")
+  expect page.contains("<td></td><th>present</th><th>past</th>")
+  expect page.contains(
+    "I</small></th><td><i>purini</i><small></small></td><td><small>Withheld</small>"
+  )
+  expect page.contains(
+    "<i>purirqanki </i><i>Puriranki</i><small>Marked as unsure</small></td></tr>"
+  )
+  expect page.contains("<small>Not yet answered</small></td><td><small>Declined</small></td></tr>")
+  expect page.contains("said &lt;softly&gt;, twice") and not page.contains("pruin")
+}
+
+test "the list has questions and no answers" {
+  expect contents(Shared(sample()), :agenda) == """
+    Quechua: the next session
+
+    [ ] Once you walk
+        walk, 2SG, past. Marked as unsure.
+
+    [ ] Now you walk
+        walk, 2SG, present. Not yet answered.
+
+    [ ] Now she walk
+        walk, 3SG, present. Not yet answered.
+
+    """
+}
+
+// Two notebooks that differ only in what's private have to give the same bytes.
+test "no export depends on anything private" (secret: Text, note: Text, is_unsure: Bool) {
+  for format in Format.all {
+    expect contents(with_secrets(secret, note, is_unsure), format)
+      == contents(with_secrets("purinki", "", false), format)
+  }
+}
+
+fn with_secrets(secret: Str, note: Str, is_unsure: Bool) -> Shared {
+  verb = "taboo {secret}"
+  var notebook = notebook_with(
+    ["walk", verb, "sing"],
+    [
+      said(at("walk"), "purini"),
+      said(at("walk", you), secret, note: note, is_unsure: is_unsure),
+      said(at(verb), secret, note: note, is_unsure: is_unsure),
+      said(at("sing"), "takini"),
+      said(at("sing", you), "takinki"),
+    ],
+  )
+  notebook.cover.speaker = secret
+  notebook.cover.is_speaker_private = true
+  notebook.set_private(:form(at("walk", you)), true)
+  notebook.set_private(:form(at(verb, she)), true)
+  notebook.set_private(:verb(verb), true)
+  notebook.decline(:form(at(verb, you)))
+  Shared(notebook)
+}
+
+test "a notebook file opens again with its answers and its refusals" {
+  expect read_notebook(contents(Shared(sample()), :notebook)) == sample()
+}
+
+test "any other file is refused" {
+  twice = json.encode(notebook_with(["walk", "Walk"], []))
+  for text in ["", "[]", `{"cover":1}`, twice[..]] {
+    expect read_notebook(text) fails Refusal { .. }
+  }
+}
+
+test "a file is named after its language" {
+  var notebook = sample()
+  notebook.cover.language = "Quechua (Cusco/Collao)"
+  expect file_name(Shared(notebook), :answers) == "quechua-cusco-collao-answers.csv"
+}
