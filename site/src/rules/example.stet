@@ -1,0 +1,85 @@
+// An example notebook, and a pretend speaker to practice with. The forms follow Southern Quechua,
+// but the speaker and her hesitations are made up.
+import ./cell { Cell }
+import ./notebook { Cover, Notebook, Occasion, Reply }
+import ./record { Entry }
+import ./starter
+
+const first_session_size = 82
+const seed = 1
+
+table stem(meaning: Str) -> Str? {
+  "walk"  => "puri"
+  "sing"  => "taki"
+  "work"  => "llamkʼa"
+  "speak" => "rima"
+  "dream" => "musqu"
+  else    => none
+}
+
+fn ending(cell: Cell) -> Text? {
+  (present, future) = match cell.subject.gloss() {
+    "1SG" => ("ni", "saq")
+    "2SG" => ("nki", "nki")
+    "3SG" => ("n", "nqa")
+    "1PL.INCL" => ("nchik", "sunchik")
+    "1PL.EXCL" => ("yku", "saqku")
+    "2PL" => ("nkichik", "nkichik")
+    "3PL" => ("nku", "nqaku")
+    else => return none
+  }
+
+  match cell.tense {
+    "present" => present
+    "past" => "rqa{present}"
+    "future" => future
+    else => none
+  }
+}
+
+// What the pretend speaker says when she's asked for a form now. It's none for one that she doesn't
+// know.
+pub fn practice_reply(notebook: Notebook, cell: Cell) -> Entry? {
+  is_first_time = notebook.record.forms(cell).is_empty()
+  regular = "{try stem(cell.verb)}{try ending(cell)}"
+  match cell.label() {
+    "sing, 1SG, past" if is_first_time => Entry { form: "takirani" }
+    "speak, 2PL, present" if is_first_time => Entry { form: "rimankichis", is_unsure: true }
+    "work, 3PL, future" | "speak, 1PL.EXCL, past" if is_first_time => Entry {
+      form: regular,
+      is_unsure: true,
+    }
+    "walk, 1PL.INCL, future" => Entry { form: "purisun", note: "Also means “let’s walk”." }
+    else => Entry { form: regular }
+  }
+}
+
+// It has had one session, yesterday, which is played through the same rules as a real one.
+pub fn notebook(now: Moment) -> Notebook {
+  var plan = starter.quechua_plan()
+  plan.verbs.extend([starter.english_verb("dream", "dreamed"), starter.english_verb("die", "died")])
+  var example =
+    Notebook(Cover { language: "Quechua", speaker: "Rosa", letters: starter.letters }, plan)
+  example.set_private(:verb("dream"), true)
+  example.begin(45, Occasion { now: now - 24h, seed })
+  for turn in 1..=first_session_size {
+    prompt = copy (example.record.prompt else break)
+    reply: Reply = match practice_reply(example, prompt.cell) {
+      some(entry) => :answered(entry)
+      none => :declined(:verb(prompt.cell.verb), false)
+    }
+
+    example.reply(prompt, reply, Occasion { now: now - 24h, seed: seed + turn })
+  }
+
+  example.end()
+  example
+}
+
+test "the example has something of each kind to show" {
+  survey = notebook(Moment.epoch()).survey()
+  expect survey.count(it => it == :declined) == 21
+  expect survey.count(it => it == :confirmed) > 0
+  expect survey.count(it => it is :due(_)) > 1
+  expect survey.count(it => it == :open) > 20
+}
