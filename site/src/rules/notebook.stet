@@ -17,6 +17,10 @@ pub data Cover {
 
 pub Cover is Json
 
+pub fn Cover.title(self) -> Text {
+  if @speaker.is_empty() { @language } else { "{@language} with {@speaker}" }
+}
+
 pub type Reply = answered(Entry) | skipped | declined(scope: Scope, is_private: Bool)
 
 // The time and the chance that a step depends on, which the page passes in.

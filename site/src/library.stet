@@ -1,0 +1,31 @@
+// The notebooks, which are kept in this browser.
+import page
+import storage
+import ./rules/example
+import ./rules/notebook { Notebook, Occasion }
+
+pub const example_id = "example"
+
+live store = storage.records<Notebook>("notebooks")
+
+pub live notebooks = @store.all
+pub live is_loading = @store.is_loading
+pub live is_unavailable = @store.is_unavailable
+pub live unreadable_count = @store.unreadable.size
+
+pub fn occasion() -> Occasion { Occasion { now: Clock.now(), seed: Random.below(1 << 30) } }
+
+// Returns the new notebook's id.
+pub fn add(take notebook: Notebook) -> Text {
+  id = page.uuid()
+  @store.set(id, notebook)
+  id
+}
+
+pub fn add_example() {
+  if not @notebooks.has(example_id) { @store.set(example_id, example.notebook(Clock.now())) }
+}
+
+pub fn change<E>(id: Str, make_change: fn(edit Notebook) fails E) { @store.change(id, make_change) }
+
+pub fn remove(id: Str) { @store.remove(id) }

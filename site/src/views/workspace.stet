@@ -1,0 +1,18 @@
+// A notebook between sessions.
+import ../rules/notebook { Notebook }
+import ./weave { Weave }
+
+pub view Workspace(id: Str, notebook: Notebook) {
+  live survey = notebook.survey()
+
+  <title>{notebook.cover.title()}</title>
+  <main class="workspace">
+    <header class="masthead">
+      <div>
+        <a class="back" href="?">"← All notebooks"</a>
+        <h1>{notebook.cover.title()}</h1>
+      </div>
+      <Weave plan={notebook.plan} survey={@survey}/>
+    </header>
+  </main>
+}
