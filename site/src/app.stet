@@ -6,6 +6,7 @@ import widgets/dialog
 import widgets/toasts
 import ./library
 import ./views/home { Home }
+import ./views/interview { Interview }
 import ./views/workspace { Workspace }
 
 const config = site.Config { base: "./" }
@@ -16,7 +17,11 @@ view Page() {
   if library.is_loading {
     <p class="sr-only" role="status">"Opening your notebooks…"</p>
   } else if library.notebooks.get(@id) is some(notebook) {
-    <Workspace key={@id} id={@id} notebook={notebook}/>
+    if notebook.current is some(session) {
+      <Interview key={@id} id={@id} notebook={notebook} session={session}/>
+    } else {
+      <Workspace key={@id} id={@id} notebook={notebook}/>
+    }
   } else {
     <Home is_notebook_missing={not @id.is_empty()}/>
   }

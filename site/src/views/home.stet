@@ -22,7 +22,7 @@ pub view Home(is_notebook_missing: Bool) {
     <header class="hero">
       <div class="stack">
         <p class="eyebrow">"Language Interview Guide"</p>
-        <h1>"Listen to the speaker. It will keep track of the table."</h1>
+        <h1>"You listen. The guide keeps track of the table."</h1>
         <p class="lead">
           "Collect verb forms by person, number and tense, one question at a time. The guide mixes the order, comes back quietly to what was doubtful, and winds down when you agreed to stop."
         </p>
@@ -97,12 +97,12 @@ view Spine(id: Str, notebook: Notebook) {
 view Promises() {
   <section class="promises" aria-label="Promises to the speaker">
     <Promise icon={icons.shuffle} title="No leading">
-      "A recheck never follows the original, and never shows the earlier answer."
+      "A recheck never comes right after the original, and never shows the earlier answer."
     </Promise>
     <Promise icon={icons.quote} title="No tidying">
       "When two answers differ, both are kept exactly as you typed them."
     </Promise>
-    <Promise icon={icons.hand} title="No means no">
+    <Promise icon={icons.hand} title="No pressing">
       "Whatever the speaker declines is never asked again."
     </Promise>
     <Promise icon={icons.lock} title="Private stays here">

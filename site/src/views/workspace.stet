@@ -1,5 +1,6 @@
 // A notebook between sessions.
 import ../rules/notebook { Notebook }
+import ./overview { Overview }
 import ./weave { Weave }
 
 pub view Workspace(id: Str, notebook: Notebook) {
@@ -14,5 +15,6 @@ pub view Workspace(id: Str, notebook: Notebook) {
       </div>
       <Weave plan={notebook.plan} survey={@survey}/>
     </header>
+    <Overview id={id} notebook={notebook} survey={@survey}/>
   </main>
 }

@@ -1,0 +1,156 @@
+import test_tabs { BrowserTab, css, open_tab, wait }
+import ./rules/samples { notebook_with }
+import ./steps { answer, answer_the_rest, asking, begin, open_notebook, saved }
+
+with test_tabs
+
+fn in_session(verbs: [Str] = ["walk", "sing"]) -> BrowserTab {
+  tab = open_notebook(notebook_with(verbs, []))
+  begin(tab)
+  tab
+}
+
+test "a session asks for each form once, and then closes" {
+  tab = in_session()
+  expect tab.is_focused("Answer")
+  asked = answer_the_rest(tab)
+  expect asked.size == 12 and Set.of(asked).size == 12
+  expect tab.texts(css(".tally")) == ["12 answers this session"]
+  expect tab.count(css(".woven")) == 12
+  tab.press("enter")
+  expect tab.is_visible("That’s all there is to ask today.")
+  tab.click("Finish the session")
+  expect tab.is_visible("Session 3")
+}
+
+test "an unsure answer comes back later, unannounced, and both answers are kept as typed" {
+  tab = in_session()
+  original = asking(tab)
+  first_screen = tab.texts(css(".question :is(button, label)"))
+  tab.type("Answer", " Zaqʼa ")
+  tab.type("Note", "whispered")
+  tab.press_in("Answer", "shift+enter")
+
+  var between = 0
+  while asking(tab) is some(form) and form != original {
+    answer(tab, form)
+    between += 1
+  }
+
+  expect between >= 3 and asking(tab) == original
+  expect not tab.screen().contains("Zaq") and not tab.screen().contains("whispered")
+  expect tab.value("Answer") == "" and tab.value("Note") == "" and not tab.is_checked("Unsure")
+  expect tab.texts(css(".question :is(button, label)")) == first_screen
+  expect tab.attribute("Answer", "autocomplete") == "off"
+
+  answer(tab, "zaqa")
+  record = saved(tab).record
+  expect record.forms(record.answers[0].cell) == [" Zaqʼa ", "zaqa"]
+}
+
+test "an empty answer, as from a second Enter, isn't saved" {
+  tab = in_session()
+  answer(tab, "purini")
+  next = asking(tab)
+  tab.press("enter")
+  answer(tab, "  ")
+  expect tab.is_visible("Type what the speaker said, or skip the question.")
+  expect asking(tab) == next and tab.texts(css(".tally")) == ["1 answer this session"]
+}
+
+test "a skipped form waits for the next session, and a declined one never comes back" {
+  tab = in_session(["walk"])
+  skipped = asking(tab) else ""
+  tab.click("Skip for today")
+  declined = asking(tab) else ""
+  tab.click("Speaker declines")
+  tab.click("Only this form")
+  rest = answer_the_rest(tab)
+  expect rest.size == 4 and not rest.has(skipped) and not rest.has(declined)
+
+  tab.click("Finish the session")
+  tab.reload()
+  begin(tab)
+  expect answer_the_rest(tab) == [skipped]
+}
+
+test "a whole verb can be declined and kept private, and canceling declines nothing" {
+  tab = in_session()
+  verb = (asking(tab) else "").cut(' ').0
+  tab.click("Speaker declines")
+  tab.click("Cancel")
+  expect saved(tab).record.declined.is_empty()
+
+  tab.click("Speaker declines")
+  tab.click("Keep it private too")
+  tab.click("Every form of ‘{verb}’")
+  rest = answer_the_rest(tab)
+  expect rest.size == 6 and not rest.any(form => form.starts_with(verb))
+  expect saved(tab).record.private == [:verb(verb)]
+}
+
+test "skipping or ending asks before it drops what's been typed" {
+  tab = in_session()
+  tab.type("Answer", "puri")
+  for button in ["Skip for today", "End session"] {
+    tab.click(button)
+    tab.click("Cancel")
+    expect tab.value("Answer") == "puri"
+  }
+
+  tab.click("End session")
+  tab.click("End it")
+  expect tab.is_visible("Begin the session") and saved(tab).record.answers.is_empty()
+}
+
+test "the last minutes are for rechecks, and nothing new" {
+  tab = in_session()
+  doubted = asking(tab) else ""
+  tab.click("Unsure")
+  for _ in 0..3 { answer(tab, asking(tab) else "") }
+  wait(26m)
+  expect tab.texts(css("[role=timer]")) == ["4 min left"] and tab.count(css(".notice")) == 0
+  wait(61s)
+  expect tab.is_visible("Winding down. Nothing new will be started after this.")
+  expect answer_the_rest(tab)[1..] == [doubted]
+  expect tab.is_visible("This is a good place to stop.")
+}
+
+test "when the time is up, a half-typed answer can be finished, and more time agreed" {
+  tab = in_session()
+  tab.type("Answer", "puri")
+  wait(30m + 1s)
+  expect tab.is_visible("The agreed time is up. This is the last question.")
+  expect tab.value("Answer") == "puri"
+  answer(tab, "purini")
+  expect tab.is_visible("That’s the agreed time.")
+  tab.click("We agreed on 5 more minutes")
+  expect tab.texts(css("[role=timer]")) == ["5 min left"] and asking(tab) is not none
+}
+
+test "a reload, or a second tab, shows the same question and no tables" {
+  tab = in_session()
+  question = asking(tab)
+  tab.reload()
+  other = open_tab("/?notebook=test&view=tables")
+  expect asking(tab) == question and asking(other) == question
+
+  other.type("Answer", "half")
+  answer(tab, "purini")
+  expect asking(other) == asking(tab) and other.value("Answer") == ""
+  answer(other, "takin")
+  expect saved(tab).record.answers.map(it => it.form) == ["purini", "takin"]
+}
+
+test "the example has a pretend speaker, and its letters go in at the caret" {
+  tab = open_tab("/")
+  tab.click("Try the Quechua example")
+  begin(tab)
+  tab.type("Answer", "ʃaa")
+  tab.press("left")
+  tab.click("Insert ñ")
+  tab.click("Insert ʼ")
+  expect tab.value("Answer") == "ʃañʼa" and tab.is_focused("Answer")
+  tab.click("Let the pretend speaker answer")
+  expect ["puri", "taki", "llamkʼa", "rima", "musqu"].any(it => tab.value("Answer").starts_with(it))
+}

@@ -1,0 +1,41 @@
+// Steps that the page's tests share.
+import json
+import test_tabs { BrowserTab, css, open_blank_tab }
+import ./rules/notebook { Notebook }
+
+pub fn open_notebook(notebook: Notebook, view: Str = "") -> BrowserTab {
+  tab = open_blank_tab()
+  tab.visit("/")
+  tab.store_file("notebooks/test", json.encode(notebook).bytes)
+  tab.visit("/?notebook=test&view={view}")
+  tab
+}
+
+pub fn begin(tab: BrowserTab, minutes: Int = 30) {
+  tab.type("Minutes", "{minutes}")
+  tab.click("Begin the session")
+}
+
+// The form that's being asked for, such as "walk · 1SG · past".
+pub fn asking(tab: BrowserTab) -> Text? { tab.texts(css(".question .eyebrow")).first() }
+
+pub fn answer(tab: BrowserTab, form: Str) {
+  tab.type("Answer", form)
+  tab.press("enter")
+}
+
+// Answers regularly until there's nothing more to ask, and returns what was asked.
+pub fn answer_the_rest(tab: BrowserTab) -> List<Text> {
+  var asked = List<Text>()
+  while asking(tab) is some(form) {
+    answer(tab, form)
+    asked.push(form)
+  }
+
+  asked
+}
+
+pub fn saved(tab: BrowserTab) -> Notebook {
+  file = tab.stored_file("notebooks/test") else panic("the notebook isn't saved")
+  json.decode<Notebook>(file.body)
+}

@@ -1,0 +1,137 @@
+// A session with the speaker. It takes over the whole page, so no table of answers is in reach.
+import icons { Icon }
+import locale
+import widgets/dialog
+import ../library
+import ../rules/example
+import ../rules/notebook { Notebook, Occasion, Reply }
+import ../rules/record { Prompt }
+import ../rules/session { Phase, Session, extra_minutes }
+import ./question { Question }
+import ./weave { Weave }
+
+pub view Interview(id: Str, notebook: Notebook, session: Session) {
+  var now = Clock.now()
+  live phase = session.phase(@now)
+  live survey = notebook.survey()
+  live answered = notebook.record.answers.count(it => it.session == notebook.sessions.size)
+
+  task keep_time {
+    loop {
+      await sleep(1s)
+      @now = Clock.now()
+    }
+  }
+
+  // Each step reads the clock for the screen too, so that the two never disagree.
+  fn step(make_change: fn(edit Notebook, Occasion)) {
+    occasion = library.occasion()
+    @now = occasion.now
+    library.change(id, it => make_change(edit it, occasion))
+  }
+
+  fn send(prompt: Prompt, reply: Reply) {
+    step((it, occasion) => it.reply(prompt, reply, occasion))
+  }
+
+  fn extend() { step((it, occasion) => it.extend(occasion)) }
+  fn end() { library.change(id, it => it.end()) }
+
+  action end_early() {
+    skip if running
+
+    detail = "The answers so far are saved. The question on the screen goes back on the list, without anything that you’ve typed for it."
+    if await dialog.confirm("End the session?", detail: detail, accept: "End it") { end() }
+  }
+
+  <title>"Session {notebook.sessions.size}"</title>
+  <main class="interview phase-{@phase.name}">
+    <header>
+      <p><strong>"Session {notebook.sessions.size}"</strong> " · {notebook.cover.language}"</p>
+      <Timer session={session} now={@now}/>
+      if notebook.record.prompt is not none {
+        <button class="ghost" on.click={end_early()}>"End session"</button>
+      }
+    </header>
+    <div class="stage">
+      if notebook.record.prompt is some(prompt) {
+        <TimeNotice phase={@phase} on.extend={extend()}/>
+        <Question
+          key={prompt.cell}
+          prompt={prompt}
+          letters={notebook.cover.letters}
+          practice={
+            if id == library.example_id {
+              example.practice_reply(notebook, prompt.cell)
+            } else {
+              none
+            }
+          }
+          on.reply={send(prompt, value)}
+        />
+      } else {
+        <Closing phase={@phase} on.extend={extend()} on.end={end()}/>
+      }
+    </div>
+    <footer>
+      <Weave plan={notebook.plan} survey={@survey}/>
+      <p class="tally">"{@answered.with_noun("answer", "answers")} this session"</p>
+    </footer>
+  </main>
+}
+
+view Timer(session: Session, now: Moment) {
+  live length = max(1, (session.ends - session.started).ms())
+  live percent = ((now - session.started).ms() * 100 / @length).clamp(0, 100)
+
+  <div class="timer">
+    <div class="track"><div style.width="{@percent}%"></div></div>
+    <span role="timer">
+      if now >= session.ends { "Time is up" } else { "{session.minutes_left(now)} min left" }
+    </span>
+    <span class="muted wide-only">"until {locale.moment_time(session.ends)}"</span>
+  </div>
+}
+
+view TimeNotice(phase: Phase, on.extend) {
+  <div role="status">
+    if phase != :working {
+      <p class="notice">
+        <Icon name={icons.sunset}/>
+        <span>
+          if phase == :over {
+            "The agreed time is up. This is the last question."
+          } else {
+            "Winding down. Nothing new will be started after this."
+          }
+        </span>
+        <button class="link" on.click={on.extend()}>
+          "We agreed on {extra_minutes} more minutes"
+        </button>
+      </p>
+    }
+  </div>
+}
+
+table closing_words(phase: Phase) -> Str {
+  :working      => "That’s all there is to ask today."
+  :winding_down => "This is a good place to stop."
+  :over         => "That’s the agreed time."
+}
+
+// The heading takes the focus and not a button, so that one Enter too many doesn't bring up the
+// tables in front of the speaker.
+view Closing(phase: Phase, on.extend, on.end) {
+  <div class="closing stack">
+    <h1 tabindex="-1" autofocus>{closing_words(phase)}</h1>
+    <p class="muted">
+      "Thank the speaker, and ask whether anything from today should stay private."
+    </p>
+    <div class="row">
+      <button class="primary" on.click={on.end()}>"Finish the session"</button>
+      if phase != :working {
+        <button on.click={on.extend()}>"We agreed on {extra_minutes} more minutes"</button>
+      }
+    </div>
+  </div>
+}

@@ -1,0 +1,138 @@
+// One question, and the field for its answer. This view isn't given the record, so it has no
+// earlier answer to show, and a recheck looks like any other question.
+import browser
+import icons { Icon }
+import router
+import unicode
+import widgets/dialog
+import ../rules/cell { Cell }
+import ../rules/notebook { Reply }
+import ../rules/record { Entry, Prompt }
+
+// `practice` is what the example's pretend speaker would say.
+pub view Question(prompt: Prompt, letters: Str, practice: Entry?, on.reply: Reply) {
+  var entry = Entry { form: "" }
+  var is_missing = false
+  var is_declining = false
+  live has_form = not unicode.trim(@entry.form).is_empty()
+
+  task guard_typing {
+    run while @has_form
+
+    await router.ask_before_leaving("Leave without saving this answer?")
+  }
+
+  fn save() {
+    @is_missing = not @has_form
+    if @has_form { on.reply(:answered(@entry)) } else { Window.focus("answer") }
+  }
+
+  fn save_as_unsure(key: KeyEvent) {
+    if key.key != "Enter" or not key.shift { return }
+    key.prevent_default()
+    @entry.is_unsure = true
+    save()
+  }
+
+  action skip_question() {
+    skip if running
+
+    if not @has_form
+        or await dialog.confirm("Skip, and drop what you’ve typed?", accept: "Skip it") {
+      await on.reply(:skipped)
+    }
+  }
+
+  fn insert(letter: Str) {
+    field = document.element("input#answer")
+    before = String.slice(@entry.form, 0, field.selection_start else 0)
+    after = String.slice(@entry.form, field.selection_end else 0, @entry.form.utf16_size())
+    @entry.form = "{before}{letter}{after}"
+    Window.focus("answer")
+    Window.place_caret("answer", "{before}{letter}")
+  }
+
+  fn hear(said: Entry) {
+    @entry = Entry { ..said, is_private: @entry.is_private }
+    Window.focus("answer")
+  }
+
+  // The browser mustn't suggest an earlier answer, or correct this one.
+  <form class="question" autocomplete="off" on.submit={save()}>
+    <p class="eyebrow">
+      "{prompt.cell.verb} · {prompt.cell.subject.gloss()} · {prompt.cell.tense}"
+    </p>
+    <h1 id="question">{prompt.question}</h1>
+    <input
+      id="answer"
+      class="form"
+      aria-label="Answer"
+      aria-describedby="question"
+      placeholder="Type what you hear"
+      dir="auto"
+      autofocus
+      autocomplete="off"
+      autocapitalize="off"
+      autocorrect="off"
+      spellcheck="false"
+      value={edit @entry.form}
+      on.keydown={save_as_unsure(event)}
+    />
+    if @is_missing and not @has_form {
+      <p class="danger" role="alert">"Type what the speaker said, or skip the question."</p>
+    }
+    <div class="row aids">
+      for position, letter in unicode.words(letters) key position {
+        <button type="button" class="letter" aria-label="Insert {letter}" on.click={insert(letter)}>
+          {letter}
+        </button>
+      }
+      if practice is some(said) {
+        <button type="button" class="ghost end" on.click={hear(said)}>
+          <Icon name={icons.message_circle}/>
+          "Let the pretend speaker answer"
+        </button>
+      }
+    </div>
+    <div class="row marks">
+      <label><input type="checkbox" checked={edit @entry.is_unsure}/> "Unsure"</label>
+      <label><input type="checkbox" checked={edit @entry.is_private}/> "Private"</label>
+      <input class="note" aria-label="Note" placeholder="Add a note" value={edit @entry.note}/>
+    </div>
+    <div class="row">
+      <button class="primary">"Save answer"</button>
+      <button type="button" on.click={skip_question()}>"Skip for today"</button>
+      <button type="button" on.click={@is_declining = true}>"Speaker declines"</button>
+      <small class="muted end wide-only">
+        <kbd>"Shift"</kbd> " " <kbd>"Enter"</kbd> " saves as unsure"
+      </small>
+    </div>
+  </form>
+  if @is_declining {
+    <Decline
+      cell={prompt.cell}
+      is_marked_private={@entry.is_private}
+      on.reply={on.reply(value)}
+      on.close={@is_declining = false}
+    />
+  }
+}
+
+view Decline(cell: Cell, is_marked_private: Bool, on.reply: Reply, on.close) {
+  var is_private = is_marked_private
+
+  <dialog.Dialog aria-label="What does the speaker decline?" on.close={on.close()}>
+    <div class="stack">
+      <h2>"What does the speaker decline?"</h2>
+      <p class="muted">"It will never be asked again in this notebook. That can’t be undone."</p>
+      <label><input type="checkbox" checked={edit @is_private}/> "Keep it private too"</label>
+      <div class="row">
+        <button on.click={on.reply(:declined(:form(cell), @is_private))}>"Only this form"</button>
+        <button on.click={on.reply(:declined(:verb(cell.verb), @is_private))}>
+          "Every form of ‘{cell.verb}’"
+        </button>
+        <button class="ghost end" autofocus on.click={on.close()}>"Cancel"</button>
+      </div>
+    </div>
+  </dialog.Dialog>
+}
