@@ -7,6 +7,9 @@
   --font-size: 15px;
   --font-heading: "Charis SIL", Charter, "Iowan Old Style", "Noto Serif", Georgia, "Liberation Serif", serif;
   --background: light-dark(#fbf7f0, #191513);
+  --secondary: light-dark(#efe6d8, #322a26);
+  --muted: light-dark(#f3ece0, #28211e);
+  --border: light-dark(#e6dccc, #372f2a);
   --dye-0: light-dark(#b23a48, #e0707c);
   --dye-1: light-dark(#dd9f26, #e8b652);
   --dye-2: light-dark(#2f5d8a, #76a6d6);
@@ -33,6 +36,10 @@ body::before {
     var(--dye-3) 0 84px, var(--dye-0) 0 100px, var(--dye-5) 0 108px
   );
 }
+
+/* Every screen spaces its parts with gaps. */
+h1, h2, h3, p { margin: 0 }
+h2 { font-family: var(--font-heading); font-size: 1.35rem }
 
 .eyebrow { font-size: 0.85rem; font-weight: 600; letter-spacing: 0.04em; color: var(--primary-text) }
 

@@ -154,3 +154,16 @@ test "the example has a pretend speaker, and its letters go in at the caret" {
   tab.click("Let the pretend speaker answer")
   expect ["puri", "taki", "llamkʼa", "rima", "musqu"].any(it => tab.value("Answer").starts_with(it))
 }
+
+test "the previous answer can be made private, or be asked again even after the last question" {
+  tab = in_session(["walk"])
+  expect not tab.is_visible("Keep private")
+  asked = answer_the_rest(tab)
+  tab.click("Keep private")
+  record = saved(tab).record
+  expect record.private == [:form(record.answers[5].cell)]
+
+  tab.click("Ask again later")
+  again = answer_the_rest(tab)
+  expect again.size == 4 and again.find(asked[5]) == 3
+}

@@ -21,6 +21,9 @@ header button { justify-self: end }
 .stage { align-self: center; width: min(100%, 46rem); margin-inline: auto }
 .notice { display: flex; flex-wrap: wrap; align-items: center; gap: 0.25rem 0.6rem; margin-bottom: 1.5rem }
 
+.afterthoughts { --gap: 0.5rem 1.25rem; margin-top: 2rem; padding-top: 1rem; border-top: 1px solid var(--border); font-size: 0.9rem }
+.closing + .afterthoughts { justify-content: center }
+
 .closing { --gap: 1.25rem; text-align: center }
 .closing h1 { font-size: clamp(1.8rem, 4vw, 2.6rem); outline: none }
 .closing .row { justify-content: center }

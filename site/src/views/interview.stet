@@ -3,6 +3,7 @@ import icons { Icon }
 import locale
 import widgets/dialog
 import ../library
+import ../rules/cell { Cell }
 import ../rules/example
 import ../rules/notebook { Notebook, Occasion, Reply }
 import ../rules/record { Prompt }
@@ -36,6 +37,25 @@ pub view Interview(id: Str, notebook: Notebook, session: Session) {
 
   fn extend() { step((it, occasion) => it.extend(occasion)) }
   fn end() { library.change(id, it => it.end()) }
+
+  // A doubt can give a session that had run out of questions one more to ask.
+  fn doubt(position: Int, is_unsure: Bool) {
+    step((it, occasion) => {
+      it.set_unsure(position, is_unsure)
+      it.advance(occasion)
+    })
+
+    return_to_answer()
+  }
+
+  fn set_private(cell: Cell, is_private: Bool) {
+    library.change(id, it => it.set_private(:form(cell), is_private))
+    return_to_answer()
+  }
+
+  fn return_to_answer() {
+    if notebook.record.prompt is not none { Window.focus("answer") }
+  }
 
   action end_early() {
     skip if running
@@ -72,12 +92,47 @@ pub view Interview(id: Str, notebook: Notebook, session: Session) {
       } else {
         <Closing phase={@phase} on.extend={extend()} on.end={end()}/>
       }
+      if notebook.record.answers.last() is some(last) and @answered > 0 {
+        <Afterthoughts
+          is_unsure={last.is_unsure}
+          is_private={notebook.record.is_private(last.cell)}
+          is_verb_private={notebook.record.is_private_verb(last.cell.verb)}
+          on.unsure={doubt(notebook.record.answers.size - 1, value)}
+          on.private={set_private(last.cell, value)}
+        />
+      }
     </div>
     <footer>
       <Weave plan={notebook.plan} survey={@survey}/>
       <p class="tally">"{@answered.with_noun("answer", "answers")} this session"</p>
     </footer>
   </main>
+}
+
+// For a speaker who thinks again just after answering. It doesn't say what the answer was.
+view Afterthoughts(
+  is_unsure: Bool,
+  is_private: Bool,
+  is_verb_private: Bool,
+  on.unsure: Bool,
+  on.private: Bool,
+) {
+  <div class="row afterthoughts" role="group" aria-label="The previous answer">
+    <span class="muted">"The previous answer:"</span>
+    <label>
+      <input type="checkbox" checked={is_unsure} on.change={on.unsure(checked)}/>
+      "Ask again later"
+    </label>
+    <label>
+      <input
+        type="checkbox"
+        checked={is_private}
+        disabled={is_verb_private}
+        on.change={on.private(checked)}
+      />
+      "Keep private"
+    </label>
+  </div>
 }
 
 view Timer(session: Session, now: Moment) {
@@ -97,8 +152,9 @@ view TimeNotice(phase: Phase, on.extend) {
   <div role="status">
     if phase != :working {
       <p class="notice">
-        <Icon name={icons.sunset}/>
         <span>
+          <Icon name={icons.sunset}/>
+          " "
           if phase == :over {
             "The agreed time is up. This is the last question."
           } else {
