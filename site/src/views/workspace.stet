@@ -1,12 +1,19 @@
 // A notebook between sessions.
+import router
+import widgets/tabs
 import ../rules/notebook { Notebook }
 import ./overview { Overview }
 import ./weave { Weave }
 
+table Section | label: Str {
+  sessions    | "Sessions"
+}
+
 pub view Workspace(id: Str, notebook: Notebook) {
   live survey = notebook.survey()
+  live section = Section.from_name(router.query("view") else "") else :sessions
 
-  <title>{notebook.cover.title()}</title>
+  <title>"{@section.label} · {notebook.cover.title()}"</title>
   <main class="workspace">
     <header class="masthead">
       <div>
@@ -15,6 +22,19 @@ pub view Workspace(id: Str, notebook: Notebook) {
       </div>
       <Weave plan={notebook.plan} survey={@survey}/>
     </header>
-    <Overview id={id} notebook={notebook} survey={@survey}/>
+    <tabs.Tabs
+      id="sections"
+      aria-label="Parts of the notebook"
+      items={Section.all}
+      selected={@section}
+      on.select={router.replace("?notebook={id}&view={value.name}")}
+    >
+      view label(section) { {section.label} }
+    </tabs.Tabs>
+    <tabs.Panel id="sections">
+      match @section {
+        :sessions => <Overview id={id} notebook={notebook} survey={@survey}/>
+      }
+    </tabs.Panel>
   </main>
 }

@@ -1,0 +1,49 @@
+import test_tabs { css }
+import ./rules/notebook { Notebook }
+import ./rules/samples { at, me, notebook_with, said, she, you }
+import ./steps { answer_the_rest, begin, open_notebook }
+
+with test_tabs
+
+fn partly_done() -> Notebook {
+  var notebook = notebook_with(
+    ["walk", "die"],
+    [
+      said(at("walk"), "purini"),
+      said(at("walk", you), "purinki"),
+      said(at("walk", she), "purin"),
+      said(at("walk", you), "purinkim"),
+    ],
+  )
+  notebook.decline(:verb("die"))
+  notebook
+}
+
+test "the totals, the list and the history follow the answers" {
+  tab = open_notebook(partly_done())
+  expect tab.texts(css(".stats dd")) == ["2", "1", "3", "6"]
+  expect tab.texts(css(".next-question small"))
+    == ["walk, 2SG, present", "walk, 1SG, past", "walk, 2SG, past", "walk, 3SG, past"]
+  expect tab.texts(css(".reason"))[..2] == ["Two answers differ", "Not yet answered"]
+  expect not tab.screen().contains("puri")
+
+  begin(tab)
+  _ = answer_the_rest(tab)
+  tab.click("Finish the session")
+  expect tab.texts(css(".history small"))[1] == "3 new forms, 1 recheck"
+  expect tab.texts(css(".history small"))[0].starts_with("3 new forms")
+  expect tab.texts(css(".stats dd")) == ["6", "0", "0", "6"]
+  expect tab.is_visible("Nothing is left to ask.") and not tab.is_visible("Begin the session")
+}
+
+test "a session needs a sensible length" {
+  tab = open_notebook(partly_done())
+  for minutes in ["", "0", "481", "soon"] {
+    tab.type("Minutes", minutes)
+    tab.click("Begin the session")
+    expect not tab.is_visible("Answer")
+  }
+
+  begin(tab, 45)
+  expect tab.texts(css("[role=timer]")) == ["45 min left"] and tab.is_visible("Answer")
+}
