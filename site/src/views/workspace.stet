@@ -3,10 +3,12 @@ import router
 import widgets/tabs
 import ../rules/notebook { Notebook }
 import ./overview { Overview }
+import ./tables { Tables }
 import ./weave { Weave }
 
 table Section | label: Str {
   sessions    | "Sessions"
+  tables      | "Tables"
 }
 
 pub view Workspace(id: Str, notebook: Notebook) {
@@ -34,6 +36,7 @@ pub view Workspace(id: Str, notebook: Notebook) {
     <tabs.Panel id="sections">
       match @section {
         :sessions => <Overview id={id} notebook={notebook} survey={@survey}/>
+        :tables => <Tables id={id} notebook={notebook} survey={@survey}/>
       }
     </tabs.Panel>
   </main>
