@@ -1,0 +1,92 @@
+// Everything that's known about one form, and what can be marked on it between sessions.
+import widgets/dialog
+import ../library
+import ../rules/cell { Cell, Scope }
+import ../rules/notebook { Notebook }
+import ../rules/pattern { Departure }
+import ../rules/record { Answer }
+import ../rules/survey { Finding }
+
+pub action ask_to_decline(id: Text, scope: Scope) {
+  skip if running
+
+  title = match scope {
+    :form(cell) => "Never ask for {cell.label()} again?"
+    :verb(meaning) => "Never ask about ‘{meaning}’ again?"
+  }
+
+  detail = "This can’t be undone. Any answers so far are kept."
+  if await dialog.confirm(title, detail: detail, accept: "Never ask again", is_destructive: true) {
+    library.change(id, it => it.decline(scope))
+  }
+}
+
+pub view Details(id: Str, notebook: Notebook, cell: Cell, finding: Finding, on.close) {
+  live record = notebook.record
+
+  <dialog.Dialog aria-label={cell.label()} on.close={on.close()}>
+    <div class="stack details">
+      <hgroup>
+        <h2>{cell.label()}</h2>
+        <p class="standing">
+          "{finding.standing.label()}."
+          if finding.departure is some(how) { " " <Hint departure={how}/> }
+        </p>
+      </hgroup>
+      for position, answer in @record.answers key position {
+        if answer.cell != cell { continue }
+        <Given id={id} position={position} answer={answer}/>
+      }
+      <label>
+        <input
+          type="checkbox"
+          checked={@record.is_private(cell)}
+          disabled={@record.is_private_verb(cell.verb)}
+          on.change={library.change(id, it => it.set_private(:form(cell), checked))}
+        />
+        "Keep this form out of exports"
+      </label>
+      <div class="row">
+        if finding.standing != :declined {
+          <button on.click={ask_to_decline(id, :form(cell))}>"Speaker declines"</button>
+        }
+        <button class="primary end" autofocus on.click={on.close()}>"Done"</button>
+      </div>
+    </div>
+  </dialog.Dialog>
+}
+
+view Hint(departure: Departure) {
+  match departure {
+    :expected(form) => {
+      "The other verbs would suggest " <span class="form">{form}</span> "."
+    }
+    :other_stem => "It looks unlike the rest of this verb."
+  }
+}
+
+view Given(id: Str, position: Int, answer: Answer) {
+  <article class="given" class.slip={answer.is_slip} aria-label="The answer {answer.form}">
+    <p class="form" dir="auto">{answer.form}</p>
+    if not answer.note.is_blank() { <p>{answer.note}</p> }
+    <small class="muted">"Session {answer.session}: {answer.question}"</small>
+    <div class="row">
+      <label>
+        <input
+          type="checkbox"
+          checked={answer.is_unsure}
+          on.change={library.change(id, it => it.set_unsure(position, checked))}
+        />
+        "Unsure"
+      </label>
+      <label>
+        <input
+          type="checkbox"
+          checked={answer.is_slip}
+          on.change={library.change(id, it => it.set_slip(position, checked))}
+        />
+        "My typing slip"
+      </label>
+    </div>
+  </article>
+}
