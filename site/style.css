@@ -51,3 +51,17 @@ h2 { font-family: var(--font-heading); font-size: 1.35rem }
 .masthead h1 { margin-top: 0.4rem; font-size: 2.1rem; overflow-wrap: anywhere }
 .back { color: var(--muted-foreground); text-decoration: none }
 .back:hover { text-decoration: underline }
+
+/* The plan's editor, whose lists are drawn by several files. */
+.plan { display: grid; grid-template-columns: repeat(auto-fit, minmax(min(100%, 24rem), 1fr)); gap: 1.5rem; align-items: start }
+.plan > .stack { --gap: 1.5rem; min-width: 0 }
+.plan .card { --gap: 1rem }
+.plan .list li { align-items: center; gap: 0.5rem; padding-block: 0.4rem }
+.plan .list li > div { flex: 1; overflow-wrap: anywhere }
+.persons strong { flex: 0 0 5.5rem; font-size: 0.8rem; letter-spacing: 0.03em; overflow-wrap: anywhere }
+.persons input { flex: 1; min-width: 0 }
+.adder { --gap: 0.5rem }
+.adder input { flex: 1 1 12rem; width: auto }
+.adder select { flex: 1 1 6rem; width: auto }
+dialog.wordings { width: 50rem; max-width: calc(100vw - 2rem) }
+.wordings input { min-width: 7rem }

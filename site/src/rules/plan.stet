@@ -48,14 +48,18 @@ pub fn Verb.wording(self, tense: Str, subject: Subject?) -> Text? {
 }
 
 pub fn Verb.words_for(self, tense: Str, subject: Subject?) -> Text {
-  @wording(tense, subject) else @wording(tense, none) else @meaning
+  words = @wording(tense, subject) else @wording(tense, none) else @meaning
+  unicode.trim(words)
 }
 
-// Blank words go back to the more general wording.
-pub fn Verb.set_wording(edit self, tense: Str, subject: Subject?, words: Str) {
-  @wordings.retain(it => it.tense != tense or it.subject != subject)
-  trimmed = unicode.trim(words)
-  if not trimmed.is_empty() { @wordings.push(Wording { tense, subject, words: trimmed }) }
+// Blank words go back to the more general wording. Others aren't trimmed until they're used, since
+// this is called at each key.
+pub fn Plan.set_wording(edit self, meaning: Str, tense: Str, subject: Subject?, words: Str) {
+  for edit verb in @verbs {
+    if verb.meaning != meaning { continue }
+    verb.wordings.retain(it => it.tense != tense or it.subject != subject)
+    if not unicode.trim(words).is_empty() { verb.wordings.push(Wording { tense, subject, words }) }
+  }
 }
 
 pub fn Plan.add_verb(edit self, meaning: Str) {

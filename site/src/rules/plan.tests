@@ -8,14 +8,14 @@ test "a plan has a cell for each verb, tense and subject" {
 
 test "a question uses the closest wording that there is" {
   var plan = plan_of(["walk"])
-  plan.verbs[0].set_wording("past", none, " walked ")
-  plan.verbs[0].set_wording("present", she, "walks")
+  plan.set_wording("walk", "past", none, " walked ")
+  plan.set_wording("walk", "present", she, "walks")
   expect plan.questions(at("walk")) == ["Now I walk", "Today I walk"]
   expect plan.questions(at("walk", she)) == ["Now she walks", "Today she walks"]
   expect plan.questions(at("walk", she, "past")) == ["Once she walked"]
   expect plan.questions(at("fly")).is_empty()
 
-  plan.verbs[0].set_wording("past", none, " ")
+  plan.set_wording("walk", "past", none, " ")
   expect plan.questions(at("walk", she, "past")) == ["Once she walk"]
 }
 

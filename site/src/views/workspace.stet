@@ -3,12 +3,14 @@ import router
 import widgets/tabs
 import ../rules/notebook { Notebook }
 import ./overview { Overview }
+import ./plan_editor { PlanEditor }
 import ./tables { Tables }
 import ./weave { Weave }
 
 table Section | label: Str {
   sessions    | "Sessions"
   tables      | "Tables"
+  plan        | "Plan"
 }
 
 pub view Workspace(id: Str, notebook: Notebook) {
@@ -37,6 +39,7 @@ pub view Workspace(id: Str, notebook: Notebook) {
       match @section {
         :sessions => <Overview id={id} notebook={notebook} survey={@survey}/>
         :tables => <Tables id={id} notebook={notebook} survey={@survey}/>
+        :plan => <PlanEditor id={id} notebook={notebook}/>
       }
     </tabs.Panel>
   </main>

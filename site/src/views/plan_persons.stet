@@ -1,0 +1,64 @@
+// The rows of each table.
+import widgets/toasts
+import ../library
+import ../rules/cell { Number, Person, Subject }
+import ../rules/notebook { Notebook }
+import ./plan_parts { Problem, RemoveButton }
+
+pub view Persons(id: Str, notebook: Notebook) {
+  fn reword(subject: Subject, words: Str) {
+    library.change(id, it => it.plan.set_pronoun_words(subject, words)) catch refusal {
+      toasts.show(refusal.reason)
+    }
+  }
+
+  <section class="card stack">
+    <hgroup><h2>"Persons"</h2><p>"Each has the words for a template’s \{person} slot."</p></hgroup>
+    <ul class="list persons">
+      for pronoun in notebook.plan.pronouns key pronoun.subject {
+        gloss = pronoun.subject.gloss()
+        <li>
+          <strong>{gloss}</strong>
+          <input
+            aria-label="Words for {gloss}"
+            value={pronoun.words}
+            on.change={reword(pronoun.subject, value)}
+          />
+          <RemoveButton id={id} notebook={notebook} part={:subject(pronoun.subject)} name={gloss}/>
+        </li>
+      }
+    </ul>
+    <NewPerson id={id}/>
+  </section>
+}
+
+view NewPerson(id: Str) {
+  var person = Person.first
+  var number = Number.singular
+  var kind = ""
+  var words = ""
+  var problem: Text? = none
+
+  fn add() {
+    (subject, typed) = (Subject { person: @person, number: @number, kind: @kind.trim() }, @words)
+    library.change(id, it => it.plan.add_pronoun(subject, typed)) catch refusal {
+      @problem = refusal.reason
+      return
+    }
+
+    (@kind, @words, @problem) = ("", "", none)
+  }
+
+  <form class="row adder" autocomplete="off" on.submit={add()}>
+    <select aria-label="Person" value={edit @person}>
+      for choice in Person.all { <option value={choice.name}>{choice.label}</option> }
+    </select>
+    <select aria-label="Number" value={edit @number}>
+      for choice in Number.all { <option value={choice.name}>{choice.name}</option> }
+    </select>
+    <input aria-label="Kind" placeholder="Kind, if any: incl, fem…" value={edit @kind}/>
+    <input aria-label="Words" placeholder="Words, such as we two" value={edit @words}/>
+    <button>"Add person"</button>
+  </form>
+  <Problem reason={@problem}/>
+}
