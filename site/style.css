@@ -64,4 +64,10 @@ h2 { font-family: var(--font-heading); font-size: 1.35rem }
 .adder input { flex: 1 1 12rem; width: auto }
 .adder select { flex: 1 1 6rem; width: auto }
 dialog.wordings { width: 50rem; max-width: calc(100vw - 2rem) }
-.wordings input { min-width: 7rem }
+.wordings input { width: 9.5rem }
+.wordings input:not(:placeholder-shown) { font-weight: 600; background: var(--muted) }
+.plan .list small { white-space: normal }
+.erase { color: var(--primary-text) }
+dialog.tense-dialog { width: 38rem; max-width: calc(100vw - 2rem) }
+.preview { margin: 0; padding: 0.75rem 1rem; list-style: none; border-radius: var(--radius); background: var(--muted); font: 1.1rem/1.5 var(--font-heading) }
+.preview:empty { display: none }

@@ -1,6 +1,6 @@
-import test_tabs { BrowserTab, css }
+import test_tabs { BrowserTab, css, open_tab }
 import ./rules/samples { at, notebook_with, said }
-import ./steps { open_notebook, saved }
+import ./steps { begin, open_notebook, saved }
 
 with test_tabs
 
@@ -66,4 +66,56 @@ test "only what hasn't been asked about can be removed" {
   tab.click("Remove")
   expect size(tab) == "1 verb × 2 persons × 2 tenses = 4 forms"
   expect saved(tab).record.answers.size == 1
+}
+
+test "a template is previewed, and isn't saved until it has both slots" {
+  tab = open_plan()
+  tab.click("Questions for past")
+  tab.type("Templates", `Long ago {person} walked`)
+  tab.click("Save")
+  expect tab.is_visible(`“Long ago {person} walked” needs {verb} in it.`)
+  tab.type("Templates", `Long ago {person} did {verb}`)
+  expect tab.texts(css(".preview li")) == ["Long ago I did walk"]
+  tab.click("Save")
+
+  tab.click("Questions for past")
+  tab.type("Templates", `Never mind {person} {verb}`)
+  tab.click("Cancel")
+  questions = listed_questions(tab)
+  expect questions.contains("Long ago she did walk") and not questions.contains("Never mind")
+}
+
+test "a plan can be made from nothing, in another language" {
+  tab = open_tab("/")
+  tab.click("Start a notebook")
+  tab.type("Language", "Aymara")
+  tab.click("Begin with Quechua’s persons and tenses, and four verbs")
+  tab.click("Create")
+  expect size(tab) == "0 verbs × 0 persons × 0 tenses = 0 forms"
+
+  tab.type("New meaning", "cantar")
+  tab.click("Add verb")
+  tab.type("Words", "yo")
+  tab.click("Add person")
+  tab.click("Add tense")
+  tab.type("Name", "futuro")
+  tab.type("Templates", `¿Cómo se dice «{person} voy a {verb}»?`)
+  tab.click("Save")
+  tab.type("Letters at hand", "ä  ï")
+  tab.click("On to the interview →")
+  begin(tab)
+  expect tab.texts(css("h1")) == ["¿Cómo se dice «yo voy a cantar»?"]
+  expect tab.texts(css(".letter")) == ["ä", "ï"]
+}
+
+test "a notebook keeps its language if that's blanked, and is erased only after a yes" {
+  tab = open_plan()
+  tab.type("Language", " ")
+  tab.type("Speaker", "Rosa Q.")
+  tab.click("Erase this notebook")
+  tab.click("Cancel")
+  expect tab.texts(css("h1")) == ["Quechua with Rosa Q."]
+  tab.click("Erase this notebook")
+  tab.click("Erase it")
+  expect tab.is_visible("Start a notebook") and tab.stored_file("notebooks/test") is none
 }

@@ -1,18 +1,29 @@
 // Where the researcher says what to ask, and how.
 import ../rules/notebook { Notebook }
+import ./plan_cover { CoverForm }
 import ./plan_persons { Persons }
+import ./plan_tenses { Tenses }
 import ./plan_verbs { Verbs }
 
 pub view PlanEditor(id: Str, notebook: Notebook) {
   live plan = notebook.plan
 
   <div class="stack">
-    <p class="muted plan-size">
-      "{@plan.verbs.size.with_noun("verb", "verbs")} × {@plan.pronouns.size.with_noun("person", "persons")} × {@plan.tenses.size.with_noun("tense", "tenses")} = {@plan.cells().size.with_noun("form", "forms")}. Changes are saved as you make them."
-    </p>
+    <div class="row">
+      <p class="muted plan-size">
+        "{@plan.verbs.size.with_noun("verb", "verbs")} × {@plan.pronouns.size.with_noun("person", "persons")} × {@plan.tenses.size.with_noun("tense", "tenses")} = {@plan.cells().size.with_noun("form", "forms")}. Changes are saved as you make them."
+      </p>
+      <a class="button primary end" href="?notebook={id}&view=sessions">"On to the interview →"</a>
+    </div>
     <div class="plan">
-      <div class="stack"><Verbs id={id} notebook={notebook}/></div>
-      <div class="stack"><Persons id={id} notebook={notebook}/></div>
+      <div class="stack">
+        <Verbs id={id} notebook={notebook}/>
+        <Tenses id={id} notebook={notebook}/>
+      </div>
+      <div class="stack">
+        <Persons id={id} notebook={notebook}/>
+        <CoverForm id={id} cover={notebook.cover}/>
+      </div>
     </div>
   </div>
 }

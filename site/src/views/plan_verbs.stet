@@ -32,7 +32,7 @@ pub view Verbs(id: Str, notebook: Notebook) {
         <li>
           <div>
             <strong>{verb.meaning}</strong>
-            <small>{verb.wordings.map(it => it.words).join(", ")}</small>
+            <small>{wording_summary(verb)}</small>
           </div>
           <button
             class="small"
@@ -59,6 +59,11 @@ pub view Verbs(id: Str, notebook: Notebook) {
   if notebook.plan.verbs.first_where(it => it.meaning == @rewording) is some(verb) {
     <Wordings id={id} plan={notebook.plan} verb={verb} on.close={@rewording = none}/>
   }
+}
+
+fn wording_summary(verb: Verb) -> Text {
+  if verb.wordings.is_empty() { return "Reads “{verb.meaning}” in every question." }
+  verb.wordings.map(it => it.words).join(", ")
 }
 
 data Row { label: Text, position: Int? }
