@@ -7,7 +7,7 @@
   --font-size: 15px;
   --font-heading: "Charis SIL", Charter, "Iowan Old Style", "Noto Serif", Georgia, "Liberation Serif", serif;
   --background: light-dark(#fbf7f0, #191513);
-  --secondary: light-dark(#efe6d8, #322a26);
+  --secondary: light-dark(#f2eadd, #322a26);
   --muted: light-dark(#f3ece0, #28211e);
   --border: light-dark(#e6dccc, #372f2a);
   --dye-0: light-dark(#b23a48, #e0707c);
@@ -71,3 +71,9 @@ dialog.wordings { width: 50rem; max-width: calc(100vw - 2rem) }
 dialog.tense-dialog { width: 38rem; max-width: calc(100vw - 2rem) }
 .preview { margin: 0; padding: 0.75rem 1rem; list-style: none; border-radius: var(--radius); background: var(--muted); font: 1.1rem/1.5 var(--font-heading) }
 .preview:empty { display: none }
+
+/* A printout of the screen would be an export with private forms in it. */
+@media print {
+  body > * { display: none !important }
+  body::before { content: "To print, download the tables under Export. They leave out what’s private."; height: auto; background: none }
+}

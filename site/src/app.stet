@@ -4,10 +4,16 @@ import router
 import site
 import widgets/dialog
 import widgets/toasts
+import ./downloads
 import ./library
 import ./views/home { Home }
 import ./views/interview { Interview }
 import ./views/workspace { Workspace }
+
+// Every file is written by `download`, which is only ever given the copy with nothing private in
+// it.
+claim never uses Files.download except [downloads.download]
+claim never uses Clipboard
 
 const config = site.Config { base: "./" }
 

@@ -1,8 +1,12 @@
 // The first screen: what the page is for, and the notebooks on this device.
+import browser
 import icons { Icon }
 import router
+import uploads
 import widgets/dialog
+import widgets/toasts
 import ../library
+import ../rules/exports
 import ../rules/notebook { Cover, Notebook }
 import ../rules/plan { Plan }
 import ../rules/starter
@@ -14,6 +18,19 @@ pub view Home(is_notebook_missing: Bool) {
   fn open_example() {
     library.add_example()
     router.push("?notebook={library.example_id}")
+  }
+
+  // The file always becomes a new notebook, so an old copy can't undo what was declined since.
+  action open_file(file: File) {
+    queue if running
+
+    text = await Files.read_text(file) else ""
+    notebook = exports.read_notebook(text) catch refusal {
+      toasts.show(refusal.reason, kind: :error)
+      return
+    }
+
+    router.push("?notebook={library.add(notebook)}")
   }
 
   <title>"Language Interview Guide"</title>
@@ -32,6 +49,14 @@ pub view Home(is_notebook_missing: Bool) {
             "Start a notebook"
           </button>
           <button on.click={open_example()}>"Try the Quechua example"</button>
+          <uploads.FileButton
+            class="ghost"
+            accept=".json"
+            multiple={false}
+            on.files={for file in value { open_file(file) }}
+          >
+            "Open a notebook file"
+          </uploads.FileButton>
         </div>
       </div>
       <Specimen/>

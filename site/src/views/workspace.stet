@@ -2,6 +2,7 @@
 import router
 import widgets/tabs
 import ../rules/notebook { Notebook }
+import ./export { Export }
 import ./overview { Overview }
 import ./plan_editor { PlanEditor }
 import ./tables { Tables }
@@ -11,6 +12,7 @@ table Section | label: Str {
   sessions    | "Sessions"
   tables      | "Tables"
   plan        | "Plan"
+  export      | "Export"
 }
 
 pub view Workspace(id: Str, notebook: Notebook) {
@@ -40,6 +42,7 @@ pub view Workspace(id: Str, notebook: Notebook) {
         :sessions => <Overview id={id} notebook={notebook} survey={@survey}/>
         :tables => <Tables id={id} notebook={notebook} survey={@survey}/>
         :plan => <PlanEditor id={id} notebook={notebook}/>
+        :export => <Export notebook={notebook}/>
       }
     </tabs.Panel>
   </main>

@@ -1,0 +1,74 @@
+import test_tabs { BrowserTab, css, open_tab }
+import ./rules/exports { Format }
+import ./rules/samples { at, notebook_with, said }
+import ./steps { answer, answer_the_rest, asking, begin, open_notebook }
+
+with test_tabs
+
+fn download_all(tab: BrowserTab) -> Text {
+  tab.click("Export")
+  for format in Format.all { tab.click("Download {format.title}") }
+  tab.downloads().map(file => file.text()).join("\n")
+}
+
+fn open_file(tab: BrowserTab, bytes: [u8]) {
+  tab.add_file("chosen.json", "application/json", bytes)
+  tab.type(css("input[type=file]"), "chosen.json")
+}
+
+test "an answer that was marked private is in no file, and nor is its recheck" {
+  tab = open_notebook(notebook_with(["walk"], []))
+  begin(tab)
+  secret = asking(tab)
+  tab.click("Private")
+  tab.click("Unsure")
+  tab.type("Note", "hush-note")
+  answer(tab, "hush-one")
+  while asking(tab) is some(form) {
+    answer(tab, if form == secret { "hush-two" } else { "open-word" })
+  }
+
+  tab.click("Finish the session")
+  tab.click("Tables")
+  expect tab.count(css(".entry"), showing: "hush-two") == 1
+
+  files = download_all(tab)
+  expect tab.downloads().map(file => file.name) == [
+    "quechua-tables.html", "quechua-next-session.txt", "quechua-answers.csv",
+    "quechua-notebook.json",
+  ]
+  expect files.contains("open-word") and files.contains("Rosa") and not files.contains("hush")
+  expect tab.texts(css(".left-out li")) == ["The form {(secret else "").replace(" · ", ", ")}"]
+}
+
+test "a private verb and a private name are in no file" {
+  tab = open_tab("/")
+  tab.click("Try the Quechua example")
+  tab.click("Plan")
+  tab.click("Keep the speaker’s name private")
+  files = download_all(tab)
+  expect tab.texts(css(".left-out li")) == ["The speaker’s name", "Everything about ‘dream’"]
+  expect files.contains("takirani") and files.contains("takirqani")
+  for secret in ["dream", "musqu", "Rosa"] { expect not files.contains(secret) }
+}
+
+test "a notebook file opens on another device, where what was declined still isn't asked" {
+  var notebook = notebook_with(["walk", "die"], [said(at("walk"), "walk · 1SG · present")])
+  notebook.decline(:verb("die"))
+  tab = open_notebook(notebook, "export")
+  tab.click("Download Notebook file")
+
+  phone = open_tab("/", browser: "phone")
+  open_file(phone, tab.downloads()[0].body)
+  expect phone.texts(css(".stats dd")) == ["1", "0", "5", "6"]
+  begin(phone)
+  asked = answer_the_rest(phone)
+  expect asked.size == 5 and asked.all(form => form.starts_with("walk"))
+}
+
+test "a file that isn't a notebook is turned down" {
+  tab = open_tab("/")
+  open_file(tab, [255, 0, 1])
+  expect tab.is_visible("That isn’t a notebook file from this page.")
+  expect tab.count(css(".shelf li")) == 0
+}

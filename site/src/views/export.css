@@ -1,0 +1,9 @@
+.export { display: grid; grid-template-columns: minmax(0, 1fr) 21rem; gap: 2.5rem; align-items: start }
+.formats li { align-items: center; gap: 1rem; padding-block: 1rem }
+.formats li > div { flex: 1 }
+.formats p { white-space: normal }
+.left-out { margin: 0; padding-inline-start: 1.2rem }
+
+@media (width < 50rem) {
+  .export { grid-template-columns: minmax(0, 1fr) }
+}

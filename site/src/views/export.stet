@@ -1,0 +1,57 @@
+// The files to take away, and what will be left out of them.
+import icons { Icon }
+import ../downloads
+import ../rules/exports { Format }
+import ../rules/notebook { Notebook }
+import ../rules/sharing { Shared }
+
+pub view Export(notebook: Notebook) {
+  <div class="export">
+    <ul class="list formats">
+      for format in Format.all {
+        <li>
+          <div><h2>{format.title}</h2><p class="muted">{format.purpose}</p></div>
+          <button
+            aria-label="Download {format.title}"
+            on.click={downloads.download(Shared(notebook), format)}
+          >
+            <Icon name={icons.download}/>
+            "Download"
+          </button>
+        </li>
+      }
+    </ul>
+    <LeftOut things={left_out(notebook)}/>
+  </div>
+}
+
+fn left_out(notebook: Notebook) -> List<Text> {
+  var things = List<Text>()
+  if notebook.cover.is_speaker_private { things.push("The speaker’s name") }
+  for scope in notebook.record.private {
+    things.push(match scope {
+      :form(cell) => "The form {cell.label()}"
+      :verb(meaning) => "Everything about ‘{meaning}’"
+    })
+  }
+
+  things
+}
+
+view LeftOut(things: List<Text>) {
+  <aside class="card stack">
+    <h2><Icon name={icons.lock}/> " Left out of every file"</h2>
+    if things.is_empty() {
+      <p class="muted">
+        "Nothing is marked private. You can mark a form or a verb under Tables, and the speaker’s name under Plan."
+      </p>
+    } else {
+      <ul class="left-out">
+        for position, thing in things key position { <li>{thing}</li> }
+      </ul>
+      <p class="muted">
+        "That goes for the notebook file too, so this browser has the only copy of these."
+      </p>
+    }
+  </aside>
+}
