@@ -80,5 +80,8 @@ pub fn read_notebook(text: Str) -> Notebook {
   var notebook = json.try_decode<Notebook>(text) else fail refusal
   if not notebook.plan.is_sound() { fail refusal }
   notebook.end()
+
+  // The file doesn't say which of its withheld forms were declined, so none of them is asked.
+  for scope in copy notebook.record.private { notebook.decline(scope) }
   notebook
 }

@@ -82,11 +82,14 @@ fn with_secrets(secret: Str, note: Str, is_unsure: Bool) -> Shared {
   notebook.set_private(:form(at(verb, she)), true)
   notebook.set_private(:verb(verb), true)
   notebook.decline(:form(at(verb, you)))
+  if is_unsure { notebook.decline(:form(at("walk", you))) }
   Shared(notebook)
 }
 
-test "a notebook file opens again with its answers and its refusals" {
-  expect read_notebook(contents(Shared(sample()), :notebook)) == sample()
+test "a notebook file opens again with its answers and its refusals, and asks nothing withheld" {
+  var expected = sample()
+  expected.decline(:form(at("walk", me, "past")))
+  expect read_notebook(contents(Shared(sample()), :notebook)) == expected
 }
 
 test "any other file is refused" {

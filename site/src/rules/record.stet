@@ -159,18 +159,25 @@ pub fn Record.last_question(self, cell: Cell) -> Text? {
 pub fn Record.public_part(self) -> Record {
   claim result.answers == @answers.filter(answer => not @is_private(answer.cell))
   claim result.prompt is none
-  claim every scope in result.declined { not @private.has(:verb(scope.verb_name())) }
+  claim every scope in result.declined {
+    not @private.has(scope) and not @private.has(:verb(scope.verb_name()))
+  }
+
   claim every scope in result.private {
     @private.has(scope) and not @private.has(:verb(scope.verb_name()))
   }
 
   claim every scope in @declined {
-    result.declined.has(scope) or @private.has(:verb(scope.verb_name()))
+    result.declined.has(scope)
+      or result.private.has(scope)
+      or @private.has(:verb(scope.verb_name()))
   }
 
   Record {
     answers: @answers.filter(answer => not @is_private(answer.cell)),
-    declined: @declined.filter(scope => not @is_private_verb(scope.verb_name())),
+    declined: @declined.filter(
+      scope => not @private.has(scope) and not @is_private_verb(scope.verb_name())
+    ),
     private: @private.filter(scope => not @is_private_verb(scope.verb_name())),
   }
 }

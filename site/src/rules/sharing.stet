@@ -18,6 +18,7 @@ pub fn Shared.new(notebook: Notebook) -> Shared {
     not private.has(:verb(scope.verb_name()))
   }
 
+  claim every scope in result.notebook.record.declined { not private.has(scope) }
   claim if notebook.cover.is_speaker_private { result.notebook.cover.speaker == "" }
   claim result.notebook.record.prompt is none and result.notebook.current is none
 

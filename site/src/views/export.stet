@@ -50,7 +50,7 @@ view LeftOut(things: List<Text>) {
         for position, thing in things key position { <li>{thing}</li> }
       </ul>
       <p class="muted">
-        "That goes for the notebook file too, so this browser has the only copy of these."
+        "That goes for the notebook file too, so this browser has the only copy of these. A notebook that’s opened from the file won’t ask for them."
       </p>
     }
   </aside>
