@@ -15,7 +15,8 @@ import ./views/workspace { Workspace }
 claim never uses Files.download except [downloads.download]
 claim never uses Clipboard
 
-const config = site.Config { base: "./" }
+// Fieldwork often has no network, so the page keeps a copy of itself.
+const config = site.Config { base: "./", offline: site.Offline { files: ["icon.svg"] } }
 
 view Page() {
   live id = router.query("notebook") else ""

@@ -31,3 +31,31 @@ test "the example's progress is counted and drawn, and opening it twice makes on
 test "a link to a notebook that isn't here says so" {
   expect open_tab("/?notebook=gone").is_visible("That notebook isn’t in this browser.")
 }
+
+test "every screen fits a phone" {
+  set_time_limit(120s)
+  tab = open_tab("/")
+  tab.resize(360, 740)
+  for step in [
+    "Try the Quechua example",
+    "Tables",
+    "Plan",
+    "Export",
+    "Sessions",
+    "Begin the session",
+  ] {
+    expect not tab.overflows_horizontally(css("html"))
+    tab.click(step)
+  }
+
+  expect not tab.overflows_horizontally(css("html"))
+}
+
+test "pressing things at random never breaks the page" {
+  set_time_limit(120s)
+  first = each("Tables", "Plan", "Begin the session")
+  tab = open_tab("/")
+  tab.click("Try the Quechua example")
+  tab.click(first)
+  tab.run_random_steps(80)
+}
