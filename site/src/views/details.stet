@@ -37,6 +37,9 @@ pub view Details(id: Str, notebook: Notebook, cell: Cell, finding: Finding, on.c
         if answer.cell != cell { continue }
         <Given id={id} position={position} answer={answer}/>
       }
+      if finding.standing.is_settled() {
+        <small class="muted">"To have it asked again, mark its latest answer as unsure."</small>
+      }
       <label>
         <input
           type="checkbox"

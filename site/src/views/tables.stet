@@ -99,7 +99,13 @@ view Paradigm(notebook: Notebook, survey: Survey, verb: Str, on.open: Cell) {
     notebook.record.answers.filter(it => it.cell.verb == verb and not it.is_slip).map(it => it.form)
   )
 
-  <data_table.Table table={@table} label="Forms of {verb}" cards={false} class="paradigm">
+  <data_table.Table
+    table={@table}
+    label="Forms of {verb}"
+    cards={false}
+    class="paradigm pin-first"
+    style.--columns={@columns.size}
+  >
     view cell(row, field) {
       if field.strip_prefix("tense ") is some(tense) {
         cell = Cell { verb, subject: row.subject, tense }
@@ -113,7 +119,7 @@ view Paradigm(notebook: Notebook, survey: Survey, verb: Str, on.open: Cell) {
       } else {
         <span class="gloss">{row.gloss}</span>
         " "
-        <span class="muted">{row.words}</span>
+        <span class="muted wide-only">{row.words}</span>
       }
     }
   </data_table.Table>
