@@ -44,6 +44,8 @@ pub fn Scope.verb_name(self) -> Text {
 
 // Whether any of the scopes takes in this cell.
 pub fn Cell.is_within(self, scopes: [Scope]) -> Bool {
+  claim result == any scope in scopes { scope == :form(self) or scope == :verb(@verb) }
+
   scopes.has(:form(self)) or scopes.has(:verb(@verb))
 }
 

@@ -102,6 +102,12 @@ pub fn Notebook.reply(edit self, seen: Prompt, reply: Reply, occasion: Occasion)
     @record.declined.has(scope)
   }
 
+  claim if old @record.prompt == seen and reply is :answered(entry) and entry.is_private {
+    @record.is_private(seen.cell)
+  }
+
+  claim every scope in old @record.private { @record.private.has(scope) }
+
   if @record.prompt != seen { return }
   match reply {
     :answered(entry) => @record.answer(entry, @sessions.size)

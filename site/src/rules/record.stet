@@ -31,7 +31,9 @@ pub type Record {
   pub readonly prompt: Prompt? = none,
 }
   // The question on the screen is never one that was declined.
-  claim if @prompt is some(prompt) { not prompt.cell.is_within(@declined) }
+  claim if @prompt is some(prompt) {
+    not @declined.has(:form(prompt.cell)) and not @declined.has(:verb(prompt.cell.verb))
+  }
   // Nor is it for the same form as any of the last three answers.
   claim if @prompt is some(prompt) {
     every i in 0..@answers.size { @answers[i].cell != prompt.cell or @answers.size - i > 3 }

@@ -24,7 +24,9 @@ pub fn Shared.new(notebook: Notebook) -> Shared {
 
   // Every other answer does, unchanged.
   claim every answer in notebook.record.answers {
-    answer.cell.is_within(private) or result.notebook.record.answers.has(answer)
+    private.has(:form(answer.cell))
+      or private.has(:verb(answer.cell.verb))
+      or result.notebook.record.answers.has(answer)
   }
 
   Shared { notebook: notebook.public_part() }
