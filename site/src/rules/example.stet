@@ -49,7 +49,11 @@ pub fn practice_reply(notebook: Notebook, cell: Cell) -> Entry? {
       form: regular,
       is_unsure: true,
     }
-    "walk, 1PL.INCL, future" => Entry { form: "purisun", note: "Also means “let’s walk”." }
+    "walk, 1PL.INCL, future" if is_first_time => Entry {
+      form: "purisun",
+      note: "Also “let’s walk”.",
+    }
+    "walk, 1PL.INCL, future" => Entry { form: "purisun" }
     else => Entry { form: regular }
   }
 }

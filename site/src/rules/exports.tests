@@ -31,10 +31,10 @@ test "the tables put each form in its place, and escape it" {
   expect page.contains("From 1 session with Rosa.")
   expect page.contains("<td></td><th>present</th><th>past</th>")
   expect page.contains(
-    "I</small></th><td><i>purini</i><small></small></td><td><small>Withheld</small>"
+    "I</small></th><td><i>purini</i><br><small></small></td><td><small>Withheld</small>"
   )
   expect page.contains(
-    "<i>purirqanki </i><i>Puriranki</i><small>Marked as unsure</small></td></tr>"
+    "<i>purirqanki </i><br><i>Puriranki</i><br><small>Marked as unsure</small></td></tr>"
   )
   expect page.contains("<small>Not yet answered</small></td><td><small>Declined</small></td></tr>")
   expect page.contains("said &lt;softly&gt;, twice") and not page.contains("pruin")

@@ -5,7 +5,6 @@
   table { width: 100%; table-layout: fixed; border-collapse: collapse; border-block: 2px solid }
   th, td { padding: .3rem .5rem; border-top: 1px solid #ddd5ca; text-align: start; vertical-align: baseline }
   i { white-space: pre-wrap; overflow-wrap: anywhere }
-  td i { display: block }
   small { font: 12px system-ui, sans-serif; color: #6d635a }
   ol small { display: block; margin-bottom: .4rem }
 </style>

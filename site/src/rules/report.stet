@@ -56,7 +56,7 @@ fn verb_table(notebook: Notebook, survey: Survey, verb: Str) -> Html {
 fn table_cell(record: Record, cell: Cell, finding: Finding) -> Html {
   if record.is_private(cell) { return "<td><small>Withheld</small></td>" }
   var forms = List<Html>()
-  for form in record.forms(cell) { forms.push("<i>{form}</i>") }
+  for form in record.forms(cell) { forms.push("<i>{form}</i><br>") }
   remark = if finding.standing == :recorded { "" } else { finding.standing.label() }
   "<td>{forms}<small>{remark}</small></td>"
 }
