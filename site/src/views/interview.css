@@ -9,7 +9,11 @@
 }
 
 /* The light turns to evening as the session winds down. */
-.phase-winding_down, .phase-over { background: color-mix(in oklab, var(--dye-1) 15%, var(--background)); --time: var(--dye-5) }
+.phase-winding_down, .phase-over {
+  background: color-mix(in oklab, var(--dye-1) 15%, var(--background));
+  --secondary: color-mix(in oklab, var(--dye-1) 32%, var(--background));
+  --time: var(--dye-5);
+}
 
 header { display: grid; grid-template-columns: 1fr auto 1fr; align-items: center; gap: 0.5rem 1rem; min-height: 2.5rem }
 header button { justify-self: end }
