@@ -1,5 +1,5 @@
 import test_tabs { BrowserTab, css, open_tab, wait }
-import ./rules/samples { notebook_with }
+import ./rules/samples { at, notebook_with, said, she }
 import ./steps { answer, answer_the_rest, asking, begin, open_notebook, saved }
 
 with test_tabs
@@ -166,4 +166,34 @@ test "the previous answer can be made private, or be asked again even after the 
   tab.click("Ask again later")
   again = answer_the_rest(tab)
   expect again.size == 4 and again.find(asked[5]) == 3
+}
+
+test "the tally, the weave and the time bar show how far this session has come" {
+  tab = open_notebook(notebook_with(["walk", "sing"], [said(at("sing", she), "takin")]))
+  begin(tab, 20)
+  expect tab.texts(css(".tally")) == ["0 answers this session"]
+  expect not tab.is_visible("Keep private")
+  expect tab.count(css(".woven")) == 1
+  expect tab.count(css(".patch:nth-child(2) > :first-child > .woven:nth-child(3)")) == 1
+  wait(5m + 1s)
+  expect (tab.attribute(css(".track div"), "style") else "").contains("25%")
+}
+
+test "a question that's ticked as private stays so when it's declined" {
+  tab = in_session()
+  tab.click("Private")
+  tab.click("Speaker declines")
+  tab.click("Only this form")
+  record = saved(tab).record
+  expect record.private.size == 1 and record.private == record.declined
+}
+
+test "the browser asks before a reload only if an answer is half typed" {
+  tab = in_session()
+  answer(tab, "purini")
+  tab.reload()
+  expect tab.browser_messages().is_empty()
+  tab.type("Answer", "taki")
+  tab.reload()
+  expect tab.browser_messages() == ["Leave site?"]
 }

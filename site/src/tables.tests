@@ -94,3 +94,8 @@ test "declining between sessions asks first, and keeps the answers" {
   tab.click("Never ask again")
   expect entries(tab)[3] == "Declined"
 }
+
+test "the beginning that a verb's own forms share is set apart" {
+  tab = open_notebook(collected(), "tables")
+  expect tab.texts(css(".shared")).filter(it => not it.is_empty()) == ["puri", "puri", "puri"]
+}

@@ -144,3 +144,21 @@ test "what has been declined can't be taken out of the plan" {
   notebook.remove(:tense("past"))
   expect notebook.plan.cells().size == 6
 }
+
+test "a recheck tends to come among the new forms, neither at once nor at the end" {
+  var gaps = List<Int>()
+  for seed in 0..21 {
+    var notebook = begun(["a", "b", "c", "d", "e", "f", "g"], seed)
+    first = copy (notebook.record.prompt else panic("a session begins with a question")).cell
+    heard = interview(edit notebook, u16(seed), (cell, times) => Entry {
+      form: regular(cell),
+      is_unsure: cell == first and times == 0,
+    })
+
+    expect heard.size == 43
+    gaps.push(heard.find_last_where(it => it.cell == first) else 0)
+  }
+
+  gaps.sort()
+  expect gaps[0] > 7 and gaps[10] < 20
+}
