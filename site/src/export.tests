@@ -1,7 +1,7 @@
 import test_tabs { BrowserTab, css, open_tab }
 import ./rules/exports { Format }
 import ./rules/samples { at, notebook_with, said }
-import ./steps { answer, answer_the_rest, asking, begin, open_notebook }
+import ./steps { answer, answer_the_rest, asking, begin, open_notebook, saved }
 
 with test_tabs
 
@@ -71,4 +71,36 @@ test "a file that isn't a notebook is turned down" {
   open_file(tab, [255, 0, 1])
   expect tab.is_visible("That isn’t a notebook file from this page.")
   expect tab.count(css(".shelf li")) == 0
+}
+
+test "a question that's ticked as private stays so, however it's left and comes back" {
+  leaving = each("skip", "end", "reload")
+  tab = open_notebook(notebook_with(["walk"], []))
+  begin(tab)
+  secret = asking(tab)
+  tab.click("Private")
+  match leaving {
+    "skip" => {
+      tab.click("Skip for today")
+      _ = answer_the_rest(tab)
+      tab.click("Finish the session")
+      begin(tab)
+    }
+    "end" => {
+      tab.click("End session")
+      tab.click("End it")
+      begin(tab)
+    }
+    else => tab.reload()
+  }
+
+  while asking(tab) is some(form) {
+    expect tab.is_checked("Private") == (form == secret)
+    answer(tab, if form == secret { "hush" } else { form })
+  }
+
+  tab.click("Finish the session")
+  expect saved(tab).record.answers.any(it => it.form == "hush")
+  files = download_all(tab)
+  expect files.contains("walk · ") and not files.contains("hush")
 }

@@ -197,3 +197,21 @@ test "the browser asks before a reload only if an answer is half typed" {
   tab.reload()
   expect tab.browser_messages() == ["Leave site?"]
 }
+
+test "a private mark can be taken back at once, but not when its question returns" {
+  tab = in_session(["walk"])
+  secret = asking(tab)
+  tab.click("Private")
+  tab.click("Private")
+  expect saved(tab).record.private.is_empty()
+
+  tab.click("Private")
+  tab.click("Unsure")
+  answer(tab, "hush")
+  while asking(tab) is some(form) and form != secret {
+    expect tab.is_enabled("Private")
+    answer(tab, form)
+  }
+
+  expect tab.is_checked("Private") and tab.is_disabled("Private")
+}

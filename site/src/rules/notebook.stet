@@ -102,8 +102,8 @@ pub fn Notebook.reply(edit self, seen: Prompt, reply: Reply, occasion: Occasion)
     @record.declined.has(scope)
   }
 
-  claim if old @record.prompt == seen and reply is :answered(entry) and entry.is_private {
-    @record.is_private(seen.cell)
+  claim if old @record.prompt == seen and reply is :declined(scope, true) {
+    @record.private.has(scope)
   }
 
   claim every scope in old @record.private { @record.private.has(scope) }
@@ -137,6 +137,8 @@ pub fn Notebook.end(edit self) {
 pub fn Notebook.decline(edit self, scope: Scope) { @record.decline(scope) }
 
 pub fn Notebook.set_private(edit self, scope: Scope, is_private: Bool) {
+  claim @record.private.has(scope) == is_private
+
   @record.set_private(scope, is_private)
 }
 

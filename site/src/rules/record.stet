@@ -9,7 +9,7 @@ pub const recheck_gap = 3
 pub data Prompt { cell: Cell, question: Text }
 
 // What the researcher enters for a prompt.
-pub data Entry { form: Text, note: Text = "", is_unsure: Bool = false, is_private: Bool = false }
+pub data Entry { form: Text, note: Text = "", is_unsure: Bool = false }
 
 pub data Answer {
   cell: Cell,
@@ -86,7 +86,6 @@ pub fn Record.answer(edit self, entry: Entry, session: Int) {
     @answers.size == old @answers.size + 1
       and @answers[@answers.size - 1].form == entry.form
       and @answers[@answers.size - 1].cell == prompt.cell
-      and (@is_private(prompt.cell) or not entry.is_private)
   } else {
     identical(self, old self)
   }
@@ -94,7 +93,6 @@ pub fn Record.answer(edit self, entry: Entry, session: Int) {
   claim every scope in old @private { @private.has(scope) }
 
   Prompt { cell, question } = @prompt.take() else return
-  if entry.is_private { @set_private(:form(cell), true) }
   @answers.push(Answer {
     cell,
     question,

@@ -48,7 +48,8 @@ test "declining a verb covers all of its forms, and takes its question away" {
 
 test "a form stays private when its recheck isn't marked" {
   var record = Record()
-  put(edit record, at("dream"), Entry { form: "musquni", is_private: true })
+  record.set_private(:form(at("dream")), true)
+  put(edit record, at("dream"), Entry { form: "musquni" })
   put_others(edit record)
   put(edit record, at("dream"), Entry { form: "musquni" })
   expect record.is_private(at("dream")) and not record.is_private(at("dream", you))

@@ -79,6 +79,7 @@ pub view Interview(id: Str, notebook: Notebook, session: Session) {
         <Question
           key={prompt.cell}
           prompt={prompt}
+          is_private={notebook.record.is_private(prompt.cell)}
           letters={notebook.cover.letters}
           practice={
             if id == library.example_id {
@@ -87,6 +88,7 @@ pub view Interview(id: Str, notebook: Notebook, session: Session) {
               none
             }
           }
+          on.private={set_private(prompt.cell, value)}
           on.reply={send(prompt, value)}
         />
       } else {

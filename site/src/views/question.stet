@@ -9,8 +9,18 @@ import ../rules/cell { Cell }
 import ../rules/notebook { Reply }
 import ../rules/record { Entry, Prompt }
 
-// `practice` is what the example's pretend speaker would say.
-pub view Question(prompt: Prompt, letters: Str, practice: Entry?, on.reply: Reply) {
+// `practice` is what the example's pretend speaker would say. A private mark is saved as it's
+// ticked, and not with the answer, since the question may be left without one.
+pub view Question(
+  prompt: Prompt,
+  is_private: Bool,
+  letters: Str,
+  practice: Entry?,
+  on.private: Bool,
+  on.reply: Reply,
+) {
+  // A mark that came with the question may cover earlier answers, so it can't be lifted here.
+  var came_private = is_private
   var entry = Entry { form: "" }
   var is_missing = false
   var is_declining = false
@@ -53,7 +63,7 @@ pub view Question(prompt: Prompt, letters: Str, practice: Entry?, on.reply: Repl
   }
 
   fn hear(said: Entry) {
-    @entry = Entry { ..said, is_private: @entry.is_private }
+    @entry = said
     Window.focus("answer")
   }
 
@@ -96,7 +106,15 @@ pub view Question(prompt: Prompt, letters: Str, practice: Entry?, on.reply: Repl
     </div>
     <div class="row marks">
       <label><input type="checkbox" checked={edit @entry.is_unsure}/> "Unsure"</label>
-      <label><input type="checkbox" checked={edit @entry.is_private}/> "Private"</label>
+      <label>
+        <input
+          type="checkbox"
+          checked={is_private}
+          disabled={is_private and @came_private}
+          on.change={on.private(checked)}
+        />
+        "Private"
+      </label>
       <input class="note" aria-label="Note" placeholder="Add a note" value={edit @entry.note}/>
     </div>
     <div class="row">
@@ -111,7 +129,7 @@ pub view Question(prompt: Prompt, letters: Str, practice: Entry?, on.reply: Repl
   if @is_declining {
     <Decline
       cell={prompt.cell}
-      is_marked_private={@entry.is_private}
+      is_marked_private={is_private}
       on.reply={on.reply(value)}
       on.close={@is_declining = false}
     />
