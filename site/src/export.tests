@@ -104,3 +104,39 @@ test "a question that's ticked as private stays so, however it's left and comes 
   files = download_all(tab)
   expect files.contains("walk · ") and not files.contains("hush")
 }
+
+test "a printout of any screen shows nothing private, and nor does the title above it" {
+  set_time_limit(120s)
+  var notebook = notebook_with(["walk", "taboo"], [said(at("walk"), "hush", note: "hush-note")])
+  notebook.set_private(:form(at("walk")), true)
+  notebook.set_private(:verb("taboo"), true)
+  notebook.cover.is_speaker_private = true
+  tab = open_notebook(notebook, "tables")
+  expect_unprinted(tab, "hush")
+  tab.click(css(".entry", showing: "hush"))
+  expect_unprinted(tab, "hush-note")
+  tab.click("Done")
+  tab.click("Speaker declines taboo")
+  expect_unprinted(tab, "Never ask about ‘taboo’")
+  tab.click("Cancel")
+  tab.click("Export")
+  expect_unprinted(tab, "taboo")
+  tab.click("Plan")
+  tab.click("Remove taboo")
+  expect_unprinted(tab, "“taboo” has answers")
+  tab.click("Sessions")
+  begin(tab)
+  tab.type("Answer", "hush")
+  expect_unprinted(tab, "hush")
+  tab.visit("/")
+  expect_unprinted(tab, "Rosa")
+}
+
+// A browser prints the page's title at the top of each sheet.
+fn expect_unprinted(tab: BrowserTab, secret: Str) {
+  expect tab.screen().contains(secret)
+  tab.set_printing(true)
+  expect tab.texts(css("body *")).is_empty() and not tab.screen().contains(secret)
+  expect not tab.title().contains("Rosa")
+  tab.set_printing(false)
+}

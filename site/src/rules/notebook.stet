@@ -21,6 +21,10 @@ pub fn Cover.title(self) -> Text {
   if @speaker.is_empty() { @language } else { "{@language} with {@speaker}" }
 }
 
+pub fn Cover.public_part(self) -> Cover {
+  Cover { ..self, speaker: if @is_speaker_private { "" } else { @speaker } }
+}
+
 pub type Reply = answered(Entry) | skipped | declined(scope: Scope, is_private: Bool)
 
 // The time and the chance that a step depends on, which the page passes in.
@@ -186,7 +190,7 @@ pub fn Notebook.remove(edit self, part: Part) {
 pub fn Notebook.public_part(self) -> Notebook {
   verbs = @plan.verbs.filter(verb => not @record.is_private_verb(verb.meaning))
   Notebook {
-    cover: Cover { ..@cover, speaker: if @cover.is_speaker_private { "" } else { @cover.speaker } },
+    cover: @cover.public_part(),
     plan: Plan { ..@plan, verbs },
     record: @record.public_part(),
     sessions: @sessions,

@@ -19,7 +19,8 @@ pub view Workspace(id: Str, notebook: Notebook) {
   live survey = notebook.survey()
   live section = Section.from_name(router.query("view") else "") else :sessions
 
-  <title>"{@section.label} · {notebook.cover.title()}"</title>
+  // A browser puts the title on each sheet that it prints.
+  <title>"{@section.label} · {notebook.cover.public_part().title()}"</title>
   <main class="workspace">
     <header class="masthead">
       <div>
