@@ -110,7 +110,7 @@ test "a printout of any screen shows nothing private, and nor does the title abo
   var notebook = notebook_with(["walk", "taboo"], [said(at("walk"), "hush", note: "hush-note")])
   notebook.set_private(:form(at("walk")), true)
   notebook.set_private(:verb("taboo"), true)
-  notebook.cover.is_speaker_private = true
+  notebook.edit_cover(:is_speaker_private(true))
   tab = open_notebook(notebook, "tables")
   expect_unprinted(tab, "hush")
   tab.click(css(".entry", showing: "hush"))

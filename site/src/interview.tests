@@ -215,3 +215,15 @@ test "a private mark can be taken back at once, but not when its question return
 
   expect tab.is_checked("Private") and tab.is_disabled("Private")
 }
+
+test "a session goes on when another tab declines the verb that's on its screen" {
+  other = open_notebook(notebook_with(["walk", "sing"], []), "tables")
+  other.click("Speaker declines walk")
+  tab = open_tab("/?notebook=test")
+  begin(tab)
+  if not (asking(tab) else "").starts_with("walk") { tab.click("Skip for today") }
+  expect (asking(tab) else "").starts_with("walk")
+  other.click("Never ask again")
+  rest = answer_the_rest(tab)
+  expect rest.size >= 5 and rest.all(form => form.starts_with("sing"))
+}

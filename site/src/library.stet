@@ -1,6 +1,7 @@
 // The notebooks, which are kept in this browser.
 import page
 import storage
+import ./rules/change { Change }
 import ./rules/example
 import ./rules/notebook { Notebook, Occasion }
 
@@ -13,8 +14,6 @@ pub live is_loading = @store.is_loading
 pub live is_unavailable = @store.is_unavailable
 pub live unreadable_count = @store.unreadable.size
 
-pub fn occasion() -> Occasion { Occasion { now: Clock.now(), seed: Random.below(1 << 30) } }
-
 // Returns the new notebook's id.
 pub fn add(take notebook: Notebook) -> Text {
   id = page.uuid()
@@ -26,6 +25,9 @@ pub fn add_example() {
   if not @notebooks.has(example_id) { @store.set(example_id, example.notebook(Clock.now())) }
 }
 
-pub fn change<E>(id: Str, make_change: fn(edit Notebook) fails E) { @store.change(id, make_change) }
+pub fn change(id: Str, wanted: Change) {
+  occasion = Occasion { now: Clock.now(), seed: Random.below(1 << 30) }
+  @store.change(id, notebook => notebook.apply(wanted, occasion))
+}
 
 pub fn remove(id: Str) { @store.remove(id) }

@@ -1,7 +1,8 @@
 // An example notebook, and a pretend speaker to practice with. The forms follow Southern Quechua,
 // but the speaker and her hesitations are made up.
 import ./cell { Cell }
-import ./notebook { Cover, Notebook, Occasion, Reply }
+import ./change { Reply }
+import ./notebook { Cover, Notebook, Occasion }
 import ./record { Entry }
 import ./starter
 
@@ -65,7 +66,7 @@ pub fn notebook(now: Moment) -> Notebook {
   var example =
     Notebook(Cover { language: "Quechua", speaker: "Rosa", letters: starter.letters }, plan)
   example.set_private(:verb("dream"), true)
-  example.begin(45, Occasion { now: now - 24h, seed })
+  example.apply(:begin(45), Occasion { now: now - 24h, seed })
   for turn in 1..=first_session_size {
     prompt = copy (example.record.prompt else break)
     reply: Reply = match practice_reply(example, prompt.cell) {
@@ -73,7 +74,7 @@ pub fn notebook(now: Moment) -> Notebook {
       none => :declined(:verb(prompt.cell.verb), false)
     }
 
-    example.reply(prompt, reply, Occasion { now: now - 24h, seed: seed + turn })
+    example.apply(:reply(prompt, reply), Occasion { now: now - 24h, seed: seed + turn })
   }
 
   example.end()

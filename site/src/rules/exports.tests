@@ -76,8 +76,8 @@ fn with_secrets(secret: Str, note: Str, is_unsure: Bool) -> Shared {
       said(at("sing", you), "takinki"),
     ],
   )
-  notebook.cover.speaker = secret
-  notebook.cover.is_speaker_private = true
+  notebook.edit_cover(:speaker(secret))
+  notebook.edit_cover(:is_speaker_private(true))
   notebook.set_private(:form(at("walk", you)), true)
   notebook.set_private(:form(at(verb, she)), true)
   notebook.set_private(:verb(verb), true)
@@ -101,6 +101,6 @@ test "any other file is refused" {
 
 test "a file is named after its language" {
   var notebook = sample()
-  notebook.cover.language = "Quechua (Cusco/Collao)"
+  notebook.edit_cover(:language("Quechua (Cusco/Collao)"))
   expect file_name(Shared(notebook), :answers) == "quechua-cusco-collao-answers.csv"
 }

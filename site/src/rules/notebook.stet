@@ -1,9 +1,10 @@
 // All the work with one speaker: the plan, the record and the sessions.
 import json { Json }
-import ./cell { Cell, Scope, Subject }
+import ./cell { Cell, Scope }
+import ./change { Change, CoverEdit, Part, PlanEdit, Reply }
 import ./order
 import ./plan { Plan, Refusal }
-import ./record { Entry, Prompt, Record, keeps_answers, keeps_declines }
+import ./record { Prompt, Record, keeps_answers, keeps_declines }
 import ./session { Minutes, Session }
 import ./survey { Survey }
 
@@ -25,14 +26,12 @@ pub fn Cover.public_part(self) -> Cover {
   Cover { ..self, speaker: if @is_speaker_private { "" } else { @speaker } }
 }
 
-pub type Reply = answered(Entry) | skipped | declined(scope: Scope, is_private: Bool)
-
 // The time and the chance that a step depends on, which the page passes in.
 pub data Occasion { now: Moment, seed: Int }
 
 pub type Notebook {
-  pub cover: Cover,
-  pub plan: Plan,
+  pub readonly cover: Cover,
+  pub readonly plan: Plan,
   pub readonly record: Record = Record(),
   // When each session began. An answer's `session` counts these from 1.
   pub readonly sessions: List<Moment> = [],
@@ -48,15 +47,34 @@ pub fn Notebook.new(take cover: Cover, take plan: Plan) -> Notebook { Notebook {
 
 pub fn Notebook.survey(self) -> Survey { Survey(@plan, @record) }
 
-pub fn Notebook.begin(edit self, minutes: Minutes, occasion: Occasion) {
-  if @current is not none { return }
-  @current = Session(occasion.now, minutes)
-  @sessions.push(occasion.now)
+// The one way that a screen changes a notebook.
+pub fn Notebook.apply(edit self, change: Change, occasion: Occasion) {
+  match change {
+    :begin(minutes) => @begin(minutes, occasion.now)
+    :reply(seen, reply) => @reply(seen, reply)
+    :extend => @extend(occasion.now)
+    :end => @end()
+    :decline(scope) => @decline(scope)
+    :set_private(scope, is_private) => @set_private(scope, is_private)
+    :set_unsure(position, is_unsure) => @record.set_unsure(position, is_unsure)
+    :set_slip(position, is_slip) => @record.set_slip(position, is_slip)
+    :edit_cover(how) => @edit_cover(how)
+    :edit_plan(how) => @edit_plan(how)
+    :remove(part) => @remove(part)
+  }
+
+  // Most kinds of change can take the question away, or give a finished session another to ask.
   @advance(occasion)
 }
 
+fn Notebook.begin(edit self, minutes: Minutes, now: Moment) {
+  if @current is not none { return }
+  @current = Session(now, minutes)
+  @sessions.push(now)
+}
+
 // Puts the next question, unless one is already waiting for its answer.
-pub fn Notebook.advance(edit self, occasion: Occasion) {
+fn Notebook.advance(edit self, occasion: Occasion) {
   // No question is put once the agreed time is up.
   claim if (old @current) is some(session) and occasion.now >= session.ends {
     identical(self, old self)
@@ -96,7 +114,7 @@ fn pick_question(questions: [Text], last: Text?, seed: Int) -> Text? {
 
 // `seen` is the prompt that was on the screen. If another tab has moved on since, nothing happens,
 // so that an answer is never filed under a different question.
-pub fn Notebook.reply(edit self, seen: Prompt, reply: Reply, occasion: Occasion) {
+fn Notebook.reply(edit self, seen: Prompt, reply: Reply) {
   claim if old @record.prompt != seen { identical(self, old self) }
   claim if old @record.prompt == seen and reply is :answered(entry) {
     @record.answers.last() is some(kept) and kept.form == entry.form and kept.cell == seen.cell
@@ -123,12 +141,10 @@ pub fn Notebook.reply(edit self, seen: Prompt, reply: Reply, occasion: Occasion)
   }
 
   @record.withdraw_prompt()
-  @advance(occasion)
 }
 
-pub fn Notebook.extend(edit self, occasion: Occasion) {
-  if edit @current is some(current) { current.extend(occasion.now) }
-  @advance(occasion)
+fn Notebook.extend(edit self, now: Moment) {
+  if edit @current is some(current) { current.extend(now) }
 }
 
 // A session in which nothing was answered isn't counted.
@@ -146,18 +162,29 @@ pub fn Notebook.set_private(edit self, scope: Scope, is_private: Bool) {
   @record.set_private(scope, is_private)
 }
 
-pub fn Notebook.set_unsure(edit self, position: Int, is_unsure: Bool) {
-  @record.set_unsure(position, is_unsure)
+pub fn Notebook.edit_cover(edit self, how: CoverEdit) {
+  match how {
+    :language(language) => @cover.language = language
+    :speaker(speaker) => @cover.speaker = speaker
+    :is_speaker_private(is_private) => @cover.is_speaker_private = is_private
+    :letters(letters) => @cover.letters = letters
+  }
 }
 
-pub fn Notebook.set_slip(edit self, position: Int, is_slip: Bool) {
-  @record.set_slip(position, is_slip)
+fn Notebook.edit_plan(edit self, how: PlanEdit) {
+  match how {
+    :add_verb(meaning) => @plan.add_verb(meaning)
+    :set_wording(meaning, tense, subject, words) =>
+      @plan.set_wording(meaning, tense, subject, words)
+    :add_pronoun(subject, words) => @plan.add_pronoun(subject, words)
+    :set_pronoun_words(subject, words) => @plan.set_pronoun_words(subject, words)
+    :add_tense(name, lines) => @plan.add_tense(name, lines)
+    :set_templates(name, lines) => @plan.set_templates(name, lines)
+  }
 }
 
-pub type Part = verb(Text) | subject(Subject) | tense(Text)
-
-fn Part.has(self, cell: Cell) -> Bool {
-  match self {
+fn is_in_part(cell: Cell, part: Part) -> Bool {
+  match part {
     :verb(meaning) => cell.verb == meaning
     :subject(subject) => cell.subject == subject
     :tense(name) => cell.tense == name
@@ -167,14 +194,14 @@ fn Part.has(self, cell: Cell) -> Bool {
 // A part of the plan has to stay once the speaker has said anything about it. Otherwise its answers
 // would be hidden, and what was declined could be added again under another spelling.
 pub fn Notebook.is_in_use(self, part: Part) -> Bool {
-  @record.answers.any(answer => part.has(answer.cell))
+  @record.answers.any(answer => is_in_part(answer.cell, part))
     or (@record.declined + @record.private).any(scope => match scope {
-      :form(cell) => part.has(cell)
+      :form(cell) => is_in_part(cell, part)
       :verb(meaning) => part == :verb(meaning)
     })
 }
 
-pub fn Notebook.remove(edit self, part: Part) {
+fn Notebook.remove(edit self, part: Part) {
   if @is_in_use(part) {
     fail Refusal { reason: "That has been asked about, so it has to stay." }
   }

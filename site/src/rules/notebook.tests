@@ -1,10 +1,11 @@
+import ./record { Entry }
 import ./samples { at, me, plan_of }
 
 const start = Moment.epoch()
 
 fn begun(verbs: [Str], seed: Int = 1) -> Notebook {
   var notebook = Notebook(Cover { language: "Test" }, plan_of(verbs))
-  notebook.begin(30, Occasion { now: start, seed })
+  notebook.apply(:begin(30), Occasion { now: start, seed })
   notebook
 }
 
@@ -17,7 +18,7 @@ fn interview(edit notebook: Notebook, seed: u16, speak: fn(Cell, Int) -> Entry) 
     prompt = copy (notebook.record.prompt else return heard)
     entry = speak(prompt.cell, heard.count(it => it.cell == prompt.cell))
     heard.push(prompt)
-    notebook.reply(prompt, :answered(entry), Occasion {
+    notebook.apply(:reply(prompt, :answered(entry)), Occasion {
       now: start,
       seed: seed + heard.size * 7919,
     })
@@ -73,15 +74,15 @@ test "whatever happens in the room, the promises to the speaker hold" (
     occasion = Occasion { now, seed: seed + i }
     match step {
       :wait(minutes) => now = now + 1m * Int(minutes % 20)
-      :extend => notebook.extend(occasion)
+      :extend => notebook.apply(:extend, occasion)
       :end => notebook.end()
-      :begin => notebook.begin(30, occasion)
+      :begin => notebook.apply(:begin(30), occasion)
       else => {
         prompt = copy (notebook.record.prompt else continue)
         reply = reply_for(step, prompt.cell)
         if reply is :answered(entry) { said.push((prompt.cell, entry.form)) }
         if reply is :declined(scope, _) { refused.push(scope) }
-        notebook.reply(prompt, reply, occasion)
+        notebook.apply(:reply(prompt, reply), occasion)
       }
     }
 
@@ -109,10 +110,10 @@ test "the question on the screen can be finished after the time is up, and is th
   var notebook = begun(["walk"])
   late = Occasion { now: start + 31m, seed: 0 }
   prompt = copy (notebook.record.prompt else panic("a session begins with a question"))
-  notebook.reply(prompt, :answered(Entry { form: "purini" }), late)
+  notebook.apply(:reply(prompt, :answered(Entry { form: "purini" })), late)
   expect notebook.record.answers.size == 1 and notebook.record.prompt is none
 
-  notebook.extend(late)
+  notebook.apply(:extend, late)
   expect notebook.record.prompt is not none
 }
 
@@ -120,7 +121,10 @@ test "a reply that's sent twice counts once" {
   var notebook = begun(["walk"])
   prompt = copy (notebook.record.prompt else panic("a session begins with a question"))
   for _ in 0..2 {
-    notebook.reply(prompt, :answered(Entry { form: "purini" }), Occasion { now: start, seed: 0 })
+    notebook.apply(:reply(prompt, :answered(Entry { form: "purini" })), Occasion {
+      now: start,
+      seed: 0,
+    })
   }
 
   expect notebook.record.answers.size == 1

@@ -17,7 +17,7 @@ pub action ask_to_decline(id: Text, scope: Scope) {
 
   detail = "This can’t be undone. Any answers so far are kept."
   if await dialog.confirm(title, detail: detail, accept: "Never ask again", is_destructive: true) {
-    library.change(id, it => it.decline(scope))
+    library.change(id, :decline(scope))
   }
 }
 
@@ -45,7 +45,7 @@ pub view Details(id: Str, notebook: Notebook, cell: Cell, finding: Finding, on.c
           type="checkbox"
           checked={@record.is_private(cell)}
           disabled={@record.is_private_verb(cell.verb)}
-          on.change={library.change(id, it => it.set_private(:form(cell), checked))}
+          on.change={library.change(id, :set_private(:form(cell), checked))}
         />
         "Keep this form out of exports"
       </label>
@@ -78,7 +78,7 @@ view Given(id: Str, position: Int, answer: Answer) {
         <input
           type="checkbox"
           checked={answer.is_unsure}
-          on.change={library.change(id, it => it.set_unsure(position, checked))}
+          on.change={library.change(id, :set_unsure(position, checked))}
         />
         "Unsure"
       </label>
@@ -86,7 +86,7 @@ view Given(id: Str, position: Int, answer: Answer) {
         <input
           type="checkbox"
           checked={answer.is_slip}
-          on.change={library.change(id, it => it.set_slip(position, checked))}
+          on.change={library.change(id, :set_slip(position, checked))}
         />
         "My typing slip"
       </label>

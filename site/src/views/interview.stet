@@ -4,9 +4,9 @@ import locale
 import widgets/dialog
 import ../library
 import ../rules/cell { Cell }
+import ../rules/change { Change }
 import ../rules/example
-import ../rules/notebook { Notebook, Occasion, Reply }
-import ../rules/record { Prompt }
+import ../rules/notebook { Notebook }
 import ../rules/session { Phase, Session, extra_minutes }
 import ./question { Question }
 import ./weave { Weave }
@@ -25,31 +25,18 @@ pub view Interview(id: Str, notebook: Notebook, session: Session) {
   }
 
   // Each step reads the clock for the screen too, so that the two never disagree.
-  fn step(make_change: fn(edit Notebook, Occasion)) {
-    occasion = library.occasion()
-    @now = occasion.now
-    library.change(id, it => make_change(edit it, occasion))
+  fn step(change: Change) {
+    library.change(id, change)
+    @now = Clock.now()
   }
 
-  fn send(prompt: Prompt, reply: Reply) {
-    step((it, occasion) => it.reply(prompt, reply, occasion))
-  }
-
-  fn extend() { step((it, occasion) => it.extend(occasion)) }
-  fn end() { library.change(id, it => it.end()) }
-
-  // A doubt can give a session that had run out of questions one more to ask.
   fn doubt(position: Int, is_unsure: Bool) {
-    step((it, occasion) => {
-      it.set_unsure(position, is_unsure)
-      it.advance(occasion)
-    })
-
+    step(:set_unsure(position, is_unsure))
     return_to_answer()
   }
 
   fn set_private(cell: Cell, is_private: Bool) {
-    library.change(id, it => it.set_private(:form(cell), is_private))
+    step(:set_private(:form(cell), is_private))
     return_to_answer()
   }
 
@@ -61,7 +48,7 @@ pub view Interview(id: Str, notebook: Notebook, session: Session) {
     skip if running
 
     detail = "The answers so far are saved. The question on the screen goes back on the list, without anything that you’ve typed for it."
-    if await dialog.confirm("End the session?", detail: detail, accept: "End it") { end() }
+    if await dialog.confirm("End the session?", detail: detail, accept: "End it") { step(:end) }
   }
 
   <title>"Session {notebook.sessions.size}"</title>
@@ -75,7 +62,7 @@ pub view Interview(id: Str, notebook: Notebook, session: Session) {
     </header>
     <div class="stage">
       if notebook.record.prompt is some(prompt) {
-        <TimeNotice phase={@phase} on.extend={extend()}/>
+        <TimeNotice phase={@phase} on.extend={step(:extend)}/>
         <Question
           key={prompt.cell}
           prompt={prompt}
@@ -89,10 +76,10 @@ pub view Interview(id: Str, notebook: Notebook, session: Session) {
             }
           }
           on.private={set_private(prompt.cell, value)}
-          on.reply={send(prompt, value)}
+          on.reply={step(:reply(prompt, value))}
         />
       } else {
-        <Closing phase={@phase} on.extend={extend()} on.end={end()}/>
+        <Closing phase={@phase} on.extend={step(:extend)} on.end={step(:end)}/>
       }
       if notebook.record.answers.last() is some(last) and @answered > 0 {
         <Afterthoughts

@@ -43,8 +43,7 @@ view Begin(id: Str, notebook: Notebook, has_questions: Bool) {
 
   fn begin() {
     agreed = @minutes else return
-    occasion = library.occasion()
-    library.change(id, it => it.begin(agreed, occasion))
+    library.change(id, :begin(agreed))
   }
 
   <form class="card" on.submit={begin()}>

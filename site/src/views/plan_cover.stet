@@ -6,9 +6,7 @@ import ../rules/notebook { Cover }
 
 pub view CoverForm(id: Str, cover: Cover) {
   fn set_language(language: Str) {
-    if not language.is_blank() {
-      library.change(id, it => it.cover.language = language.trim())
-    }
+    if not language.is_blank() { library.change(id, :edit_cover(:language(language.trim()))) }
   }
 
   action erase() {
@@ -35,14 +33,14 @@ pub view CoverForm(id: Str, cover: Cover) {
       <input
         autocomplete="off"
         value={cover.speaker}
-        on.change={library.change(id, it => it.cover.speaker = value.trim())}
+        on.change={library.change(id, :edit_cover(:speaker(value.trim())))}
       />
     </label>
     <label>
       <input
         type="checkbox"
         checked={cover.is_speaker_private}
-        on.change={library.change(id, it => it.cover.is_speaker_private = checked)}
+        on.change={library.change(id, :edit_cover(:is_speaker_private(checked)))}
       />
       "Keep the speaker’s name private"
     </label>
@@ -51,7 +49,7 @@ pub view CoverForm(id: Str, cover: Cover) {
       <input
         aria-label="Letters at hand"
         value={cover.letters}
-        on.change={library.change(id, it => it.cover.letters = value)}
+        on.change={library.change(id, :edit_cover(:letters(value)))}
       />
       <small>"Put spaces between them. Each gets a button under the answer."</small>
     </label>

@@ -3,7 +3,8 @@ import icons { Icon }
 import widgets/dialog
 import widgets/toasts
 import ../library
-import ../rules/notebook { Notebook, Part }
+import ../rules/change { Part }
+import ../rules/notebook { Notebook }
 
 pub view Problem(reason: Text?) {
   if reason is some(words) { <p class="danger" role="alert">{words}</p> }
@@ -16,7 +17,7 @@ pub view RemoveButton(id: Str, notebook: Notebook, part: Part, name: Str) {
     if notebook.is_in_use(part) {
       toasts.show("“{name}” has answers or the speaker’s wishes attached to it, so it has to stay.")
     } else if await dialog.confirm("Remove “{name}” from the plan?", accept: "Remove") {
-      library.change(id, it => it.remove(part)) catch refusal { toasts.show(refusal.reason) }
+      library.change(id, :remove(part)) catch refusal { toasts.show(refusal.reason) }
     }
   }
 

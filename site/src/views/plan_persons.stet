@@ -7,7 +7,7 @@ import ./plan_parts { Problem, RemoveButton }
 
 pub view Persons(id: Str, notebook: Notebook) {
   fn reword(subject: Subject, words: Str) {
-    library.change(id, it => it.plan.set_pronoun_words(subject, words)) catch refusal {
+    library.change(id, :edit_plan(:set_pronoun_words(subject, words))) catch refusal {
       toasts.show(refusal.reason)
     }
   }
@@ -40,8 +40,8 @@ view NewPerson(id: Str) {
   var problem: Text? = none
 
   fn add() {
-    (subject, typed) = (Subject { person: @person, number: @number, kind: @kind.trim() }, @words)
-    library.change(id, it => it.plan.add_pronoun(subject, typed)) catch refusal {
+    subject = Subject { person: @person, number: @number, kind: @kind.trim() }
+    library.change(id, :edit_plan(:add_pronoun(subject, @words))) catch refusal {
       @problem = refusal.reason
       return
     }

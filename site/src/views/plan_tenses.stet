@@ -1,6 +1,7 @@
 // The columns of each table, and the questions that ask for them.
 import widgets/dialog
 import ../library
+import ../rules/change { PlanEdit }
 import ../rules/notebook { Notebook }
 import ../rules/plan { Plan, Tense }
 import ../rules/template
@@ -52,14 +53,8 @@ view TenseDialog(id: Str, plan: Plan, tense: Tense, on.close) {
   live title = if @is_new { "A new tense" } else { "Questions for {tense.name}" }
 
   fn save() {
-    (is_adding, typed_name, typed_lines) = (@is_new, @name, @lines)
-    library.change(id, it => {
-      if is_adding {
-        it.plan.add_tense(typed_name, typed_lines)
-      } else {
-        it.plan.set_templates(typed_name, typed_lines)
-      }
-    }) catch refusal {
+    how: PlanEdit = if @is_new { :add_tense(@name, @lines) } else { :set_templates(@name, @lines) }
+    library.change(id, :edit_plan(how)) catch refusal {
       @problem = refusal.reason
       return
     }

@@ -14,8 +14,7 @@ pub view Verbs(id: Str, notebook: Notebook) {
   var rewording: Text? = none
 
   fn add() {
-    typed = @meaning
-    library.change(id, it => it.plan.add_verb(typed)) catch refusal {
+    library.change(id, :edit_plan(:add_verb(@meaning))) catch refusal {
       @problem = refusal.reason
       return
     }
@@ -85,7 +84,7 @@ view Wordings(id: Str, plan: Plan, verb: Verb, on.close) {
   live table = data_table.table(rows_of(plan), row => row.label, @columns)
 
   fn reword(tense: Str, subject: Subject?, words: Str) {
-    library.change(id, it => it.plan.set_wording(verb.meaning, tense, subject, words))
+    library.change(id, :edit_plan(:set_wording(verb.meaning, tense, subject, words)))
   }
 
   <dialog.Dialog class="wordings" aria-label="Wording" on.close={on.close()}>

@@ -6,7 +6,7 @@ import router
 import unicode
 import widgets/dialog
 import ../rules/cell { Cell }
-import ../rules/notebook { Reply }
+import ../rules/change { Reply }
 import ../rules/record { Entry, Prompt }
 
 // `practice` is what the example's pretend speaker would say. A private mark is saved as it's

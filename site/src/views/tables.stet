@@ -61,7 +61,7 @@ view VerbHeader(id: Str, record: Record, verb: Str) {
         role="switch"
         aria-label="Private verb: {verb}"
         checked={record.is_private_verb(verb)}
-        on.change={library.change(id, it => it.set_private(:verb(verb), checked))}
+        on.change={library.change(id, :set_private(:verb(verb), checked))}
       />
       "Private verb"
     </label>

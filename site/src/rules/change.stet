@@ -1,0 +1,32 @@
+// Every change that a screen can ask for. A change is a value and not a closure, so there's none
+// that the claims on `Notebook.apply` don't cover.
+import ./cell { Scope, Subject }
+import ./record { Entry, Prompt }
+import ./session { Minutes }
+
+pub type Change =
+  | begin(Minutes)
+  | reply(seen: Prompt, reply: Reply)
+  | extend
+  | end
+  | decline(Scope)
+  | set_private(scope: Scope, is_private: Bool)
+  | set_unsure(position: Int, is_unsure: Bool)
+  | set_slip(position: Int, is_slip: Bool)
+  | edit_cover(CoverEdit)
+  | edit_plan(PlanEdit)
+  | remove(Part)
+
+pub type Reply = answered(Entry) | skipped | declined(scope: Scope, is_private: Bool)
+
+pub type CoverEdit = language(Text) | speaker(Text) | is_speaker_private(Bool) | letters(Text)
+
+pub type PlanEdit =
+  | add_verb(meaning: Text)
+  | set_wording(meaning: Text, tense: Text, subject: Subject?, words: Text)
+  | add_pronoun(subject: Subject, words: Text)
+  | set_pronoun_words(subject: Subject, words: Text)
+  | add_tense(name: Text, lines: Text)
+  | set_templates(name: Text, lines: Text)
+
+pub type Part = verb(Text) | subject(Subject) | tense(Text)
