@@ -15,6 +15,9 @@ import ./views/workspace { Workspace }
 claim never uses Files.download except [downloads.download]
 claim never uses Clipboard
 
+// A notebook is erased only after a yes.
+claim before library.remove(_) { dialog.confirm returned true }
+
 // Fieldwork often has no network, so the page keeps a copy of itself.
 const config = site.Config { base: "./", offline: site.Offline { files: ["icon.svg"] } }
 

@@ -4,7 +4,7 @@ import ./cell { Cell, Scope }
 import ./change { Change, CoverEdit, Part, PlanEdit, Reply }
 import ./order
 import ./plan { Plan, Refusal }
-import ./record { Prompt, Record, keeps_answers, keeps_declines }
+import ./record { Prompt, Record, is_as_entered, keeps_answers, keeps_declines, keeps_marks }
 import ./session { Minutes, Session }
 import ./survey { Survey }
 
@@ -40,6 +40,8 @@ pub type Notebook {
   claim every method {
     keeps_answers(old @record, @record) and keeps_declines(old @record, @record)
   }
+  // `apply` claims which of its changes may lift a private mark.
+  claim every method except [apply, set_private] { keeps_marks(old @record, @record) }
 
 pub Notebook is Json
 
@@ -49,6 +51,70 @@ pub fn Notebook.survey(self) -> Survey { Survey(@plan, @record) }
 
 // The one way that a screen changes a notebook.
 pub fn Notebook.apply(edit self, change: Change, occasion: Occasion) {
+  spec was = old @record
+
+  // A private mark is lifted only by the change that names it.
+  claim every scope in was.private {
+    @record.private.has(scope) or change == :set_private(scope, false)
+  }
+
+  claim if old @cover.is_speaker_private {
+    @cover.is_speaker_private or change == :edit_cover(:is_speaker_private(false))
+  }
+
+  // A mark or a refusal is in the record as soon as it's made, and none is made unasked.
+  claim every scope: Scope {
+    if not was.private.has(scope) {
+      @record.private.has(scope)
+        == (change == :set_private(scope, true)
+          or (change is :reply(seen, reply)
+            and was.prompt == seen
+            and reply == :declined(scope, true)))
+    }
+  }
+
+  claim if change is :set_private(scope, is_private) { @record.private.has(scope) == is_private }
+  claim if change is :edit_cover(:is_speaker_private(is_private)) {
+    @cover.is_speaker_private == is_private
+  }
+
+  claim every scope: Scope {
+    if not was.declined.has(scope) {
+      @record.declined.has(scope)
+        == (change == :decline(scope)
+          or (change is :reply(seen, :declined(named, _))
+            and was.prompt == seen
+            and named == scope))
+    }
+  }
+
+  // The only answer that's ever added is the one that was entered for the question on the screen.
+  claim if change is :reply(seen, :answered(entry)) and was.prompt == seen {
+    @record.answers.size == was.answers.size + 1
+      and is_as_entered(@record.answers[was.answers.size], seen, entry, old @sessions.size)
+  } else {
+    @record.answers.size == was.answers.size
+  }
+
+  // An answer's flags change only when that's asked for.
+  claim every i, answer in was.answers {
+    @record.answers[i].is_unsure
+      == if change is :set_unsure(position, is_unsure) and position == i {
+        is_unsure
+      } else {
+        answer.is_unsure
+      }
+  }
+
+  claim every i, answer in was.answers {
+    @record.answers[i].is_slip
+      == if change is :set_slip(position, is_slip) and position == i {
+        is_slip
+      } else {
+        answer.is_slip
+      }
+  }
+
   match change {
     :begin(minutes) => @begin(minutes, occasion.now)
     :reply(seen, reply) => @reply(seen, reply)
@@ -127,8 +193,6 @@ fn Notebook.reply(edit self, seen: Prompt, reply: Reply) {
   claim if old @record.prompt == seen and reply is :declined(scope, true) {
     @record.private.has(scope)
   }
-
-  claim every scope in old @record.private { @record.private.has(scope) }
 
   if @record.prompt != seen { return }
   match reply {

@@ -41,19 +41,35 @@ pub type Record {
   claim every method {
     keeps_answers(old self, self) and keeps_declines(old self, self)
   }
+  claim every method except [set_private] { keeps_marks(old self, self) }
 
 pub Record is Json
 
-// No answer is ever removed, retyped or moved to another form.
+// No answer is ever removed or moved, and nothing in it changes but its two flags.
 pub spec fn keeps_answers(was: Record, now: Record) -> Bool {
   was.answers.size <= now.answers.size and every i in 0..was.answers.size {
-    now.answers[i].form == was.answers[i].form and now.answers[i].cell == was.answers[i].cell
+    now.answers[i] == Answer {
+      ..was.answers[i],
+      is_unsure: now.answers[i].is_unsure,
+      is_slip: now.answers[i].is_slip,
+    }
   }
+}
+
+pub spec fn is_as_entered(answer: Answer, prompt: Prompt, entry: Entry, session: Int) -> Bool {
+  (answer.cell, answer.question, answer.session) == (prompt.cell, prompt.question, session)
+    and (answer.form, answer.note, answer.is_unsure) == (entry.form, entry.note, entry.is_unsure)
+    and not answer.is_slip
 }
 
 // No refusal is ever forgotten.
 pub spec fn keeps_declines(was: Record, now: Record) -> Bool {
   every scope in was.declined { now.declined.has(scope) }
+}
+
+// No private mark is lifted.
+pub spec fn keeps_marks(was: Record, now: Record) -> Bool {
+  every scope in was.private { now.private.has(scope) }
 }
 
 pub fn Record.new() -> Record { Record {} }
@@ -84,13 +100,10 @@ pub fn Record.withdraw_prompt(edit self) { @prompt = none }
 pub fn Record.answer(edit self, entry: Entry, session: Int) {
   claim if (old @prompt) is some(prompt) {
     @answers.size == old @answers.size + 1
-      and @answers[@answers.size - 1].form == entry.form
-      and @answers[@answers.size - 1].cell == prompt.cell
+      and is_as_entered(@answers[@answers.size - 1], prompt, entry, session)
   } else {
     identical(self, old self)
   }
-
-  claim every scope in old @private { @private.has(scope) }
 
   Prompt { cell, question } = @prompt.take() else return
   @answers.push(Answer {
