@@ -76,12 +76,26 @@ fn yes_or_no(is_so: Bool) -> Text {
 
 // Reads a notebook file, which may have been changed by hand or be something else altogether.
 pub fn read_notebook(text: Str) -> Notebook {
+  claim if succeeds { result.plan.has_templates() }
+  claim if succeeds { result.current is none and result.record.prompt is none }
+  claim if succeeds {
+    every scope in result.record.private { result.record.declined.has(scope) }
+  }
+
   refusal = Refusal { reason: "That isn’t a notebook file from this page." }
   var notebook = json.try_decode<Notebook>(text) else fail refusal
   if not notebook.plan.is_sound() { fail refusal }
   notebook.end()
 
   // The file doesn't say which of its withheld forms were declined, so none of them is asked.
-  for scope in copy notebook.record.private { notebook.decline(scope) }
+  withheld = copy notebook.record.private
+  for at, scope in withheld {
+    invariant notebook.current is none and notebook.record.prompt is none
+    invariant notebook.record.private == withheld
+    invariant every earlier in withheld[..at] { notebook.record.declined.has(earlier) }
+
+    notebook.decline(scope)
+  }
+
   notebook
 }

@@ -94,7 +94,8 @@ test "a notebook file opens again with its answers and its refusals, and asks no
 
 test "any other file is refused" {
   twice = json.encode(notebook_with(["walk", "Walk"], []))
-  for text in ["", "[]", `{"cover":1}`, twice[..]] {
+  wordless = json.encode(notebook_with(["walk"], [])).replace(`["Once {person} {verb}"]`, "[]")
+  for text in ["", "[]", `{"cover":1}`, twice[..], wordless[..]] {
     expect read_notebook(text) fails Refusal { .. }
   }
 }
@@ -103,4 +104,15 @@ test "a file is named after its language" {
   var notebook = sample()
   notebook.edit_cover(:language("Quechua (Cusco/Collao)"))
   expect file_name(Shared(notebook), :answers) == "quechua-cusco-collao-answers.csv"
+}
+
+test "a question that was written into a file by hand isn't put" {
+  text = json.fill(
+    `{"cover":?,"plan":?,"record":{"prompt":{"cell":?,"question":"Was it purini"}}}`,
+    sample().cover,
+    sample().plan,
+    at("walk"),
+  )
+  expect json.decode<Notebook>(text).record.prompt is not none
+  expect read_notebook(text).record.prompt is none
 }

@@ -42,8 +42,23 @@ pub type Notebook {
   }
   // `apply` claims which of its changes may lift a private mark.
   claim every method except [apply, set_private] { keeps_marks(old @record, @record) }
+  claim every method { keeps_in_plan(old @record, old @plan, @plan) }
+  claim every method {
+    if (old @plan).has_templates() { @plan.has_templates() }
+  }
 
 pub Notebook is Json
+
+// Whatever has been answered, declined or marked private stays in the plan, and so in the tables.
+spec fn keeps_in_plan(record: Record, was: Plan, now: Plan) -> Bool {
+  (every answer in record.answers { now.has(answer.cell) or not was.has(answer.cell) })
+    and every scope in record.declined + record.private {
+      match scope {
+        :form(cell) => now.has(cell) or not was.has(cell)
+        :verb(meaning) => now.has_verb(meaning) or not was.has_verb(meaning)
+      }
+    }
+}
 
 pub fn Notebook.new(take cover: Cover, take plan: Plan) -> Notebook { Notebook { cover, plan } }
 
@@ -213,8 +228,8 @@ fn Notebook.extend(edit self, now: Moment) {
 
 // A session in which nothing was answered isn't counted.
 pub fn Notebook.end(edit self) {
-  if @current.take() is none { return }
   @record.withdraw_prompt()
+  if @current.take() is none { return }
   if @record.answers.last()?.session != @sessions.size { _ = @sessions.pop() }
 }
 

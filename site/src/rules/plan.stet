@@ -19,8 +19,24 @@ pub Plan is Json
 // A change that was refused, with the reason in words for the researcher.
 pub data Refusal { reason: Text }
 
+pub spec fn Plan.has_verb(self, meaning: Str) -> Bool {
+  any verb in @verbs { verb.meaning == meaning }
+}
+
+pub spec fn Plan.has(self, cell: Cell) -> Bool {
+  @has_verb(cell.verb)
+    and (any pronoun in @pronouns { pronoun.subject == cell.subject })
+    and (any tense in @tenses { tense.name == cell.tense })
+}
+
+pub spec fn Plan.has_templates(self) -> Bool {
+  every tense in @tenses { not tense.templates.is_empty() }
+}
+
 // Every form in the plan, by verb, then tense, then subject.
 pub fn Plan.cells(self) -> List<Cell> {
+  claim every cell: Cell { result.has(cell) == @has(cell) }
+
   var cells = List<Cell>()
   for verb in @verbs {
     for tense in @tenses {
@@ -35,6 +51,8 @@ pub fn Plan.cells(self) -> List<Cell> {
 
 // Each way to ask for a form. There are none if it isn't in the plan.
 pub fn Plan.questions(self, cell: Cell) -> List<Text> {
+  claim if @has_templates() { result.is_empty() == not @has(cell) }
+
   verb = @verbs.first_where(it => it.meaning == cell.verb) else return []
   pronoun = @pronouns.first_where(it => it.subject == cell.subject) else return []
   tense = @tenses.first_where(it => it.name == cell.tense) else return []
@@ -120,6 +138,8 @@ fn checked_templates(lines: Str) -> List<Text> {
 
 // Whether the plan is one that the functions above could have made.
 pub fn Plan.is_sound(self) -> Bool {
+  claim if result { @has_templates() }
+
   are_distinct(@verbs.map(it => it.meaning))
     and are_distinct(@pronouns.map(it => it.subject.gloss()))
     and are_distinct(@tenses.map(it => it.name))
