@@ -3,14 +3,32 @@
 import ./cell { Cell }
 import ./notebook { Notebook }
 import ./sharing { Shared }
-import ./survey { Doubt, Survey }
+import ./survey { Doubt, Survey, is_open }
 
 // `doubt` is none for a form that hasn't been answered yet.
 pub data Item { key cell: Cell, question: Text, doubt: Doubt? }
 
 // The rechecks come first.
 pub fn agenda(notebook: Notebook, survey: Survey) -> List<Item> {
+  spec plan = notebook.plan
+  spec record = notebook.record
   claim every item in result { not item.cell.is_within(notebook.record.declined) }
+
+  // It has every form that's open or due, and no other.
+  claim if survey.describes(plan, record) {
+    every cell: Cell {
+      result.any(item => item.cell == cell) == (is_open(cell, plan, record) or survey.is_due(cell))
+    }
+  }
+
+  claim if survey.describes(plan, record) {
+    every item in result { (item.doubt is not none) == survey.is_due(item.cell) }
+  }
+
+  // Its words come from the plan, which holds no answers.
+  claim if survey.describes(plan, record) and plan.has_templates() {
+    every item in result { plan.questions(item.cell).has(item.question) }
+  }
 
   cells = survey.cells_where(it => it is :due(_)) + survey.cells_where(it => it == :open)
   cells.filter(cell => not notebook.record.is_declined(cell)).map(cell => Item {
@@ -24,6 +42,13 @@ pub fn agenda(notebook: Notebook, survey: Survey) -> List<Item> {
 pub fn shared_agenda(shared: Shared) -> List<Item> {
   claim every item in result { not item.cell.is_within(shared.notebook.record.private) }
   claim every item in result { not item.cell.is_within(shared.notebook.record.declined) }
+  spec plan = shared.notebook.plan
+  spec record = shared.notebook.record
+  claim every cell: Cell {
+    if is_open(cell, plan, record) or shared.notebook.survey().is_due(cell) {
+      record.is_private(cell) or result.any(item => item.cell == cell)
+    }
+  }
 
   notebook = shared.notebook
   agenda(notebook, notebook.survey()).filter(item => not notebook.record.is_private(item.cell))

@@ -62,7 +62,11 @@ spec fn keeps_in_plan(record: Record, was: Plan, now: Plan) -> Bool {
 
 pub fn Notebook.new(take cover: Cover, take plan: Plan) -> Notebook { Notebook { cover, plan } }
 
-pub fn Notebook.survey(self) -> Survey { Survey(@plan, @record) }
+pub fn Notebook.survey(self) -> Survey {
+  claim result.describes(@plan, @record)
+
+  Survey(@plan, @record)
+}
 
 // The one way that a screen changes a notebook.
 pub fn Notebook.apply(edit self, change: Change, occasion: Occasion) {

@@ -74,6 +74,19 @@ pub spec fn keeps_marks(was: Record, now: Record) -> Bool {
 
 pub fn Record.new() -> Record { Record {} }
 
+// These three say in the claims what the code works out in its own way.
+pub spec fn Record.said_for(self, cell: Cell) -> [Answer] {
+  @answers.filter(answer => answer.cell == cell and not answer.is_slip)
+}
+
+pub spec fn Record.was_refused(self, cell: Cell) -> Bool {
+  @declined.has(:form(cell)) or @declined.has(:verb(cell.verb))
+}
+
+pub spec fn Record.is_among_last_three(self, cell: Cell) -> Bool {
+  any i in 0..@answers.size { @answers[i].cell == cell and @answers.size - i <= 3 }
+}
+
 pub fn Record.is_declined(self, cell: Cell) -> Bool { cell.is_within(@declined) }
 
 pub fn Record.is_private(self, cell: Cell) -> Bool { cell.is_within(@private) }
@@ -85,7 +98,11 @@ pub fn Record.is_recent(self, cell: Cell) -> Bool {
   @answers[max(0, @answers.size - recheck_gap)..].any(answer => answer.cell == cell)
 }
 
-pub fn Record.may_ask(self, cell: Cell) -> Bool { not @is_declined(cell) and not @is_recent(cell) }
+pub fn Record.may_ask(self, cell: Cell) -> Bool {
+  claim result == not (@was_refused(cell) or @is_among_last_three(cell))
+
+  not @is_declined(cell) and not @is_recent(cell)
+}
 
 pub fn Record.ask(edit self, take prompt: Prompt) {
   proved require @may_ask(prompt.cell)

@@ -39,13 +39,45 @@ fn sounds_same(a: Str, b: Str) -> Bool {
   a == b or unicode.nfc(unicode.trim(a)) == unicode.nfc(unicode.trim(b))
 }
 
+// `said` is one form's answers, oldest first.
+spec fn is_doubtful(said: [Answer], departs: Bool) -> Bool {
+  (said.last() is some(latest) and latest.is_unsure)
+    or (said.size == 1 and departs)
+    or (said.size == 2 and not sounds_same(said[0].form, said[1].form))
+}
+
+spec fn fits(standing: Standing, said: [Answer], is_declined: Bool, departs: Bool) -> Bool {
+  (standing == :declined) == is_declined
+    and (standing == :open) == (said.is_empty() and not is_declined)
+    and (standing is :due(_)) == (is_doubtful(said, departs) and not is_declined)
+}
+
+// Whether the survey has just the plan's forms, and each stands where its answers put it.
+pub spec fn Survey.describes(self, plan: Plan, record: Record) -> Bool {
+  (every cell: Cell { @findings.has(cell) == plan.has(cell) })
+    and every cell, finding in @findings {
+      fits(
+        finding.standing,
+        record.said_for(cell),
+        record.was_refused(cell),
+        finding.departure is not none,
+      )
+    }
+}
+
+// A form of the plan that isn't declined, and has no answer but for slips.
+pub spec fn is_open(cell: Cell, plan: Plan, record: Record) -> Bool {
+  plan.has(cell) and not record.was_refused(cell) and record.said_for(cell).is_empty()
+}
+
+// `describes` says which forms these are.
+pub spec fn Survey.is_due(self, cell: Cell) -> Bool {
+  @findings.get(cell) is some(finding) and finding.standing is :due(_)
+}
+
 // `answers` are one form's, oldest first.
 pub fn standing_of(answers: [Answer], is_declined: Bool, departs: Bool) -> Standing {
-  claim (result == :declined) == is_declined
-  claim (result == :open) == (answers.is_empty() and not is_declined)
-  claim if not is_declined and answers.last() is some(latest) {
-    if latest.is_unsure or (departs and answers.size == 1) { result is :due(_) }
-  }
+  claim fits(result, answers, is_declined, departs)
 
   // A speaker who is sure isn't pressed a fourth time.
   claim if result is :due(_) { answers.size < 3 or answers[answers.size - 1].is_unsure }
@@ -62,8 +94,15 @@ pub fn standing_of(answers: [Answer], is_declined: Bool, departs: Bool) -> Stand
 }
 
 pub fn Survey.new(plan: Plan, record: Record) -> Survey {
+  claim result.describes(plan, record)
+
   var answers = Map<Cell, List<Answer>>(), latest = Map<Cell, Text>()
-  for answer in record.answers {
+  for at, answer in record.answers {
+    invariant every cell: Cell {
+      (answers.get(cell) else [])
+        == record.answers[..at].filter(it => it.cell == cell and not it.is_slip)
+    }
+
     if answer.is_slip { continue }
     answers.get_or_insert(answer.cell, []).push(answer)
     latest[answer.cell] = answer.form
@@ -71,7 +110,18 @@ pub fn Survey.new(plan: Plan, record: Record) -> Survey {
 
   departures = pattern.departures(latest)
   var findings = Map<Cell, Finding>()
-  for cell in plan.cells() {
+  cells = plan.cells()
+  for at, cell in cells {
+    invariant every other: Cell { findings.has(other) == cells[..at].has(other) }
+    invariant every other, finding in findings {
+      fits(
+        finding.standing,
+        record.said_for(other),
+        record.was_refused(other),
+        finding.departure is not none,
+      )
+    }
+
     departure = departures.get(cell)
     given = answers.get(cell) else []
     standing = standing_of(given, record.is_declined(cell), departure is not none)
@@ -86,6 +136,10 @@ pub fn Survey.finding(self, cell: Cell) -> Finding {
 }
 
 pub fn Survey.cells_where(self, is_wanted: fn(Standing) -> Bool) -> List<Cell> {
+  claim every cell: Cell {
+    result.has(cell) == (@findings.get(cell) is some(finding) and is_wanted(finding.standing))
+  }
+
   var cells = List<Cell>()
   for cell, finding in @findings {
     if is_wanted(finding.standing) { cells.push(cell) }
