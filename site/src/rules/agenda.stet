@@ -3,7 +3,7 @@
 import ./cell { Cell }
 import ./notebook { Notebook }
 import ./sharing { Shared }
-import ./survey { Doubt, Survey, is_open }
+import ./survey { Doubt, Survey, is_unanswered }
 
 // `doubt` is none for a form that hasn't been answered yet.
 pub data Item { key cell: Cell, question: Text, doubt: Doubt? }
@@ -17,7 +17,8 @@ pub fn agenda(notebook: Notebook, survey: Survey) -> List<Item> {
   // It has every form that's open or due, and no other.
   claim if survey.describes(plan, record) {
     every cell: Cell {
-      result.any(item => item.cell == cell) == (is_open(cell, plan, record) or survey.is_due(cell))
+      result.any(item => item.cell == cell)
+        == (is_unanswered(cell, plan, record) or survey.is_due(cell))
     }
   }
 
@@ -45,7 +46,7 @@ pub fn shared_agenda(shared: Shared) -> List<Item> {
   spec plan = shared.notebook.plan
   spec record = shared.notebook.record
   claim every cell: Cell {
-    if is_open(cell, plan, record) or shared.notebook.survey().is_due(cell) {
+    if is_unanswered(cell, plan, record) or shared.notebook.survey().is_due(cell) {
       record.is_private(cell) or result.any(item => item.cell == cell)
     }
   }

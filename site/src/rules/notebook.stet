@@ -134,6 +134,14 @@ pub fn Notebook.apply(edit self, change: Change, occasion: Occasion) {
       }
   }
 
+  // A session has a question waiting whenever there's time left and a form to ask.
+  claim if succeeds
+      and @plan.has_templates()
+      and @current is some(session)
+      and @record.prompt is none {
+    not order.has_more(@survey(), @record, session, session.phase(occasion.now))
+  }
+
   match change {
     :begin(minutes) => @begin(minutes, occasion.now)
     :reply(seen, reply) => @reply(seen, reply)
@@ -170,6 +178,10 @@ fn Notebook.advance(edit self, occasion: Occasion) {
     @plan.questions(prompt.cell).has(prompt.question)
   }
 
+  claim if @plan.has_templates() and @current is some(session) and @record.prompt is none {
+    not order.has_more(@survey(), @record, session, session.phase(occasion.now))
+  }
+
   claim identical(@record.answers, old @record.answers)
   claim identical(@record.private, old @record.private)
 
@@ -188,6 +200,7 @@ pub fn Notebook.question_for(self, cell: Cell, seed: Int) -> Text? {
 
 // A recheck is put in other words than last time, if the plan has any.
 fn pick_question(questions: [Text], last: Text?, seed: Int) -> Text? {
+  claim (result is none) == questions.is_empty()
   claim if result is some(question) { questions.has(question) }
   claim if questions.any(question => question != last) {
     result is some(question) and question != last

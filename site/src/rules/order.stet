@@ -11,10 +11,39 @@ const verbs_at_once = 4
 // A recheck is allowed after three answers, but is less noticeable after this many.
 const comfortable_gap = 7
 
+// A form could be asked now unless it's declined, among the last three answers, skipped for today,
+// or has been asked twice today.
+pub spec fn is_free(cell: Cell, record: Record, session: Session) -> Bool {
+  not record.was_refused(cell) and not record.is_among_last_three(cell) and has_turn(cell, session)
+}
+
+spec fn has_turn(cell: Cell, session: Session) -> Bool {
+  not session.skipped.has(cell) and session.asked.count(it => it == cell) < 2
+}
+
+// A session is after its rechecks until the time is up, and after new forms until it winds down.
+pub spec fn is_wanted(cell: Cell, survey: Survey, session: Session, phase: Phase) -> Bool {
+  has_turn(cell, session)
+    and ((phase != :over and survey.is_due(cell)) or (phase == :working and survey.is_open(cell)))
+}
+
+// Either a wanted form is free, or a settled one is, which can make the gap before it.
+pub spec fn has_more(survey: Survey, record: Record, session: Session, phase: Phase) -> Bool {
+  any cell, _ in survey.findings {
+    is_wanted(cell, survey, session, phase)
+      and (is_free(cell, record, session) or any other, _ in survey.findings {
+        survey.is_settled(other) and is_free(other, record, session)
+      })
+  }
+}
+
 // Of the forms that could be asked, it picks one that's least like the last question.
 pub fn choose(survey: Survey, record: Record, session: Session, phase: Phase, seed: Int) -> Cell? {
   claim if result is some(cell) { record.may_ask(cell) and not session.is_done_with(cell) }
-  claim if phase == :over { result is none }
+  claim (result is not none) == has_more(survey, record, session, phase)
+  claim if result is some(cell) {
+    is_wanted(cell, survey, session, phase) or survey.is_settled(cell)
+  }
 
   if phase == :over { return none }
   cells = candidates(survey, record, session, phase)
@@ -22,27 +51,45 @@ pub fn choose(survey: Survey, record: Record, session: Session, phase: Phase, se
 }
 
 fn candidates(survey: Survey, record: Record, session: Session, phase: Phase) -> List<Cell> {
+  proved require phase != :over
   claim every cell in result { record.may_ask(cell) and not session.is_done_with(cell) }
+  claim every cell in result {
+    is_wanted(cell, survey, session, phase) or survey.is_settled(cell)
+  }
+
+  claim result.is_empty() == not has_more(survey, record, session, phase)
 
   due = unfinished(survey.cells_where(it => it is :due(_)), session)
-  open = unfinished(survey.cells_where(it => it == :open), session)
-  wanted = if phase == :working { due + first_verbs(open) } else { due }
-  ready = wanted.filter(cell => record.may_ask(cell) and not session.is_done_with(cell))
-  if wanted.is_empty() or not ready.is_empty() { return ready }
+  open = unfinished(survey.cells_where(it => it == :open and phase == :working), session)
+  ready = askable(due, record) + first_verbs(askable(open, record))
+  if not ready.is_empty() or (due.is_empty() and open.is_empty()) { return ready }
 
   // All that's left was answered a moment ago, so settled forms are asked again to make the gap.
-  settled = survey.cells_where(it => it.is_settled())
-  settled.filter(cell => record.may_ask(cell) and not session.is_done_with(cell))
+  prove is_wanted((due + open)[0], survey, session, phase)
+  settled = askable(unfinished(survey.cells_where(it => it.is_settled()), session), record)
+  prove settled.is_empty()
+    or (survey.is_settled(settled[0]) and is_free(settled[0], record, session))
+  settled
 }
 
 fn unfinished(cells: [Cell], session: Session) -> List<Cell> {
   cells.filter(cell => not session.is_done_with(cell))
 }
 
+fn askable(cells: [Cell], record: Record) -> List<Cell> {
+  cells.filter(cell => record.may_ask(cell))
+}
+
 // The last few verbs are taken together, so that none is left to be asked by itself.
 fn first_verbs(cells: [Cell]) -> List<Cell> {
+  claim every cell in result { cells.has(cell) }
+  claim result.is_empty() == cells.is_empty()
+
   var verbs = List<Text>()
-  for cell in cells {
+  for at, cell in cells {
+    invariant at == 0 or verbs.first() == cells[0].verb
+    invariant verbs.size <= at
+
     if not verbs.has(cell.verb) { verbs.push(cell.verb) }
   }
 

@@ -66,11 +66,19 @@ pub spec fn Survey.describes(self, plan: Plan, record: Record) -> Bool {
 }
 
 // A form of the plan that isn't declined, and has no answer but for slips.
-pub spec fn is_open(cell: Cell, plan: Plan, record: Record) -> Bool {
+pub spec fn is_unanswered(cell: Cell, plan: Plan, record: Record) -> Bool {
   plan.has(cell) and not record.was_refused(cell) and record.said_for(cell).is_empty()
 }
 
-// `describes` says which forms these are.
+// `describes` says which forms these three are true of.
+pub spec fn Survey.is_open(self, cell: Cell) -> Bool {
+  @findings.get(cell) is some(finding) and finding.standing == :open
+}
+
+pub spec fn Survey.is_settled(self, cell: Cell) -> Bool {
+  @findings.get(cell) is some(finding) and finding.standing is :recorded | :confirmed | :varies
+}
+
 pub spec fn Survey.is_due(self, cell: Cell) -> Bool {
   @findings.get(cell) is some(finding) and finding.standing is :due(_)
 }
