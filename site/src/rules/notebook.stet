@@ -1,6 +1,6 @@
 // All the work with one speaker: the plan, the record and the sessions.
 import json { Json }
-import ./cell { Cell, Scope }
+import ./cell { Cell, Scope, likeness }
 import ./change { Change, CoverEdit, Part, PlanEdit, Reply }
 import ./order
 import ./plan { Plan, Refusal }
@@ -58,6 +58,32 @@ spec fn keeps_in_plan(record: Record, was: Plan, now: Plan) -> Bool {
         :verb(meaning) => now.has_verb(meaning) or not was.has_verb(meaning)
       }
     }
+}
+
+spec fn asked_in(session: Session?) -> [Cell] {
+  if session is some(it) { it.asked } else { [] }
+}
+
+// A new or an unsure form that the session has time for. This is read from the answers themselves,
+// with no help from a survey.
+spec fn Notebook.could_ask(self, cell: Cell, now: Moment) -> Bool {
+  @current is some(session)
+    and now < session.ends
+    and @plan.has(cell)
+    and order.is_free(cell, @record, session)
+    and match @record.said_for(cell).last() {
+      some(latest) => latest.is_unsure
+      none => now < session.winds_down
+    }
+}
+
+// No unsure form is less like `previous`, and in a plan of up to seven verbs no new form is either.
+spec fn Notebook.is_least_like(self, cell: Cell, previous: Cell, now: Moment) -> Bool {
+  every other: Cell {
+    if @could_ask(other, now) and (@plan.verbs.size < 8 or not @record.said_for(other).is_empty()) {
+      likeness(cell, previous) <= likeness(other, previous)
+    }
+  }
 }
 
 pub fn Notebook.new(take cover: Cover, take plan: Plan) -> Notebook { Notebook { cover, plan } }
@@ -134,12 +160,43 @@ pub fn Notebook.apply(edit self, change: Change, occasion: Occasion) {
       }
   }
 
+  // A new question is for a form of the plan, in the plan's words. It's never put once the time is
+  // up, and in the last minutes it's for a form that has an answer already.
+  spec is_replied = change is :reply(seen, _) and was.prompt == seen
+  claim if @record.prompt is some(prompt) and (is_replied or was.prompt != prompt) {
+    @plan.questions(prompt.cell).has(prompt.question)
+      and @current is some(session)
+      and occasion.now < session.ends
+      and (occasion.now < session.winds_down or not @record.said_for(prompt.cell).is_empty())
+  }
+
+  // The session notes it as its latest question. It wasn't skipped today, or asked twice already.
+  claim if @record.prompt is some(prompt) and (is_replied or was.prompt != prompt) {
+    @current is some(session)
+      and session.asked == asked_in(old @current) + [prompt.cell]
+      and session.asked.count(it => it == prompt.cell) <= 2
+      and not session.skipped.has(prompt.cell)
+  } else {
+    change == :end or asked_in(@current) == asked_in(old @current)
+  }
+
+  // It's least like the previous question. `advance` claims that against the other rechecks too.
+  claim if @record.prompt is some(prompt) and (is_replied or was.prompt != prompt) {
+    if asked_in(old @current).last() is some(previous) {
+      @is_least_like(prompt.cell, previous, occasion.now)
+    }
+  }
+
   // A session has a question waiting whenever there's time left and a form to ask.
   claim if succeeds
       and @plan.has_templates()
       and @current is some(session)
       and @record.prompt is none {
     not order.has_more(@survey(), @record, session, session.phase(occasion.now))
+  }
+
+  claim if succeeds and @plan.has_templates() and @record.prompt is none {
+    every cell: Cell { not @could_ask(cell, occasion.now) }
   }
 
   match change {
@@ -182,16 +239,47 @@ fn Notebook.advance(edit self, occasion: Occasion) {
     not order.has_more(@survey(), @record, session, session.phase(occasion.now))
   }
 
+  claim if (old @record.prompt) is none and @record.prompt is some(prompt) {
+    (old @current) is some(session)
+      and order.is_well_spaced(
+        prompt.cell,
+        (old self).survey(),
+        old @record,
+        session,
+        session.phase(occasion.now),
+      )
+  }
+
+  claim if (old @record.prompt) is none and @record.prompt is some(prompt) {
+    if asked_in(old @current).last() is some(previous) {
+      @is_least_like(prompt.cell, previous, occasion.now)
+    }
+  }
+
   claim identical(@record.answers, old @record.answers)
   claim identical(@record.private, old @record.private)
 
   if @record.prompt is not none { return }
   session = @current else return
   phase = session.phase(occasion.now)
-  cell = order.choose(@survey(), @record, session, phase, occasion.seed) else return
+  survey = @survey()
+  prove every other, _ in survey.findings { @plan.verbs.map(it => it.meaning).has(other.verb) }
+  prove if @plan.verbs.size < 8 { order.is_short(survey) } by {
+    order.short_plan(survey, @plan.verbs.map(it => it.meaning))
+  }
+
+  prove every other: Cell {
+    if @could_ask(other, occasion.now) { order.is_wanted(other, survey, session, phase) }
+  }
+
+  cell = order.choose(survey, @record, session, phase, occasion.seed) else return
+  prove if session.asked.last() is some(previous) { @is_least_like(cell, previous, occasion.now) }
   question = @question_for(cell, occasion.seed) else return
   @record.ask(Prompt { cell, question })
   if edit @current is some(current) { current.asked.push(cell) }
+  prove every other: Cell {
+    if @could_ask(other, occasion.now) { (old self).could_ask(other, occasion.now) }
+  }
 }
 
 pub fn Notebook.question_for(self, cell: Cell, seed: Int) -> Text? {

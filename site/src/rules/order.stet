@@ -37,12 +37,61 @@ pub spec fn has_more(survey: Survey, record: Record, session: Session, phase: Ph
   }
 }
 
+// Every recheck that's free is on offer. So is every new form that's free, unless the plan is long
+// enough to be taken a few verbs at a time.
+pub spec fn is_on_offer(
+  cell: Cell,
+  survey: Survey,
+  record: Record,
+  session: Session,
+  phase: Phase,
+) -> Bool {
+  is_wanted(cell, survey, session, phase)
+    and is_free(cell, record, session)
+    and (survey.is_due(cell) or is_short(survey))
+}
+
+pub proof fn short_plan(survey: Survey, verbs: List<Text>) {
+  require verbs.size < 8 and every cell, _ in survey.findings { verbs.has(cell.verb) }
+  claim is_short(survey)
+}
+
+pub spec fn is_short(survey: Survey) -> Bool {
+  any verbs: List<Text> {
+    verbs.size < 8 and every cell, _ in survey.findings { verbs.has(cell.verb) }
+  }
+}
+
+pub spec fn is_well_spaced(
+  cell: Cell,
+  survey: Survey,
+  record: Record,
+  session: Session,
+  phase: Phase,
+) -> Bool {
+  every other: Cell {
+    if session.asked.last() is some(previous)
+        and is_on_offer(other, survey, record, session, phase) {
+      likeness(cell, previous) <= likeness(other, previous)
+    }
+  }
+}
+
 // Of the forms that could be asked, it picks one that's least like the last question.
 pub fn choose(survey: Survey, record: Record, session: Session, phase: Phase, seed: Int) -> Cell? {
   claim if result is some(cell) { record.may_ask(cell) and not session.is_done_with(cell) }
   claim (result is not none) == has_more(survey, record, session, phase)
   claim if result is some(cell) {
     is_wanted(cell, survey, session, phase) or survey.is_settled(cell)
+  }
+
+  claim if result is some(cell) { is_well_spaced(cell, survey, record, session, phase) }
+
+  // A settled form is only asked again when no wanted one is free.
+  claim if result is some(cell) and survey.is_settled(cell) {
+    every other: Cell {
+      not (is_wanted(other, survey, session, phase) and is_free(other, record, session))
+    }
   }
 
   if phase == :over { return none }
@@ -58,6 +107,15 @@ fn candidates(survey: Survey, record: Record, session: Session, phase: Phase) ->
   }
 
   claim result.is_empty() == not has_more(survey, record, session, phase)
+  claim every cell: Cell {
+    result.has(cell) or not is_on_offer(cell, survey, record, session, phase)
+  }
+
+  claim if result.any(cell => survey.is_settled(cell)) {
+    every other: Cell {
+      not (is_wanted(other, survey, session, phase) and is_free(other, record, session))
+    }
+  }
 
   due = unfinished(survey.cells_where(it => it is :due(_)), session)
   open = unfinished(survey.cells_where(it => it == :open and phase == :working), session)
@@ -84,13 +142,29 @@ fn askable(cells: [Cell], record: Record) -> List<Cell> {
 fn first_verbs(cells: [Cell]) -> List<Cell> {
   claim every cell in result { cells.has(cell) }
   claim result.is_empty() == cells.is_empty()
+  claim every names: List<Text> {
+    if names.size < 8 and every cell in cells { names.has(cell.verb) } {
+      every cell in cells { result.has(cell) }
+    }
+  }
 
   var verbs = List<Text>()
   for at, cell in cells {
     invariant at == 0 or verbs.first() == cells[0].verb
     invariant verbs.size <= at
+    invariant verbs.all_distinct(verb => verb)
+    invariant every earlier in cells[..at] { verbs.has(earlier.verb) }
+    invariant every verb in verbs {
+      any other in cells { other.verb == verb }
+    }
 
     if not verbs.has(cell.verb) { verbs.push(cell.verb) }
+  }
+
+  prove every names: List<Text> {
+    if every cell in cells { names.has(cell.verb) } { verbs.size <= names.size }
+  } by {
+    pigeonhole(verbs, verb => verb, names)
   }
 
   if verbs.size >= 2 * verbs_at_once { verbs.truncate(verbs_at_once) }
