@@ -98,6 +98,9 @@ pub fn Notebook.survey(self) -> Survey {
 pub fn Notebook.apply(edit self, change: Change, occasion: Occasion) {
   spec was = old @record
 
+  // Only a change to the plan can be refused.
+  claim if fails { change is :edit_plan(_) | :remove(_) }
+
   // A private mark is lifted only by the change that names it.
   claim every scope in was.private {
     @record.private.has(scope) or change == :set_private(scope, false)
@@ -159,6 +162,39 @@ pub fn Notebook.apply(edit self, change: Change, occasion: Occasion) {
         answer.is_slip
       }
   }
+
+  // A session lasts as long as was agreed, and its last tenth, up to five minutes, winds down.
+  claim if (old @current) is none {
+    if change is :begin(minutes) {
+      @current is some(session)
+        and session.ends == occasion.now + 1m * minutes
+        and session.winds_down == session.ends - min(6s * minutes, 5m)
+        and session.skipped.is_empty()
+        and @sessions == old @sessions + [occasion.now]
+    } else {
+      @current is none and @sessions == old @sessions
+    }
+  }
+
+  // Only agreeing on five more minutes moves its end, and only a skip sets a form aside.
+  claim if (old @current) is some(earlier) and change != :end {
+    @current is some(session)
+      and @sessions == old @sessions
+      and if change == :extend {
+        session.ends == max(earlier.ends, occasion.now) + 5m
+          and session.winds_down == session.ends - 1m
+      } else {
+        session.ends == earlier.ends and session.winds_down == earlier.winds_down
+      }
+      and session.skipped
+        == if change is :reply(seen, :skipped) and was.prompt == seen {
+          earlier.skipped + [seen.cell]
+        } else {
+          earlier.skipped
+        }
+  }
+
+  claim if change == :end { @current is none and @record.prompt is none }
 
   // A new question is for a form of the plan, in the plan's words. It's never put once the time is
   // up, and in the last minutes it's for a form that has an answer already.
