@@ -1,7 +1,8 @@
 // What may leave the device. Every export is made from a `Shared`, and this is the only file that
 // can make one. Patterns and lists are worked out afresh from it, so they can't hint at a private
 // form either.
-import ./notebook { Notebook }
+import ./notebook { Cover, Notebook }
+import ./plan { Plan }
 
 pub type Shared { pub readonly notebook: Notebook }
 
@@ -28,6 +29,23 @@ pub fn Shared.new(notebook: Notebook) -> Shared {
       or private.has(:verb(answer.cell.verb))
       or result.notebook.record.answers.has(answer)
   }
+
+  // A private form keeps its mark, so that it's shown as withheld and stays off the list.
+  claim every scope in private {
+    private.has(:verb(scope.verb_name())) or result.notebook.record.private.has(scope)
+  }
+
+  // Nothing is added or reworded on the way, so there's no other place for a private word to hide.
+  claim every answer in result.notebook.record.answers { notebook.record.answers.has(answer) }
+  claim every verb in notebook.plan.verbs {
+    private.has(:verb(verb.meaning)) or result.notebook.plan.verbs.has(verb)
+  }
+
+  claim every verb in result.notebook.plan.verbs { notebook.plan.verbs.has(verb) }
+  claim result.notebook.plan == Plan { ..notebook.plan, verbs: result.notebook.plan.verbs }
+  claim result.notebook.cover == Cover { ..notebook.cover, speaker: result.notebook.cover.speaker }
+  claim notebook.cover.is_speaker_private or result.notebook.cover == notebook.cover
+  claim result.notebook.sessions == notebook.sessions
 
   Shared { notebook: notebook.public_part() }
 }
