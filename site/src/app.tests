@@ -1,4 +1,5 @@
 import test_tabs { css, open_tab }
+import ./steps { answer, begin }
 
 with test_tabs
 
@@ -26,6 +27,32 @@ test "the example's progress is counted and drawn, and opening it twice makes on
 
   expect tab.texts(css(".shelf hgroup p")) == ["79 of 105 forms"]
   expect [".woven", ".bare", ".cut"].map(kind => tab.count(css(kind))) == [79, 26, 21]
+}
+
+test "trying the example again doesn't start it over" {
+  tab = open_tab("/")
+  tab.click("Try the Quechua example")
+  begin(tab)
+  answer(tab, "purini")
+  tab.visit("/")
+  tab.click("Try the Quechua example")
+  expect tab.texts(css(".tally")) == ["1 answer this session"]
+}
+
+test "two notebooks for one language are both kept, and erasing one leaves the other" {
+  tab = open_tab("/")
+  for speaker in ["Elena", "Juan"] {
+    tab.visit("/")
+    tab.click("Start a notebook")
+    tab.type("Language", "Aymara")
+    tab.type("Speaker’s name, if they agree", speaker)
+    tab.click("Create")
+  }
+
+  tab.click("Erase this notebook")
+  tab.click("Erase it")
+  tab.reload()
+  expect tab.texts(css(".shelf h3")) == ["Aymara with Elena"]
 }
 
 test "a link to a notebook that isn't here says so" {

@@ -66,6 +66,38 @@ test "a notebook file opens on another device, where what was declined still isn
   expect asked.size == 5 and asked.all(form => form.starts_with("walk"))
 }
 
+test "opening a notebook's own file leaves that notebook, and its private answers, alone" {
+  var notebook = notebook_with(["walk"], [said(at("walk"), "hush")])
+  notebook.set_private(:form(at("walk")), true)
+  tab = open_notebook(notebook, "export")
+  tab.click("Download Notebook file")
+  tab.click("← All notebooks")
+  open_file(tab, tab.downloads()[0].body)
+  tab.click("← All notebooks")
+  expect tab.count(css(".shelf li")) == 2 and saved(tab) == notebook
+}
+
+test "an answer and its note are saved, shown and exported just as they were typed" {
+  // The accents are separate characters, which tidying would join to their letters.
+  (form, note) = (" N\u{303}awi  ʼa ", "said  e\u{301}asily ")
+  tab = open_notebook(notebook_with(["walk"], []))
+  begin(tab)
+  question = tab.texts(css("h1"))[0]
+  tab.type("Note", note)
+  answer(tab, form)
+  tab.reload()
+  tab.click("End session")
+  tab.click("End it")
+  expect saved(tab).record.answers.map(it => (it.question, it.session, it.form, it.note))
+    == [(question, 2, form, note)]
+
+  tab.click("Tables")
+  expect tab.texts(css(".entry .form")) == ["N\u{303}awi ʼa"]
+  _ = download_all(tab)
+  expect tab.downloads().map(file => file.text().contains(form) and file.text().contains(note))
+    == [true, false, true, true]
+}
+
 test "a file that isn't a notebook is turned down" {
   tab = open_tab("/")
   open_file(tab, [255, 0, 1])

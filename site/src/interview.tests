@@ -1,5 +1,5 @@
 import test_tabs { BrowserTab, css, open_tab, wait }
-import ./rules/samples { at, notebook_with, said, she }
+import ./rules/samples { at, me, notebook_with, plan_of, said, she }
 import ./steps { answer, answer_the_rest, asking, begin, open_notebook, saved }
 
 with test_tabs
@@ -163,6 +163,9 @@ test "the previous answer can be made private, or be asked again even after the 
   record = saved(tab).record
   expect record.private == [:form(record.answers[5].cell)]
 
+  tab.click("Keep private")
+  expect saved(tab).record.private.is_empty()
+
   tab.click("Ask again later")
   again = answer_the_rest(tab)
   expect again.size == 4 and again.find(asked[5]) == 3
@@ -180,9 +183,11 @@ test "the tally, the weave and the time bar show how far this session has come" 
 }
 
 test "a question that's ticked as private stays so when it's declined" {
+  is_ticked_first = each(true, false)
   tab = in_session()
-  tab.click("Private")
+  if is_ticked_first { tab.click("Private") }
   tab.click("Speaker declines")
+  if not is_ticked_first { tab.click("Keep it private too") }
   tab.click("Only this form")
   record = saved(tab).record
   expect record.private.size == 1 and record.private == record.declined
@@ -226,4 +231,61 @@ test "a session goes on when another tab declines the verb that's on its screen"
   other.click("Never ask again")
   rest = answer_the_rest(tab)
   expect rest.size >= 5 and rest.all(form => form.starts_with("sing"))
+}
+
+test "each question about a private verb shows as private" {
+  var notebook = notebook_with(["walk"], [])
+  notebook.set_private(:verb("walk"), true)
+  tab = open_notebook(notebook)
+  begin(tab)
+  expect tab.is_checked("Private") and tab.is_disabled("Private")
+}
+
+// What the page shows when walk's 1SG past, whose tense has one template, is all that's left to
+// ask.
+fn last_question_after(earlier: Text?) -> Text {
+  cell = at("walk", me, "past")
+  var answers = plan_of(["walk"]).cells().filter(it => it != cell).map(it => said(it, "puri"))
+  if earlier is some(form) {
+    answers.insert(0, said(cell, form, note: form, is_unsure: true))
+  }
+
+  tab = open_notebook(notebook_with(["walk"], answers))
+  begin(tab)
+  expect tab.texts(css("h1")) == ["Once I walk"]
+  hints = ["placeholder", "title", "list"].map(name => tab.attribute("Answer", name) else "")
+  shown = [tab.title(), tab.screen(), hints.join("|")].join("\n")
+  tab.close()
+  shown
+}
+
+test "a recheck looks just like a first asking, whatever the earlier answer was" {
+  first = last_question_after(none)
+  expect last_question_after(each("purirqani", "Z")) == first
+  expect not first.contains("puri")
+}
+
+test "sessions don't all open with the same question" {
+  tab = open_notebook(notebook_with(["walk", "sing"], []))
+  var openings = Set<Text?>()
+  for _ in 0..5 {
+    begin(tab)
+    openings.add(asking(tab))
+    tab.click("End session")
+    tab.click("End it")
+  }
+
+  expect openings.size > 1
+}
+
+test "a real notebook has no pretend speaker, even for a verb that she knows" {
+  expect not in_session(["walk"]).is_visible("Let the pretend speaker answer")
+}
+
+test "an answer that can't be saved is reported" {
+  tab = in_session()
+  tab.set_storage_full(true)
+  answer(tab, "purini")
+  expect tab.texts(css("[role=alert]"))
+    == ["Your changes couldn't be saved on this device. Dismiss"]
 }

@@ -78,6 +78,8 @@ test "a form or a verb can be made private, and public again" {
   tab.click("Done")
   tab.click("Private verb: sing")
   expect saved(tab).record.private == [:form(at("walk", you)), :verb("sing")]
+  tab.click("Private verb: sing")
+  expect saved(tab).record.private == [:form(at("walk", you))]
 }
 
 test "declining between sessions asks first, and keeps the answers" {

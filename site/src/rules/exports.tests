@@ -40,6 +40,17 @@ test "the tables put each form in its place, and escape it" {
   expect page.contains("said &lt;softly&gt;, twice") and not page.contains("pruin")
 }
 
+test "the tables end with the same list, which has nothing declined or withheld" {
+  (_, rest) = contents(Shared(sample()), :tables).cut_text("<h2>The next session</h2>\n")
+  expect rest == """
+    <ol><li>Once you walk <small>walk, 2SG, past. Marked as unsure.</small></li>
+    <li>Now you walk <small>walk, 2SG, present. Not yet answered.</small></li>
+    <li>Now she walk <small>walk, 3SG, present. Not yet answered.</small></li>
+    </ol>
+    </body></html>
+    """
+}
+
 test "the list has questions and no answers" {
   expect contents(Shared(sample()), :agenda) == """
     Quechua: the next session

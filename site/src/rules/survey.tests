@@ -42,7 +42,19 @@ test "a form falls under doubt once later answers show the pattern, and a slip c
     == Finding { standing: :due(:departs), departure: :expected("takinki") }
 
   record.set_slip(1, true)
-  expect Survey(plan, record).finding(at("sing", you)).standing == :open
+  expect Survey(plan, record).finding(at("sing", you)) == Finding { standing: :open }
+}
+
+test "the pattern is judged by a form's latest answer" {
+  var record = Record()
+  put(edit record, at("sing", you), Entry { form: "takiki" })
+  for (verb, stem) in [("walk", "puri"), ("speak", "rima"), ("sing", "taki")] {
+    put(edit record, at(verb, me), Entry { form: "{stem}ni" })
+    put(edit record, at(verb, you), Entry { form: "{stem}nki" })
+  }
+
+  expect Survey(plan_of(["sing", "walk", "speak"]), record).finding(at("sing", you))
+    == Finding { standing: :due(:differs) }
 }
 
 test "a declined form is never due, however unsure it was" {
