@@ -91,7 +91,6 @@ pub fn read_notebook(text: Str) -> Notebook {
   withheld = copy notebook.record.private
   for at, scope in withheld {
     invariant notebook.current is none and notebook.record.prompt is none
-    invariant notebook.record.private == withheld
     invariant every earlier in withheld[..at] { notebook.record.declined.has(earlier) }
 
     notebook.decline(scope)

@@ -231,6 +231,7 @@ pub fn Notebook.apply(edit self, change: Change, occasion: Occasion) {
     not order.has_more(@survey(), @record, session, session.phase(occasion.now))
   }
 
+  // The same, from the speaker's answers alone: it doesn't stop short of a new or an unsure form.
   claim if succeeds and @plan.has_templates() and @record.prompt is none {
     every cell: Cell { not @could_ask(cell, occasion.now) }
   }

@@ -51,17 +51,19 @@ pub spec fn is_on_offer(
     and (survey.is_due(cell) or is_short(survey))
 }
 
-pub proof fn short_plan(survey: Survey, verbs: List<Text>) {
-  require verbs.size < 8 and every cell, _ in survey.findings { verbs.has(cell.verb) }
-  claim is_short(survey)
-}
-
+// Whether its forms are of seven verbs at most.
 pub spec fn is_short(survey: Survey) -> Bool {
   any verbs: List<Text> {
     verbs.size < 8 and every cell, _ in survey.findings { verbs.has(cell.verb) }
   }
 }
 
+pub proof fn short_plan(survey: Survey, verbs: List<Text>) {
+  require verbs.size < 8 and every cell, _ in survey.findings { verbs.has(cell.verb) }
+  claim is_short(survey)
+}
+
+// No form on offer is less like the session's previous question than this one is.
 pub spec fn is_well_spaced(
   cell: Cell,
   survey: Survey,
@@ -151,8 +153,6 @@ fn first_verbs(cells: [Cell]) -> List<Cell> {
   var verbs = List<Text>()
   for at, cell in cells {
     invariant at == 0 or verbs.first() == cells[0].verb
-    invariant verbs.size <= at
-    invariant verbs.all_distinct(verb => verb)
     invariant every earlier in cells[..at] { verbs.has(earlier.verb) }
     invariant every verb in verbs {
       any other in cells { other.verb == verb }

@@ -74,7 +74,7 @@ pub spec fn keeps_marks(was: Record, now: Record) -> Bool {
 
 pub fn Record.new() -> Record { Record {} }
 
-// These three say in the claims what the code works out in its own way.
+// These three are for the claims, so that those don't share the code's helpers.
 pub spec fn Record.said_for(self, cell: Cell) -> [Answer] {
   @answers.filter(answer => answer.cell == cell and not answer.is_slip)
 }
