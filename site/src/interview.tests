@@ -289,3 +289,14 @@ test "an answer that can't be saved is reported" {
   expect tab.texts(css("[role=alert]"))
     == ["Your changes couldn't be saved on this device. Dismiss"]
 }
+
+test "another tab can't take the question on the screen out of the plan" {
+  other = open_notebook(notebook_with(["walk"], []), "plan")
+  other.click("Remove walk")
+  tab = open_tab("/?notebook=test")
+  begin(tab)
+  other.click("Remove")
+  expect other.is_visible("That has been asked about, so it has to stay.")
+  answer(tab, "purini")
+  expect saved(tab).plan.verbs.size == 1
+}

@@ -196,6 +196,9 @@ pub fn Notebook.apply(edit self, change: Change, occasion: Occasion) {
 
   claim if change == :end { @current is none and @record.prompt is none }
 
+  // The form that's being asked for stays in the plan, so that its answer has a place in a table.
+  claim if was.prompt is some(prompt) and (old @plan).has(prompt.cell) { @plan.has(prompt.cell) }
+
   // A new question is for a form of the plan, in the plan's words. It's never put once the time is
   // up, and in the last minutes it's for a form that has an answer already.
   spec is_replied = change is :reply(seen, _) and was.prompt == seen
@@ -412,10 +415,12 @@ fn is_in_part(cell: Cell, part: Part) -> Bool {
   }
 }
 
-// A part of the plan has to stay once the speaker has said anything about it. Otherwise its answers
-// would be hidden, and what was declined could be added again under another spelling.
+// A part of the plan has to stay once the speaker has said anything about it, or is about to.
+// Otherwise its answers would be hidden, and what was declined could be added again under another
+// spelling.
 pub fn Notebook.is_in_use(self, part: Part) -> Bool {
   @record.answers.any(answer => is_in_part(answer.cell, part))
+    or (@record.prompt is some(prompt) and is_in_part(prompt.cell, part))
     or (@record.declined + @record.private).any(scope => match scope {
       :form(cell) => is_in_part(cell, part)
       :verb(meaning) => part == :verb(meaning)
