@@ -6,6 +6,7 @@ It's a web page with no server. Notebooks are saved in the browser, and after th
 
     stet run --watch    # serves it at http://127.0.0.1:8080
     stet test           # runs the tests, some of which need Chromium
+                        # with --scripts, it also tries the built page without a network
     stet prove          # proves the claims
     stet release        # writes the site to site/dist, which works in any folder
 
@@ -20,26 +21,37 @@ To look around, choose **Try the Quechua example**. It has a pretend speaker who
 
 ## The rules that it keeps
 
-The rules are in site/src/rules/, which has no vars or views. The proofs are about that code. That the screens call it rightly, and draw what it gives, is only tested.
+The rules are in site/src/rules/, which has no vars or views. A screen changes a notebook by naming a `Change`, and the claims on `Notebook.apply` and on its types cover every one of those. "No change" below means that.
 
 | Rule | Proved | Only tested |
 |-|-|-|
-| A recheck never comes right after the original. | The question that's waiting is never for the same form as any of the last three answers, even across sessions. | That a recheck which is due does get asked. |
-| A recheck never displays the earlier answer. | A new question's words are among those made from the plan, which holds no answers. | That the screen shows nothing else of the answer, looks like any other question, and turns off the browser's suggestions. The tables can't be opened during a session. |
-| Differing answers are both kept exactly as typed. | An answer is stored with the text that was entered, under the form that was on the screen. No change to a notebook removes or retypes one. A table's cell is given every answer for its form, apart from those marked as typing slips. | Saving, and writing them to the files. |
-| What the speaker declines is never asked again. | No change to a notebook forgets a refusal. A declined form or verb is never the waiting question, and is never on the next session's list. | That it can't be removed from the plan and added again, and that it's still not asked in a notebook that's opened from a file. |
-| What's marked private stays out of exports. | The copy that exports are made from has no answer or note for a private form, no private verb, and a blank for a private name. It has every other answer. The compiler checks that files are downloaded by just one function, which takes that copy. | That the four files come out byte for byte the same, whatever the private answers were. |
-| It winds down at the agreed time. | No new question is put once the time is up. | That the last tenth of the time, up to five minutes, starts no new forms. |
-| Similar questions are spaced apart. | Of the forms on offer, the one that's picked is least like the previous question. | Which forms are on offer, and that the order varies. |
-| Doubtful answers come back. | Unless it's declined, a form is due if its latest answer is unsure, or if its only answer was found to break the pattern. | Finding the forms that break the pattern, and that two differing answers bring a third asking. |
+| A recheck never comes right after the original. | The question that's waiting is never for the same form as any of the last three answers, even across sessions. No form is asked more than twice in a session, or again in the session that skipped it. | |
+| A recheck never displays the earlier answer. | A new question's words are among those made from the plan, which holds no answers. | That the screen and its title are the same as for a first asking, apart from the wording and any private mark, and that the browser's suggestions are off. The tables can't be opened during a session. |
+| Differing answers are both kept exactly as typed. | An answer is stored with the text and the note that were entered, under the question that was on the screen and the current session. No change removes one or alters any of that, or takes its form out of the plan. Its unsure and slip flags change only when that's asked for. A table's cell is given every answer for its form, apart from those marked as typing slips. | That the screen passes on what was typed. Saving it, reporting a failed save, and writing it to the files. |
+| What the speaker declines is never asked again. | A refusal is recorded as it's made. No change forgets one, or takes what was declined out of the plan. A declined form or verb is never the waiting question, and is never on the next session's list. A notebook that's opened from a file declines each withheld form. | That a declined verb can't be added again in other capitals, and that a file's refusals are read back. |
+| A private mark stays. | A mark on a form, a verb or the name is recorded as it's made, and only the change that unticks that same mark lifts it. Skipping, ending a session and marking a slip all leave it. | That each box sets the right mark as it's ticked, and that it outlasts a reload. |
+| What's marked private stays out of exports. | The copy that exports are made from has no answer or note for a private form, no private verb, and a blank for a private name. It has every other answer and verb, and no answer or verb that the notebook hasn't. The compiler checks that files are downloaded by just one function, which takes that copy. | That the four files come out byte for byte the same, whatever the private answers were. That a printout of the page shows none of its screens or dialogs, and has no private name in its title. |
+| It winds down at the agreed time. | A session's time is up when it was agreed to be, and only agreeing on five more minutes moves that. No new question is put afterward. The last tenth of the time, up to five minutes, starts no new forms, and nor does the last minute of extra time. | The clock on the screen, and its notices. |
+| It doesn't stop early. | After each change, a session has a question waiting if it has time for a new or a due form that's *free*: not skipped today, asked twice today, or among the last three answers. If such a form is only too recent, and a settled one is free, there's a question too. This takes every tense to have a template, which no change undoes, and a file is refused without. | That the starting plans have templates. |
+| Similar questions are spaced apart. | No free recheck is less like the session's previous question than the one that's put. In a plan of up to seven verbs, no free new form is either, until the wind-down. Sharing a verb counts for more than sharing a person and a tense. | Which new forms a longer plan offers, how ties are settled, and that the order varies. |
+| Doubtful answers come back. | Unless it's declined, a form of the plan is due just when its latest answer is unsure, its only answer was found to break the pattern, or it has two that differ. Slips don't count. The next session's list has every form that's due or unanswered and no other. The exported list is worked out afresh from the copy for exports, and has every such form there that isn't private. A session may run out of time before it reaches a due form. | Finding the forms that break the pattern, what counts as differing, and that rechecks come among the new forms and not last. |
+| It works without a network. | | That after one visit, the built page opens in a new Chromium with its server gone, and takes an answer (site/test/offline.mjs). |
+
+**Where the proofs stop.**
+- That the screens ask for the right changes, and draw what the rules give them, is only tested.
+- The compiler checks that only site/src/library.stet uses the browser's storage, and it's proved that its `remove` is only called after a yes in a dialog. That the rest of that file hands each change to `Notebook.apply`, and never writes a new notebook over an old one, is only tested.
+- A claim is about one change to one copy of a notebook. Tabs follow each other's saves, but if two save the same notebook at the same moment, the later save wins and the other change is lost.
+- A claim says nothing about a call that panics or never ends. The search for a pattern isn't proved free of either.
 
 ## Choices where the brief was silent
 
 - **The pattern** is found by analogy with the other verbs: *rimani* is to *rimanki* as *purini* is to *purinki*. A form is also in doubt if it looks unlike the rest of its own verb. This sees endings and prefixes, and not changes inside a stem, so it can miss an odd form or doubt a good one.
 - **A form is asked at most twice in a session.** A recheck uses another template if its tense has one. When only rechecks are left, settled forms are asked again to make the gap, so a plan with fewer than four forms to ask gets no rechecks.
+- **What has been asked about stays in the plan,** and so does the form whose question is waiting.
 - **A long list of verbs** is taken four at a time, and the last seven together.
 - **Answers can't be edited.** One can be marked as a typing slip, which keeps it in the record but out of the tables. Two answers agree if they differ only in outer spaces or in how an accent is encoded, and both are still shown.
 - **Privacy covers a whole form or verb,** with its later answers, since a recheck would give the same words away. An exported table says "Withheld" for a private form. A private word that you've typed somewhere else, such as in another form's note, isn't found.
+- **A question's Private box marks its form at once,** whether or not it's answered. It can be unticked while that question is on the screen. If the question comes back, or the page is reloaded, the box is ticked and locked, since the mark may cover an earlier answer. Lift it with *Keep private* just after answering, or under Tables.
 - **The notebook file is an export too,** so the browser has the only copy of what's private, and clearing its data erases that. The file opens as a new notebook, which treats each withheld form as declined. Printing the page itself gives only a pointer to the exported tables.
 - **Refusals belong to one notebook.** Another notebook, or one opened from an older file, doesn't know of them, and a file has no trace of a private verb. Erasing a notebook erases everything in it.
 - **In the CSV,** a cell that a spreadsheet would run as a formula, such as `=mi`, gets a `'` before it. The other files leave it as typed.
