@@ -1,6 +1,6 @@
 import test_tabs { BrowserTab, css }
 import ./rules/samples { notebook_with }
-import ./steps { answer, begin, open_notebook }
+import ./steps { answer, asking, begin, open_notebook, saved }
 
 with test_tabs
 
@@ -15,4 +15,36 @@ test "the page goes on saying that it can't save, for as long as it can't" {
   if tab.is_visible("Dismiss") { tab.click("Dismiss") }
   answer(tab, "purinki")
   expect is_warning(tab)
+}
+
+type Step = fill_device | free_device | answer | wave_away | change_screen
+
+test "on every screen, the page warns just when the device lacks an answer" (steps: [Step; 8]) {
+  tab = open_notebook(notebook_with(["walk", "sing"], []))
+
+  // Back then leads to the first screen without a reload.
+  tab.click("← All notebooks")
+  tab.click("Quechua with Rosa")
+  begin(tab)
+  var given = 0
+  for step in steps {
+    match step {
+      :fill_device => tab.set_storage_full(true)
+      :free_device => tab.set_storage_full(false)
+      :answer => if asking(tab) is some(form) {
+        answer(tab, form)
+        given += 1
+      }
+      :wave_away => if tab.count(css("[role=alert] button")) > 0 {
+        tab.click(css("[role=alert] button"))
+      }
+      :change_screen => if asking(tab) is none {
+        tab.click("Quechua with Rosa")
+      } else {
+        tab.back()
+      }
+    }
+
+    expect is_warning(tab) == (saved(tab).record.answers.size < given)
+  }
 }
