@@ -24,6 +24,7 @@ const config = site.Config { base: "./", offline: site.Offline { files: ["icon.s
 view Page() {
   live id = router.query("notebook") else ""
 
+  if library.has_failed { <Unsaved/> }
   if library.is_loading {
     <p class="sr-only" role="status">"Opening your notebooks…"</p>
   } else if library.notebooks.get(@id) is some(notebook) {
@@ -37,4 +38,13 @@ view Page() {
   }
   <dialog.ConfirmDialog/>
   <toasts.ToastList/>
+}
+
+view Unsaved() {
+  <div class="alert danger row unsaved" role="alert">
+    <p>
+      "Your latest changes aren’t saved on this device. Keep this tab open, and use no other. Make room and try again, or download the notebook file under Export."
+    </p>
+    <button on.click={library.save_again()}>"Try again"</button>
+  </div>
 }

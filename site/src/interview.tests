@@ -286,8 +286,9 @@ test "an answer that can't be saved is reported" {
   tab = in_session()
   tab.set_storage_full(true)
   answer(tab, "purini")
-  expect tab.texts(css("[role=alert]"))
-    == ["Your changes couldn't be saved on this device. Dismiss"]
+  expect tab.texts(css("[role=alert]")) == [
+    "Your latest changes aren’t saved on this device. Keep this tab open, and use no other. Make room and try again, or download the notebook file under Export. Try again",
+  ]
 }
 
 test "another tab can't take the question on the screen out of the plan" {

@@ -1,4 +1,4 @@
-import test_tabs { BrowserTab, css }
+import test_tabs { BrowserTab, css, open_tab }
 import ./rules/samples { notebook_with }
 import ./steps { answer, asking, begin, open_notebook, saved }
 
@@ -7,14 +7,24 @@ with test_tabs
 fn is_warning(tab: BrowserTab) -> Bool { tab.count(css("[role=alert]"), showing: "saved") > 0 }
 
 test "the page goes on saying that it can't save, for as long as it can't" {
+  // Trying again has to save the notebook that needs it, among others.
+  other = open_tab("/")
+  other.click("Try the Quechua example")
+  other.close()
+
   tab = open_notebook(notebook_with(["walk"], []))
   begin(tab)
   tab.set_storage_full(true)
   answer(tab, "purini")
   expect is_warning(tab)
-  if tab.is_visible("Dismiss") { tab.click("Dismiss") }
+  tab.click("Try again")
   answer(tab, "purinki")
   expect is_warning(tab)
+
+  tab.set_storage_full(false)
+  tab.click("Try again")
+  expect not is_warning(tab)
+  expect saved(tab).record.answers.map(it => it.form) == ["purini", "purinki"]
 }
 
 type Step = fill_device | free_device | answer | wave_away | change_screen
