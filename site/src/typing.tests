@@ -1,0 +1,29 @@
+import test_tabs { BrowserTab }
+import ./rules/samples { notebook_with }
+import ./steps { answer, begin, open_notebook, saved }
+
+with test_tabs
+
+fn in_session() -> BrowserTab {
+  tab = open_notebook(notebook_with(["walk", "sing"], []))
+  begin(tab)
+  tab
+}
+
+fn doubts(tab: BrowserTab) -> List<Bool> { saved(tab).record.answers.map(it => it.is_unsure) }
+
+test "Shift+Enter saves an answer as unsure from its note too" {
+  tab = in_session()
+  tab.type("Answer", "purini")
+  tab.type("Note", "hesitated")
+  tab.press("shift+enter")
+  expect doubts(tab) == [true]
+}
+
+test "one Shift+Enter too many doesn't put the next answer in doubt" {
+  tab = in_session()
+  tab.type("Answer", "purini")
+  for _ in 0..2 { tab.press("shift+enter") }
+  answer(tab, "takin")
+  expect doubts(tab) == [true, false]
+}
