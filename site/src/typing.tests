@@ -27,3 +27,16 @@ test "one Shift+Enter too many doesn't put the next answer in doubt" {
   answer(tab, "takin")
   expect doubts(tab) == [true, false]
 }
+
+test "an answer is unsure just if it was ticked so or saved by Shift+Enter, wherever the focus was" {
+  is_ticked = each(false, true)
+  stray_key = each("end", "enter", "shift+enter")
+  focus = each("Answer", "Note", "Unsure", "Private", "Save answer")
+  key = each("enter", "shift+enter")
+  tab = in_session()
+  tab.press(stray_key)
+  tab.type("Answer", "purini")
+  if is_ticked { tab.click("Unsure") }
+  tab.press_in(focus, key)
+  expect doubts(tab) == [is_ticked or key == "shift+enter"]
+}
