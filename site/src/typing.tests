@@ -5,7 +5,7 @@ import ./steps { answer, begin, open_notebook, saved }
 with test_tabs
 
 fn in_session() -> BrowserTab {
-  tab = open_notebook(notebook_with(["walk", "sing"], []))
+  tab = open_notebook(notebook_with(["walk", "sing", "work", "speak"], []))
   begin(tab)
   tab
 }
@@ -29,14 +29,18 @@ test "one Shift+Enter too many doesn't put the next answer in doubt" {
 }
 
 test "an answer is unsure just if it was ticked so or saved by Shift+Enter, wherever the focus was" {
-  is_ticked = each(false, true)
   stray_key = each("end", "enter", "shift+enter")
-  focus = each("Answer", "Note", "Unsure", "Private", "Save answer")
-  key = each("enter", "shift+enter")
   tab = in_session()
-  tab.press(stray_key)
-  tab.type("Answer", "purini")
-  if is_ticked { tab.click("Unsure") }
-  tab.press_in(focus, key)
-  expect doubts(tab) == [is_ticked or key == "shift+enter"]
+  for is_ticked in [false, true] {
+    for focus in ["Answer", "Note", "Unsure", "Private", "Save answer"] {
+      for key in ["enter", "shift+enter"] {
+        tab.press(stray_key)
+        tab.type("Answer", "{focus} {key}")
+        if is_ticked { tab.click("Unsure") }
+        tab.press_in(focus, key)
+        expect saved(tab).record.answers.last().map(it => (it.form, it.is_unsure))
+          == ("{focus} {key}", is_ticked or key == "shift+enter")
+      }
+    }
+  }
 }

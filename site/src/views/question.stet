@@ -40,7 +40,7 @@ pub view Question(
   fn save_as_unsure(key: KeyEvent) {
     if key.key != "Enter" or not key.shift { return }
     key.prevent_default()
-    @entry.is_unsure = true
+    if @has_form { @entry.is_unsure = true }
     save()
   }
 
@@ -104,7 +104,7 @@ pub view Question(
         </button>
       }
     </div>
-    <div class="row marks">
+    <div class="row marks" on.keydown={save_as_unsure(event)}>
       <label><input type="checkbox" checked={edit @entry.is_unsure}/> "Unsure"</label>
       <label>
         <input
@@ -118,7 +118,7 @@ pub view Question(
       <input class="note" aria-label="Note" placeholder="Add a note" value={edit @entry.note}/>
     </div>
     <div class="row">
-      <button class="primary">"Save answer"</button>
+      <button class="primary" on.keydown={save_as_unsure(event)}>"Save answer"</button>
       <button type="button" on.click={skip_question()}>"Skip for today"</button>
       <button type="button" on.click={@is_declining = true}>"Speaker declines"</button>
       <small class="muted end wide-only">
