@@ -44,3 +44,17 @@ test "an answer is unsure just if it was ticked so or saved by Shift+Enter, wher
     }
   }
 }
+
+test "skipping a question asks before it drops a note that has no answer" {
+  tab = in_session()
+  tab.type("Note", "Her sister would know.")
+  tab.click("Skip for today")
+  expect tab.is_visible("Skip, and drop what you’ve typed?")
+}
+
+test "the browser asks before a reload drops the speaker's name" {
+  tab = open_notebook(notebook_with(["walk"], []), "plan")
+  tab.type("Speaker", "Elena")
+  tab.reload()
+  expect tab.browser_messages() == ["Leave site?"]
+}
