@@ -1,4 +1,5 @@
-import test_tabs { BrowserTab }
+import json
+import test_tabs { BrowserTab, css }
 import ./rules/samples { notebook_with }
 import ./steps { answer, begin, open_notebook, saved }
 
@@ -57,4 +58,49 @@ test "the browser asks before a reload drops the speaker's name" {
   tab.type("Speaker", "Elena")
   tab.reload()
   expect tab.browser_messages() == ["Leave site?"]
+}
+
+// The buttons that lead to it from the plan, and the fields that it has.
+data Screen { way: List<Text>, within: Text, fields: List<Text> }
+
+const screens: List<Screen> = [
+  Screen {
+    way: [],
+    within: "main",
+    fields: [
+      "New meaning", "Words for 1SG", "Words for 2SG", "Words for 3SG", "Kind", "Words", "Language",
+      "Speaker", "Letters at hand",
+    ],
+  },
+  Screen { way: ["Add tense"], within: "dialog", fields: ["Name", "Templates"] },
+  Screen { way: ["Sessions", "Begin the session"], within: "main", fields: ["Answer", "Note"] },
+  Screen {
+    way: ["← All notebooks", "Start a notebook"],
+    within: "dialog",
+    fields: ["Language", "Speaker’s name, if they agree"],
+  },
+]
+
+test "in any field, the browser asks before a reload just if what's typed isn't saved" {
+  screen = screens[each(0..screens.size)]
+  field = screen.fields[each(0..screen.fields.size)]
+  is_left = each(false, true)
+  tab = open_notebook(notebook_with(["walk"], []), "plan")
+  for button in screen.way { tab.click(button) }
+  expect tab.count(css("{screen.within} :is(input:not([type]), textarea)")) == screen.fields.size
+
+  tab.type(field, "qqq")
+  if is_left { tab.press("tab") }
+  tab.reload()
+  expect tab.browser_messages().is_empty() == json.encode(saved(tab)).contains("qqq")
+}
+
+test "each way past a question warns just if it would drop something typed" {
+  field = each("Answer", "Note")
+  typed = each("qqq", " ")
+  button = each("Skip for today", "Speaker declines")
+  tab = in_session()
+  tab.type(field, typed)
+  tab.click(button)
+  expect tab.screen().contains("you’ve typed") == (typed != " ")
 }
