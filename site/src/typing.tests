@@ -104,3 +104,11 @@ test "each way past a question warns just if it would drop something typed" {
   tab.click(button)
   expect tab.screen().contains("you’ve typed") == (typed != " ")
 }
+
+test "a link is followed at once from a field that's saved as it's left" {
+  tab = open_notebook(notebook_with(["walk"], []), "plan")
+  tab.type("Speaker", "Elena")
+  tab.click("On to the interview →")
+  expect tab.browser_messages().is_empty() and tab.is_visible("Begin the session")
+  expect saved(tab).cover.speaker == "Elena"
+}

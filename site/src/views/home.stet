@@ -10,6 +10,7 @@ import ../rules/exports
 import ../rules/notebook { Cover, Notebook }
 import ../rules/plan { Plan }
 import ../rules/starter
+import ./typing { LeaveGuard }
 import ./weave { Weave }
 
 pub view Home(is_notebook_missing: Bool) {
@@ -175,5 +176,6 @@ view NewNotebook(on.close) {
         <button class="primary" disabled={@language.is_blank()}>"Create"</button>
       </footer>
     </form>
+    <LeaveGuard has_unsaved={not (@language.is_blank() and @speaker.is_blank())}/>
   </dialog.Dialog>
 }

@@ -3,6 +3,7 @@ import router
 import widgets/dialog
 import ../library
 import ../rules/notebook { Cover }
+import ./typing { SavedField }
 
 pub view CoverForm(id: Str, cover: Cover) {
   fn set_language(language: Str) {
@@ -27,13 +28,13 @@ pub view CoverForm(id: Str, cover: Cover) {
 
   <section class="card stack">
     <h2>"This notebook"</h2>
-    <label>"Language" <input value={cover.language} on.change={set_language(value)}/></label>
+    <label>"Language" <SavedField text={cover.language} on.save={set_language(value)}/></label>
     <label>
       "Speaker"
-      <input
+      <SavedField
         autocomplete="off"
-        value={cover.speaker}
-        on.change={library.change(id, :edit_cover(:speaker(value.trim())))}
+        text={cover.speaker}
+        on.save={library.change(id, :edit_cover(:speaker(value.trim())))}
       />
     </label>
     <label>
@@ -46,10 +47,10 @@ pub view CoverForm(id: Str, cover: Cover) {
     </label>
     <label>
       "Letters at hand"
-      <input
+      <SavedField
         aria-label="Letters at hand"
-        value={cover.letters}
-        on.change={library.change(id, :edit_cover(:letters(value)))}
+        text={cover.letters}
+        on.save={library.change(id, :edit_cover(:letters(value)))}
       />
       <small>"Put spaces between them. Each gets a button under the answer."</small>
     </label>

@@ -4,6 +4,7 @@ import ../library
 import ../rules/cell { Number, Person, Subject }
 import ../rules/notebook { Notebook }
 import ./plan_parts { Problem, RemoveButton }
+import ./typing { LeaveGuard, SavedField }
 
 pub view Persons(id: Str, notebook: Notebook) {
   fn reword(subject: Subject, words: Str) {
@@ -19,10 +20,10 @@ pub view Persons(id: Str, notebook: Notebook) {
         gloss = pronoun.subject.gloss()
         <li>
           <strong>{gloss}</strong>
-          <input
+          <SavedField
             aria-label="Words for {gloss}"
-            value={pronoun.words}
-            on.change={reword(pronoun.subject, value)}
+            text={pronoun.words}
+            on.save={reword(pronoun.subject, value)}
           />
           <RemoveButton id={id} notebook={notebook} part={:subject(pronoun.subject)} name={gloss}/>
         </li>
@@ -60,5 +61,6 @@ view NewPerson(id: Str) {
     <input aria-label="Words" placeholder="Words, such as we two" value={edit @words}/>
     <button>"Add person"</button>
   </form>
+  <LeaveGuard has_unsaved={not (@kind.is_blank() and @words.is_blank())}/>
   <Problem reason={@problem}/>
 }

@@ -6,6 +6,7 @@ import ../rules/notebook { Notebook }
 import ../rules/plan { Plan, Tense }
 import ../rules/template
 import ./plan_parts { Problem, RemoveButton }
+import ./typing { LeaveGuard }
 
 // A tense that's being added has no name yet.
 const new_tense = Tense { name: "", templates: [`How would you say “{person} {verb}”?`] }
@@ -80,6 +81,7 @@ view TenseDialog(id: Str, plan: Plan, tense: Tense, on.close) {
         <button class="primary">"Save"</button>
       </footer>
     </form>
+    <LeaveGuard has_unsaved={@name != tense.name or @lines != tense.templates.join("\n")}/>
   </dialog.AlertDialog>
 }
 

@@ -7,6 +7,7 @@ import ../rules/cell { Subject }
 import ../rules/notebook { Notebook }
 import ../rules/plan { Plan, Verb }
 import ./plan_parts { Problem, RemoveButton }
+import ./typing { LeaveGuard }
 
 pub view Verbs(id: Str, notebook: Notebook) {
   var meaning = ""
@@ -53,6 +54,7 @@ pub view Verbs(id: Str, notebook: Notebook) {
       />
       <button>"Add verb"</button>
     </form>
+    <LeaveGuard has_unsaved={not @meaning.is_blank()}/>
     <Problem reason={@problem}/>
   </section>
   if notebook.plan.verbs.first_where(it => it.meaning == @rewording) is some(verb) {

@@ -2,12 +2,12 @@
 // earlier answer to show, and a recheck looks like any other question.
 import browser
 import icons { Icon }
-import router
 import unicode
 import widgets/dialog
 import ../rules/cell { Cell }
 import ../rules/change { Reply }
 import ../rules/record { Entry, Prompt }
+import ./typing { LeaveGuard }
 
 // `practice` is what the example's pretend speaker would say. A private mark is saved as it's
 // ticked, and not with the answer, since the question may be left without one.
@@ -25,12 +25,7 @@ pub view Question(
   var is_missing = false
   var is_declining = false
   live has_form = not unicode.trim(@entry.form).is_empty()
-
-  task guard_typing {
-    run while @has_form
-
-    await router.ask_before_leaving("Leave without saving this answer?")
-  }
+  live has_typing = @has_form or not unicode.trim(@entry.note).is_empty()
 
   fn save() {
     @is_missing = not @has_form
@@ -47,7 +42,7 @@ pub view Question(
   action skip_question() {
     skip if running
 
-    if not @has_form
+    if not @has_typing
         or await dialog.confirm("Skip, and drop what you’ve typed?", accept: "Skip it") {
       await on.reply(:skipped)
     }
@@ -126,23 +121,26 @@ pub view Question(
       </small>
     </div>
   </form>
+  <LeaveGuard has_unsaved={@has_typing}/>
   if @is_declining {
     <Decline
       cell={prompt.cell}
       is_marked_private={is_private}
+      has_typing={@has_typing}
       on.reply={on.reply(value)}
       on.close={@is_declining = false}
     />
   }
 }
 
-view Decline(cell: Cell, is_marked_private: Bool, on.reply: Reply, on.close) {
+view Decline(cell: Cell, is_marked_private: Bool, has_typing: Bool, on.reply: Reply, on.close) {
   var is_private = is_marked_private
 
   <dialog.Dialog aria-label="What does the speaker decline?" on.close={on.close()}>
     <div class="stack">
       <h2>"What does the speaker decline?"</h2>
       <p class="muted">"It will never be asked again in this notebook. That can’t be undone."</p>
+      if has_typing { <p class="muted">"What you’ve typed for this question will be dropped."</p> }
       <label><input type="checkbox" checked={edit @is_private}/> "Keep it private too"</label>
       <div class="row">
         <button on.click={on.reply(:declined(:form(cell), @is_private))}>"Only this form"</button>
