@@ -1,5 +1,5 @@
 import json
-import test_tabs { BrowserTab, css }
+import test_tabs { BrowserTab, css, wait }
 import ./rules/samples { notebook_with }
 import ./steps { answer, begin, open_notebook, saved }
 
@@ -111,4 +111,11 @@ test "a link is followed at once from a field that's saved as it's left" {
   tab.click("On to the interview →")
   expect tab.browser_messages().is_empty() and tab.is_visible("Begin the session")
   expect saved(tab).cover.speaker == "Elena"
+}
+
+test "typing goes on in the answer after five more minutes are agreed" {
+  tab = in_session()
+  wait(each(28m, 31m))
+  tab.click("We agreed on 5 more minutes")
+  expect tab.is_focused("Answer")
 }
