@@ -40,6 +40,11 @@ pub view Interview(id: Str, notebook: Notebook, session: Session) {
     return_to_answer()
   }
 
+  fn extend() {
+    step(:extend)
+    return_to_answer()
+  }
+
   fn return_to_answer() {
     if notebook.record.prompt is not none { Window.focus("answer") }
   }
@@ -62,7 +67,7 @@ pub view Interview(id: Str, notebook: Notebook, session: Session) {
     </header>
     <div class="stage">
       if notebook.record.prompt is some(prompt) {
-        <TimeNotice phase={@phase} on.extend={step(:extend)}/>
+        <TimeNotice phase={@phase} on.extend={extend()}/>
         <Question
           key={prompt.cell}
           prompt={prompt}
@@ -79,7 +84,7 @@ pub view Interview(id: Str, notebook: Notebook, session: Session) {
           on.reply={step(:reply(prompt, value))}
         />
       } else {
-        <Closing phase={@phase} on.extend={step(:extend)} on.end={step(:end)}/>
+        <Closing phase={@phase} on.extend={extend()} on.end={step(:end)}/>
       }
       if notebook.record.answers.last() is some(last) and @answered > 0 {
         <Afterthoughts
