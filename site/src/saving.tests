@@ -58,3 +58,13 @@ test "on every screen, the page warns just when the device lacks an answer" (ste
     expect is_warning(tab) == (saved(tab).record.answers.size < given)
   }
 }
+
+const unreadable = `{"from":"a later version"}`
+
+test "trying the example doesn't write over one that this version can't read" {
+  tab = open_tab("/")
+  tab.store_file("notebooks/example", unreadable.bytes)
+  tab.reload()
+  tab.click("Try the Quechua example")
+  expect tab.stored_file("notebooks/example")?.text() == unreadable
+}
