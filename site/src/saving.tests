@@ -1,3 +1,4 @@
+import json
 import test_tabs { BrowserTab, css, open_tab }
 import ./rules/samples { notebook_with }
 import ./steps { answer, asking, begin, open_notebook, saved }
@@ -67,4 +68,29 @@ test "trying the example doesn't write over one that this version can't read" {
   tab.reload()
   tab.click("Try the Quechua example")
   expect tab.stored_file("notebooks/example")?.text() == unreadable
+}
+
+test "no way of adding a notebook changes one that's stored, readable or not" {
+  readable = json.encode(notebook_with(["walk"], []))
+  stored = each(readable[..], unreadable)
+  way = each("start", "file", "example")
+  keys = ["notebooks/example", "notebooks/test"]
+  tab = open_tab("/")
+  for key in keys { tab.store_file(key, stored.bytes) }
+  tab.reload()
+  match way {
+    "start" => {
+      tab.click("Start a notebook")
+      tab.type("Language", "Quechua")
+      tab.click("Create")
+    }
+    "file" => {
+      tab.add_file("test.json", "application/json", readable.bytes)
+      tab.type(css("input[type=file]"), "test.json")
+    }
+    else => tab.click("Try the Quechua example")
+  }
+
+  expect tab.address().contains("notebook=")
+  for key in keys { expect tab.stored_file(key)?.text() == stored }
 }
