@@ -24,7 +24,8 @@ pub fn add(take notebook: Notebook) -> Text {
 }
 
 pub fn add_example() {
-  if not @notebooks.has(example_id) { @store.set(example_id, example.notebook(Clock.now())) }
+  if @notebooks.has(example_id) or @store.unreadable.has(example_id) { return }
+  @store.set(example_id, example.notebook(Clock.now()))
 }
 
 pub fn change(id: Str, wanted: Change) {
