@@ -47,3 +47,19 @@ test "a session needs a sensible length" {
   begin(tab, 45)
   expect tab.texts(css("[role=timer]")) == ["45 min left"] and tab.is_visible("Answer")
 }
+
+test "a recheck that no session can put isn't offered as one, and the page says why" {
+  var notebook = notebook_with(
+    ["walk"],
+    [
+      said(at("walk"), "purini", is_unsure: true),
+      said(at("walk", you), "purinki"),
+      said(at("walk", she), "purin"),
+    ],
+  )
+  for subject in [me, you, she] { notebook.decline(:form(at("walk", subject, "past"))) }
+  tab = open_notebook(notebook)
+  expect tab.texts(css(".reason")) == ["Marked as unsure"]
+  expect not tab.is_visible("Begin the session")
+  expect tab.has_text(css("form.card"), "three other answers")
+}
