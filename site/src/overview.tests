@@ -1,6 +1,7 @@
 import test_tabs { css }
-import ./rules/notebook { Notebook }
-import ./rules/samples { at, me, notebook_with, said, she, you }
+import ./rules/notebook { Notebook, Occasion }
+import ./rules/record { Answer }
+import ./rules/samples { at, me, notebook_with, plan_of, said, she, you }
 import ./steps { answer_the_rest, begin, open_notebook }
 
 with test_tabs
@@ -62,4 +63,17 @@ test "a recheck that no session can put isn't offered as one, and the page says 
   expect tab.texts(css(".reason")) == ["Marked as unsure"]
   expect not tab.is_visible("Begin the session")
   expect tab.has_text(css("form.card"), "three other answers")
+}
+
+test "a session is offered just when it would put a question" {
+  size = each(1..=5)
+  (is_unsure, is_slip) = each((false, false), (true, false), (false, true))
+  cells = plan_of(["walk"]).cells()
+  last = Answer { ..said(cells[0], "puri"), is_unsure, is_slip }
+  var notebook = notebook_with(["walk"], cells[1..size].map(it => said(it, "puri")) + [last])
+  for cell in cells[size..] { notebook.decline(:form(cell)) }
+  is_offered = open_notebook(notebook).is_visible("Begin the session")
+
+  notebook.apply(:begin(30), Occasion { now: Moment.epoch(), seed: 0 })
+  expect is_offered == (notebook.record.prompt is not none)
 }
