@@ -2,6 +2,8 @@
 // the speaker.
 import ./cell { Cell }
 import ./notebook { Notebook }
+import ./order
+import ./session { Session }
 import ./sharing { Shared }
 import ./survey { Doubt, Survey, is_unanswered }
 
@@ -53,6 +55,11 @@ pub fn shared_agenda(shared: Shared) -> List<Item> {
 
   notebook = shared.notebook
   agenda(notebook, notebook.survey()).filter(item => not notebook.record.is_private(item.cell))
+}
+
+// The list may have only rechecks that are too recent, with no other forms to make the gap.
+pub fn has_first_question(notebook: Notebook, survey: Survey) -> Bool {
+  order.choose(survey, notebook.record, Session(Moment.epoch(), 1), :working, 0) is not none
 }
 
 fn next_question(notebook: Notebook, cell: Cell) -> Text {

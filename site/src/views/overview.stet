@@ -4,7 +4,7 @@ import icons { Icon }
 import locale
 import extra/data_table
 import ../library
-import ../rules/agenda { Item, agenda }
+import ../rules/agenda { Item, agenda, has_first_question }
 import ../rules/history
 import ../rules/notebook { Notebook }
 import ../rules/session { Minutes }
@@ -15,7 +15,7 @@ pub view Overview(id: Str, notebook: Notebook, survey: Survey) {
 
   <div class="overview">
     <aside class="stack">
-      <Begin id={id} notebook={notebook} has_questions={not @items.is_empty()}/>
+      <Begin id={id} notebook={notebook} survey={survey} is_list_empty={@items.is_empty()}/>
       if not notebook.sessions.is_empty() { <History notebook={notebook}/> }
     </aside>
     <div class="stack">
@@ -38,7 +38,7 @@ view Totals(survey: Survey) {
   </dl>
 }
 
-view Begin(id: Str, notebook: Notebook, has_questions: Bool) {
+view Begin(id: Str, notebook: Notebook, survey: Survey, is_list_empty: Bool) {
   var minutes: Minutes? = 30
 
   fn begin() {
@@ -48,14 +48,18 @@ view Begin(id: Str, notebook: Notebook, has_questions: Bool) {
 
   <form class="card" on.submit={begin()}>
     <h2>"Session {notebook.sessions.size + 1}"</h2>
-    if has_questions {
+    if has_first_question(notebook, survey) {
       <p class="muted">
         "Agree on a length with the speaker. The tables are put away until you finish."
       </p>
       <label>"Minutes" <input inputmode="numeric" required value={edit @minutes}/></label>
       <button class="primary"><Icon name={icons.play}/> "Begin the session"</button>
-    } else {
+    } else if is_list_empty {
       <p class="muted">"There’s nothing to ask. Add verbs, persons or tenses under Plan."</p>
+    } else {
+      <p class="muted">
+        "A form is only asked again after three other answers, and there are too few forms for that. Add verbs, persons or tenses under Plan."
+      </p>
     }
   </form>
 }
