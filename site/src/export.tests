@@ -172,3 +172,10 @@ fn expect_unprinted(tab: BrowserTab, secret: Str) {
   expect not tab.title().contains("Rosa")
   tab.set_printing(false)
 }
+
+test "a private name that's in a note is pointed out before it's exported" {
+  var notebook = notebook_with(["walk"], [said(at("walk"), "purini", note: "Rosa’s aunt says so.")])
+  notebook.edit_cover(:is_speaker_private(true))
+  tab = open_notebook(notebook, "export")
+  expect tab.texts(css(".mentions li")) == ["“Rosa” is in the answer for walk, 1SG, present."]
+}
