@@ -1,6 +1,12 @@
+import json
 import test_tabs { BrowserTab, css, open_tab }
+import ./rules/cell { Subject }
+import ./rules/change { Change }
 import ./rules/exports { Format }
-import ./rules/samples { at, notebook_with, said }
+import ./rules/notebook { Notebook, Occasion }
+import ./rules/record { Answer }
+import ./rules/samples { at, me, notebook_with, said, you }
+import ./rules/sharing { Shared }
 import ./steps { answer, answer_the_rest, asking, begin, open_notebook, saved }
 
 with test_tabs
@@ -178,4 +184,54 @@ test "a private name that's in a note is pointed out before it's exported" {
   notebook.edit_cover(:is_speaker_private(true))
   tab = open_notebook(notebook, "export")
   expect tab.texts(css(".mentions li")) == ["“Rosa” is in the answer for walk, 1SG, present."]
+}
+
+// Each text that someone can type into it has a word of its own, such as "in-note".
+fn with_secret(kind: Str) -> Notebook {
+  public = Answer { ..said(at("walk"), "in-form", note: "in-note"), question: "in-question" }
+  hidden = said(at("walk", you), if kind == "answer" { "Hush" } else { "purinki" })
+  var notebook = notebook_with(["walk", "in-meaning"], [public, hidden])
+  subject = Subject { person: :first, number: :dual, kind: "in-kind" }
+  for change in [
+    Change.edit_cover(:language("in-language")),
+    :edit_cover(:letters("in-letters")),
+    :edit_cover(:speaker(if kind == "name" { "Rosa Hush" } else { "in-speaker" })),
+    :edit_cover(:is_speaker_private(kind == "name")),
+    :edit_plan(:set_wording("walk", "past", me, "in-wording")),
+    :edit_plan(:add_pronoun(subject, "in-words")),
+    :edit_plan(:add_tense("in-tense", `in-template {person} {verb}`)),
+    :edit_plan(:add_verb(if kind == "verb" { "hush" } else { "taboo" })),
+    :set_private(:verb(if kind == "verb" { "hush" } else { "taboo" }), true),
+    :set_private(:form(at("walk", you)), true),
+  ] {
+    notebook.apply(change, Occasion { now: Moment.epoch(), seed: 0 })
+  }
+
+  notebook
+}
+
+test "the page warns just when a file has a private word, wherever that was typed" {
+  kind = each("name", "verb", "answer")
+  place = each(
+    "nowhere",
+    "form",
+    "note",
+    "question",
+    "meaning",
+    "language",
+    "letters",
+    "speaker",
+    "wording",
+    "kind",
+    "words",
+    "tense",
+    "template",
+  )
+  text = json.encode(with_secret(kind)).replace("in-{place}", "so HUSH, then")
+  notebook = json.decode<Notebook>(text)
+  is_exported =
+    Format.all.any(format => exports.contents(Shared(notebook), format).contains("HUSH"))
+  expect is_exported or place == "nowhere" or (kind, place) == ("name", "speaker")
+  expect open_notebook(notebook, "export").count(css(".mentions li"))
+    == if is_exported { 1 } else { 0 }
 }
