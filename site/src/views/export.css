@@ -2,7 +2,8 @@
 .formats li { align-items: center; gap: 1rem; padding-block: 1rem }
 .formats li > div { flex: 1 }
 .formats p { white-space: normal }
-.left-out { margin: 0; padding-inline-start: 1.2rem }
+.mentions { grid-column: 1 / -1; overflow-wrap: anywhere }
+.left-out, .mentions ul { margin: 0; padding-inline-start: 1.2rem }
 
 @media (width < 50rem) {
   .export { grid-template-columns: minmax(0, 1fr) }

@@ -2,11 +2,17 @@
 import icons { Icon }
 import ../downloads
 import ../rules/exports { Format }
+import ../rules/mentions { Mention, mentions }
 import ../rules/notebook { Notebook }
 import ../rules/sharing { Shared }
 
+const most_places = 5
+
 pub view Export(notebook: Notebook) {
+  live mentioned = mentions(notebook)
+
   <div class="export">
+    if not @mentioned.is_empty() { <Mentions mentioned={@mentioned}/> }
     <ul class="list formats">
       for format in Format.all {
         <li>
@@ -24,6 +30,26 @@ pub view Export(notebook: Notebook) {
     <LeftOut things={left_out(notebook)}/>
   </div>
 }
+
+view Mentions(mentioned: List<Mention>) {
+  <section class="alert warning stack mentions">
+    <h2>"Some private words are still in these files"</h2>
+    <ul>
+      for mention in mentioned {
+        <li>"“{mention.secret}” is in {listed(mention.places)}."</li>
+      }
+    </ul>
+    <p>"Before you download, reword the plan, or mark those forms private under Tables."</p>
+  </section>
+}
+
+fn listed(places: [Text]) -> Text {
+  if places.size <= most_places { return places.join("; ") }
+  "{places[..most_places].join("; ")}; and {places.size - most_places} more"
+}
+
+expect listed(["a", "b", "c", "d", "e"]) == "a; b; c; d; e"
+expect listed(["a", "b", "c", "d", "e", "f", "g"]) == "a; b; c; d; e; and 2 more"
 
 fn left_out(notebook: Notebook) -> List<Text> {
   var things = List<Text>()

@@ -1,0 +1,38 @@
+import ./example
+import ./samples { at, notebook_with, said, she, you }
+
+fn secrets_in(note: Str, speaker: Str) -> List<Text> {
+  var notebook = notebook_with(
+    ["walk", "die"],
+    [said(at("walk"), "purini", note: note), said(at("walk", you), "wañu rqan")],
+  )
+  notebook.edit_cover(:speaker(speaker))
+  notebook.edit_cover(:is_speaker_private(true))
+  notebook.set_private(:form(at("walk", you)), true)
+  notebook.set_private(:verb("die"), true)
+  mentions(notebook).map(it => it.secret)
+}
+
+expect secrets_in("JUAN’s aunt", "Juan de Dios") == ["Juan"]
+expect secrets_in("la tía de Juana", "Juan de Dios").is_empty()
+expect secrets_in("Li laughed", "Li") == ["Li"]
+expect secrets_in("", "").is_empty()
+expect secrets_in("not “to die”", "Rosa") == ["die"]
+expect secrets_in("on a diet", "Rosa").is_empty()
+expect secrets_in("like Wan\u{303}u  rqan.", "Rosa") == ["wañu rqan"]
+expect mentions(example.notebook(Moment.epoch())).is_empty()
+
+test "a private form that was given twice is named once, with each place that has it" {
+  var notebook = notebook_with(
+    ["walk"],
+    [
+      said(at("walk"), "puri"),
+      said(at("walk", you), "puri"),
+      said(at("walk", she), "purin", note: "or puri"),
+      said(at("walk"), "Puri"),
+    ],
+  )
+  notebook.set_private(:form(at("walk")), true)
+  places: List<Text> = ["the answer for walk, 2SG, present", "the answer for walk, 3SG, present"]
+  expect mentions(notebook) == [Mention { secret: "puri", places }]
+}
