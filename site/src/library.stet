@@ -35,7 +35,9 @@ pub fn change(id: Str, wanted: Change) {
 
 // Any save includes the changes that an earlier one failed to store.
 pub fn save_again() {
-  if @notebooks.keys().first() is some(id) { @store.change(id, _ => {}) }
+  if @notebooks.keys().first() is some(id) {
+    @store.change(id, _ => {})
+  }
 }
 
 pub fn remove(id: Str) { @store.remove(id) }

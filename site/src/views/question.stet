@@ -140,7 +140,9 @@ view Decline(cell: Cell, is_marked_private: Bool, has_typing: Bool, on.reply: Re
     <div class="stack">
       <h2>"What does the speaker decline?"</h2>
       <p class="muted">"It will never be asked again in this notebook. That can’t be undone."</p>
-      if has_typing { <p class="muted">"What you’ve typed for this question will be dropped."</p> }
+      if has_typing {
+        <p class="muted">"What you’ve typed for this question will be dropped."</p>
+      }
       <label><input type="checkbox" checked={edit @is_private}/> "Keep it private too"</label>
       <div class="row">
         <button on.click={on.reply(:declined(:form(cell), @is_private))}>"Only this form"</button>

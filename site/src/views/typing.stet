@@ -17,6 +17,12 @@ pub view SavedField(text: Text, on.save: Text, ...input) {
     if @draft.take() is some(typed) { on.save(typed) }
   }
 
-  <input ... value={@draft else text} on.input={@draft = value} on.change={save()} on.blur={save()}/>
+  <input
+    ...
+    value={@draft else text}
+    on.input={@draft = value}
+    on.change={save()}
+    on.blur={save()}
+  />
   <LeaveGuard has_unsaved={@draft is not none}/>
 }
