@@ -47,6 +47,7 @@ pub fn shared_agenda(shared: Shared) -> List<Item> {
   claim every item in result { not item.cell.is_within(shared.notebook.record.declined) }
   spec plan = shared.notebook.plan
   spec record = shared.notebook.record
+  claim every item in result { plan.has(item.cell) }
   claim every cell: Cell {
     if is_unanswered(cell, plan, record) or shared.notebook.survey().is_due(cell) {
       record.is_private(cell) or result.any(item => item.cell == cell)
@@ -55,6 +56,15 @@ pub fn shared_agenda(shared: Shared) -> List<Item> {
 
   notebook = shared.notebook
   agenda(notebook, notebook.survey()).filter(item => not notebook.record.is_private(item.cell))
+}
+
+// The exported list is judged here by the notebook itself, and not by the copy that it's made from.
+pub proof fn exported_list_keeps_wishes(notebook: Notebook) {
+  claim every item in shared_agenda(Shared(notebook)) {
+    not notebook.record.was_refused(item.cell)
+      and not notebook.record.private.has(:form(item.cell))
+      and not notebook.record.private.has(:verb(item.cell.verb))
+  }
 }
 
 // The list may have only rechecks that are too recent, with no other forms to make the gap.

@@ -1,6 +1,7 @@
 // What may leave the device. Every export is made from a `Shared`, and this is the only file that
 // can make one. Patterns and lists are worked out afresh from it, so they can't hint at a private
 // form either.
+import ./cell { Cell }
 import ./notebook { Cover, Notebook }
 import ./plan { Plan }
 
@@ -33,6 +34,13 @@ pub fn Shared.new(notebook: Notebook) -> Shared {
   // A private form keeps its mark, so that it's shown as withheld and stays off the list.
   claim every scope in private {
     private.has(:verb(scope.verb_name())) or result.notebook.record.private.has(scope)
+  }
+
+  // A declined form is still declined, or is withheld, so the copy's list can't ask for it.
+  claim every cell: Cell {
+    if notebook.record.was_refused(cell) and result.notebook.plan.has(cell) {
+      result.notebook.record.was_refused(cell) or result.notebook.record.private.has(:form(cell))
+    }
   }
 
   // Nothing is added or reworded on the way, so there's no other place for a private word to hide.
