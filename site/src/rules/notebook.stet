@@ -101,6 +101,17 @@ pub fn Notebook.apply(edit self, change: Change, occasion: Occasion) {
   // Only a change to the plan can be refused.
   claim if fails { change is :edit_plan(_) | :remove(_) }
 
+  // The plan and the cover change only when that's asked for, and a refused change leaves them.
+  claim (succeeds and change is :edit_plan(_) | :remove(_)) or @plan == old @plan
+  claim change is :edit_cover(_) or @cover == old @cover
+
+  // Only a removal takes forms out of the plan, and it takes just those of the part that it names.
+  claim every cell: Cell {
+    if (old @plan).has(cell) {
+      @plan.has(cell) == not (succeeds and change is :remove(part) and is_in_part(cell, part))
+    }
+  }
+
   // A private mark is lifted only by the change that names it.
   claim every scope in was.private {
     @record.private.has(scope) or change == :set_private(scope, false)
