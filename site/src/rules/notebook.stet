@@ -78,10 +78,13 @@ spec fn Notebook.could_ask(self, cell: Cell, now: Moment) -> Bool {
 }
 
 // No unsure form is less like `previous`, and in a plan of up to seven verbs no new form is either.
+// In a longer plan it still has another verb, if any of those has.
 spec fn Notebook.is_least_like(self, cell: Cell, previous: Cell, now: Moment) -> Bool {
   every other: Cell {
     if @could_ask(other, now) and (@plan.verbs.size < 8 or not @record.said_for(other).is_empty()) {
       likeness(cell, previous) <= likeness(other, previous)
+    } else if @could_ask(other, now) {
+      cell.verb != previous.verb or other.verb == previous.verb
     }
   }
 }

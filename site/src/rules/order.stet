@@ -79,6 +79,23 @@ pub spec fn is_well_spaced(
   }
 }
 
+// In a plan of any length, the verb changes from one question to the next whenever it can.
+pub spec fn changes_verb(
+  cell: Cell,
+  survey: Survey,
+  record: Record,
+  session: Session,
+  phase: Phase,
+) -> Bool {
+  every other: Cell {
+    if session.asked.last() is some(previous)
+        and is_wanted(other, survey, session, phase)
+        and is_free(other, record, session) {
+      cell.verb != previous.verb or other.verb == previous.verb
+    }
+  }
+}
+
 // Of the forms that could be asked, it picks one that's least like the last question.
 pub fn choose(survey: Survey, record: Record, session: Session, phase: Phase, seed: Int) -> Cell? {
   claim if result is some(cell) { record.may_ask(cell) and not session.is_done_with(cell) }
@@ -88,6 +105,7 @@ pub fn choose(survey: Survey, record: Record, session: Session, phase: Phase, se
   }
 
   claim if result is some(cell) { is_well_spaced(cell, survey, record, session, phase) }
+  claim if result is some(cell) { changes_verb(cell, survey, record, session, phase) }
 
   // A settled form is only asked again when no wanted one is free.
   claim if result is some(cell) and survey.is_settled(cell) {
@@ -111,6 +129,12 @@ fn candidates(survey: Survey, record: Record, session: Session, phase: Phase) ->
   claim result.is_empty() == not has_more(survey, record, session, phase)
   claim every cell: Cell {
     result.has(cell) or not is_on_offer(cell, survey, record, session, phase)
+  }
+
+  claim every cell: Cell {
+    if is_wanted(cell, survey, session, phase) and is_free(cell, record, session) {
+      result.has(cell) or has_two_verbs(result)
+    }
   }
 
   claim if result.any(cell => survey.is_settled(cell)) {
@@ -140,10 +164,17 @@ fn askable(cells: [Cell], record: Record) -> List<Cell> {
   cells.filter(cell => record.may_ask(cell))
 }
 
+spec fn has_two_verbs(cells: [Cell]) -> Bool {
+  any one in cells {
+    any other in cells { one.verb != other.verb }
+  }
+}
+
 // The last few verbs are taken together, so that none is left to be asked by itself.
 fn first_verbs(cells: [Cell]) -> List<Cell> {
   claim every cell in result { cells.has(cell) }
   claim result.is_empty() == cells.is_empty()
+  claim has_two_verbs(result) or every cell in cells { result.has(cell) }
   claim every names: List<Text> {
     if names.size < 8 and every cell in cells { names.has(cell.verb) } {
       every cell in cells { result.has(cell) }
@@ -153,6 +184,7 @@ fn first_verbs(cells: [Cell]) -> List<Cell> {
   var verbs = List<Text>()
   for at, cell in cells {
     invariant at == 0 or verbs.first() == cells[0].verb
+    invariant verbs.size < 2 or verbs[0] != verbs[1]
     invariant every earlier in cells[..at] { verbs.has(earlier.verb) }
     invariant every verb in verbs {
       any other in cells { other.verb == verb }
