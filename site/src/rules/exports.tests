@@ -1,4 +1,7 @@
-import ./record { Answer }
+import ./cell { Scope }
+import ./change { Change }
+import ./notebook { Occasion }
+import ./record { Answer, Entry }
 import ./samples { at, me, notebook_with, said, she, you }
 
 fn sample() -> Notebook {
@@ -126,4 +129,32 @@ test "a question that was written into a file by hand isn't put" {
   )
   expect json.decode<Notebook>(text).record.prompt is not none
   expect read_notebook(text).record.prompt is none
+}
+
+type Step = say(Entry) | decline(is_verb: Bool, is_private: Bool) | hide(is_verb: Bool) | add(Text)
+
+test "any notebook's file opens again, with each answer that isn't private and no refused question" (
+  steps: List<Step>,
+) {
+  var notebook = notebook_with(["walk", "sing", "die"], [])
+  occasion = Occasion { now: Moment.epoch(), seed: steps.size }
+  notebook.apply(:begin(30), occasion)
+  for step in steps {
+    prompt = copy (notebook.record.prompt else break)
+    scopes = [Scope.form(prompt.cell), :verb(prompt.cell.verb)]
+    change: Change = match step {
+      :say(entry) => :reply(prompt, :answered(entry))
+      :decline(is_verb, is_private) => :reply(prompt, :declined(scopes[Int(is_verb)], is_private))
+      :hide(is_verb) => :set_private(scopes[Int(is_verb)], true)
+      :add(meaning) => :edit_plan(:add_verb(meaning))
+    }
+
+    notebook.apply(change, occasion) catch _ { expect step is :add(_) }
+  }
+
+  record = notebook.record
+  opened = read_notebook(contents(Shared(notebook), :notebook))
+  expect opened.record.answers == record.answers.filter(it => not record.is_private(it.cell))
+  expect opened.plan.cells().filter(it => not opened.record.is_declined(it))
+    == notebook.plan.cells().filter(it => not record.is_declined(it) and not record.is_private(it))
 }

@@ -60,3 +60,37 @@ test "no part of a regular table is ever odd" (known: [Bool; 24]) {
 
   expect odd_ones(lines.map(line => line[..])).is_empty()
 }
+
+test "one odd form in a full table is found wherever it is, and is the only one" {
+  place = each(0..24)
+  var lines = List<Text>()
+  for row, stem in ["puri", "rima", "taki", "llamkʼa"] {
+    var forms = List<Text>()
+    for column, ending in ["ni", "nki", "n", "rqani", "rqanki", "rqan"] {
+      forms.push(
+        if row * 6 + column != place {
+          "{stem}{ending}"
+        } else {
+          each("{stem}{ending}s", "hamu{ending}", "{stem}")
+        }
+      )
+    }
+
+    lines.push(forms.join(" "))
+  }
+
+  expect odd_ones(lines.map(line => line[..])).map(it => it.0)
+    == [plan_of(["v0", "v1", "v2", "v3"]).cells()[place]]
+}
+
+test "any answers at all can be searched, and none is said to differ from itself" (
+  stems: [Text; 3],
+  endings: [Text; 6],
+  strays: List<(u8, Text)>,
+) {
+  cells = plan_of(["v0", "v1", "v2"]).cells()
+  var forms = Map<Cell, Text>()
+  for i, cell in cells { forms[cell] = stems[i / 6] + endings[i % 6] }
+  for (i, form) in strays { forms[cells[i % 18]] = form }
+  for cell, how in departures(forms) { expect how != :expected(forms.get(cell) else "") }
+}
