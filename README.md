@@ -10,12 +10,24 @@ It's a web page with no server. Notebooks are saved in the browser, and after th
     stet prove          # proves the claims
     stet release        # writes the site to site/dist, which works in any folder
 
+## Questions for the owner
+
+Each of these can do harm today, and the brief doesn't settle it.
+
+1. **Should only one tab be allowed to change a notebook?** Tabs follow each other's saves. But if two save at the same moment, or one saves while the other has changes that it couldn't save, the later save wins. The other change is lost, even a private mark or a refusal. A half-typed answer is also dropped when another tab moves the session on. The alternative is to make a second tab read-only.
+2. **Should a private word be blanked wherever it was typed?** A note or a template may have the speaker's private name in it, or a private verb or answer. The Export screen says where, and the files still have it. Blanking it would also hit chance matches, and would change the only backup.
+3. **Should the notebook file say that a private verb was declined?** It has no trace of the verb, so in a notebook that's opened from the file, the verb can be added and asked again. Keeping the refusal would put the verb's name in an export.
+4. **Should there be a backup with the private parts in it?** The browser has their only copy, and the page doesn't ask it to keep its data for good, so it may clear every notebook when the device is short of room. Asking brings up a prompt in some browsers.
+5. **May a recheck come after fewer than three other answers, on a later day?** Now it never does, so a plan with fewer than four forms to ask gets no rechecks. The Sessions screen says so.
+6. **Should a form be declinable just after it's answered?** In a session only the question on the screen can be declined. If the speaker says "don't ask that again" a moment later, its recheck can still come up, unless the researcher ends the session and declines it under Tables.
+7. **Should the CSV be exact, or safe for a spreadsheet?** A cell such as `=mi` or `-ni` gets a `'` before it, so that a spreadsheet won't run it, and so does `'=mi`. A script has to take that off. The other files leave it as typed.
+
 ## Using it
 
 To look around, choose **Try the Quechua example**. It has a pretend speaker who answers for you. Its forms follow Southern Quechua, but it isn't field data.
 
 1. **Plan.** Start a notebook, and give it meanings, persons, tenses and question templates such as `How would you say “Yesterday {person} {verb}”?`. A verb's *Wording* says how it reads in each tense, so the questions can be in any language.
-2. **Sessions.** Agree on a length, and begin. Type each answer and press Enter, or Shift+Enter if it's unsure. A question can also be marked private, skipped for today, or declined.
+2. **Sessions.** Agree on a length, and begin. Type each answer and press Enter, or Shift+Enter if it's unsure. A question can also be marked private, skipped for the rest of the session, or declined.
 3. **Tables.** Between sessions, choose a form to see each of its answers and what the pattern suggested.
 4. **Export.** Download the tables, the next session's list, the answers as CSV, or a notebook file to open on another device.
 
@@ -27,34 +39,36 @@ The rules are in site/src/rules/, which has no vars or views. A screen changes a
 |-|-|-|
 | A recheck never comes right after the original. | The question that's waiting is never for the same form as any of the last three answers, even across sessions. No form is asked more than twice in a session, or again in the session that skipped it. | |
 | A recheck never displays the earlier answer. | A new question's words are among those made from the plan, which holds no answers. | That the screen and its title are the same as for a first asking, apart from the wording and any private mark, and that the browser's suggestions are off. The tables can't be opened during a session. |
-| Differing answers are both kept exactly as typed. | An answer is stored with the text and the note that were entered, under the question that was on the screen and the current session. No change removes one or alters any of that, or takes its form out of the plan. Its unsure and slip flags change only when that's asked for. A table's cell is given every answer for its form, apart from those marked as typing slips. | That the screen passes on what was typed. Saving it, reporting a failed save, and writing it to the files. |
-| What the speaker declines is never asked again. | A refusal is recorded as it's made. No change forgets one, or takes what was declined out of the plan. A declined form or verb is never the waiting question, and is never on the next session's list. A notebook that's opened from a file declines each withheld form. | That a declined verb can't be added again in other capitals, and that a file's refusals are read back. |
+| Differing answers are both kept exactly as typed. | An answer is stored with the text and the note that were entered, under the question that was on the screen and the current session. No change removes one or alters any of that, or takes its form out of the plan. Its unsure and slip flags change only when that's asked for. A table's cell is given every answer for its form, apart from those marked as typing slips. | That the screen passes on what was typed. Saving it, and writing it to the files. That every screen warns for as long as a save has failed, and that a reload or a skip asks before it drops what's been typed. |
+| What the speaker declines is never asked again. | A refusal is recorded as it's made. No change forgets one, or takes what was declined out of the plan. A declined form or verb is never the waiting question, and is never on the next session's list, whether that's shown or exported. A notebook that's opened from a file declines each withheld form. | That a declined verb can't be added again in other capitals, and that a file's refusals are read back. |
 | A private mark stays. | A mark on a form, a verb or the name is recorded as it's made, and only the change that unticks that same mark lifts it. Skipping, ending a session and marking a slip all leave it. | That each box sets the right mark as it's ticked, and that it outlasts a reload. |
-| What's marked private stays out of exports. | The copy that exports are made from has no answer or note for a private form, no private verb, and a blank for a private name. It has every other answer and verb, and no answer or verb that the notebook hasn't. The compiler checks that files are downloaded by just one function, which takes that copy. | That the four files come out byte for byte the same, whatever the private answers were. That a printout of the page shows none of its screens or dialogs, and has no private name in its title. |
+| What's marked private stays out of exports. | The copy that exports are made from has no answer or note for a private form, no private verb, and a blank for a private name. It has every other answer and verb, and no answer or verb that the notebook hasn't. The compiler checks that files are downloaded by just one function, which takes that copy. | That the four files come out byte for byte the same, whatever the private answers were. That the Export screen points out a private word that was typed somewhere else too. That a printout of the page shows none of its screens or dialogs, and has no private name in its title. |
+| The plan stays as it was made. | Only an edit or a removal changes the plan, and only an edit of the cover changes that. A refused one changes neither. No form leaves the plan but those of a verb, person or tense that's removed. | What each edit does. |
 | It winds down at the agreed time. | A session's time is up when it was agreed to be, and only agreeing on five more minutes moves that. No new question is put afterward. The last tenth of the time, up to five minutes, starts no new forms, and nor does the last minute of extra time. | The clock on the screen, and its notices. |
-| It doesn't stop early. | After each change, a session has a question waiting if it has time for a new or a due form that's *free*: not skipped today, asked twice today, or among the last three answers. If such a form is only too recent, and a settled one is free, there's a question too. This takes every tense to have a template, which no change undoes, and a file is refused without. | That the starting plans have templates. |
-| Similar questions are spaced apart. | No free recheck is less like the session's previous question than the one that's put. In a plan of up to seven verbs, no free new form is either, until the wind-down. Sharing a verb counts for more than sharing a person and a tense. | Which new forms a longer plan offers, how ties are settled, and that the order varies. |
+| It doesn't stop early. | After each change, a session has a question waiting if it has time for a new or a due form that's *free*: not skipped or asked twice in this session, or among the last three answers. If such a form is only too recent, and a settled one is free, there's a question too. This takes every tense to have a template, which no change undoes, and a file is refused without. | That the starting plans have templates, and that a session is offered just when it would put a question. |
+| Similar questions are spaced apart. | No free recheck is less like the session's previous question than the one that's put. In a plan of up to seven verbs, no free new form is either, until the wind-down. In any plan, the verb changes if a free form that it has time for would change it. Sharing a verb counts for more than sharing a person and a tense. | Which new forms a longer plan offers, how ties are settled, and that the order varies. |
 | Doubtful answers come back. | Unless it's declined, a form of the plan is due just when its latest answer is unsure, its only answer was found to break the pattern, or it has two that differ. Slips don't count. The next session's list has every form that's due or unanswered and no other. The exported list is worked out afresh from the copy for exports, and has every such form there that isn't private. A session may run out of time before it reaches a due form. | Finding the forms that break the pattern, what counts as differing, and that rechecks come among the new forms and not last. |
 | It works without a network. | | That after one visit, the built page opens in a new Chromium with its server gone, and takes an answer (site/test/offline.mjs). |
 
 **Where the proofs stop.**
 - That the screens ask for the right changes, and draw what the rules give them, is only tested.
 - The compiler checks that only site/src/library.stet uses the browser's storage, and it's proved that its `remove` is only called after a yes in a dialog. That the rest of that file hands each change to `Notebook.apply`, and never writes a new notebook over an old one, is only tested.
-- A claim is about one change to one copy of a notebook. Tabs follow each other's saves, but if two save the same notebook at the same moment, the later save wins and the other change is lost.
+- A claim is about one change to one copy of a notebook. Two tabs can lose a change between them (question 1).
 - A claim says nothing about a call that panics or never ends. The search for a pattern isn't proved free of either.
 
 ## Choices where the brief was silent
 
 - **The pattern** is found by analogy with the other verbs: *rimani* is to *rimanki* as *purini* is to *purinki*. A form is also in doubt if it looks unlike the rest of its own verb. This sees endings and prefixes, and not changes inside a stem, so it can miss an odd form or doubt a good one.
-- **A form is asked at most twice in a session.** A recheck uses another template if its tense has one. When only rechecks are left, settled forms are asked again to make the gap, so a plan with fewer than four forms to ask gets no rechecks.
+- **A form is asked at most twice in a session.** A recheck uses another template if its tense has one. When only rechecks are left, settled forms are asked again to make the gap, however many answers they have.
 - **What has been asked about stays in the plan,** and so does the form whose question is waiting.
 - **A long list of verbs** is taken four at a time, and the last seven together.
 - **Answers can't be edited.** One can be marked as a typing slip, which keeps it in the record but out of the tables. Two answers agree if they differ only in outer spaces or in how an accent is encoded, and both are still shown.
-- **Privacy covers a whole form or verb,** with its later answers, since a recheck would give the same words away. An exported table says "Withheld" for a private form. A private word that you've typed somewhere else, such as in another form's note, isn't found.
+- **Privacy covers a whole form or verb,** with its later answers, since a recheck would give the same words away. An exported table says "Withheld" for a private form. The search for private words elsewhere goes by whole words, in any capitals, so it misses one that has a suffix or another spelling.
 - **A question's Private box marks its form at once,** whether or not it's answered. It can be unticked while that question is on the screen. If the question comes back, or the page is reloaded, the box is ticked and locked, since the mark may cover an earlier answer. Lift it with *Keep private* just after answering, or under Tables.
 - **The notebook file is an export too,** so the browser has the only copy of what's private, and clearing its data erases that. The file opens as a new notebook, which treats each withheld form as declined. Printing the page itself gives only a pointer to the exported tables.
-- **Refusals belong to one notebook.** Another notebook, or one opened from an older file, doesn't know of them, and a file has no trace of a private verb. Erasing a notebook erases everything in it.
-- **In the CSV,** a cell that a spreadsheet would run as a formula, such as `=mi`, gets a `'` before it. The other files leave it as typed.
+- **Refusals belong to one notebook.** Another notebook, or one opened from an older file, doesn't know of them. They go by name, as answers do, so a verb that's renamed by hand in a file loses both. Erasing a notebook erases everything in it.
+- **A note is saved with its answer,** so skipping or declining a question drops it, after a warning. A verb or a person that's typed and not yet added is dropped on going to another part of the notebook.
+- **A verb keeps its wordings** for a tense or a person that's removed, and uses them if that's added again.
 
 ## Stet's parts
 

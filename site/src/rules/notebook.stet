@@ -223,7 +223,7 @@ pub fn Notebook.apply(edit self, change: Change, occasion: Occasion) {
       and (occasion.now < session.winds_down or not @record.said_for(prompt.cell).is_empty())
   }
 
-  // The session notes it as its latest question. It wasn't skipped today, or asked twice already.
+  // The session notes it as its latest question. It hadn't skipped it, or asked it twice.
   claim if @record.prompt is some(prompt) and (is_replied or was.prompt != prompt) {
     @current is some(session)
       and session.asked == asked_in(old @current) + [prompt.cell]

@@ -11,8 +11,8 @@ const verbs_at_once = 4
 // A recheck is allowed after three answers, but is less noticeable after this many.
 const comfortable_gap = 7
 
-// A form could be asked now unless it's declined, among the last three answers, skipped for today,
-// or has been asked twice today.
+// A form could be asked now unless it's declined, among the last three answers, or has been skipped
+// or asked twice in this session.
 pub spec fn is_free(cell: Cell, record: Record, session: Session) -> Bool {
   not record.was_refused(cell) and not record.is_among_last_three(cell) and has_turn(cell, session)
 }
@@ -183,7 +183,6 @@ fn first_verbs(cells: [Cell]) -> List<Cell> {
 
   var verbs = List<Text>()
   for at, cell in cells {
-    invariant at == 0 or verbs.first() == cells[0].verb
     invariant verbs.size < 2 or verbs[0] != verbs[1]
     invariant every earlier in cells[..at] { verbs.has(earlier.verb) }
     invariant every verb in verbs {

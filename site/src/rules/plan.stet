@@ -136,7 +136,7 @@ fn checked_templates(lines: Str) -> List<Text> {
   templates
 }
 
-// Whether the plan is one that the functions above could have made.
+// Whether its names are distinct, and each tense has a template.
 pub fn Plan.is_sound(self) -> Bool {
   claim if result { @has_templates() }
 

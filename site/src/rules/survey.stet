@@ -87,7 +87,7 @@ pub spec fn Survey.is_due(self, cell: Cell) -> Bool {
 pub fn standing_of(answers: [Answer], is_declined: Bool, departs: Bool) -> Standing {
   claim fits(result, answers, is_declined, departs)
 
-  // A speaker who is sure isn't pressed a fourth time.
+  // After three answers, a form is due only if the latest is unsure.
   claim if result is :due(_) { answers.size < 3 or answers[answers.size - 1].is_unsure }
 
   if is_declined { return :declined }
