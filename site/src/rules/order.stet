@@ -145,7 +145,11 @@ fn candidates(survey: Survey, record: Record, session: Session, phase: Phase) ->
 
   due = unfinished(survey.cells_where(it => it is :due(_)), session)
   open = unfinished(survey.cells_where(it => it == :open and phase == :working), session)
-  ready = askable(due, record) + first_verbs(askable(open, record))
+  fresh = askable(open, record)
+  prove every cell in fresh { survey.findings.has(cell) }
+  ready = askable(due, record) + first_verbs(fresh)
+  prove ready.is_empty()
+    or (is_wanted(ready[0], survey, session, phase) and is_free(ready[0], record, session))
   if not ready.is_empty() or (due.is_empty() and open.is_empty()) { return ready }
 
   // All that's left was answered a moment ago, so settled forms are asked again to make the gap.
