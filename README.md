@@ -10,17 +10,15 @@ It's a web page with no server. Notebooks are saved in the browser, and after th
     stet prove          # proves the claims
     stet release        # writes the site to site/dist, which works in any folder
 
-## Questions for the owner
+## The owner's choices, and their limits
 
-Each of these can do harm today, and the brief doesn't settle it.
-
-1. **Should only one tab be allowed to change a notebook?** Tabs follow each other's saves. But if two save at the same moment, or one saves while the other has changes that it couldn't save, the later save wins. The other change is lost, even a private mark or a refusal. A half-typed answer is also dropped when another tab moves the session on. The alternative is to make a second tab read-only.
-2. **Should a private word be blanked wherever it was typed?** A note or a template may have the speaker's private name in it, or a private verb or answer. The Export screen says where, and the files still have it. Blanking it would also hit chance matches, and would change the only backup.
-3. **Should the notebook file say that a private verb was declined?** It has no trace of the verb, so in a notebook that's opened from the file, the verb can be added and asked again. Keeping the refusal would put the verb's name in an export.
-4. **Should there be a backup with the private parts in it?** The browser has their only copy, and the page doesn't ask it to keep its data for good, so it may clear every notebook when the device is short of room. Asking brings up a prompt in some browsers.
-5. **May a recheck come after fewer than three other answers, on a later day?** Now it never does, so a plan with fewer than four forms to ask gets no rechecks. The Sessions screen says so.
-6. **Should a form be declinable just after it's answered?** In a session only the question on the screen can be declined. If the speaker says "don't ask that again" a moment later, its recheck can still come up, unless the researcher ends the session and declines it under Tables.
-7. **Should the CSV be exact, or safe for a spreadsheet?** A cell such as `=mi` or `-ni` gets a `'` before it, so that a spreadsheet won't run it, and so does `'=mi`. A script has to take that off. The other files leave it as typed.
+- **A form can be declined just after it's answered.** *Never ask again* is beside "The previous answer", on the closing screen too. It asks first, naming the form and never its answer, and then declines that one form, as under Tables. The answer is kept, and so are the question on the screen and what's typed for it. It reaches only the session's latest answer, and can't be undone.
+- **The browser is asked to keep the notebooks for good,** once there is one. It's asked at most once each time that the page is loaded, and never while a session is on the screen. Until it has agreed, the list of notebooks warns that they may be cleared. It may refuse without asking anyone, and its agreement doesn't stop a person from clearing its data.
+- **A question that comes up private has its Private box locked,** since the mark may cover an earlier answer. Words beside the box say so, and point to Tables, which opens only after the session.
+- **No file names a private verb, even a declined one.** So in a notebook that's opened from the file, that verb can be added and asked again. If its word was also typed in the plan or as another form, that's only pointed out.
+- **There is no backup with the private parts in it.** The browser has their only copy, and they go with its data or with the device.
+- **A recheck always waits for three other answers, even on a later day.** So a plan with fewer than four forms to ask gets no rechecks. The Sessions screen says so.
+- **The CSV is safe for a spreadsheet, and so isn't exact.** A cell such as `=mi` or `-ni` gets a `'` before it, and so does `'=mi`. A script has to take that off. The other files leave it as typed.
 
 ## Using it
 
@@ -53,7 +51,7 @@ The rules are in site/src/rules/, which has no vars or views. A screen changes a
 **Where the proofs stop.**
 - That the screens ask for the right changes, and draw what the rules give them, is only tested.
 - The compiler checks that only site/src/library.stet uses the browser's storage, and it's proved that its `remove` is only called after a yes in a dialog. That the rest of that file hands each change to `Notebook.apply`, and never writes a new notebook over an old one, is only tested.
-- A claim is about one change to one copy of a notebook. Two tabs can lose a change between them (question 1).
+- A claim is about one change to one copy of a notebook. Two tabs can lose a change between them.
 - A claim says nothing about a call that panics or never ends. The search for a pattern isn't proved free of either.
 
 ## Choices where the brief was silent
