@@ -7,15 +7,9 @@ import ./rules/notebook { Notebook, Occasion }
 import ./rules/record { Answer }
 import ./rules/samples { at, me, notebook_with, said, you }
 import ./rules/sharing { Shared }
-import ./steps { answer, answer_the_rest, asking, begin, open_notebook, saved }
+import ./steps { answer, answer_the_rest, asking, begin, download_all, open_notebook, saved }
 
 with test_tabs
-
-fn download_all(tab: BrowserTab) -> Text {
-  tab.click("Export")
-  for format in Format.all { tab.click("Download {format.title}") }
-  tab.downloads().map(file => file.text()).join("\n")
-}
 
 fn open_file(tab: BrowserTab, bytes: [u8]) {
   tab.add_file("chosen.json", "application/json", bytes)

@@ -1,6 +1,7 @@
 // Steps that the page's tests share.
 import json
 import test_tabs { BrowserTab, css, open_blank_tab }
+import ./rules/exports { Format }
 import ./rules/notebook { Notebook }
 
 pub fn open_notebook(notebook: Notebook, view: Str = "") -> BrowserTab {
@@ -33,6 +34,12 @@ pub fn answer_the_rest(tab: BrowserTab) -> List<Text> {
   }
 
   asked
+}
+
+pub fn download_all(tab: BrowserTab) -> Text {
+  tab.click("Export")
+  for format in Format.all { tab.click("Download {format.title}") }
+  tab.downloads().map(file => file.text()).join("\n")
 }
 
 pub fn saved(tab: BrowserTab) -> Notebook {

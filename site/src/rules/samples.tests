@@ -43,14 +43,25 @@ pub fn said(cell: Cell, form: Str, note: Str = "", is_unsure: Bool = false) -> A
   Answer { cell, question: "Q", session: 1, form, note, is_unsure }
 }
 
-// A notebook that has had one session. It's read from JSON, since the rules don't let a caller
-// choose what's asked.
 pub fn notebook_with(meanings: [Str], answers: List<Answer>) -> Notebook {
-  cover = Cover { language: "Quechua", speaker: "Rosa" }
+  after_one_session(Cover { language: "Quechua", speaker: "Rosa" }, plan_of(meanings), answers)
+}
+
+pub const past_template = `How would you say “Yesterday {person} {verb}”?`
+
+// Walk and sing, in the past alone, so six forms in all.
+pub fn past_notebook(answers: List<Answer> = []) -> Notebook {
+  tenses: List<Tense> = [Tense { name: "past", templates: [past_template] }]
+  plan = Plan { ..plan_of(["walk", "sing"]), tenses }
+  after_one_session(Cover { language: "Quechua", speaker: "Rosa Quispe" }, plan, answers)
+}
+
+// It's read from JSON, since the rules don't let a caller choose what's asked.
+fn after_one_session(cover: Cover, plan: Plan, answers: List<Answer>) -> Notebook {
   text = json.fill(
     `{"cover":?,"plan":?,"sessions":["2027-01-05T15:00:00Z"],"record":{"answers":?}}`,
     cover,
-    plan_of(meanings),
+    plan,
     answers,
   )
   json.try_decode<Notebook>(text) else panic("the sample is a notebook")
