@@ -1,6 +1,7 @@
-import test_tabs { open_tab }
-import ./rules/samples { at, me, past_notebook, said }
-import ./steps { download_all, open_notebook }
+import random
+import test_tabs { BrowserTab, open_tab }
+import ./rules/samples { at, me, notebook_with, past_notebook, said }
+import ./steps { answer, asking, begin, download_all, open_notebook, saved }
 
 with test_tabs
 
@@ -16,4 +17,41 @@ test "trying a failed save again doesn't undo a private mark that was made meanw
   marking.click("Private verb: walk")
   if first.is_visible("Try again") { first.click("Try again") }
   expect not download_all(first).contains("purirqani")
+}
+
+type Step = open | close | reload | answer | mark | decline | try_again
+
+fn take_step(edit tabs: List<BrowserTab>, position: Int, step: Step, is_full: Bool) {
+  tab = copy tabs[position]
+  tab.set_storage_full(is_full)
+  match step {
+    :open => if tabs.size < 3 { tabs.push(open_tab(tab.address())) }
+    :close => if tabs.size > 1 { tabs.remove(position).close() }
+    :reload => tab.reload()
+    :answer => if asking(tab) is not none { answer(tab, "a") }
+    :mark => if asking(tab) is not none and not tab.is_checked("Private") { tab.click("Private") }
+    :decline => if asking(tab) is not none {
+      tab.click("Speaker declines")
+      tab.click("Only this form")
+    }
+    :try_again => if tab.is_visible("Try again") { tab.click("Try again") }
+  }
+}
+
+test "whatever three tabs do, no answer, refusal or private mark that was saved is undone" {
+  set_time_limit(120s)
+  var chance = random.new(each(1..=4))
+  var tabs: List<BrowserTab> = [open_notebook(notebook_with(["walk", "sing", "work", "speak"], []))]
+  begin(tabs[0])
+  tabs.push(open_tab(tabs[0].address()))
+  for _ in 0..30 {
+    was = saved(tabs[0]).record
+    (position, step) = (chance.below(tabs.size), Step.all[chance.below(Step.all.size)])
+    take_step(edit tabs, position, step, chance.below(3) == 0)
+
+    now = saved(tabs[0]).record
+    expect was.answers.all(it => now.answers.has(it))
+    expect was.declined.all(it => now.declined.has(it))
+    expect was.private.all(it => now.private.has(it))
+  }
 }
