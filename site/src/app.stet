@@ -5,7 +5,7 @@ import site
 import widgets/dialog
 import widgets/toasts
 import ./downloads
-import ./library
+import ./library { open_library }
 import ./views/home { Home }
 import ./views/interview { Interview }
 import ./views/workspace { Workspace }
@@ -16,31 +16,32 @@ claim never uses Files.download except [downloads.download]
 claim never uses Clipboard
 
 // A notebook is erased only after a yes.
-claim before library.remove(_) { dialog.confirm returned true }
+claim before open_library.remove(_) { dialog.confirm returned true }
 
 // Fieldwork often has no network, so the page keeps a copy of itself.
 const config = site.Config { base: "./", offline: site.Offline { files: ["icon.svg"] } }
 
 view Page() {
+  live library = open_library()
   live id = router.query("notebook") else ""
 
-  if library.has_failed { <Unsaved/> }
-  if library.is_loading {
+  if @library.has_failed { <Unsaved library={@library}/> }
+  if @library.is_loading {
     <p class="sr-only" role="status">"Opening your notebooks…"</p>
-  } else if library.notebooks.get(@id) is some(notebook) {
+  } else if @library.notebooks.get(@id) is some(notebook) {
     if notebook.current is some(session) {
-      <Interview key={@id} id={@id} notebook={notebook} session={session}/>
+      <Interview library={@library} key={@id} id={@id} notebook={notebook} session={session}/>
     } else {
-      <Workspace key={@id} id={@id} notebook={notebook}/>
+      <Workspace library={@library} key={@id} id={@id} notebook={notebook}/>
     }
   } else {
-    <Home is_notebook_missing={not @id.is_empty()}/>
+    <Home library={@library} is_notebook_missing={not @id.is_empty()}/>
   }
   <dialog.ConfirmDialog/>
   <toasts.ToastList/>
 }
 
-view Unsaved() {
+view Unsaved(library: open_library) {
   <div class="alert danger row unsaved" role="alert">
     <p>
       "Your latest changes aren’t saved on this device. Keep this tab open, and use no other. Make room and try again, or download the notebook file under Export."

@@ -7,37 +7,40 @@ import ./rules/notebook { Notebook, Occasion }
 
 pub const example_id = "example"
 
-// The page draws `has_failed` itself, since Stet's notice doesn't come back once it's dismissed.
-live store = storage.records<Notebook>("notebooks", shows_notice: false)
+// The notebooks are read from the device when this is made.
+pub helper open_library() {
+  // The page draws `has_failed` itself, since Stet's notice doesn't come back once it's dismissed.
+  live store = storage.records<Notebook>("notebooks", shows_notice: false)
 
-pub live notebooks = @store.all
-pub live is_loading = @store.is_loading
-pub live is_unavailable = @store.is_unavailable
-pub live has_failed = @store.has_failed
-pub live unreadable_count = @store.unreadable.size
+  pub live notebooks = @store.all
+  pub live is_loading = @store.is_loading
+  pub live is_unavailable = @store.is_unavailable
+  pub live has_failed = @store.has_failed
+  pub live unreadable_count = @store.unreadable.size
 
-// Returns the new notebook's id.
-pub fn add(take notebook: Notebook) -> Text {
-  id = page.uuid()
-  @store.set(id, notebook)
-  id
-}
-
-pub fn add_example() {
-  if @notebooks.has(example_id) or @store.unreadable.has(example_id) { return }
-  @store.set(example_id, example.notebook(Clock.now()))
-}
-
-pub fn change(id: Str, wanted: Change) {
-  occasion = Occasion { now: Clock.now(), seed: Random.below(1 << 30) }
-  @store.change(id, notebook => notebook.apply(wanted, occasion))
-}
-
-// Any save includes the changes that an earlier one failed to store.
-pub fn save_again() {
-  if @notebooks.keys().first() is some(id) {
-    @store.change(id, _ => {})
+  // Returns the new notebook's id.
+  pub fn add(take notebook: Notebook) -> Text {
+    id = page.uuid()
+    @store.set(id, notebook)
+    id
   }
-}
 
-pub fn remove(id: Str) { @store.remove(id) }
+  pub fn add_example() {
+    if @notebooks.has(example_id) or @store.unreadable.has(example_id) { return }
+    @store.set(example_id, example.notebook(Clock.now()))
+  }
+
+  pub fn change(id: Str, wanted: Change) {
+    occasion = Occasion { now: Clock.now(), seed: Random.below(1 << 30) }
+    @store.change(id, notebook => notebook.apply(wanted, occasion))
+  }
+
+  // Any save includes the changes that an earlier one failed to store.
+  pub fn save_again() {
+    if @notebooks.keys().first() is some(id) {
+      @store.change(id, _ => {})
+    }
+  }
+
+  pub fn remove(id: Str) { @store.remove(id) }
+}

@@ -1,13 +1,13 @@
 // Everything that's known about one form, and what can be marked on it between sessions.
 import widgets/dialog
-import ../library
+import ../library { open_library }
 import ../rules/cell { Cell, Scope }
 import ../rules/notebook { Notebook }
 import ../rules/pattern { Departure }
 import ../rules/record { Answer }
 import ../rules/survey { Finding }
 
-pub action ask_to_decline(id: Text, scope: Scope) {
+pub action ask_to_decline(library: open_library, id: Text, scope: Scope) {
   skip if running
 
   title = match scope {
@@ -21,7 +21,14 @@ pub action ask_to_decline(id: Text, scope: Scope) {
   }
 }
 
-pub view Details(id: Str, notebook: Notebook, cell: Cell, finding: Finding, on.close) {
+pub view Details(
+  library: open_library,
+  id: Str,
+  notebook: Notebook,
+  cell: Cell,
+  finding: Finding,
+  on.close,
+) {
   live record = notebook.record
 
   <dialog.Dialog aria-label={cell.label()} on.close={on.close()}>
@@ -35,7 +42,7 @@ pub view Details(id: Str, notebook: Notebook, cell: Cell, finding: Finding, on.c
       </hgroup>
       for position, answer in @record.answers key position {
         if answer.cell != cell { continue }
-        <Given id={id} position={position} answer={answer}/>
+        <Given library={library} id={id} position={position} answer={answer}/>
       }
       if finding.standing.is_settled() {
         <small class="muted">"To have it asked again, mark its latest answer as unsure."</small>
@@ -51,7 +58,7 @@ pub view Details(id: Str, notebook: Notebook, cell: Cell, finding: Finding, on.c
       </label>
       <div class="row">
         if finding.standing != :declined {
-          <button on.click={ask_to_decline(id, :form(cell))}>"Speaker declines"</button>
+          <button on.click={ask_to_decline(library, id, :form(cell))}>"Speaker declines"</button>
         }
         <button class="primary end" autofocus on.click={on.close()}>"Done"</button>
       </div>
@@ -68,7 +75,7 @@ view Hint(departure: Departure) {
   }
 }
 
-view Given(id: Str, position: Int, answer: Answer) {
+view Given(library: open_library, id: Str, position: Int, answer: Answer) {
   <article class="given" class.slip={answer.is_slip} aria-label="The answer {answer.form}">
     <p class="form" dir="auto">{answer.form}</p>
     if not answer.note.is_blank() { <p>{answer.note}</p> }

@@ -5,7 +5,7 @@ import router
 import uploads
 import widgets/dialog
 import widgets/toasts
-import ../library
+import ../library { open_library, example_id }
 import ../rules/exports
 import ../rules/notebook { Cover, Notebook }
 import ../rules/plan { Plan }
@@ -13,12 +13,12 @@ import ../rules/starter
 import ./typing { LeaveGuard }
 import ./weave { Weave }
 
-pub view Home(is_notebook_missing: Bool) {
+pub view Home(library: open_library, is_notebook_missing: Bool) {
   var is_creating = false
 
   fn open_example() {
     library.add_example()
-    router.push("?notebook={library.example_id}")
+    router.push("?notebook={example_id}")
   }
 
   // The file always becomes a new notebook, so an old copy can't undo what was declined since.
@@ -36,7 +36,7 @@ pub view Home(is_notebook_missing: Bool) {
 
   <title>"Language Interview Guide"</title>
   <main class="home">
-    <Warnings is_notebook_missing={is_notebook_missing}/>
+    <Warnings library={library} is_notebook_missing={is_notebook_missing}/>
     <header class="hero">
       <div class="stack">
         <p class="eyebrow">"Language Interview Guide"</p>
@@ -62,13 +62,15 @@ pub view Home(is_notebook_missing: Bool) {
       </div>
       <Specimen/>
     </header>
-    if not library.notebooks.is_empty() { <Shelf/> }
+    if not library.notebooks.is_empty() { <Shelf library={library}/> }
     <Promises/>
-    if @is_creating { <NewNotebook on.close={@is_creating = false}/> }
+    if @is_creating {
+      <NewNotebook library={library} on.close={@is_creating = false}/>
+    }
   </main>
 }
 
-view Warnings(is_notebook_missing: Bool) {
+view Warnings(library: open_library, is_notebook_missing: Bool) {
   if is_notebook_missing {
     <p class="alert warning">"That notebook isn’t in this browser."</p>
   }
@@ -91,7 +93,7 @@ view Specimen() {
   </div>
 }
 
-view Shelf() {
+view Shelf(library: open_library) {
   <section class="stack">
     <h2>"Your notebooks"</h2>
     <ul class="shelf">
@@ -109,7 +111,7 @@ view Spine(id: Str, notebook: Notebook) {
     <hgroup>
       <h3>
         <a href="?notebook={id}">{notebook.cover.title()}</a>
-        if id == library.example_id { " " <span class="badge">"Example"</span> }
+        if id == example_id { " " <span class="badge">"Example"</span> }
       </h3>
       <p>
         "{@answered} of {@wanted} forms"
@@ -144,7 +146,7 @@ view Promise(icon: icons.Drawing, title: Str, children: view()) {
   </div>
 }
 
-view NewNotebook(on.close) {
+view NewNotebook(library: open_library, on.close) {
   var language = ""
   var speaker = ""
   var is_from_starter = true

@@ -2,7 +2,7 @@
 import icons { Icon }
 import locale
 import widgets/dialog
-import ../library
+import ../library { open_library, example_id }
 import ../rules/cell { Cell }
 import ../rules/change { Change }
 import ../rules/example
@@ -11,7 +11,7 @@ import ../rules/session { Phase, Session, extra_minutes }
 import ./question { Question }
 import ./weave { Weave }
 
-pub view Interview(id: Str, notebook: Notebook, session: Session) {
+pub view Interview(library: open_library, id: Str, notebook: Notebook, session: Session) {
   var now = Clock.now()
   live phase = session.phase(@now)
   live survey = notebook.survey()
@@ -74,11 +74,7 @@ pub view Interview(id: Str, notebook: Notebook, session: Session) {
           is_private={notebook.record.is_private(prompt.cell)}
           letters={notebook.cover.letters}
           practice={
-            if id == library.example_id {
-              example.practice_reply(notebook, prompt.cell)
-            } else {
-              none
-            }
+            if id == example_id { example.practice_reply(notebook, prompt.cell) } else { none }
           }
           on.private={set_private(prompt.cell, value)}
           on.reply={step(:reply(prompt, value))}

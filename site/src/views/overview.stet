@@ -3,19 +3,25 @@ import fields
 import icons { Icon }
 import locale
 import extra/data_table
-import ../library
+import ../library { open_library }
 import ../rules/agenda { Item, agenda, has_first_question }
 import ../rules/history
 import ../rules/notebook { Notebook }
 import ../rules/session { Minutes }
 import ../rules/survey { Survey }
 
-pub view Overview(id: Str, notebook: Notebook, survey: Survey) {
+pub view Overview(library: open_library, id: Str, notebook: Notebook, survey: Survey) {
   live items = agenda(notebook, survey)
 
   <div class="overview">
     <aside class="stack">
-      <Begin id={id} notebook={notebook} survey={survey} is_list_empty={@items.is_empty()}/>
+      <Begin
+        library={library}
+        id={id}
+        notebook={notebook}
+        survey={survey}
+        is_list_empty={@items.is_empty()}
+      />
       if not notebook.sessions.is_empty() { <History notebook={notebook}/> }
     </aside>
     <div class="stack">
@@ -38,7 +44,13 @@ view Totals(survey: Survey) {
   </dl>
 }
 
-view Begin(id: Str, notebook: Notebook, survey: Survey, is_list_empty: Bool) {
+view Begin(
+  library: open_library,
+  id: Str,
+  notebook: Notebook,
+  survey: Survey,
+  is_list_empty: Bool,
+) {
   var minutes: Minutes? = 30
 
   fn begin() {

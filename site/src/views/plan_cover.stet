@@ -1,11 +1,11 @@
 // Whose notebook this is, and the one way to erase it.
 import router
 import widgets/dialog
-import ../library
+import ../library { open_library }
 import ../rules/notebook { Cover }
 import ./typing { SavedField }
 
-pub view CoverForm(id: Str, cover: Cover) {
+pub view CoverForm(library: open_library, id: Str, cover: Cover) {
   fn set_language(language: Str) {
     if not language.is_blank() { library.change(id, :edit_cover(:language(language.trim()))) }
   }

@@ -1,11 +1,12 @@
 // Where the researcher says what to ask, and how.
+import ../library { open_library }
 import ../rules/notebook { Notebook }
 import ./plan_cover { CoverForm }
 import ./plan_persons { Persons }
 import ./plan_tenses { Tenses }
 import ./plan_verbs { Verbs }
 
-pub view PlanEditor(id: Str, notebook: Notebook) {
+pub view PlanEditor(library: open_library, id: Str, notebook: Notebook) {
   live plan = notebook.plan
 
   <div class="stack">
@@ -17,12 +18,12 @@ pub view PlanEditor(id: Str, notebook: Notebook) {
     </div>
     <div class="plan">
       <div class="stack">
-        <Verbs id={id} notebook={notebook}/>
-        <Tenses id={id} notebook={notebook}/>
+        <Verbs library={library} id={id} notebook={notebook}/>
+        <Tenses library={library} id={id} notebook={notebook}/>
       </div>
       <div class="stack">
-        <Persons id={id} notebook={notebook}/>
-        <CoverForm id={id} cover={notebook.cover}/>
+        <Persons library={library} id={id} notebook={notebook}/>
+        <CoverForm library={library} id={id} cover={notebook.cover}/>
       </div>
     </div>
   </div>

@@ -2,7 +2,7 @@
 import icons { Icon }
 import widgets/dialog
 import widgets/toasts
-import ../library
+import ../library { open_library }
 import ../rules/change { Part }
 import ../rules/notebook { Notebook }
 
@@ -10,7 +10,7 @@ pub view Problem(reason: Text?) {
   if reason is some(words) { <p class="danger" role="alert">{words}</p> }
 }
 
-pub view RemoveButton(id: Str, notebook: Notebook, part: Part, name: Str) {
+pub view RemoveButton(library: open_library, id: Str, notebook: Notebook, part: Part, name: Str) {
   action remove() {
     skip if running
 

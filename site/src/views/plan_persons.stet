@@ -1,12 +1,12 @@
 // The rows of each table.
 import widgets/toasts
-import ../library
+import ../library { open_library }
 import ../rules/cell { Number, Person, Subject }
 import ../rules/notebook { Notebook }
 import ./plan_parts { Problem, RemoveButton }
 import ./typing { LeaveGuard, SavedField }
 
-pub view Persons(id: Str, notebook: Notebook) {
+pub view Persons(library: open_library, id: Str, notebook: Notebook) {
   fn reword(subject: Subject, words: Str) {
     library.change(id, :edit_plan(:set_pronoun_words(subject, words))) catch refusal {
       toasts.show(refusal.reason)
@@ -25,15 +25,21 @@ pub view Persons(id: Str, notebook: Notebook) {
             text={pronoun.words}
             on.save={reword(pronoun.subject, value)}
           />
-          <RemoveButton id={id} notebook={notebook} part={:subject(pronoun.subject)} name={gloss}/>
+          <RemoveButton
+            library={library}
+            id={id}
+            notebook={notebook}
+            part={:subject(pronoun.subject)}
+            name={gloss}
+          />
         </li>
       }
     </ul>
-    <NewPerson id={id}/>
+    <NewPerson library={library} id={id}/>
   </section>
 }
 
-view NewPerson(id: Str) {
+view NewPerson(library: open_library, id: Str) {
   var person = Person.first
   var number = Number.singular
   var kind = ""

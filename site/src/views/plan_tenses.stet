@@ -1,6 +1,6 @@
 // The columns of each table, and the questions that ask for them.
 import widgets/dialog
-import ../library
+import ../library { open_library }
 import ../rules/change { PlanEdit }
 import ../rules/notebook { Notebook }
 import ../rules/plan { Plan, Tense }
@@ -11,7 +11,7 @@ import ./typing { LeaveGuard }
 // A tense that's being added has no name yet.
 const new_tense = Tense { name: "", templates: [`How would you say “{person} {verb}”?`] }
 
-pub view Tenses(id: Str, notebook: Notebook) {
+pub view Tenses(library: open_library, id: Str, notebook: Notebook) {
   var editing: Tense? = none
 
   <section class="card stack">
@@ -29,7 +29,13 @@ pub view Tenses(id: Str, notebook: Notebook) {
           <button class="small" aria-label="Questions for {tense.name}" on.click={@editing = tense}>
             "Questions"
           </button>
-          <RemoveButton id={id} notebook={notebook} part={:tense(tense.name)} name={tense.name}/>
+          <RemoveButton
+            library={library}
+            id={id}
+            notebook={notebook}
+            part={:tense(tense.name)}
+            name={tense.name}
+          />
         </li>
       }
     </ul>
@@ -37,6 +43,7 @@ pub view Tenses(id: Str, notebook: Notebook) {
   </section>
   if @editing is some(tense) {
     <TenseDialog
+      library={library}
       key={tense.name}
       id={id}
       plan={notebook.plan}
@@ -46,7 +53,7 @@ pub view Tenses(id: Str, notebook: Notebook) {
   }
 }
 
-view TenseDialog(id: Str, plan: Plan, tense: Tense, on.close) {
+view TenseDialog(library: open_library, id: Str, plan: Plan, tense: Tense, on.close) {
   var name = tense.name
   var lines = tense.templates.join("\n")
   var problem: Text? = none

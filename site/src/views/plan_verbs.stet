@@ -2,14 +2,14 @@
 import fields
 import extra/data_table
 import widgets/dialog
-import ../library
+import ../library { open_library }
 import ../rules/cell { Subject }
 import ../rules/notebook { Notebook }
 import ../rules/plan { Plan, Verb }
 import ./plan_parts { Problem, RemoveButton }
 import ./typing { LeaveGuard }
 
-pub view Verbs(id: Str, notebook: Notebook) {
+pub view Verbs(library: open_library, id: Str, notebook: Notebook) {
   var meaning = ""
   var problem: Text? = none
   var rewording: Text? = none
@@ -41,7 +41,13 @@ pub view Verbs(id: Str, notebook: Notebook) {
           >
             "Wording"
           </button>
-          <RemoveButton id={id} notebook={notebook} part={:verb(verb.meaning)} name={verb.meaning}/>
+          <RemoveButton
+            library={library}
+            id={id}
+            notebook={notebook}
+            part={:verb(verb.meaning)}
+            name={verb.meaning}
+          />
         </li>
       }
     </ul>
@@ -58,7 +64,13 @@ pub view Verbs(id: Str, notebook: Notebook) {
     <Problem reason={@problem}/>
   </section>
   if notebook.plan.verbs.first_where(it => it.meaning == @rewording) is some(verb) {
-    <Wordings id={id} plan={notebook.plan} verb={verb} on.close={@rewording = none}/>
+    <Wordings
+      library={library}
+      id={id}
+      plan={notebook.plan}
+      verb={verb}
+      on.close={@rewording = none}
+    />
   }
 }
 
@@ -80,7 +92,7 @@ fn rows_of(plan: Plan) -> List<Row> {
   rows
 }
 
-view Wordings(id: Str, plan: Plan, verb: Verb, on.close) {
+view Wordings(library: open_library, id: Str, plan: Plan, verb: Verb, on.close) {
   live columns = [data_table.column("label", "Person", sortable: false)]
     + plan.tenses.map(it => data_table.column("tense {it.name}", it.name, has_data: false))
   live table = data_table.table(rows_of(plan), row => row.label, @columns)

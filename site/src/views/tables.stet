@@ -2,7 +2,7 @@
 import fields
 import icons { Icon }
 import extra/data_table
-import ../library
+import ../library { open_library }
 import ../rules/cell { Cell, Subject }
 import ../rules/notebook { Notebook }
 import ../rules/record { Record }
@@ -10,7 +10,7 @@ import ../rules/stem
 import ../rules/survey { Finding, Standing, Survey }
 import ./details { Details }
 
-pub view Tables(id: Str, notebook: Notebook, survey: Survey) {
+pub view Tables(library: open_library, id: Str, notebook: Notebook, survey: Survey) {
   var opened: Cell? = none
 
   if survey.findings.is_empty() {
@@ -24,7 +24,7 @@ pub view Tables(id: Str, notebook: Notebook, survey: Survey) {
     </p>
     for position, verb in notebook.plan.verbs key verb.meaning {
       <section class="card stack dye-{position % 6}">
-        <VerbHeader id={id} record={notebook.record} verb={verb.meaning}/>
+        <VerbHeader library={library} id={id} record={notebook.record} verb={verb.meaning}/>
         if not is_wholly_declined(notebook.record, verb.meaning) {
           <Paradigm
             notebook={notebook}
@@ -38,6 +38,7 @@ pub view Tables(id: Str, notebook: Notebook, survey: Survey) {
   </div>
   if @opened is some(cell) {
     <Details
+      library={library}
       id={id}
       notebook={notebook}
       cell={cell}
@@ -52,7 +53,7 @@ fn is_wholly_declined(record: Record, verb: Str) -> Bool {
   record.declined.has(:verb(verb)) and not record.answers.any(it => it.cell.verb == verb)
 }
 
-view VerbHeader(id: Str, record: Record, verb: Str) {
+view VerbHeader(library: open_library, id: Str, record: Record, verb: Str) {
   <header class="row">
     <h2>"‘{verb}’"</h2>
     <label class="end">
@@ -71,7 +72,7 @@ view VerbHeader(id: Str, record: Record, verb: Str) {
       <button
         class="small"
         aria-label="Speaker declines {verb}"
-        on.click={details.ask_to_decline(id, :verb(verb))}
+        on.click={details.ask_to_decline(library, id, :verb(verb))}
       >
         "Speaker declines"
       </button>

@@ -1,6 +1,7 @@
 // A notebook between sessions.
 import router
 import widgets/tabs
+import ../library { open_library }
 import ../rules/notebook { Notebook }
 import ./export { Export }
 import ./overview { Overview }
@@ -15,7 +16,7 @@ table Section | label: Str {
   export      | "Export"
 }
 
-pub view Workspace(id: Str, notebook: Notebook) {
+pub view Workspace(library: open_library, id: Str, notebook: Notebook) {
   live survey = notebook.survey()
   live section = Section.from_name(router.query("view") else "") else :sessions
 
@@ -40,9 +41,9 @@ pub view Workspace(id: Str, notebook: Notebook) {
     </tabs.Tabs>
     <tabs.Panel id="sections">
       match @section {
-        :sessions => <Overview id={id} notebook={notebook} survey={@survey}/>
-        :tables => <Tables id={id} notebook={notebook} survey={@survey}/>
-        :plan => <PlanEditor id={id} notebook={notebook}/>
+        :sessions => <Overview library={library} id={id} notebook={notebook} survey={@survey}/>
+        :tables => <Tables library={library} id={id} notebook={notebook} survey={@survey}/>
+        :plan => <PlanEditor library={library} id={id} notebook={notebook}/>
         :export => <Export notebook={notebook}/>
       }
     </tabs.Panel>
