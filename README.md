@@ -12,6 +12,7 @@ It's a web page with no server. Notebooks are saved in the browser, and after th
 
 ## The owner's choices, and their limits
 
+- **One tab at a time uses the notebooks.** Any other says so, and shows nothing else. Once the first is closed, crashes or goes to another site, one waiting tab reads what was last saved and carries on. Changes that the first couldn't save go with it. Reloading the first also gives a waiting tab the turn. This takes the browser's locks, which need https or localhost. Without them the page still opens, and warns to use just one tab. A tab that's still running a version from before this rule isn't kept out.
 - **A form can be declined just after it's answered.** *Never ask again* is beside "The previous answer", on the closing screen too. It asks first, naming the form and never its answer, and then declines that one form, as under Tables. The answer is kept, and so are the question on the screen and what's typed for it. It reaches only the session's latest answer, and can't be undone.
 - **The browser is asked to keep the notebooks for good,** once there is one. It's asked at most once each time that the page is loaded, and never while a session is on the screen. Until it has agreed, the list of notebooks warns that they may be cleared. It may refuse without asking anyone, and its agreement doesn't stop a person from clearing its data.
 - **A question that comes up private has its Private box locked,** since the mark may cover an earlier answer. Words beside the box say so, and point to Tables, which opens only after the session.
@@ -46,12 +47,13 @@ The rules are in site/src/rules/, which has no vars or views. A screen changes a
 | It doesn't stop early. | After each change, a session has a question waiting if it has time for a new or a due form that's *free*: not skipped or asked twice in this session, or among the last three answers. If such a form is only too recent, and a settled one is free, there's a question too. This takes every tense to have a template, which no change undoes, and a file is refused without. | That the starting plans have templates, and that a session is offered just when it would put a question. |
 | Similar questions are spaced apart. | No free recheck is less like the session's previous question than the one that's put. In a plan of up to seven verbs, no free new form is either, until the wind-down. In any plan, the verb changes if a free form that it has time for would change it. Sharing a verb counts for more than sharing a person and a tense. | Which new forms a longer plan offers, how ties are settled, and that the order varies. |
 | Doubtful answers come back. | Unless it's declined, a form of the plan is due just when its latest answer is unsure, its only answer was found to break the pattern, or it has two that differ. Slips don't count. The next session's list has every form that's due or unanswered and no other. The exported list is worked out afresh from the copy for exports, and has every such form there that isn't private. A session may run out of time before it reaches a due form. | Finding the forms that break the pattern, what counts as differing, and that rechecks come among the new forms and not last. |
+| No tab undoes what another has saved. | | That just one of up to three tabs has the notebooks, and that no saved answer, refusal or mark is lost, as they open, close, reload and fail to save. That a tab takes over from the last save after a crash, and that one that's alone doesn't wait (site/test/tabs.mjs). |
 | It works without a network. | | That after one visit, the built page opens in a new Chromium with its server gone, and takes an answer (site/test/offline.mjs). |
 
 **Where the proofs stop.**
 - That the screens ask for the right changes, and draw what the rules give them, is only tested.
 - The compiler checks that only site/src/library.stet uses the browser's storage, and it's proved that its `remove` is only called after a yes in a dialog. That the rest of that file hands each change to `Notebook.apply`, and never writes a new notebook over an old one, is only tested.
-- A claim is about one change to one copy of a notebook. Two tabs can lose a change between them.
+- A claim is about one change to one copy of a notebook. That only one tab has a copy is only tested.
 - A claim says nothing about a call that panics or never ends. The search for a pattern isn't proved free of either.
 
 ## Choices where the brief was silent

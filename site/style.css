@@ -49,6 +49,8 @@ h2 { font-family: var(--font-heading); font-size: 1.35rem }
 .unsaved { position: sticky; top: 0; z-index: 5; border-radius: 0 }
 .unsaved p { flex: 1 1 16rem }
 
+.waiting { max-width: 40rem; margin-inline: auto; padding: 30vh 1.25rem 2rem; text-align: center }
+
 .workspace { display: grid; grid-template-columns: minmax(0, 1fr); gap: 1.5rem; max-width: 68rem; margin-inline: auto; padding: 1.5rem 1.25rem 5rem }
 .masthead { display: flex; flex-wrap: wrap; justify-content: space-between; align-items: end; gap: 1rem 2rem }
 .masthead h1 { margin-top: 0.4rem; font-size: 2.1rem; overflow-wrap: anywhere }

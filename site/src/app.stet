@@ -22,12 +22,39 @@ claim before open_library.remove(_) { dialog.confirm returned true }
 const config = site.Config { base: "./", offline: site.Offline { files: ["icon.svg"] } }
 
 view Page() {
+  if library.turn == :unguarded {
+    <p class="alert warning">
+      "This browser can’t tell whether the guide is open twice. Use just one tab, or changes may be lost."
+    </p>
+  }
+  match library.turn {
+    :asking => <Opening/>
+    :waiting => <Waiting/>
+    :ours | :unguarded => <Notebooks/>
+  }
+  <dialog.ConfirmDialog/>
+  <toasts.ToastList/>
+}
+
+view Opening() {
+  <p class="sr-only" role="status">"Opening your notebooks…"</p>
+}
+
+view Waiting() {
+  <title>"Waiting · Language Interview Guide"</title>
+  <main class="waiting stack">
+    <h1>"The guide is open in another tab."</h1>
+    <p class="muted">"Close that one, and this tab will carry on from what was last saved."</p>
+  </main>
+}
+
+view Notebooks() {
   live library = open_library()
   live id = router.query("notebook") else ""
 
   if @library.has_failed { <Unsaved library={@library}/> }
   if @library.is_loading {
-    <p class="sr-only" role="status">"Opening your notebooks…"</p>
+    <Opening/>
   } else if @library.notebooks.get(@id) is some(notebook) {
     if notebook.current is some(session) {
       <Interview library={@library} key={@id} id={@id} notebook={notebook} session={session}/>
@@ -37,8 +64,6 @@ view Page() {
   } else {
     <Home library={@library} is_notebook_missing={not @id.is_empty()}/>
   }
-  <dialog.ConfirmDialog/>
-  <toasts.ToastList/>
 }
 
 view Unsaved(library: open_library) {

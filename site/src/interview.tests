@@ -128,18 +128,19 @@ test "when the time is up, a half-typed answer can be finished, and more time ag
   expect tab.texts(css("[role=timer]")) == ["5 min left"] and asking(tab) is not none
 }
 
-test "a reload, or a second tab, shows the same question and no tables" {
+test "a reload, or a tab that takes over, shows the same question and no tables" {
   tab = in_session()
   question = asking(tab)
   tab.reload()
-  other = open_tab("/?notebook=test&view=tables")
-  expect asking(tab) == question and asking(other) == question
+  expect asking(tab) == question
 
-  other.type("Answer", "half")
+  other = open_tab("/?notebook=test&view=tables")
   answer(tab, "purini")
-  expect asking(other) == asking(tab) and other.value("Answer") == ""
+  next = asking(tab)
+  tab.close()
+  expect asking(other) == next and other.value("Answer") == ""
   answer(other, "takin")
-  expect saved(tab).record.answers.map(it => it.form) == ["purini", "takin"]
+  expect saved(other).record.answers.map(it => it.form) == ["purini", "takin"]
 }
 
 test "the example has a pretend speaker, and its letters go in at the caret" {
@@ -221,18 +222,6 @@ test "a private mark can be taken back at once, but not when its question return
   expect tab.is_checked("Private") and tab.is_disabled("Private")
 }
 
-test "a session goes on when another tab declines the verb that's on its screen" {
-  other = open_notebook(notebook_with(["walk", "sing"], []), "tables")
-  other.click("Speaker declines walk")
-  tab = open_tab("/?notebook=test")
-  begin(tab)
-  if not (asking(tab) else "").starts_with("walk") { tab.click("Skip for today") }
-  expect (asking(tab) else "").starts_with("walk")
-  other.click("Never ask again")
-  rest = answer_the_rest(tab)
-  expect rest.size >= 5 and rest.all(form => form.starts_with("sing"))
-}
-
 test "each question about a private verb shows as private" {
   var notebook = notebook_with(["walk"], [])
   notebook.set_private(:verb("walk"), true)
@@ -289,15 +278,4 @@ test "an answer that can't be saved is reported" {
   expect tab.texts(css("[role=alert]")) == [
     "Your latest changes aren’t saved on this device. Keep this tab open, and use no other. Make room and try again, or download the notebook file under Export. Try again",
   ]
-}
-
-test "another tab can't take the question on the screen out of the plan" {
-  other = open_notebook(notebook_with(["walk"], []), "plan")
-  other.click("Remove walk")
-  tab = open_tab("/?notebook=test")
-  begin(tab)
-  other.click("Remove")
-  expect other.is_visible("That has been asked about, so it has to stay.")
-  answer(tab, "purini")
-  expect saved(tab).plan.verbs.size == 1
 }

@@ -1,4 +1,5 @@
-// The notebooks, which are kept in this browser.
+// The notebooks, which are kept in this browser and used by one tab at a time.
+import browser
 import page
 import storage
 import ./rules/change { Change }
@@ -7,7 +8,39 @@ import ./rules/notebook { Notebook, Occasion }
 
 pub const example_id = "example"
 
-// The notebooks are read from the device when this is made.
+const lock_name = "notebooks"
+
+// Whether this tab may use the notebooks. It's `unguarded` in a browser that gives the page no
+// locks, where nothing says whether there's another tab.
+pub type Turn = asking | waiting | ours | unguarded
+
+pub var turn = Turn.asking
+
+// The browser frees the lock when its tab is closed, reloaded or crashes.
+task take_turn {
+  if not navigator.supports("locks") {
+    @turn = :unguarded
+    return
+  }
+
+  _ = await navigator.locks.request(lock_name, LockOptions(if_available: true), lock => {
+    if lock is not none { await keep_turn() }
+  }) catch _ {
+    @turn = :unguarded
+    return
+  }
+
+  @turn = :waiting
+  _ = await navigator.locks.request(lock_name, _ => await keep_turn())
+}
+
+fn keep_turn() {
+  @turn = :ours
+  await until false
+}
+
+// This reads the notebooks from the device, so it's only opened once the tab has its turn. A copy
+// that was read sooner could lack the last save of the tab before.
 pub helper open_library() {
   // The page draws `has_failed` itself, since Stet's notice doesn't come back once it's dismissed.
   live store = storage.records<Notebook>("notebooks", shows_notice: false)

@@ -1,9 +1,50 @@
 import random
-import test_tabs { BrowserTab, open_tab }
+import test_tabs { BrowserTab, css, open_tab }
 import ./rules/samples { at, me, notebook_with, past_notebook, said }
 import ./steps { answer, asking, begin, download_all, open_notebook, saved }
 
 with test_tabs
+
+// That's all that a waiting tab shows, so it has no question, table or download.
+fn is_waiting(tab: BrowserTab) -> Bool {
+  tab.screen().lines()[1..] == [
+    "The guide is open in another tab.",
+    "Close that one, and this tab will carry on from what was last saved.",
+  ]
+}
+
+test "a second tab waits, and carries on the session once the first is closed" {
+  first = open_notebook(past_notebook())
+  begin(first)
+  first.type("Answer", "puri")
+  second = open_tab(first.address())
+  expect is_waiting(second) and first.value("Answer") == "puri"
+
+  answer(first, "purirqani")
+  question = asking(first) else panic("there are five more forms")
+  first.close()
+  for _ in 0..2 {
+    expect second.texts(css(".tally")) == ["1 answer this session"] and asking(second) == question
+    second.reload()
+  }
+}
+
+test "a second tab can't export the older copy while a private mark isn't saved" {
+  first = open_notebook(past_notebook([said(at("walk", me, "past"), "purirqani")]), "tables")
+  first.set_storage_full(true)
+  first.click("Private verb: walk")
+  expect first.has_text(css("[role=alert]"), "aren’t saved")
+  second = open_tab("/?notebook=test&view=export")
+  expect is_waiting(second)
+
+  first.set_storage_full(false)
+  first.click("Try again")
+  first.close()
+  files = download_all(second)
+  expect files.contains("sing") and not files.contains("walk") and not files.contains("purirqani")
+  second.click("Tables")
+  expect second.is_checked("Private verb: walk")
+}
 
 test "trying a failed save again doesn't undo a private mark that was made meanwhile" {
   first = open_notebook(past_notebook([said(at("walk", me, "past"), "purirqani")]), "tables")
@@ -49,6 +90,7 @@ test "whatever three tabs do, no answer, refusal or private mark that was saved 
     (position, step) = (chance.below(tabs.size), Step.all[chance.below(Step.all.size)])
     take_step(edit tabs, position, step, chance.below(3) == 0)
 
+    expect tabs.count(tab => not is_waiting(tab)) == 1
     now = saved(tabs[0]).record
     expect was.answers.all(it => now.answers.has(it))
     expect was.declined.all(it => now.declined.has(it))

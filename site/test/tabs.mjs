@@ -53,5 +53,18 @@ await withSite(({ home, profile }) =>
     await second.sees(waiting);
     await third.send("Page.close");
     await second.sees("3 answers this session");
+
+    // A tab that's alone isn't left waiting, after its own crash or in a browser with no locks.
+    second.send("Page.crash");
+    for (const source of [
+      "",
+      "delete Navigator.prototype.locks",
+      `LockManager.prototype.request = () => Promise.reject(new DOMException("", "SecurityError"))`,
+    ]) {
+      const alone = await open(example, source);
+      await alone.sees("3 answers this session");
+      if (source) await alone.sees("Use just one tab");
+      await alone.send("Page.close");
+    }
   }),
 );

@@ -166,3 +166,20 @@ test "a recheck tends to come among the new forms, neither at once nor at the en
   gaps.sort()
   expect gaps[0] > 7 and gaps[10] < 20
 }
+
+test "a session goes on when the verb of its waiting question is declined" {
+  var notebook = begun(["walk", "sing"])
+  verb = copy (notebook.record.prompt else panic("a session begins with a question")).cell.verb
+  notebook.apply(:decline(:verb(verb)), Occasion { now: start, seed: 0 })
+  heard = interview(edit notebook, 0, (cell, _) => Entry { form: regular(cell) })
+  expect heard.size == 6 and heard.all(it => it.cell.verb != verb)
+}
+
+test "the waiting question's verb can't be taken out of the plan" {
+  var notebook = begun(["walk"])
+  expect notebook.apply(:remove(:verb("walk")), Occasion { now: start, seed: 0 }) fails Refusal {
+    reason: "That has been asked about, so it has to stay.",
+  }
+
+  expect notebook.plan.verbs.size == 1
+}
