@@ -4,6 +4,7 @@
 import ./cell { Cell }
 import ./notebook { Cover, Notebook }
 import ./plan { Plan }
+import ./secrets { has_secret, secrets_of }
 
 pub type Shared { pub readonly notebook: Notebook }
 
@@ -23,6 +24,13 @@ pub fn Shared.new(notebook: Notebook) -> Shared {
   claim every scope in result.notebook.record.declined { not private.has(scope) }
   claim if notebook.cover.is_speaker_private { result.notebook.cover.speaker == "" }
   claim result.notebook.record.prompt is none and result.notebook.current is none
+
+  // Nor does a note or a recorded question that has a private word in it.
+  spec secrets = secrets_of(notebook)
+  claim every answer in result.notebook.record.answers {
+    (answer.note == "[withheld]" or not has_secret(answer.note, secrets))
+      and (answer.question == "[withheld]" or not has_secret(answer.question, secrets))
+  }
 
   // Every other answer does, unchanged.
   claim every answer in notebook.record.answers {

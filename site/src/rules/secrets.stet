@@ -1,0 +1,57 @@
+// A notebook's private words, and the search for them in other texts.
+import unicode
+import ./notebook { Notebook }
+
+// A shorter word of a name, such as "de", is too common to give it away.
+const least_name_letters = 3
+
+// `words` is what's searched for.
+pub data Secret { typed: Text, words: Text }
+
+pub fn secrets_of(notebook: Notebook) -> List<Secret> {
+  var found = Map<Text, Secret>()
+  for typed in private_texts(notebook) {
+    words = searchable(typed)
+    if not words.is_blank() and not found.has(words) { found[words] = Secret { typed, words } }
+  }
+
+  found.values()
+}
+
+pub fn has_secret(text: Str, secrets: [Secret]) -> Bool {
+  if secrets.is_empty() { return false }
+  words = searchable(text)
+  secrets.any(secret => words.contains(secret.words))
+}
+
+fn private_texts(notebook: Notebook) -> List<Text> {
+  var secrets = List<Text>()
+  if notebook.cover.is_speaker_private {
+    name = notebook.cover.speaker
+    for word in words_of(name) {
+      if word.char_count() >= least_name_letters { secrets.push(word) }
+    }
+
+    if secrets.is_empty() { secrets.push(name) }
+  }
+
+  for verb in notebook.plan.verbs {
+    if notebook.record.is_private_verb(verb.meaning) {
+      secrets.push(verb.meaning)
+      secrets.extend(verb.wordings.map(it => it.words))
+    }
+  }
+
+  for answer in notebook.record.answers {
+    if notebook.record.is_private(answer.cell) { secrets.push(answer.form) }
+  }
+
+  secrets
+}
+
+// It has a space on each side of each word, so that only whole words match.
+pub fn searchable(text: Str) -> Text { " {words_of(unicode.name_key(text)).join(" ")} " }
+
+fn words_of(text: Str) -> List<Str> {
+  unicode.split_where(text, c => not unicode.is_word_char(c)).filter(word => not word.is_empty())
+}
