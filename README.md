@@ -13,6 +13,8 @@ It's a web page with no server. Notebooks are saved in the browser, and after th
 ## The owner's choices, and their limits
 
 - **One tab at a time uses the notebooks.** Any other says so, and shows nothing else. Once the first is closed, crashes or goes to another site, one waiting tab reads what was last saved and carries on. Changes that the first couldn't save go with it. Reloading the first also gives a waiting tab the turn. This takes the browser's locks, which need https or localhost. Without them the page still opens, and warns to use just one tab. A tab that's still running a version from before this rule isn't kept out.
+- **A note or a recorded question that has a private word reads "[withheld]" in the files,** as a whole. Its answer's form is still exported, and Export says which were withheld. The browser keeps both texts, so lifting the mark brings them back, though not in a notebook that was opened from the file. A private word in the plan, or in another answer's form, is only pointed out.
+- **The search for private words goes by whole words,** in any capitals. It looks for each word of a private name that has three letters or more, or the whole name if none has; a private verb's meaning and each of its wordings; and each private answer. One of several words has to be there in full. So it misses a word that has a suffix or another spelling, a nickname, a name that has since been changed under Plan, and the words of a private form's note. A chance match is withheld too.
 - **A form can be declined just after it's answered.** *Never ask again* is beside "The previous answer", on the closing screen too. It asks first, naming the form and never its answer, and then declines that one form, as under Tables. The answer is kept, and so are the question on the screen and what's typed for it. It reaches only the session's latest answer, and can't be undone.
 - **The browser is asked to keep the notebooks for good,** once there is one. It's asked at most once each time that the page is loaded, and never while a session is on the screen. Until it has agreed, the list of notebooks warns that they may be cleared. It may refuse without asking anyone, and its agreement doesn't stop a person from clearing its data.
 - **A question that comes up private has its Private box locked,** since the mark may cover an earlier answer. Words beside the box say so, and point to Tables, which opens only after the session.
@@ -41,7 +43,7 @@ The rules are in site/src/rules/, which has no vars or views. A screen changes a
 | Differing answers are both kept exactly as typed. | An answer is stored with the text and the note that were entered, under the question that was on the screen and the current session. No change removes one or alters any of that, or takes its form out of the plan. Its unsure and slip flags change only when that's asked for. A table's cell is given every answer for its form, apart from those marked as typing slips. | That the screen passes on what was typed. Saving it, and writing it to the files. That every screen warns for as long as a save has failed, and that a reload or a skip asks before it drops what's been typed. |
 | What the speaker declines is never asked again. | A refusal is recorded as it's made. No change forgets one, or takes what was declined out of the plan. A declined form or verb is never the waiting question, and is never on the next session's list, whether that's shown or exported. A notebook that's opened from a file declines each withheld form. | That a declined verb can't be added again in other capitals, and that a file's refusals are read back. |
 | A private mark stays. | A mark on a form, a verb or the name is recorded as it's made, and only the change that unticks that same mark lifts it. Skipping, ending a session and marking a slip all leave it. | That each box sets the right mark as it's ticked, and that it outlasts a reload. |
-| What's marked private stays out of exports. | The copy that exports are made from has no answer or note for a private form, no private verb, and a blank for a private name. It has every other answer and verb, and no answer or verb that the notebook hasn't. The compiler checks that files are downloaded by just one function, which takes that copy. | That the four files come out byte for byte the same, whatever the private answers were. That the Export screen points out a private word that was typed somewhere else too. That a printout of the page shows none of its screens or dialogs, and has no private name in its title. |
+| What's marked private stays out of exports. | The copy that exports are made from has no answer or note for a private form, no private verb, and a blank for a private name. It has every other answer and verb, and no answer or verb that the notebook hasn't. An answer's note or question reads "[withheld]" there if the search finds a private word in it, and nothing else in an answer changes. The compiler checks that files are downloaded by just one function, which takes that copy. | Which words are private, and the search for them. That the four files come out byte for byte the same, whatever the private answers were, apart from which notes and questions are withheld. That the Export screen names those, and points out a private word in the plan or another form. That a printout of the page shows none of its screens or dialogs, and has no private name in its title. |
 | The plan stays as it was made. | Only an edit or a removal changes the plan, and only an edit of the cover changes that. A refused one changes neither. No form leaves the plan but those of a verb, person or tense that's removed. | What each edit does. |
 | It winds down at the agreed time. | A session's time is up when it was agreed to be, and only agreeing on five more minutes moves that. No new question is put afterward. The last tenth of the time, up to five minutes, starts no new forms, and nor does the last minute of extra time. | The clock on the screen, and its notices. |
 | It doesn't stop early. | After each change, a session has a question waiting if it has time for a new or a due form that's *free*: not skipped or asked twice in this session, or among the last three answers. If such a form is only too recent, and a settled one is free, there's a question too. This takes every tense to have a template, which no change undoes, and a file is refused without. | That the starting plans have templates, and that a session is offered just when it would put a question. |
@@ -63,7 +65,7 @@ The rules are in site/src/rules/, which has no vars or views. A screen changes a
 - **What has been asked about stays in the plan,** and so does the form whose question is waiting.
 - **A long list of verbs** is taken four at a time, and the last seven together.
 - **Answers can't be edited.** One can be marked as a typing slip, which keeps it in the record but out of the tables. Two answers agree if they differ only in outer spaces or in how an accent is encoded, and both are still shown.
-- **Privacy covers a whole form or verb,** with its later answers, since a recheck would give the same words away. An exported table says "Withheld" for a private form. The search for private words elsewhere goes by whole words, in any capitals, so it misses one that has a suffix or another spelling.
+- **Privacy covers a whole form or verb,** with its later answers, since a recheck would give the same words away. An exported table says "Withheld" for a private form.
 - **A question's Private box marks its form at once,** whether or not it's answered. It can be unticked while that question is on the screen. If the question comes back, or the page is reloaded, the box is ticked and locked, since the mark may cover an earlier answer. Lift it with *Keep private* just after answering, or under Tables.
 - **The notebook file is an export too,** so the browser has the only copy of what's private, and clearing its data erases that. The file opens as a new notebook, which treats each withheld form as declined. Printing the page itself gives only a pointer to the exported tables.
 - **Refusals belong to one notebook.** Another notebook, or one opened from an older file, doesn't know of them. They go by name, as answers do, so a verb that's renamed by hand in a file loses both. Erasing a notebook erases everything in it.

@@ -173,11 +173,12 @@ fn expect_unprinted(tab: BrowserTab, secret: Str) {
   tab.set_printing(false)
 }
 
-test "a private name that's in a note is pointed out before it's exported" {
+test "a private name that's in a note is withheld, and the page says so" {
   var notebook = notebook_with(["walk"], [said(at("walk"), "purini", note: "Rosa’s aunt says so.")])
   notebook.edit_cover(:is_speaker_private(true))
   tab = open_notebook(notebook, "export")
-  expect tab.texts(css(".mentions li")) == ["“Rosa” is in the answer for walk, 1SG, present."]
+  expect tab.texts(css(".withheld li")) == ["The note for walk, 1SG, present"]
+  expect not download_all(tab).contains("Rosa")
 }
 
 // Each text that someone can type into it has a word of its own, such as "in-note".
@@ -225,7 +226,12 @@ test "the page warns just when a file has a private word, wherever that was type
   notebook = json.decode<Notebook>(text)
   is_exported =
     Format.all.any(format => exports.contents(Shared(notebook), format).contains("HUSH"))
-  expect is_exported or place == "nowhere" or (kind, place) == ("name", "speaker")
-  expect open_notebook(notebook, "export").count(css(".mentions li"))
-    == if is_exported { 1 } else { 0 }
+  is_withheld = place is "note" | "question"
+  expect is_exported
+    == not (is_withheld or place == "nowhere" or (kind, place) == ("name", "speaker"))
+
+  tab = open_notebook(notebook, "export")
+  expect tab.count(css(".mentions li")) == if is_exported { 1 } else { 0 }
+  expect tab.texts(css(".withheld li")).join("; ")
+    == if is_withheld { "The {place} for walk, 1SG, present" } else { "" }
 }

@@ -1,4 +1,5 @@
-import test_tabs
+import csv
+import test_tabs { BrowserTab, css }
 import ./rules/notebook { Notebook }
 import ./rules/samples { at, me, past_notebook, said, you }
 import ./steps { download_all, open_notebook }
@@ -19,4 +20,49 @@ test "a private name in a note is in no file, and the answer's form still is" {
   expect files.contains("takirqani")
     and not files.contains("ROSA")
     and not files.contains("laughed")
+}
+
+// Whether the latest tables, list, CSV and notebook file each have the text.
+fn files_having(tab: BrowserTab, text: Str) -> List<Bool> {
+  files = tab.downloads()
+  files[files.size - 4..].map(file => file.text().contains(text))
+}
+
+// The question, form and note of each answer in the first CSV.
+fn csv_answers(tab: BrowserTab) -> List<Text> {
+  csv.rows(tab.downloads()[2].text(), ',')[1..].map(row => row[6..9].join("|"))
+}
+
+test "just the note that has the name is withheld, and lifting the mark brings it back" {
+  tab = open_notebook(with_name_in_note())
+  _ = download_all(tab)
+  for text in ["takirqani", "takirqanki", "[withheld]", "said prosaically"] {
+    expect files_having(tab, text) == [true, false, true, true]
+  }
+
+  expect csv_answers(tab) == ["Q|takirqani|[withheld]", "Q|takirqanki|said prosaically"]
+  expect tab.texts(css(".withheld li")) == ["The note for sing, 1SG, past"]
+  expect tab.count(css(".mentions")) == 0
+
+  tab.click("Tables")
+  tab.click(css(".entry", showing: "takirqani"))
+  expect tab.is_visible("ROSA laughed")
+  tab.click("Done")
+  tab.click("Plan")
+  tab.click("Keep the speaker’s name private")
+  _ = download_all(tab)
+  expect tab.count(css(".withheld")) == 0
+  expect files_having(tab, "ROSA laughed") == [true, false, true, true]
+}
+
+test "a note that quotes a private answer is withheld, and its question isn't" {
+  var notebook = past_notebook([
+    said(at("walk", me, "past"), "purirqani", note: "purirqani, twice"),
+    said(at("sing", me, "past"), "takirqani", note: "ends like purirqani"),
+  ])
+  notebook.set_private(:form(at("walk", me, "past")), true)
+  tab = open_notebook(notebook)
+  expect not download_all(tab).contains("purirqani")
+  expect csv_answers(tab) == ["Q|takirqani|[withheld]"]
+  expect tab.texts(css(".withheld li")) == ["The note for sing, 1SG, past"]
 }

@@ -3,6 +3,7 @@ import ./change { Change }
 import ./notebook { Occasion }
 import ./record { Answer, Entry }
 import ./samples { at, me, notebook_with, said, she, you }
+import ./secrets { public_text, searchable, secrets_of }
 
 fn sample() -> Notebook {
   var notebook = notebook_with(
@@ -70,11 +71,13 @@ test "the list has questions and no answers" {
     """
 }
 
-// Two notebooks that differ only in what's private have to give the same bytes.
+// Two notebooks that differ only in what's private have to give the same bytes, so long as both or
+// neither have the word of the recorded question, "Q", among their private words.
 test "no export depends on anything private" (secret: Text, note: Text, is_unsure: Bool) {
+  other = if searchable(secret) == " q " { "Q" } else { "purinki" }
   for format in Format.all {
     expect contents(with_secrets(secret, note, is_unsure), format)
-      == contents(with_secrets("purinki", "", false), format)
+      == contents(with_secrets(other, "", false), format)
   }
 }
 
@@ -154,7 +157,14 @@ test "any notebook's file opens again, with each answer that isn't private and n
 
   record = notebook.record
   opened = read_notebook(contents(Shared(notebook), :notebook))
-  expect opened.record.answers == record.answers.filter(it => not record.is_private(it.cell))
+  secrets = secrets_of(notebook)
+  expect opened.record.answers
+    == record.answers.filter(it => not record.is_private(it.cell)).map(it => Answer {
+      ..it,
+      question: public_text(it.question, secrets),
+      note: public_text(it.note, secrets),
+    })
+
   expect opened.plan.cells().filter(it => not opened.record.is_declined(it))
     == notebook.plan.cells().filter(it => not record.is_declined(it) and not record.is_private(it))
 }

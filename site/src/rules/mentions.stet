@@ -1,12 +1,13 @@
-// Finds the private words that the exports would still have, because they were typed somewhere
-// else too. A match may be chance, as when two forms sound alike, so it's for the researcher to
-// judge.
+// Finds where private words were typed somewhere else too. A note or a question that has one is
+// withheld. In the plan or a form it's for the researcher to judge, since she can reword or mark
+// those, and a match may be chance, as when two forms sound alike.
 import ./notebook { Notebook }
-import ./secrets { searchable, secrets_of }
+import ./secrets { has_secret, searchable, secrets_of }
 import ./sharing { Shared }
 
 pub data Mention { key secret: Text, places: List<Text> }
 
+// The private words that the exports still have.
 pub fn mentions(notebook: Notebook) -> List<Mention> {
   places = places_in(Shared(notebook))
   var found = List<Mention>()
@@ -18,7 +19,7 @@ pub fn mentions(notebook: Notebook) -> List<Mention> {
   found
 }
 
-// All that was typed in each place, by the place's name.
+// The words of the plan and of each form, by the place's name.
 fn places_in(shared: Shared) -> Map<Text, Text> {
   cover = shared.notebook.cover
   plan = shared.notebook.plan
@@ -31,8 +32,21 @@ fn places_in(shared: Shared) -> Map<Text, Text> {
   places["the plan"] = planned.map(it => searchable(it)).join("")
   for answer in shared.notebook.record.answers {
     edit text = places.get_or_insert("the answer for {answer.cell.label()}", "")
-    for typed in [answer.question, answer.form, answer.note] { text.add(searchable(typed)) }
+    text.add(searchable(answer.form))
   }
 
   places
+}
+
+// Names each note and question that the exports withhold.
+pub fn withheld_texts(notebook: Notebook) -> List<Text> {
+  secrets = secrets_of(notebook)
+  var names = Set<Text>()
+  for answer in notebook.record.answers {
+    if notebook.record.is_private(answer.cell) { continue }
+    if has_secret(answer.question, secrets) { names.add("The question for {answer.cell.label()}") }
+    if has_secret(answer.note, secrets) { names.add("The note for {answer.cell.label()}") }
+  }
+
+  names.keys()
 }

@@ -1,16 +1,20 @@
 import ./example
 import ./samples { at, notebook_with, said, she, you }
 
-fn secrets_in(note: Str, speaker: Str) -> List<Text> {
+// The same words are pointed out in a form, and withhold a note.
+fn secrets_in(text: Str, speaker: Str) -> List<Text> {
   var notebook = notebook_with(
     ["walk", "die"],
-    [said(at("walk"), "purini", note: note), said(at("walk", you), "wañu rqan")],
+    [said(at("walk"), text, note: text), said(at("walk", you), "wañu rqan")],
   )
   notebook.edit_cover(:speaker(speaker))
   notebook.edit_cover(:is_speaker_private(true))
   notebook.set_private(:form(at("walk", you)), true)
   notebook.set_private(:verb("die"), true)
-  mentions(notebook).map(it => it.secret)
+  found = mentions(notebook).map(it => it.secret)
+  expect Shared(notebook).notebook.record.answers[0].note
+    == if found.is_empty() { text } else { "[withheld]" }
+  found
 }
 
 expect secrets_in("JUAN’s aunt", "Juan de Dios") == ["Juan"]
@@ -28,7 +32,7 @@ test "a private form that was given twice is named once, with each place that ha
     [
       said(at("walk"), "puri"),
       said(at("walk", you), "puri"),
-      said(at("walk", she), "purin", note: "or puri"),
+      said(at("walk", she), "purin or puri"),
       said(at("walk"), "Puri"),
     ],
   )

@@ -5,6 +5,7 @@ import ./change { Change, CoverEdit, Part, PlanEdit, Reply }
 import ./order
 import ./plan { Plan, Refusal }
 import ./record { Prompt, Record, is_as_entered, keeps_answers, keeps_declines, keeps_marks }
+import ./secrets { secrets_of }
 import ./session { Minutes, Session }
 import ./survey { Survey }
 
@@ -352,7 +353,7 @@ fn pick_question(questions: [Text], last: Text?, seed: Int) -> Text? {
   if fresh.is_empty() { questions.first() } else { fresh[seed.floor_mod(fresh.size)] }
 }
 
-// `seen` is the prompt that was on the screen. If another tab has moved on since, nothing happens,
+// `seen` is the prompt that was on the screen. If the session has moved on since, nothing happens,
 // so that an answer is never filed under a different question.
 fn Notebook.reply(edit self, seen: Prompt, reply: Reply) {
   claim if old @record.prompt != seen { identical(self, old self) }
@@ -459,7 +460,7 @@ pub fn Notebook.public_part(self) -> Notebook {
   Notebook {
     cover: @cover.public_part(),
     plan: Plan { ..@plan, verbs },
-    record: @record.public_part(),
+    record: @record.public_part(secrets_of(self)),
     sessions: @sessions,
   }
 }

@@ -2,6 +2,7 @@
 // promises to the speaker are claims on this type, so nothing else in the page can break them.
 import json { Json }
 import ./cell { Cell, Scope }
+import ./secrets { Secret, has_secret, public_text }
 
 // How many other answers have to come between two answers for the same form.
 pub const recheck_gap = 3
@@ -184,10 +185,20 @@ pub fn Record.last_question(self, cell: Cell) -> Text? {
   answer.question
 }
 
+// An exported answer loses its question or its note just if that has a private word, and no more.
+pub spec fn as_exported(answer: Answer, secrets: [Secret]) -> Answer {
+  Answer {
+    ..answer,
+    question: if has_secret(answer.question, secrets) { "[withheld]" } else { answer.question },
+    note: if has_secret(answer.note, secrets) { "[withheld]" } else { answer.note },
+  }
+}
+
 // The record with nothing private in it. A private form leaves only its mark, so that a table can
 // say that it was withheld, and a private verb leaves nothing at all.
-pub fn Record.public_part(self) -> Record {
-  claim result.answers == @answers.filter(answer => not @is_private(answer.cell))
+pub fn Record.public_part(self, secrets: [Secret]) -> Record {
+  claim result.answers
+    == @answers.filter(it => not @is_private(it.cell)).map(it => as_exported(it, secrets))
   claim result.prompt is none
   claim every scope in result.declined {
     not @private.has(scope) and not @private.has(:verb(scope.verb_name()))
@@ -204,7 +215,11 @@ pub fn Record.public_part(self) -> Record {
   }
 
   Record {
-    answers: @answers.filter(answer => not @is_private(answer.cell)),
+    answers: @answers.filter(answer => not @is_private(answer.cell)).map(answer => Answer {
+      ..answer,
+      question: public_text(answer.question, secrets),
+      note: public_text(answer.note, secrets),
+    }),
     declined: @declined.filter(
       scope => not @private.has(scope) and not @is_private_verb(scope.verb_name())
     ),

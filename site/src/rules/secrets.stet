@@ -5,6 +5,8 @@ import ./notebook { Notebook }
 // A shorter word of a name, such as "de", is too common to give it away.
 const least_name_letters = 3
 
+pub const withheld = "[withheld]"
+
 // `words` is what's searched for.
 pub data Secret { typed: Text, words: Text }
 
@@ -22,6 +24,11 @@ pub fn has_secret(text: Str, secrets: [Secret]) -> Bool {
   if secrets.is_empty() { return false }
   words = searchable(text)
   secrets.any(secret => words.contains(secret.words))
+}
+
+// The whole text goes, since the words around a private one may give it away.
+pub fn public_text(text: Str, secrets: [Secret]) -> Text {
+  if has_secret(text, secrets) { withheld } else { text }
 }
 
 fn private_texts(notebook: Notebook) -> List<Text> {

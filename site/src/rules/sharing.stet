@@ -4,6 +4,7 @@
 import ./cell { Cell }
 import ./notebook { Cover, Notebook }
 import ./plan { Plan }
+import ./record { as_exported }
 import ./secrets { has_secret, secrets_of }
 
 pub type Shared { pub readonly notebook: Notebook }
@@ -32,11 +33,11 @@ pub fn Shared.new(notebook: Notebook) -> Shared {
       and (answer.question == "[withheld]" or not has_secret(answer.question, secrets))
   }
 
-  // Every other answer does, unchanged.
+  // Every other answer does, unchanged but for those two texts.
   claim every answer in notebook.record.answers {
     private.has(:form(answer.cell))
       or private.has(:verb(answer.cell.verb))
-      or result.notebook.record.answers.has(answer)
+      or result.notebook.record.answers.has(as_exported(answer, secrets))
   }
 
   // A private form keeps its mark, so that it's shown as withheld and stays off the list.
@@ -51,8 +52,11 @@ pub fn Shared.new(notebook: Notebook) -> Shared {
     }
   }
 
-  // Nothing is added or reworded on the way, so there's no other place for a private word to hide.
-  claim every answer in result.notebook.record.answers { notebook.record.answers.has(answer) }
+  // Nothing else is added or reworded, so there's no other place for a private word to hide.
+  claim every answer in result.notebook.record.answers {
+    any kept in notebook.record.answers { answer == as_exported(kept, secrets) }
+  }
+
   claim every verb in notebook.plan.verbs {
     private.has(:verb(verb.meaning)) or result.notebook.plan.verbs.has(verb)
   }

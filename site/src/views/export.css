@@ -3,7 +3,8 @@
 .formats li > div { flex: 1 }
 .formats p { white-space: normal }
 .mentions { grid-column: 1 / -1; overflow-wrap: anywhere }
-.left-out, .mentions ul { margin: 0; padding-inline-start: 1.2rem }
+.left-out, .withheld, .mentions ul { margin: 0; padding-inline-start: 1.2rem }
+.withheld { max-height: 16rem; overflow-y: auto; overflow-wrap: anywhere }
 
 @media (width < 50rem) {
   .export { grid-template-columns: minmax(0, 1fr) }

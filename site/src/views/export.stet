@@ -2,7 +2,7 @@
 import icons { Icon }
 import ../downloads
 import ../rules/exports { Format }
-import ../rules/mentions { Mention, mentions }
+import ../rules/mentions { Mention, mentions, withheld_texts }
 import ../rules/notebook { Notebook }
 import ../rules/sharing { Shared }
 
@@ -10,6 +10,7 @@ const most_places = 5
 
 pub view Export(notebook: Notebook) {
   live mentioned = mentions(notebook)
+  live withheld = withheld_texts(notebook)
 
   <div class="export">
     if not @mentioned.is_empty() { <Mentions mentioned={@mentioned}/> }
@@ -27,7 +28,10 @@ pub view Export(notebook: Notebook) {
         </li>
       }
     </ul>
-    <LeftOut things={left_out(notebook)}/>
+    <div class="stack">
+      <LeftOut things={left_out(notebook)}/>
+      if not @withheld.is_empty() { <Withheld texts={@withheld}/> }
+    </div>
   </div>
 }
 
@@ -79,5 +83,17 @@ view LeftOut(things: List<Text>) {
         "That goes for the notebook file too, so this browser has the only copy of these. A notebook that’s opened from the file won’t ask for them."
       </p>
     }
+  </aside>
+}
+
+view Withheld(texts: List<Text>) {
+  <aside class="card stack">
+    <h2>"Withheld notes and questions"</h2>
+    <ul class="withheld" aria-label="Withheld notes and questions" tabindex="0">
+      for text in texts { <li>{text}</li> }
+    </ul>
+    <p class="muted">
+      "Each has a private word, so it reads “[withheld]” in the files. Its answer’s form is still exported, and this browser keeps the text."
+    </p>
   </aside>
 }
