@@ -1,8 +1,8 @@
 import csv
 import test_tabs { BrowserTab, css }
 import ./rules/notebook { Notebook }
-import ./rules/samples { at, me, past_notebook, said, you }
-import ./steps { download_all, open_notebook }
+import ./rules/samples { at, me, past_notebook, past_template, said, you }
+import ./steps { answer, begin, download_all, open_notebook }
 
 with test_tabs
 
@@ -65,4 +65,33 @@ test "a note that quotes a private answer is withheld, and its question isn't" {
   expect not download_all(tab).contains("purirqani")
   expect csv_answers(tab) == ["Q|takirqani|[withheld]"]
   expect tab.texts(css(".withheld li")) == ["The note for sing, 1SG, past"]
+}
+
+fn set_template(tab: BrowserTab, template: Str) {
+  tab.click("Plan")
+  tab.click("Questions for past")
+  tab.type("Templates", template)
+  tab.click("Save")
+}
+
+test "a name in a template isn't listed as left out until that's reworded" {
+  tab = open_notebook(past_notebook(), "plan")
+  tab.click("Keep the speaker’s name private")
+  set_template(tab, `Rosa, how would you say “{person} {verb}”?`)
+  tab.click("Sessions")
+  begin(tab)
+  answer(tab, "purirqani")
+  tab.click("End session")
+  tab.click("End it")
+  _ = download_all(tab)
+  expect csv_answers(tab) == ["[withheld]|purirqani|"]
+  expect tab.texts(css(".mentions li")) == ["“Rosa” is in the plan."]
+  expect tab.texts(css(".left-out li")).is_empty()
+  expect not tab.screen().contains("Nothing is marked private")
+
+  set_template(tab, past_template)
+  _ = download_all(tab)
+  expect tab.count(css(".mentions")) == 0
+  expect tab.texts(css(".left-out li")) == ["The speaker’s name"]
+  expect files_having(tab, "Rosa") == [false, false, false, false]
 }
