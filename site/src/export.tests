@@ -193,6 +193,9 @@ fn with_secret(kind: Str) -> Notebook {
     :edit_cover(:speaker(if kind == "name" { "Rosa Hush" } else { "in-speaker" })),
     :edit_cover(:is_speaker_private(kind == "name")),
     :edit_plan(:set_wording("walk", "past", me, "in-wording")),
+    :edit_plan(
+      :set_wording("walk", "in-removed-tense", Subject { ..me, kind: "in-removed-kind" }, "went")
+    ),
     :edit_plan(:add_pronoun(subject, "in-words")),
     :edit_plan(:add_tense("in-tense", `in-template {person} {verb}`)),
     :edit_plan(:add_verb(if kind == "verb" { "hush" } else { "taboo" })),
@@ -221,6 +224,8 @@ test "the page warns just when a file has a private word, wherever that was type
     "words",
     "tense",
     "template",
+    "removed-tense",
+    "removed-kind",
   )
   text = json.encode(with_secret(kind)).replace("in-{place}", "so HUSH, then")
   notebook = json.decode<Notebook>(text)
@@ -232,6 +237,8 @@ test "the page warns just when a file has a private word, wherever that was type
 
   tab = open_notebook(notebook, "export")
   expect tab.count(css(".mentions li")) == if is_exported { 1 } else { 0 }
+  expect tab.texts(css(".left-out li")).has("The speaker’s name")
+    == (kind == "name" and not is_exported)
   expect tab.texts(css(".withheld li")).join("; ")
     == if is_withheld { "The {place} for walk, 1SG, present" } else { "" }
 }
