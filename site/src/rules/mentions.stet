@@ -5,7 +5,7 @@ import ./notebook { Notebook }
 import ./secrets { has_secret, searchable, secrets_of }
 import ./sharing { Shared }
 
-pub data Mention { key secret: Text, places: List<Text> }
+pub data Mention { key secret: Text, places: List<Text>, is_name: Bool = false }
 
 // The private words that the exports still have.
 pub fn mentions(notebook: Notebook) -> List<Mention> {
@@ -13,7 +13,9 @@ pub fn mentions(notebook: Notebook) -> List<Mention> {
   var found = List<Mention>()
   for secret in secrets_of(notebook) {
     having = places.filter((_, text) => text.contains(secret.words)).map((place, _) => place)
-    if not having.is_empty() { found.push(Mention { secret: secret.typed, places: having }) }
+    if not having.is_empty() {
+      found.push(Mention { secret: secret.typed, places: having, is_name: secret.is_name })
+    }
   }
 
   found
@@ -23,8 +25,10 @@ pub fn mentions(notebook: Notebook) -> List<Mention> {
 fn places_in(shared: Shared) -> Map<Text, Text> {
   cover = shared.notebook.cover
   plan = shared.notebook.plan
+  wordings = plan.verbs.flat_map(verb => verb.wordings)
   planned = [cover.language, cover.speaker, cover.letters]
-    + plan.verbs.flat_map(verb => [verb.meaning] + verb.wordings.map(it => it.words))
+    + plan.verbs.map(verb => verb.meaning)
+    + wordings.flat_map(it => [it.words, it.tense, it.subject?.kind else ""])
     + plan.pronouns.flat_map(pronoun => [pronoun.subject.kind, pronoun.words])
     + plan.tenses.flat_map(tense => [tense.name] + tense.templates)
 

@@ -1,6 +1,6 @@
 // A notebook's private words, and the search for them in other texts.
 import unicode
-import ./notebook { Notebook }
+import ./notebook { Cover, Notebook }
 
 // A shorter word of a name, such as "de", is too common to give it away.
 const least_name_letters = 3
@@ -8,13 +8,15 @@ const least_name_letters = 3
 pub const withheld = "[withheld]"
 
 // `words` is what's searched for.
-pub data Secret { typed: Text, words: Text }
+pub data Secret { typed: Text, words: Text, is_name: Bool }
 
 pub fn secrets_of(notebook: Notebook) -> List<Secret> {
   var found = Map<Text, Secret>()
-  for typed in private_texts(notebook) {
+  names = private_names(notebook.cover)
+  for typed in names + private_texts(notebook) {
     words = searchable(typed)
-    if not words.is_blank() and not found.has(words) { found[words] = Secret { typed, words } }
+    if words.is_blank() or found.has(words) { continue }
+    found[words] = Secret { typed, words, is_name: names.has(typed) }
   }
 
   found.values()
@@ -31,17 +33,18 @@ pub fn public_text(text: Str, secrets: [Secret]) -> Text {
   if has_secret(text, secrets) { withheld } else { text }
 }
 
-fn private_texts(notebook: Notebook) -> List<Text> {
-  var secrets = List<Text>()
-  if notebook.cover.is_speaker_private {
-    name = notebook.cover.speaker
-    for word in words_of(name) {
-      if word.char_count() >= least_name_letters { secrets.push(word) }
-    }
-
-    if secrets.is_empty() { secrets.push(name) }
+fn private_names(cover: Cover) -> List<Text> {
+  if not cover.is_speaker_private { return [] }
+  var names = List<Text>()
+  for word in words_of(cover.speaker) {
+    if word.char_count() >= least_name_letters { names.push(word) }
   }
 
+  if names.is_empty() { [cover.speaker] } else { names }
+}
+
+fn private_texts(notebook: Notebook) -> List<Text> {
+  var secrets = List<Text>()
   for verb in notebook.plan.verbs {
     if notebook.record.is_private_verb(verb.meaning) {
       secrets.push(verb.meaning)

@@ -29,7 +29,7 @@ pub view Export(notebook: Notebook) {
       }
     </ul>
     <div class="stack">
-      <LeftOut things={left_out(notebook)}/>
+      <LeftOut notebook={notebook} is_name_exported={@mentioned.any(it => it.is_name)}/>
       if not @withheld.is_empty() { <Withheld texts={@withheld}/> }
     </div>
   </div>
@@ -55,9 +55,9 @@ fn listed(places: [Text]) -> Text {
 expect listed(["a", "b", "c", "d", "e"]) == "a; b; c; d; e"
 expect listed(["a", "b", "c", "d", "e", "f", "g"]) == "a; b; c; d; e; and 2 more"
 
-fn left_out(notebook: Notebook) -> List<Text> {
+fn left_out(notebook: Notebook, is_name_exported: Bool) -> List<Text> {
   var things = List<Text>()
-  if notebook.cover.is_speaker_private { things.push("The speaker’s name") }
+  if notebook.cover.is_speaker_private and not is_name_exported { things.push("The speaker’s name") }
   for scope in notebook.record.private {
     things.push(match scope {
       :form(cell) => "The form {cell.label()}"
@@ -68,7 +68,10 @@ fn left_out(notebook: Notebook) -> List<Text> {
   things
 }
 
-view LeftOut(things: List<Text>) {
+view LeftOut(notebook: Notebook, is_name_exported: Bool) {
+  things = left_out(notebook, is_name_exported)
+  if things.is_empty() and is_name_exported { return }
+
   <aside class="card stack">
     <h2><Icon name={icons.lock}/> " Left out of every file"</h2>
     if things.is_empty() {
