@@ -55,7 +55,8 @@ pub fn shared_agenda(shared: Shared) -> List<Item> {
   }
 
   notebook = shared.notebook
-  agenda(notebook, notebook.survey()).filter(item => not notebook.record.is_private(item.cell))
+  items = agenda(notebook, notebook.survey()).filter(it => not notebook.record.is_private(it.cell))
+  items.map(it => Item { ..it, question: shared.next_questions.get(it.cell) else it.question })
 }
 
 // The exported list is judged here by the notebook itself, and not by the copy that it's made from.

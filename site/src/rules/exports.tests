@@ -168,3 +168,17 @@ test "any notebook's file opens again, with each answer that isn't private and n
   expect opened.plan.cells().filter(it => not opened.record.is_declined(it))
     == notebook.plan.cells().filter(it => not record.is_declined(it) and not record.is_private(it))
 }
+
+test "the list has a recheck in other words, even when its last question is withheld" {
+  asked = Answer { ..said(at("walk"), "purini", is_unsure: true), question: "Rosa, I walk" }
+  var notebook = notebook_with(["walk"], [asked])
+  templates = "Rosa, \{person} \{verb}\nNow \{person} \{verb}"
+  notebook.apply(:edit_plan(:set_templates("present", templates)), Occasion {
+    now: Moment.epoch(),
+    seed: 0,
+  })
+
+  before = contents(Shared(notebook), :agenda)
+  notebook.edit_cover(:is_speaker_private(true))
+  expect before.contains("[ ] Now I walk") and contents(Shared(notebook), :agenda) == before
+}

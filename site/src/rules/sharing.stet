@@ -5,9 +5,14 @@ import ./cell { Cell }
 import ./notebook { Cover, Notebook }
 import ./plan { Plan }
 import ./record { as_exported }
-import ./secrets { has_secret, secrets_of }
+import ./secrets { has_secret, secrets_of, withheld }
 
-pub type Shared { pub readonly notebook: Notebook }
+pub type Shared {
+  pub readonly notebook: Notebook,
+  // A recheck is put in other words than last time. Where the last question is withheld, the copy
+  // can't tell which those are, so they're chosen beforehand.
+  pub readonly next_questions: Map<Cell, Text>,
+}
 
 pub fn Shared.new(notebook: Notebook) -> Shared {
   spec private = notebook.record.private
@@ -66,6 +71,15 @@ pub fn Shared.new(notebook: Notebook) -> Shared {
   claim result.notebook.cover == Cover { ..notebook.cover, speaker: result.notebook.cover.speaker }
   claim notebook.cover.is_speaker_private or result.notebook.cover == notebook.cover
   claim result.notebook.sessions == notebook.sessions
+  claim every cell, question in result.next_questions { notebook.plan.questions(cell).has(question) }
 
-  Shared { notebook: notebook.public_part() }
+  public = notebook.public_part()
+  var next_questions = Map<Cell, Text>()
+  for answer in public.record.answers {
+    if answer.question == withheld and notebook.question_for(answer.cell, 0) is some(question) {
+      next_questions[answer.cell] = question
+    }
+  }
+
+  Shared { notebook: public, next_questions }
 }
