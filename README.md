@@ -41,7 +41,7 @@ The rules are in site/src/rules/, which has no vars or views. A screen changes a
 | A recheck never comes right after the original. | The question that's waiting is never for the same form as any of the last three answers, even across sessions. No form is asked more than twice in a session, or again in the session that skipped it. | |
 | A recheck never displays the earlier answer. | A new question's words are among those made from the plan, which holds no answers. | That the screen and its title are the same as for a first asking, apart from the wording and any private mark, and that the browser's suggestions are off. The tables can't be opened during a session. |
 | Differing answers are both kept exactly as typed. | An answer is stored with the text and the note that were entered, under the question that was on the screen and the current session. No change removes one or alters any of that, or takes its form out of the plan. Its unsure and slip flags change only when that's asked for. A table's cell is given every answer for its form, apart from those marked as typing slips. | That the screen passes on what was typed. Saving it, and writing it to the files. That every screen warns for as long as a save has failed, and that a reload or a skip asks before it drops what's been typed. |
-| What the speaker declines is never asked again. | A refusal is recorded as it's made. No change forgets one, or takes what was declined out of the plan. A declined form or verb is never the waiting question, and is never on the next session's list, whether that's shown or exported. A notebook that's opened from a file declines each withheld form. | That a declined verb can't be added again in other capitals, and that a file's refusals are read back. |
+| What the speaker declines is never asked again. | A refusal is recorded as it's made. No change forgets one, or takes what was declined out of the plan. A declined form or verb is never the waiting question, and is never on the next session's list, whether that's shown or exported. Declining the previous answer's form leaves the waiting question. A notebook that's opened from a file declines each withheld form. | That *Never ask again* declines the right form, and leaves what's typed. That a declined verb can't be added again in other capitals, and that a file's refusals are read back. |
 | A private mark stays. | A mark on a form, a verb or the name is recorded as it's made, and only the change that unticks that same mark lifts it. Skipping, ending a session and marking a slip all leave it. | That each box sets the right mark as it's ticked, and that it outlasts a reload. |
 | What's marked private stays out of exports. | The copy that exports are made from has no answer or note for a private form, no private verb, and a blank for a private name. It has every other answer and verb, and no answer or verb that the notebook hasn't. An answer's note or question reads "[withheld]" there if the search finds a private word in it, and nothing else in an answer changes. The compiler checks that files are downloaded by just one function, which takes that copy. | Which words are private, and the search for them. That the four files come out byte for byte the same, whatever the private answers were, apart from which notes and questions are withheld. That the Export screen names those, and points out a private word in the plan or another form. That a printout of the page shows none of its screens or dialogs, and has no private name in its title. |
 | The plan stays as it was made. | Only an edit or a removal changes the plan, and only an edit of the cover changes that. A refused one changes neither. No form leaves the plan but those of a verb, person or tense that's removed. | What each edit does. |

@@ -151,6 +151,11 @@ pub fn Notebook.apply(edit self, change: Change, occasion: Occasion) {
     }
   }
 
+  // Declining the form that was just answered leaves the question that's waiting.
+  claim if was.answers.last() is some(last) and change == :decline(:form(last.cell)) {
+    was.prompt is none or @record.prompt == was.prompt
+  }
+
   // The only answer that's ever added is the one that was entered for the question on the screen.
   claim if change is :reply(seen, :answered(entry)) and was.prompt == seen {
     @record.answers.size == was.answers.size + 1

@@ -8,6 +8,7 @@ import ../rules/change { Change }
 import ../rules/example
 import ../rules/notebook { Notebook }
 import ../rules/session { Phase, Session, extra_minutes }
+import ./details { confirm_decline }
 import ./question { Question }
 import ./weave { Weave }
 
@@ -38,6 +39,13 @@ pub view Interview(library: open_library, id: Str, notebook: Notebook, session: 
   fn set_private(cell: Cell, is_private: Bool) {
     step(:set_private(:form(cell), is_private))
     return_to_answer()
+  }
+
+  action decline(cell: Cell) {
+    skip if running
+
+    if await confirm_decline(:form(cell)) { step(:decline(:form(cell))) }
+    Window.focus(if notebook.record.prompt is none { "closing" } else { "answer" })
   }
 
   fn extend() {
@@ -87,8 +95,10 @@ pub view Interview(library: open_library, id: Str, notebook: Notebook, session: 
           is_unsure={last.is_unsure}
           is_private={notebook.record.is_private(last.cell)}
           is_verb_private={notebook.record.is_private_verb(last.cell.verb)}
+          is_declined={notebook.record.is_declined(last.cell)}
           on.unsure={doubt(notebook.record.answers.size - 1, value)}
           on.private={set_private(last.cell, value)}
+          on.decline={decline(last.cell)}
         />
       }
     </div>
@@ -104,15 +114,19 @@ view Afterthoughts(
   is_unsure: Bool,
   is_private: Bool,
   is_verb_private: Bool,
+  is_declined: Bool,
   on.unsure: Bool,
   on.private: Bool,
+  on.decline,
 ) {
   <div class="row afterthoughts" role="group" aria-label="The previous answer">
     <span class="muted">"The previous answer:"</span>
-    <label>
-      <input type="checkbox" checked={is_unsure} on.change={on.unsure(checked)}/>
-      "Ask again later"
-    </label>
+    if not is_declined {
+      <label>
+        <input type="checkbox" checked={is_unsure} on.change={on.unsure(checked)}/>
+        "Ask again later"
+      </label>
+    }
     <label>
       <input
         type="checkbox"
@@ -122,6 +136,11 @@ view Afterthoughts(
       />
       "Keep private"
     </label>
+    if is_declined {
+      <span class="badge">"Declined, and never asked again"</span>
+    } else {
+      <button class="small" on.click={on.decline()}>"Never ask again"</button>
+    }
   </div>
 }
 
@@ -169,7 +188,7 @@ table closing_words(phase: Phase) -> Str {
 // tables in front of the speaker.
 view Closing(phase: Phase, on.extend, on.end) {
   <div class="closing stack">
-    <h1 tabindex="-1" autofocus>{closing_words(phase)}</h1>
+    <h1 id="closing" tabindex="-1" autofocus>{closing_words(phase)}</h1>
     <p class="muted">
       "Thank the speaker, and ask whether anything from today should stay private."
     </p>

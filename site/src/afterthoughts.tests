@@ -1,0 +1,66 @@
+import test_tabs { BrowserTab, css }
+import ./rules/samples { past_notebook }
+import ./steps { answer, answer_the_rest, asking, begin, open_notebook, saved }
+
+with test_tabs
+
+const declined_row = "The previous answer: Keep private Declined, and never asked again"
+
+fn previous_row(tab: BrowserTab) -> Text { tab.texts(css(".afterthoughts"))[0] }
+
+fn confirm(tab: BrowserTab) { tab.click(css("dialog button", text: "Never ask again")) }
+
+test "the previous answer's form can be declined, and the question on the screen stays" {
+  tab = open_notebook(past_notebook())
+  begin(tab)
+  first = asking(tab) else panic("a session begins with a question")
+  tab.click("Unsure")
+  answer(tab, "purirqani")
+  second = asking(tab)
+  tab.type("Answer", "taki")
+  tab.type("Note", "slowly")
+
+  (before, screen) = (saved(tab), tab.screen())
+  tab.click("Never ask again")
+  tab.click("Cancel")
+  expect saved(tab) == before and tab.screen() == screen
+
+  tab.click("Never ask again")
+  expect tab.is_visible("Never ask for {first.replace(" · ", ", ")} again?")
+  expect not tab.screen().contains("purirqani")
+  confirm(tab)
+  expect asking(tab) == second and tab.is_focused("Answer")
+  expect tab.value("Answer") == "taki" and tab.value("Note") == "slowly"
+  expect previous_row(tab) == declined_row
+  expect saved(tab).record.declined == [:form(before.record.answers[0].cell)]
+
+  rest = answer_the_rest(tab)
+  expect Set.of(rest).size == 5 and not rest.has(first)
+  expect previous_row(tab) == "The previous answer: Ask again later Keep private Never ask again"
+  tab.click("Finish the session")
+  expect tab.is_visible("Nothing is left to ask.")
+  tab.click("Tables")
+  expect tab.texts(css(".entry", showing: "purirqani")) == ["purirqani Declined"]
+}
+
+test "the last answer's form can be declined on the closing screen" {
+  tab = open_notebook(past_notebook())
+  begin(tab)
+  _ = answer_the_rest(tab)
+  tab.click("Never ask again")
+  confirm(tab)
+  record = saved(tab).record
+  expect record.answers.size == 6 and record.declined == [:form(record.answers[5].cell)]
+  expect previous_row(tab) == declined_row and tab.is_focused(css(".closing h1"))
+}
+
+test "the previous answer shows as declined once its whole verb is" {
+  var notebook = past_notebook()
+  notebook.decline(:verb("sing"))
+  tab = open_notebook(notebook)
+  begin(tab)
+  answer(tab, "purirqani")
+  tab.click("Speaker declines")
+  tab.click("Every form of ‘walk’")
+  expect previous_row(tab) == declined_row
+}
