@@ -4,6 +4,8 @@ import ./steps { answer, answer_the_rest, asking, begin, open_notebook, saved }
 
 with test_tabs
 
+const why_locked = "This form or its verb is marked private. The mark can be lifted under Tables."
+
 fn in_session(verbs: [Str] = ["walk", "sing"]) -> BrowserTab {
   tab = open_notebook(notebook_with(verbs, []))
   begin(tab)
@@ -222,12 +224,31 @@ test "a private mark can be taken back at once, but not when its question return
   expect tab.is_checked("Private") and tab.is_disabled("Private")
 }
 
+test "a Private box says why it's locked, and says nothing when it isn't" {
+  tab = in_session(["walk"])
+  secret = asking(tab)
+  tab.click("Private")
+  expect not tab.is_visible(why_locked)
+  tab.click("Skip for today")
+  tab.click("End session")
+  tab.click("End it")
+
+  begin(tab)
+  while asking(tab) is some(form) {
+    expect [tab.is_checked("Private"), tab.is_disabled("Private"), tab.is_visible(why_locked)]
+      == [form == secret; 3]
+    answer(tab, form)
+  }
+
+  expect saved(tab).record.answers.any(it => it.form == secret)
+}
+
 test "each question about a private verb shows as private" {
   var notebook = notebook_with(["walk"], [])
   notebook.set_private(:verb("walk"), true)
   tab = open_notebook(notebook)
   begin(tab)
-  expect tab.is_checked("Private") and tab.is_disabled("Private")
+  expect tab.is_checked("Private") and tab.is_disabled("Private") and tab.is_visible(why_locked)
 }
 
 // What the page shows when walk's 1SG past, whose tense has one template, is all that's left to

@@ -21,6 +21,7 @@ h1 { min-height: 2.5em; font-size: clamp(1.5rem, 3.6vw, 2.4rem); font-weight: 40
 .aids { --gap: 0.35rem }
 .letter { min-width: 2.3rem; padding-inline: 0.4rem; font: 1.2rem var(--font-heading) }
 .marks { --gap: 0.75rem 1.25rem; align-items: center; margin-block: 0.5rem }
+#why-locked { max-width: 17rem }
 .note { flex: 1 1 12rem; width: auto }
 
 @keyframes arrive { from { opacity: 0; translate: 0 6px } }

@@ -24,6 +24,7 @@ pub view Question(
   var entry = Entry { form: "" }
   var is_missing = false
   var is_declining = false
+  live is_locked = is_private and @came_private
   live has_form = not unicode.trim(@entry.form).is_empty()
   live has_typing = @has_form or not unicode.trim(@entry.note).is_empty()
 
@@ -105,11 +106,17 @@ pub view Question(
         <input
           type="checkbox"
           checked={is_private}
-          disabled={is_private and @came_private}
+          disabled={@is_locked}
+          aria-describedby={if @is_locked { "why-locked" } else { none }}
           on.change={on.private(checked)}
         />
         "Private"
       </label>
+      if @is_locked {
+        <small id="why-locked" class="muted">
+          "This form or its verb is marked private. The mark can be lifted under Tables."
+        </small>
+      }
       <input class="note" aria-label="Note" placeholder="Add a note" value={edit @entry.note}/>
     </div>
     <div class="row">
