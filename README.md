@@ -6,7 +6,7 @@ It's a web page with no server. Notebooks are saved in the browser, and after th
 
     stet run --watch    # serves it at http://127.0.0.1:8080
     stet test           # runs the tests, some of which need Chromium
-                        # with --scripts, it also tries the built page without a network
+                        # with --scripts, it also tries the built page, offline and in several tabs
     stet prove          # proves the claims
     stet release        # writes the site to site/dist, which works in any folder
 
@@ -50,6 +50,7 @@ The rules are in site/src/rules/, which has no vars or views. A screen changes a
 | Similar questions are spaced apart. | No free recheck is less like the session's previous question than the one that's put. In a plan of up to seven verbs, no free new form is either, until the wind-down. In any plan, the verb changes if a free form that it has time for would change it. Sharing a verb counts for more than sharing a person and a tense. | Which new forms a longer plan offers, how ties are settled, and that the order varies. |
 | Doubtful answers come back. | Unless it's declined, a form of the plan is due just when its latest answer is unsure, its only answer was found to break the pattern, or it has two that differ. Slips don't count. The next session's list has every form that's due or unanswered and no other. The exported list is worked out afresh from the copy for exports, and has every such form there that isn't private. A session may run out of time before it reaches a due form. | Finding the forms that break the pattern, what counts as differing, and that rechecks come among the new forms and not last. |
 | No tab undoes what another has saved. | | That just one of up to three tabs has the notebooks, and that no saved answer, refusal or mark is lost, as they open, close, reload and fail to save. That a tab takes over from the last save after a crash, and that one that's alone doesn't wait (site/test/tabs.mjs). |
+| The browser is asked to keep the notebooks. | | When it's asked, and that the list warns until it agrees. The browser's answers are faked, in site/test/keeping.mjs too. |
 | It works without a network. | | That after one visit, the built page opens in a new Chromium with its server gone, and takes an answer (site/test/offline.mjs). |
 
 **Where the proofs stop.**

@@ -1,8 +1,9 @@
 import test_tabs { BrowserTab, css }
+import ./keeping { FakeKeeping, Keeping }
 import ./rules/samples { past_notebook }
 import ./steps { answer, answer_the_rest, asking, begin, open_notebook, saved }
 
-with test_tabs
+with test_tabs, Keeping = FakeKeeping {}
 
 const declined_row = "The previous answer: Keep private Declined, and never asked again"
 

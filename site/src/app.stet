@@ -5,7 +5,8 @@ import site
 import widgets/dialog
 import widgets/toasts
 import ./downloads
-import ./library { open_library }
+import ./keeping { Keeping }
+import ./library { BrowserKeeping, open_library }
 import ./views/home { Home }
 import ./views/interview { Interview }
 import ./views/workspace { Workspace }
@@ -20,6 +21,8 @@ claim before open_library.remove(_) { dialog.confirm returned true }
 
 // Fieldwork often has no network, so the page keeps a copy of itself.
 const config = site.Config { base: "./", offline: site.Offline { files: ["icon.svg"] } }
+
+with Keeping = BrowserKeeping {}
 
 view Page() {
   if library.turn == :unguarded {
@@ -51,6 +54,13 @@ view Waiting() {
 view Notebooks() {
   live library = open_library()
   live id = router.query("notebook") else ""
+  live is_in_session = @library.notebooks.get(@id) is some(open) and open.current is not none
+
+  task keep_for_good {
+    run while not @library.notebooks.is_empty() and not @is_in_session
+
+    await keeping.ask_once()
+  }
 
   if @library.has_failed { <Unsaved library={@library}/> }
   if @library.is_loading {

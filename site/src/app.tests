@@ -1,7 +1,8 @@
 import test_tabs { css, open_tab }
+import ./keeping { FakeKeeping, Keeping }
 import ./steps { answer, begin }
 
-with test_tabs
+with test_tabs, Keeping = FakeKeeping {}
 
 test "a new notebook needs a language, and is still there after a reload" {
   tab = open_tab("/")

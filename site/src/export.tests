@@ -1,5 +1,6 @@
 import json
 import test_tabs { BrowserTab, css, open_tab }
+import ./keeping { FakeKeeping, Keeping }
 import ./rules/cell { Subject }
 import ./rules/change { Change }
 import ./rules/exports { Format }
@@ -9,7 +10,7 @@ import ./rules/samples { at, me, notebook_with, said, you }
 import ./rules/sharing { Shared }
 import ./steps { answer, answer_the_rest, asking, begin, download_all, open_notebook, saved }
 
-with test_tabs
+with test_tabs, Keeping = FakeKeeping {}
 
 fn open_file(tab: BrowserTab, bytes: [u8]) {
   tab.add_file("chosen.json", "application/json", bytes)

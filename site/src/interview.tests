@@ -1,8 +1,9 @@
 import test_tabs { BrowserTab, css, open_tab, wait }
+import ./keeping { FakeKeeping, Keeping }
 import ./rules/samples { at, me, notebook_with, plan_of, said, she }
 import ./steps { answer, answer_the_rest, asking, begin, open_notebook, saved }
 
-with test_tabs
+with test_tabs, Keeping = FakeKeeping {}
 
 const why_locked = "This form or its verb is marked private. The mark can be lifted under Tables."
 

@@ -2,6 +2,7 @@
 import browser
 import page
 import storage
+import ./keeping { Keeping }
 import ./rules/change { Change }
 import ./rules/example
 import ./rules/notebook { Notebook, Occasion }
@@ -76,4 +77,24 @@ pub helper open_library() {
   }
 
   pub fn remove(id: Str) { @store.remove(id) }
+}
+
+pub data BrowserKeeping {}
+
+pub BrowserKeeping is Keeping {
+  fn earlier_answer(self) -> Keeping.earlier_answer {
+    if not can_keep() { return :not_agreed }
+    is_agreed = await navigator.storage.persisted() catch _ { return :not_agreed }
+    if is_agreed { :agreed } else { :not_agreed }
+  }
+
+  fn ask(self) -> Keeping.ask {
+    if not can_keep() { return :not_agreed }
+    is_agreed = await navigator.storage.persist() catch _ { return :not_agreed }
+    if is_agreed { :agreed } else { :not_agreed }
+  }
+}
+
+fn can_keep() -> Bool {
+  navigator.supports("storage") and navigator.storage.supports("persist")
 }

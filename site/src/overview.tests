@@ -1,10 +1,11 @@
 import test_tabs { css }
+import ./keeping { FakeKeeping, Keeping }
 import ./rules/notebook { Notebook, Occasion }
 import ./rules/record { Answer }
 import ./rules/samples { at, me, notebook_with, plan_of, said, she, you }
 import ./steps { answer_the_rest, begin, open_notebook }
 
-with test_tabs
+with test_tabs, Keeping = FakeKeeping {}
 
 fn partly_done() -> Notebook {
   var notebook = notebook_with(

@@ -1,8 +1,9 @@
 import test_tabs { BrowserTab, css, open_tab }
+import ./keeping { FakeKeeping, Keeping }
 import ./rules/samples { at, notebook_with, said }
 import ./steps { begin, open_notebook, saved }
 
-with test_tabs
+with test_tabs, Keeping = FakeKeeping {}
 
 fn open_plan() -> BrowserTab {
   open_notebook(notebook_with(["walk"], [said(at("walk"), "purini")]), "plan")

@@ -1,9 +1,10 @@
 import json
 import test_tabs { BrowserTab, css, open_tab }
+import ./keeping { FakeKeeping, Keeping }
 import ./rules/samples { notebook_with }
 import ./steps { answer, asking, begin, open_notebook, saved }
 
-with test_tabs
+with test_tabs, Keeping = FakeKeeping {}
 
 fn is_warning(tab: BrowserTab) -> Bool { tab.count(css("[role=alert]"), showing: "saved") > 0 }
 

@@ -1,9 +1,10 @@
 import test_tabs { BrowserTab, css }
+import ./keeping { FakeKeeping, Keeping }
 import ./rules/notebook { Notebook }
 import ./rules/samples { at, me, notebook_with, said, she, you }
 import ./steps { open_notebook, saved }
 
-with test_tabs
+with test_tabs, Keeping = FakeKeeping {}
 
 fn collected() -> Notebook {
   var notebook = notebook_with(

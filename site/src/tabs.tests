@@ -1,9 +1,10 @@
 import random
 import test_tabs { BrowserTab, css, open_tab }
+import ./keeping { FakeKeeping, Keeping }
 import ./rules/samples { at, me, notebook_with, past_notebook, said }
 import ./steps { answer, asking, begin, download_all, open_notebook, saved }
 
-with test_tabs
+with test_tabs, Keeping = FakeKeeping {}
 
 // That's all that a waiting tab shows, so it has no question, table or download.
 fn is_waiting(tab: BrowserTab) -> Bool {

@@ -1,9 +1,10 @@
 import json
 import test_tabs { BrowserTab, css, wait }
+import ./keeping { FakeKeeping, Keeping }
 import ./rules/samples { notebook_with }
 import ./steps { answer, begin, open_notebook, saved }
 
-with test_tabs
+with test_tabs, Keeping = FakeKeeping {}
 
 fn in_session() -> BrowserTab {
   tab = open_notebook(notebook_with(["walk", "sing", "work", "speak"], []))

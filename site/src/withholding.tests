@@ -1,10 +1,11 @@
 import csv
 import test_tabs { BrowserTab, css }
+import ./keeping { FakeKeeping, Keeping }
 import ./rules/notebook { Notebook }
 import ./rules/samples { at, me, past_notebook, past_template, said, you }
 import ./steps { answer, begin, download_all, open_notebook }
 
-with test_tabs
+with test_tabs, Keeping = FakeKeeping {}
 
 fn with_name_in_note() -> Notebook {
   var notebook = past_notebook([

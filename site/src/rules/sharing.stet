@@ -71,7 +71,9 @@ pub fn Shared.new(notebook: Notebook) -> Shared {
   claim result.notebook.cover == Cover { ..notebook.cover, speaker: result.notebook.cover.speaker }
   claim notebook.cover.is_speaker_private or result.notebook.cover == notebook.cover
   claim result.notebook.sessions == notebook.sessions
-  claim every cell, question in result.next_questions { notebook.plan.questions(cell).has(question) }
+  claim every cell, question in result.next_questions {
+    notebook.plan.questions(cell).has(question)
+  }
 
   public = notebook.public_part()
   var next_questions = Map<Cell, Text>()

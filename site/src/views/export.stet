@@ -57,7 +57,10 @@ expect listed(["a", "b", "c", "d", "e", "f", "g"]) == "a; b; c; d; e; and 2 more
 
 fn left_out(notebook: Notebook, is_name_exported: Bool) -> List<Text> {
   var things = List<Text>()
-  if notebook.cover.is_speaker_private and not is_name_exported { things.push("The speaker’s name") }
+  if notebook.cover.is_speaker_private and not is_name_exported {
+    things.push("The speaker’s name")
+  }
+
   for scope in notebook.record.private {
     things.push(match scope {
       :form(cell) => "The form {cell.label()}"
@@ -70,6 +73,7 @@ fn left_out(notebook: Notebook, is_name_exported: Bool) -> List<Text> {
 
 view LeftOut(notebook: Notebook, is_name_exported: Bool) {
   things = left_out(notebook, is_name_exported)
+
   if things.is_empty() and is_name_exported { return }
 
   <aside class="card stack">

@@ -5,6 +5,7 @@ import router
 import uploads
 import widgets/dialog
 import widgets/toasts
+import ../keeping
 import ../library { open_library, example_id }
 import ../rules/exports
 import ../rules/notebook { Cover, Notebook }
@@ -96,6 +97,11 @@ view Specimen() {
 view Shelf(library: open_library) {
   <section class="stack">
     <h2>"Your notebooks"</h2>
+    if keeping.may_be_cleared {
+      <p class="alert warning">
+        "This browser hasn’t agreed to keep these notebooks for good, so they may be cleared. Download each one’s notebook file under Export. That file leaves out what’s private."
+      </p>
+    }
     <ul class="shelf">
       for id, notebook in library.notebooks key id { <Spine id={id} notebook={notebook}/> }
     </ul>
