@@ -61,10 +61,12 @@ pub fn shared_agenda(shared: Shared) -> List<Item> {
 
 // The exported list is judged here by the notebook itself, and not by the copy that it's made from.
 pub proof fn exported_list_keeps_wishes(notebook: Notebook) {
-  claim every item in shared_agenda(Shared(notebook)) {
-    not notebook.record.was_refused(item.cell)
-      and not notebook.record.private.has(:form(item.cell))
-      and not notebook.record.private.has(:verb(item.cell.verb))
+  claim if Shared.new(notebook) returns shared {
+    every item in shared_agenda(shared) {
+      not notebook.record.was_refused(item.cell)
+        and not notebook.record.private.has(:form(item.cell))
+        and not notebook.record.private.has(:verb(item.cell.verb))
+    }
   }
 }
 
