@@ -57,7 +57,7 @@ The rules are in site/src/rules/, which has no vars or views. A screen changes a
 - That the screens ask for the right changes, and draw what the rules give them, is only tested.
 - The compiler checks that only site/src/library.stet uses the browser's storage, and it's proved that its `remove` is only called after a yes in a dialog. That the rest of that file hands each change to `Notebook.apply`, and never writes a new notebook over an old one, is only tested.
 - A claim is about one change to one copy of a notebook. That only one tab has a copy is only tested.
-- A claim says nothing about a call that panics or never ends. The search for a pattern isn't proved free of either.
+- A claim says nothing about a call that panics or never ends. The searches for a pattern and for private words aren't proved free of either.
 
 ## Choices where the brief was silent
 
