@@ -14,7 +14,7 @@ It's a web page with no server. Notebooks are saved in the browser, and after th
 
 - **One tab at a time uses the notebooks.** Any other says so, and shows nothing else. Once the first is closed, crashes or goes to another site, one waiting tab reads what was last saved and carries on. Changes that the first couldn't save go with it. Reloading the first also gives a waiting tab the turn. This takes the browser's locks, which need https or localhost. Without them the page still opens, and warns to use just one tab. A tab that's still running a version from before this rule isn't kept out.
 - **A note or a recorded question that has a private word reads "[withheld]" in the files,** as a whole. Its answer's form is still exported, and Export says which were withheld. The browser keeps both texts, so lifting the mark brings them back, though not in a notebook that was opened from the file. A private word in the plan, or in another answer's form, is only pointed out, and while the name is there, Export doesn't list it as left out.
-- **The search for private words goes by whole words,** in any capitals. It looks for each word of a private name that has three letters or more, or the whole name if none has; a private verb's meaning and each of its wordings; and each private answer. One of several words has to be there in full. So it misses a word that has a suffix or another spelling, a nickname, a name that has since been changed under Plan, and the words of a private form's note. A chance match is withheld too.
+- **The search for private words goes by whole words,** in any capitals. It looks for each word of a private name that has three letters or more, or the whole name if none has; a private verb's meaning and each of its wordings; and each private answer, both whole and as its form. One of several words has to be there in full. So it misses a word that has a suffix or another spelling, a nickname, a name that has since been changed under Plan, and the words of a private form's note. A chance match is withheld too.
 - **A form can be declined just after it's answered.** *Never ask again* is beside "The previous answer", on the closing screen too. It asks first, naming the form and never its answer, and then declines that one form, as under Tables. The answer is kept, and so are the question on the screen and what's typed for it. It reaches only the session's latest answer, and can't be undone.
 - **The browser is asked to keep the notebooks for good,** once there is one. It's asked at most once each time that the page is loaded, and never while a session is on the screen. Until it has agreed, the list of notebooks warns that they may be cleared. It may refuse without asking anyone, and its agreement doesn't stop a person from clearing its data.
 - **A question that comes up private has its Private box locked,** since the mark may cover an earlier answer. Words beside the box say so, and point to Tables, which opens only after the session.
@@ -22,6 +22,22 @@ It's a web page with no server. Notebooks are saved in the browser, and after th
 - **There is no backup with the private parts in it.** The browser has their only copy, and they go with its data or with the device.
 - **A recheck always waits for three other answers, even on a later day.** So a plan with fewer than four forms to ask gets no rechecks. The Sessions screen says so.
 - **The CSV is safe for a spreadsheet, and so isn't exact.** A cell such as `=mi` or `-ni` gets a `'` before it, and so does `'=mi`. A script has to take that off. The other files leave it as typed.
+
+## Sentences and their forms
+
+An answer is kept whole, and its *form* is what goes in the tables.
+
+- **An answer's words** are what lies between its white space, less any of `. , ; ! ? ¿ ¡ " “ ”` at either end. Those marks alone make no word. Apostrophes, hyphens and colons stay, since they spell sounds.
+- **The form is the picked words,** adjacent or not, in their order, with one space between. With none picked, it's the whole answer, marks and all. No pick changes what was typed.
+- **The limits of that rule.** Only a whole word can be picked, so a verb can't be parted from a clitic that's written on to it, or picked out of writing that has no spaces. Words with just a mark between them, as in `qayna,purirqani`, are one word. Any other mark stays on its word, such as `( ) « » ‘ ’ … — 。`. A listed mark that spells a sound, as `!` does for a click, is lost from either end of a picked word, so pick nothing in such an answer. A verb that's capitalized because it opens the sentence keeps its capital, and so differs from the same verb without one.
+- **The plan says what the verb usually is:** the whole answer, which picks nothing, the last word or the first word. Every notebook starts at the whole answer, old ones too. Changing it alters no saved answer.
+- **In a session,** the words appear under the field, with the plan's choice picked. They wrap, while the field itself stays one line. Tap or click a word, or Tab to it and press Space. Enter saves from there too. Picks made by hand last until the number of words changes, and then the plan's choice returns. None of this depends on an earlier answer.
+- **Under Tables,** a cell shows each differing form once. Opening it shows each whole answer with its picked words set off, and any answer's picks can be changed there.
+- **The pattern, the paler beginning and whether answers agree go by forms alone.** Two sentences with the same form confirm it, and both are kept.
+- **In the files,** the tables' cells and the CSV's "form" have the form. Under each verb's table comes every answer that has a pick and is more than its form, apart from typing slips. Outer spaces don't make it more, and a period does. The CSV's last column, "sentence", has every answer as typed.
+- **The notebook file** keeps the picks and the plan's choice. In it, "form" is still the whole answer, and "picks" counts its words from 0. A file is refused if a pick names no word of its answer, is repeated or is out of order.
+- **A private form's sentences stay out with it,** and its whole answer and its form both count as private words. Its other words don't count one by one.
+- **Another answer that has a pick and a private word reads "[withheld]" in the files,** even if it's no more than its form, and Export says so. Its form is still exported, and a private word in that is only pointed out. An answer with no pick is all form, so a private word anywhere in it is only pointed out. In a notebook that's opened from the file, a withheld answer keeps its form, and can't be picked again.
 
 ## Using it
 
