@@ -89,7 +89,7 @@ test "an answer and its note are saved, shown and exported just as they were typ
   tab.reload()
   tab.click("End session")
   tab.click("End it")
-  expect saved(tab).record.answers.map(it => (it.question, it.session, it.form, it.note))
+  expect saved(tab).record.answers.map(it => (it.question, it.session, it.typed, it.note))
     == [(question, 2, form, note)]
 
   tab.click("Tables")
@@ -133,7 +133,7 @@ test "a question that's ticked as private stays so, however it's left and comes 
   }
 
   tab.click("Finish the session")
-  expect saved(tab).record.answers.any(it => it.form == "hush")
+  expect saved(tab).record.answers.any(it => it.typed == "hush")
   files = download_all(tab)
   expect files.contains("walk · ") and not files.contains("hush")
 }

@@ -143,7 +143,7 @@ test "a reload, or a tab that takes over, shows the same question and no tables"
   tab.close()
   expect asking(other) == next and other.value("Answer") == ""
   answer(other, "takin")
-  expect saved(other).record.answers.map(it => it.form) == ["purini", "takin"]
+  expect saved(other).record.answers.map(it => it.typed) == ["purini", "takin"]
 }
 
 test "the example has a pretend speaker, and its letters go in at the caret" {
@@ -241,7 +241,7 @@ test "a Private box says why it's locked, and says nothing when it isn't" {
     answer(tab, form)
   }
 
-  expect saved(tab).record.answers.any(it => it.form == secret)
+  expect saved(tab).record.answers.any(it => it.typed == secret)
 }
 
 test "each question about a private verb shows as private" {

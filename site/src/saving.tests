@@ -26,7 +26,7 @@ test "the page goes on saying that it can't save, for as long as it can't" {
   tab.set_storage_full(false)
   tab.click("Try again")
   expect not is_warning(tab)
-  expect saved(tab).record.answers.map(it => it.form) == ["purini", "purinki"]
+  expect saved(tab).record.answers.map(it => it.typed) == ["purini", "purinki"]
 }
 
 type Step = fill_device | free_device | answer | wave_away | change_screen

@@ -40,7 +40,7 @@ test "an answer is unsure just if it was ticked so or saved by Shift+Enter, wher
         tab.type("Answer", "{focus} {key}")
         if is_ticked { tab.click("Unsure") }
         tab.press_in(focus, key)
-        expect saved(tab).record.answers.last().map(it => (it.form, it.is_unsure))
+        expect saved(tab).record.answers.last().map(it => (it.typed, it.is_unsure))
           == ("{focus} {key}", is_ticked or key == "shift+enter")
       }
     }

@@ -44,18 +44,18 @@ pub fn practice_reply(notebook: Notebook, cell: Cell) -> Entry? {
   is_first_time = notebook.record.forms(cell).is_empty()
   regular = "{try stem(cell.verb)}{try ending(cell)}"
   match cell.label() {
-    "sing, 1SG, past" if is_first_time => Entry { form: "takirani" }
-    "speak, 2PL, present" if is_first_time => Entry { form: "rimankichis", is_unsure: true }
+    "sing, 1SG, past" if is_first_time => Entry { typed: "takirani" }
+    "speak, 2PL, present" if is_first_time => Entry { typed: "rimankichis", is_unsure: true }
     "work, 3PL, future" | "speak, 1PL.EXCL, past" if is_first_time => Entry {
-      form: regular,
+      typed: regular,
       is_unsure: true,
     }
     "walk, 1PL.INCL, future" if is_first_time => Entry {
-      form: "purisun",
+      typed: "purisun",
       note: "Also “let’s walk”.",
     }
-    "walk, 1PL.INCL, future" => Entry { form: "purisun" }
-    else => Entry { form: regular }
+    "walk, 1PL.INCL, future" => Entry { typed: "purisun" }
+    else => Entry { typed: regular }
   }
 }
 

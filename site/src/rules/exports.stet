@@ -59,7 +59,7 @@ fn answers_csv(shared: Shared) -> Text {
       subject.gloss(),
       answer.cell.tense,
       answer.question,
-      answer.form,
+      answer.typed,
       answer.note,
       yes_or_no(answer.is_unsure),
       yes_or_no(answer.is_slip),

@@ -36,7 +36,7 @@ fn places_in(shared: Shared) -> Map<Text, Text> {
   places["the plan"] = planned.map(it => searchable(it)).join("")
   for answer in shared.notebook.record.answers {
     edit text = places.get_or_insert("the answer for {answer.cell.label()}", "")
-    text.add(searchable(answer.form))
+    text.add(searchable(answer.typed))
   }
 
   places

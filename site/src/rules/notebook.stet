@@ -363,7 +363,7 @@ fn pick_question(questions: [Text], last: Text?, seed: Int) -> Text? {
 fn Notebook.reply(edit self, seen: Prompt, reply: Reply) {
   claim if old @record.prompt != seen { identical(self, old self) }
   claim if old @record.prompt == seen and reply is :answered(entry) {
-    @record.answers.last() is some(kept) and kept.form == entry.form and kept.cell == seen.cell
+    @record.answers.last() is some(kept) and kept.typed == entry.typed and kept.cell == seen.cell
   }
 
   claim if old @record.prompt == seen and reply is :declined(scope, _) {

@@ -27,21 +27,21 @@ fn interview(edit notebook: Notebook, seed: u16, speak: fn(Cell, Int) -> Entry) 
 
 test "a sure and regular speaker is asked each form once, with the verbs mixed" (seed: u16) {
   var notebook = begun(["walk", "sing", "speak"], seed)
-  heard = interview(edit notebook, seed, (cell, _) => Entry { form: regular(cell) })
+  heard = interview(edit notebook, seed, (cell, _) => Entry { typed: regular(cell) })
   expect heard.size == 18 and Set.of(heard.map(it => it.cell)).size == 18
   for i in 1..12 { expect heard[i].cell.verb != heard[i - 1].cell.verb }
 }
 
 test "the order differs from one session to another" {
   var first = begun(["walk", "sing"], 1), second = begun(["walk", "sing"], 2)
-  expect interview(edit first, 1, (cell, _) => Entry { form: regular(cell) }).map(it => it.cell)
-    != interview(edit second, 2, (cell, _) => Entry { form: regular(cell) }).map(it => it.cell)
+  expect interview(edit first, 1, (cell, _) => Entry { typed: regular(cell) }).map(it => it.cell)
+    != interview(edit second, 2, (cell, _) => Entry { typed: regular(cell) }).map(it => it.cell)
 }
 
 test "an unsure answer comes back later in other words, even if it was the last" (seed: u16) {
   var notebook = begun(["walk"], seed)
   heard = interview(edit notebook, seed, (cell, times) => Entry {
-    form: regular(cell),
+    typed: regular(cell),
     is_unsure: cell == at("walk") and times == 0,
   })
 
@@ -54,7 +54,7 @@ test "an odd form is rechecked, and a third asking waits for another session" (s
   odd = at("sing", me, "past")
   var notebook = begun(["walk", "sing", "speak"], seed)
   _ = interview(edit notebook, seed, (cell, times) => Entry {
-    form: if cell == odd and times == 0 { "{regular(cell)}ish" } else { regular(cell) },
+    typed: if cell == odd and times == 0 { "{regular(cell)}ish" } else { regular(cell) },
   })
 
   expect notebook.record.forms(odd) == ["sing-1SG-pastish", "sing-1SG-past"]
@@ -80,13 +80,13 @@ test "whatever happens in the room, the promises to the speaker hold" (
       else => {
         prompt = copy (notebook.record.prompt else continue)
         reply = reply_for(step, prompt.cell)
-        if reply is :answered(entry) { said.push((prompt.cell, entry.form)) }
+        if reply is :answered(entry) { said.push((prompt.cell, entry.typed)) }
         if reply is :declined(scope, _) { refused.push(scope) }
         notebook.apply(:reply(prompt, reply), occasion)
       }
     }
 
-    expect notebook.record.answers.map(it => (it.cell, it.form)) == said
+    expect notebook.record.answers.map(it => (it.cell, it.typed)) == said
     if notebook.record.prompt is some(next) {
       expect not refused.has(:form(next.cell)) and not refused.has(:verb(next.cell.verb))
       expect not said[max(0, said.size - 3)..].any(it => it.0 == next.cell)
@@ -99,7 +99,7 @@ test "whatever happens in the room, the promises to the speaker hold" (
 
 fn reply_for(step: Step, cell: Cell) -> Reply {
   match step {
-    :say(word, is_unsure) => :answered(Entry { form: " §{word % 3}", is_unsure })
+    :say(word, is_unsure) => :answered(Entry { typed: " §{word % 3}", is_unsure })
     :decline_form => :declined(:form(cell), false)
     :decline_verb => :declined(:verb(cell.verb), false)
     else => :skipped
@@ -110,7 +110,7 @@ test "the question on the screen can be finished after the time is up, and is th
   var notebook = begun(["walk"])
   late = Occasion { now: start + 31m, seed: 0 }
   prompt = copy (notebook.record.prompt else panic("a session begins with a question"))
-  notebook.apply(:reply(prompt, :answered(Entry { form: "purini" })), late)
+  notebook.apply(:reply(prompt, :answered(Entry { typed: "purini" })), late)
   expect notebook.record.answers.size == 1 and notebook.record.prompt is none
 
   notebook.apply(:extend, late)
@@ -121,7 +121,7 @@ test "a reply that's sent twice counts once" {
   var notebook = begun(["walk"])
   prompt = copy (notebook.record.prompt else panic("a session begins with a question"))
   for _ in 0..2 {
-    notebook.apply(:reply(prompt, :answered(Entry { form: "purini" })), Occasion {
+    notebook.apply(:reply(prompt, :answered(Entry { typed: "purini" })), Occasion {
       now: start,
       seed: 0,
     })
@@ -155,7 +155,7 @@ test "a recheck tends to come among the new forms, neither at once nor at the en
     var notebook = begun(["a", "b", "c", "d", "e", "f", "g"], seed)
     first = copy (notebook.record.prompt else panic("a session begins with a question")).cell
     heard = interview(edit notebook, u16(seed), (cell, times) => Entry {
-      form: regular(cell),
+      typed: regular(cell),
       is_unsure: cell == first and times == 0,
     })
 
@@ -171,7 +171,7 @@ test "a session goes on when the verb of its waiting question is declined" {
   var notebook = begun(["walk", "sing"])
   verb = copy (notebook.record.prompt else panic("a session begins with a question")).cell.verb
   notebook.apply(:decline(:verb(verb)), Occasion { now: start, seed: 0 })
-  heard = interview(edit notebook, 0, (cell, _) => Entry { form: regular(cell) })
+  heard = interview(edit notebook, 0, (cell, _) => Entry { typed: regular(cell) })
   expect heard.size == 6 and heard.all(it => it.cell.verb != verb)
 }
 

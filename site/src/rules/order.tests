@@ -14,7 +14,7 @@ test "a long list is taken four verbs at a time, and the last seven together" {
 test "winding down offers the rechecks and nothing new" {
   var record = Record()
   expect offered(["walk"], record, :winding_down).is_empty()
-  put(edit record, at("walk"), Entry { form: "purini", is_unsure: true })
+  put(edit record, at("walk"), Entry { typed: "purini", is_unsure: true })
   put_others(edit record)
   expect offered(["walk"], record, :winding_down) == [at("walk")]
 }
@@ -22,7 +22,7 @@ test "winding down offers the rechecks and nothing new" {
 test "a settled form makes the gap when a recheck is all that's left" {
   var record = Record()
   put_others(edit record)
-  put(edit record, at("walk"), Entry { form: "purini", is_unsure: true })
+  put(edit record, at("walk"), Entry { typed: "purini", is_unsure: true })
   expect offered(["walk", "a", "b", "c"], record, :winding_down) == [at("a")]
 }
 

@@ -10,20 +10,21 @@ pub const recheck_gap = 3
 pub data Prompt { cell: Cell, question: Text }
 
 // What the researcher enters for a prompt.
-pub data Entry { form: Text, note: Text = "", is_unsure: Bool = false }
+pub data Entry { typed: Text, note: Text = "", is_unsure: Bool = false }
 
 pub data Answer {
   cell: Cell,
   question: Text,
   session: Int,
-  form: Text,
+  typed: Text,
   note: Text = "",
   is_unsure: Bool = false,
   // A slip of the keyboard stays in the record, but doesn't count as something that was said.
   is_slip: Bool = false,
 }
 
-pub Answer is Json
+// The saved name dates from when the whole answer was always the form.
+pub Answer is Json { typed as "form" }
 
 pub type Record {
   pub readonly answers: List<Answer> = [],
@@ -59,7 +60,7 @@ pub spec fn keeps_answers(was: Record, now: Record) -> Bool {
 
 pub spec fn is_as_entered(answer: Answer, prompt: Prompt, entry: Entry, session: Int) -> Bool {
   (answer.cell, answer.question, answer.session) == (prompt.cell, prompt.question, session)
-    and (answer.form, answer.note, answer.is_unsure) == (entry.form, entry.note, entry.is_unsure)
+    and (answer.typed, answer.note, answer.is_unsure) == (entry.typed, entry.note, entry.is_unsure)
     and not answer.is_slip
 }
 
@@ -128,7 +129,7 @@ pub fn Record.answer(edit self, entry: Entry, session: Int) {
     cell,
     question,
     session,
-    form: entry.form,
+    typed: entry.typed,
     note: entry.note,
     is_unsure: entry.is_unsure,
   })
@@ -163,17 +164,17 @@ pub fn Record.set_slip(edit self, position: Int, is_slip: Bool) {
 // a space are both listed.
 pub fn Record.forms(self, cell: Cell) -> List<Text> {
   claim every answer in @answers {
-    if answer.cell == cell and not answer.is_slip { result.has(answer.form) }
+    if answer.cell == cell and not answer.is_slip { result.has(answer.typed) }
   }
 
   claim every form in result {
-    any answer in @answers { answer.cell == cell and answer.form == form }
+    any answer in @answers { answer.cell == cell and answer.typed == form }
   }
 
   var forms = List<Text>()
   for answer in @answers {
-    if answer.cell == cell and not answer.is_slip and not forms.has(answer.form) {
-      forms.push(answer.form)
+    if answer.cell == cell and not answer.is_slip and not forms.has(answer.typed) {
+      forms.push(answer.typed)
     }
   }
 

@@ -3,10 +3,10 @@ import ./samples { at, put, put_others, you }
 
 test "a form can be asked again only after three other answers" {
   var record = Record()
-  put(edit record, at("walk"), Entry { form: "purini" })
+  put(edit record, at("walk"), Entry { typed: "purini" })
   for verb in ["a", "b", "c"] {
     expect not record.may_ask(at("walk"))
-    put(edit record, at(verb), Entry { form: verb })
+    put(edit record, at(verb), Entry { typed: verb })
   }
 
   expect record.may_ask(at("walk"))
@@ -18,7 +18,7 @@ test "differing answers are all kept as they were typed, and read back so" (
 ) {
   var record = Record()
   for form in [first, second, first] {
-    put(edit record, at("walk"), Entry { form })
+    put(edit record, at("walk"), Entry { typed: form })
     put_others(edit record)
   }
 
@@ -29,10 +29,10 @@ test "differing answers are all kept as they were typed, and read back so" (
 
 test "a slip stays in the record but isn't one of the forms" {
   var record = Record()
-  put(edit record, at("walk"), Entry { form: "pruini" })
+  put(edit record, at("walk"), Entry { typed: "pruini" })
   record.set_slip(0, true)
   expect record.forms(at("walk")).is_empty()
-  expect record.answers[0].form == "pruini"
+  expect record.answers[0].typed == "pruini"
 }
 
 test "declining a verb covers all of its forms, and takes its question away" {
@@ -49,9 +49,9 @@ test "declining a verb covers all of its forms, and takes its question away" {
 test "a form stays private when its recheck isn't marked" {
   var record = Record()
   record.set_private(:form(at("dream")), true)
-  put(edit record, at("dream"), Entry { form: "musquni" })
+  put(edit record, at("dream"), Entry { typed: "musquni" })
   put_others(edit record)
-  put(edit record, at("dream"), Entry { form: "musquni" })
+  put(edit record, at("dream"), Entry { typed: "musquni" })
   expect record.is_private(at("dream")) and not record.is_private(at("dream", you))
 }
 

@@ -65,7 +65,7 @@ fn notes(record: Record, verb: Str) -> Html {
   var items = List<Html>()
   for answer in record.answers {
     if answer.cell.verb != verb or answer.is_slip or answer.note.is_blank() { continue }
-    items.push("<li><i>{answer.form}</i> ({answer.cell.label()}): {answer.note}</li>")
+    items.push("<li><i>{answer.typed}</i> ({answer.cell.label()}): {answer.note}</li>")
   }
 
   if items.is_empty() { "" } else { "<ul>{items}</ul>" }

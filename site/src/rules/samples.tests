@@ -36,11 +36,11 @@ pub fn put(edit record: Record, cell: Cell, entry: Entry) {
 }
 
 pub fn put_others(edit record: Record) {
-  for verb in ["a", "b", "c"] { put(edit record, at(verb), Entry { form: verb }) }
+  for verb in ["a", "b", "c"] { put(edit record, at(verb), Entry { typed: verb }) }
 }
 
-pub fn said(cell: Cell, form: Str, note: Str = "", is_unsure: Bool = false) -> Answer {
-  Answer { cell, question: "Q", session: 1, form, note, is_unsure }
+pub fn said(cell: Cell, typed: Str, note: Str = "", is_unsure: Bool = false) -> Answer {
+  Answer { cell, question: "Q", session: 1, typed, note, is_unsure }
 }
 
 pub fn notebook_with(meanings: [Str], answers: List<Answer>) -> Notebook {

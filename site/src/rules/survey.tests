@@ -7,7 +7,7 @@ fn after(forms: [Str], departs: Bool = false) -> Standing {
     cell: at("walk"),
     question: "",
     session: 1,
-    form: form.strip_suffix("?") else form,
+    typed: form.strip_suffix("?") else form,
     is_unsure: form.ends_with("?"),
   })
 
@@ -29,13 +29,13 @@ expect after(["ta", "Ta"]) == :due(:differs)
 test "a form falls under doubt once later answers show the pattern, and a slip clears it" {
   plan = plan_of(["sing", "walk", "speak"])
   var record = Record()
-  put(edit record, at("sing"), Entry { form: "takini" })
-  put(edit record, at("sing", you), Entry { form: "takiki" })
+  put(edit record, at("sing"), Entry { typed: "takini" })
+  put(edit record, at("sing", you), Entry { typed: "takiki" })
   expect Survey(plan, record).finding(at("sing", you)).standing == :recorded
 
   for (verb, stem) in [("walk", "puri"), ("speak", "rima")] {
-    put(edit record, at(verb, me), Entry { form: "{stem}ni" })
-    put(edit record, at(verb, you), Entry { form: "{stem}nki" })
+    put(edit record, at(verb, me), Entry { typed: "{stem}ni" })
+    put(edit record, at(verb, you), Entry { typed: "{stem}nki" })
   }
 
   expect Survey(plan, record).finding(at("sing", you))
@@ -47,10 +47,10 @@ test "a form falls under doubt once later answers show the pattern, and a slip c
 
 test "the pattern is judged by a form's latest answer" {
   var record = Record()
-  put(edit record, at("sing", you), Entry { form: "takiki" })
+  put(edit record, at("sing", you), Entry { typed: "takiki" })
   for (verb, stem) in [("walk", "puri"), ("speak", "rima"), ("sing", "taki")] {
-    put(edit record, at(verb, me), Entry { form: "{stem}ni" })
-    put(edit record, at(verb, you), Entry { form: "{stem}nki" })
+    put(edit record, at(verb, me), Entry { typed: "{stem}ni" })
+    put(edit record, at(verb, you), Entry { typed: "{stem}nki" })
   }
 
   expect Survey(plan_of(["sing", "walk", "speak"]), record).finding(at("sing", you))
@@ -59,7 +59,7 @@ test "the pattern is judged by a form's latest answer" {
 
 test "a declined form is never due, however unsure it was" {
   var record = Record()
-  put(edit record, at("walk"), Entry { form: "purini", is_unsure: true })
+  put(edit record, at("walk"), Entry { typed: "purini", is_unsure: true })
   put_others(edit record)
   record.decline(:verb("walk"))
   survey = Survey(plan_of(["walk", "sing"]), record)

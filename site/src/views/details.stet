@@ -79,8 +79,8 @@ view Hint(departure: Departure) {
 }
 
 view Given(library: open_library, id: Str, position: Int, answer: Answer) {
-  <article class="given" class.slip={answer.is_slip} aria-label="The answer {answer.form}">
-    <p class="form" dir="auto">{answer.form}</p>
+  <article class="given" class.slip={answer.is_slip} aria-label="The answer {answer.typed}">
+    <p class="form" dir="auto">{answer.typed}</p>
     if not answer.note.is_blank() { <p>{answer.note}</p> }
     <small class="muted">"Session {answer.session}: {answer.question}"</small>
     <div class="row">

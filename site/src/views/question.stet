@@ -21,22 +21,22 @@ pub view Question(
 ) {
   // A mark that came with the question may cover earlier answers, so it can't be lifted here.
   var came_private = is_private
-  var entry = Entry { form: "" }
+  var entry = Entry { typed: "" }
   var is_missing = false
   var is_declining = false
   live is_locked = is_private and @came_private
-  live has_form = not unicode.trim(@entry.form).is_empty()
-  live has_typing = @has_form or not unicode.trim(@entry.note).is_empty()
+  live has_answer = not unicode.trim(@entry.typed).is_empty()
+  live has_typing = @has_answer or not unicode.trim(@entry.note).is_empty()
 
   fn save() {
-    @is_missing = not @has_form
-    if @has_form { on.reply(:answered(@entry)) } else { Window.focus("answer") }
+    @is_missing = not @has_answer
+    if @has_answer { on.reply(:answered(@entry)) } else { Window.focus("answer") }
   }
 
   fn save_as_unsure(key: KeyEvent) {
     if key.key != "Enter" or not key.shift { return }
     key.prevent_default()
-    if @has_form { @entry.is_unsure = true }
+    if @has_answer { @entry.is_unsure = true }
     save()
   }
 
@@ -51,9 +51,9 @@ pub view Question(
 
   fn insert(letter: Str) {
     field = document.element("input#answer")
-    before = String.slice(@entry.form, 0, field.selection_start else 0)
-    after = String.slice(@entry.form, field.selection_end else 0, @entry.form.utf16_size())
-    @entry.form = "{before}{letter}{after}"
+    before = String.slice(@entry.typed, 0, field.selection_start else 0)
+    after = String.slice(@entry.typed, field.selection_end else 0, @entry.typed.utf16_size())
+    @entry.typed = "{before}{letter}{after}"
     Window.focus("answer")
     Window.place_caret("answer", "{before}{letter}")
   }
@@ -81,10 +81,10 @@ pub view Question(
       autocapitalize="off"
       autocorrect="off"
       spellcheck="false"
-      value={edit @entry.form}
+      value={edit @entry.typed}
       on.keydown={save_as_unsure(event)}
     />
-    if @is_missing and not @has_form {
+    if @is_missing and not @has_answer {
       <p class="danger" role="alert">"Type what the speaker said, or skip the question."</p>
     }
     <div class="row aids">

@@ -97,7 +97,9 @@ view Paradigm(notebook: Notebook, survey: Survey, verb: Str, on.open: Cell) {
     )
   live table = data_table.table(@rows, row => row.gloss, @columns)
   live beginning = stem.shared_beginning(
-    notebook.record.answers.filter(it => it.cell.verb == verb and not it.is_slip).map(it => it.form)
+    notebook.record.answers
+      .filter(it => it.cell.verb == verb and not it.is_slip)
+      .map(it => it.typed)
   )
 
   <data_table.Table
