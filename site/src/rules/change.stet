@@ -13,6 +13,7 @@ pub type Change =
   | set_private(scope: Scope, is_private: Bool)
   | set_unsure(position: Int, is_unsure: Bool)
   | set_slip(position: Int, is_slip: Bool)
+  | set_picks(position: Int, picks: List<Int>)
   | edit_cover(CoverEdit)
   | edit_plan(PlanEdit)
   | remove(Part)

@@ -6,6 +6,7 @@ import ./order
 import ./plan { Plan, Refusal }
 import ./record { Prompt, Record, is_as_entered, keeps_answers, keeps_declines, keeps_marks }
 import ./secrets { secrets_of }
+import ./sentence { picks_fit }
 import ./session { Minutes, Session }
 import ./survey { Survey }
 
@@ -183,6 +184,18 @@ pub fn Notebook.apply(edit self, change: Change, occasion: Occasion) {
       }
   }
 
+  // So do its picks. A change to the plan, in particular, leaves every form as it was.
+  claim every i, answer in was.answers {
+    @record.answers[i].picks
+      == if change is :set_picks(position, picks)
+          and position == i
+          and picks_fit(answer.typed, picks) {
+            picks
+          } else {
+            answer.picks
+          }
+  }
+
   // A session lasts as long as was agreed, and its last tenth, up to five minutes, winds down.
   claim if (old @current) is none {
     if change is :begin(minutes) {
@@ -268,6 +281,7 @@ pub fn Notebook.apply(edit self, change: Change, occasion: Occasion) {
     :set_private(scope, is_private) => @set_private(scope, is_private)
     :set_unsure(position, is_unsure) => @record.set_unsure(position, is_unsure)
     :set_slip(position, is_slip) => @record.set_slip(position, is_slip)
+    :set_picks(position, picks) => @record.set_picks(position, picks)
     :edit_cover(how) => @edit_cover(how)
     :edit_plan(how) => @edit_plan(how)
     :remove(part) => @remove(part)

@@ -61,6 +61,29 @@ test "an odd form is rechecked, and a third asking waits for another session" (s
   expect notebook.survey().finding(odd).standing == :due(:differs)
 }
 
+// The speaker is sometimes unsure and sometimes odd, in the same places in both sessions.
+test "the words around a form never cause or prevent a recheck" (
+  turns: [(u8, List<u8>, List<u8>); 12],
+  seed: u16,
+) {
+  var bare = begun(["walk", "sing", "speak"], seed), wordy = copy bare, asked = 0
+  while bare.record.prompt is some(waiting) {
+    prompt = copy waiting
+    (kind, before, after) = turns[asked % turns.size]
+    form = if kind % 4 == 1 { "{regular(prompt.cell)}ish" } else { regular(prompt.cell) }
+    words = before.map(it => "w{it % 3}") + [form] + after.map(it => "w{it % 3}")
+    entry = Entry { typed: form, is_unsure: kind % 4 == 2 }
+    sentence = Entry { ..entry, typed: "{words.join(" ")}.", picks: [before.size] }
+    asked += 1
+    occasion = Occasion { now: start, seed: seed + asked }
+    bare.apply(:reply(prompt, :answered(entry)), occasion)
+    wordy.apply(:reply(prompt, :answered(sentence)), occasion)
+    expect wordy.record.prompt == bare.record.prompt and wordy.survey() == bare.survey()
+  }
+
+  expect asked >= 18
+}
+
 type Step = say(u8, Bool) | skip | decline_form | decline_verb | wait(u8) | extend | end | begin
 
 // This keeps its own account of what the speaker has heard, and doesn't trust the record's.

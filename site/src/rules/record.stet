@@ -3,6 +3,7 @@
 import json { Json }
 import ./cell { Cell, Scope }
 import ./secrets { Secret, has_secret, public_text }
+import ./sentence { form_of, picks_fit }
 
 // How many other answers have to come between two answers for the same form.
 pub const recheck_gap = 3
@@ -10,21 +11,26 @@ pub const recheck_gap = 3
 pub data Prompt { cell: Cell, question: Text }
 
 // What the researcher enters for a prompt.
-pub data Entry { typed: Text, note: Text = "", is_unsure: Bool = false }
+pub data Entry { typed: Text, picks: List<Int> = [], note: Text = "", is_unsure: Bool = false }
+  where picks_fit(typed, picks)
 
 pub data Answer {
   cell: Cell,
   question: Text,
   session: Int,
   typed: Text,
+  // Which of its words are the form. With none, all that was typed is.
+  picks: List<Int> = [],
   note: Text = "",
   is_unsure: Bool = false,
   // A slip of the keyboard stays in the record, but doesn't count as something that was said.
   is_slip: Bool = false,
-}
+} where picks_fit(typed, picks)
 
 // The saved name dates from when the whole answer was always the form.
 pub Answer is Json { typed as "form" }
+
+pub fn Answer.form(self) -> Text { form_of(@typed, @picks) }
 
 pub type Record {
   pub readonly answers: List<Answer> = [],
@@ -47,11 +53,12 @@ pub type Record {
 
 pub Record is Json
 
-// No answer is ever removed or moved, and nothing in it changes but its two flags.
+// No answer is ever removed or moved, and nothing in it changes but its two flags and its picks.
 pub spec fn keeps_answers(was: Record, now: Record) -> Bool {
   was.answers.size <= now.answers.size and every i in 0..was.answers.size {
     now.answers[i] == Answer {
       ..was.answers[i],
+      picks: now.answers[i].picks,
       is_unsure: now.answers[i].is_unsure,
       is_slip: now.answers[i].is_slip,
     }
@@ -61,6 +68,7 @@ pub spec fn keeps_answers(was: Record, now: Record) -> Bool {
 pub spec fn is_as_entered(answer: Answer, prompt: Prompt, entry: Entry, session: Int) -> Bool {
   (answer.cell, answer.question, answer.session) == (prompt.cell, prompt.question, session)
     and (answer.typed, answer.note, answer.is_unsure) == (entry.typed, entry.note, entry.is_unsure)
+    and answer.picks == entry.picks
     and not answer.is_slip
 }
 
@@ -130,6 +138,7 @@ pub fn Record.answer(edit self, entry: Entry, session: Int) {
     question,
     session,
     typed: entry.typed,
+    picks: entry.picks,
     note: entry.note,
     is_unsure: entry.is_unsure,
   })
@@ -160,22 +169,34 @@ pub fn Record.set_slip(edit self, position: Int, is_slip: Bool) {
   if edit @answers.get(position) is some(answer) { answer.is_slip = is_slip }
 }
 
+// Picks that don't fit the answer leave it as it was.
+pub fn Record.set_picks(edit self, position: Int, picks: [Int]) {
+  if edit @answers.get(position) is some(answer) and picks_fit(answer.typed, picks) {
+    answer.picks = picks
+  }
+}
+
 // Every form that was given for a cell, in the order that they came. Two that differ by so much as
 // a space are both listed.
 pub fn Record.forms(self, cell: Cell) -> List<Text> {
   claim every answer in @answers {
-    if answer.cell == cell and not answer.is_slip { result.has(answer.typed) }
+    if answer.cell == cell and not answer.is_slip { result.has(answer.form()) }
+  }
+
+  // Each is listed once.
+  claim every later in 0..result.size {
+    every earlier in 0..later { result[earlier] != result[later] }
   }
 
   claim every form in result {
-    any answer in @answers { answer.cell == cell and answer.typed == form }
+    any answer in @answers { answer.cell == cell and answer.form() == form }
   }
 
   var forms = List<Text>()
   for answer in @answers {
-    if answer.cell == cell and not answer.is_slip and not forms.has(answer.typed) {
-      forms.push(answer.typed)
-    }
+    if answer.cell != cell or answer.is_slip { continue }
+    form = answer.form()
+    if not forms.has(form) { forms.push(form) }
   }
 
   forms

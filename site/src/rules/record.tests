@@ -27,6 +27,18 @@ test "differing answers are all kept as they were typed, and read back so" (
   expect json.decode<Record>(json.encode(record)) == record
 }
 
+test "an answer's picks can be changed to any that fit, and what was typed stays" {
+  var record = Record()
+  put(edit record, at("sing"), Entry { typed: "takiq  ñuqa karqani.", picks: [2] })
+  expect record.forms(at("sing")) == ["karqani"]
+  record.set_picks(0, [0, 2])
+  record.set_picks(0, [3])
+  expect record.forms(at("sing")) == ["takiq karqani"]
+  expect json.decode<Record>(json.encode(record)) == record
+  record.set_picks(0, [])
+  expect record.forms(at("sing")) == ["takiq  ñuqa karqani."]
+}
+
 test "a slip stays in the record but isn't one of the forms" {
   var record = Record()
   put(edit record, at("walk"), Entry { typed: "pruini" })

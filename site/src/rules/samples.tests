@@ -43,6 +43,16 @@ pub fn said(cell: Cell, typed: Str, note: Str = "", is_unsure: Bool = false) -> 
   Answer { cell, question: "Q", session: 1, typed, note, is_unsure }
 }
 
+// The picked words are those with a star before them, as in "qayna *purirqani.".
+pub fn picked(cell: Cell, starred: Str, note: Str = "") -> Answer {
+  var picks = List<Int>()
+  for position, word in starred.words().list() {
+    if word.starts_with("*") { picks.push(position) }
+  }
+
+  Answer { ..said(cell, starred.replace("*", ""), note: note), picks }
+}
+
 pub fn notebook_with(meanings: [Str], answers: List<Answer>) -> Notebook {
   after_one_session(Cover { language: "Quechua", speaker: "Rosa" }, plan_of(meanings), answers)
 }

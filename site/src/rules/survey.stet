@@ -43,7 +43,7 @@ fn sounds_same(a: Str, b: Str) -> Bool {
 spec fn is_doubtful(said: [Answer], departs: Bool) -> Bool {
   (said.last() is some(latest) and latest.is_unsure)
     or (said.size == 1 and departs)
-    or (said.size == 2 and not sounds_same(said[0].typed, said[1].typed))
+    or (said.size == 2 and not sounds_same(said[0].form(), said[1].form()))
 }
 
 spec fn fits(standing: Standing, said: [Answer], is_declined: Bool, departs: Bool) -> Bool {
@@ -97,7 +97,7 @@ pub fn standing_of(answers: [Answer], is_declined: Bool, departs: Bool) -> Stand
     return if departs { :due(:departs) } else { :recorded }
   }
 
-  if answers.all(answer => sounds_same(answer.typed, latest.typed)) { return :confirmed }
+  if answers.all(answer => sounds_same(answer.form(), latest.form())) { return :confirmed }
   if answers.size == 2 { :due(:differs) } else { :varies }
 }
 
@@ -113,7 +113,7 @@ pub fn Survey.new(plan: Plan, record: Record) -> Survey {
 
     if answer.is_slip { continue }
     answers.get_or_insert(answer.cell, []).push(answer)
-    latest[answer.cell] = answer.typed
+    latest[answer.cell] = answer.form()
   }
 
   departures = pattern.departures(latest)

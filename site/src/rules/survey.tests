@@ -1,5 +1,5 @@
 import ./record { Entry }
-import ./samples { at, me, plan_of, put, put_others, you }
+import ./samples { at, me, picked, plan_of, put, put_others, you }
 
 // A form that ends in a question mark was given unsurely.
 fn after(forms: [Str], departs: Bool = false) -> Standing {
@@ -25,6 +25,15 @@ expect after(["a", "b"]) == :due(:differs)
 expect after(["a", "b", "b"]) == :varies
 expect after(["ña", " n\u{303}a "]) == :confirmed
 expect after(["ta", "Ta"]) == :due(:differs)
+
+fn after_sentences(sentences: [Str]) -> Standing {
+  standing_of(sentences.map(it => picked(at("walk"), it)), false, false)
+}
+
+expect after_sentences(["qayna *purirqani", "ñuqa qayna *purirqani."]) == :confirmed
+expect after_sentences(["qayna *purirqani", "purirqani"]) == :confirmed
+expect after_sentences(["qayna *purirqani", "*qayna purirqani"]) == :due(:differs)
+expect after_sentences(["qayna *purirqani", "*Purirqani qayna"]) == :due(:differs)
 
 test "a form falls under doubt once later answers show the pattern, and a slip clears it" {
   plan = plan_of(["sing", "walk", "speak"])

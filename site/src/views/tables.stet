@@ -99,7 +99,7 @@ view Paradigm(notebook: Notebook, survey: Survey, verb: Str, on.open: Cell) {
   live beginning = stem.shared_beginning(
     notebook.record.answers
       .filter(it => it.cell.verb == verb and not it.is_slip)
-      .map(it => it.typed)
+      .map(it => it.form())
   )
 
   <data_table.Table
