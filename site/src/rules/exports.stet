@@ -9,7 +9,7 @@ import ./report
 import ./sharing { Shared }
 
 pub table Format | title: Str            | suffix: Str        | purpose: Str {
-  tables         | "Tables"              | "tables.html"      | "A page to read, print or send, with the notes and the next list."
+  tables         | "Tables"              | "tables.html"      | "A page to read, print or send, with the sentences, the notes and the next list."
   agenda         | "Next session’s list" | "next-session.txt" | "What to recheck and what’s left to ask, with no answers on it."
   answers        | "Answers"             | "answers.csv"      | "One row for each answer, for a spreadsheet or a script."
   notebook       | "Notebook file"       | "notebook.json"    | "To open in this page on another device, or to keep as a backup."
@@ -43,7 +43,7 @@ fn agenda_text(shared: Shared) -> Text {
 
 const columns: List<Text> = [
   "session", "meaning", "person", "number", "gloss", "tense", "question", "form", "note", "unsure",
-  "typing slip",
+  "typing slip", "sentence",
 ]
 
 fn answers_csv(shared: Shared) -> Text {
@@ -59,10 +59,11 @@ fn answers_csv(shared: Shared) -> Text {
       subject.gloss(),
       answer.cell.tense,
       answer.question,
-      answer.typed,
+      answer.form(),
       answer.note,
       yes_or_no(answer.is_unsure),
       yes_or_no(answer.is_slip),
+      answer.typed,
     ])
   }
 

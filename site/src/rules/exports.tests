@@ -2,7 +2,7 @@ import ./cell { Scope }
 import ./change { Change }
 import ./notebook { Occasion }
 import ./record { Answer, Entry }
-import ./samples { at, me, notebook_with, said, she, you }
+import ./samples { at, me, notebook_with, picked, said, she, you }
 import ./secrets { public_text, searchable, secrets_of }
 
 fn sample() -> Notebook {
@@ -23,10 +23,10 @@ fn sample() -> Notebook {
 test "the spreadsheet has every answer as it was typed" {
   rows = csv.rows(contents(Shared(sample()), :answers), ',').map(row => row.join("|"))
   expect rows[1..] == [
-    "1|walk|1|singular|1SG|present|Q|purini||no|no",
-    "1|walk|2|singular|2SG|past|Q|purirqanki |said <softly>, twice|no|no",
-    "1|walk|3|singular|3SG|present|Q|pruin||no|yes",
-    "1|walk|2|singular|2SG|past|Q|Puriranki||yes|no",
+    "1|walk|1|singular|1SG|present|Q|purini||no|no|purini",
+    "1|walk|2|singular|2SG|past|Q|purirqanki |said <softly>, twice|no|no|purirqanki ",
+    "1|walk|3|singular|3SG|present|Q|pruin||no|yes|pruin",
+    "1|walk|2|singular|2SG|past|Q|Puriranki||yes|no|Puriranki",
   ]
 }
 
@@ -42,6 +42,53 @@ test "the tables put each form in its place, and escape it" {
   )
   expect page.contains("<small>Not yet answered</small></td><td><small>Declined</small></td></tr>")
   expect page.contains("said &lt;softly&gt;, twice") and not page.contains("pruin")
+}
+
+fn with_sentences() -> Notebook {
+  notebook_with(
+    ["walk", "sing"],
+    [
+      picked(at("walk"), "=<qayna> ñuqa *purini.", note: "slowly"),
+      picked(at("sing"), "*takiq  ñuqa *karqani"),
+      picked(at("walk"), "*purini!"),
+      picked(at("walk", you), "*purinki "),
+      picked(at("walk", she), "pay purin."),
+      picked(at("sing", you), "..."),
+      Answer { ..picked(at("sing", she), "pay *tkain"), is_slip: true },
+    ],
+  )
+}
+
+test "the spreadsheet has each form, and ends with each whole answer, made safe" {
+  rows = csv.rows(contents(Shared(with_sentences()), :answers), ',')
+  expect rows.map(row => "{row[7]}|{row[row.size - 1]}") == [
+    "form|sentence", "purini|'=<qayna> ñuqa purini.", "takiq karqani|takiq  ñuqa karqani",
+    "purini|purini!", "purinki|purinki ", "pay purin.|pay purin.", "...|...", "tkain|pay tkain",
+  ]
+}
+
+test "under a verb's table comes each answer that has a pick and is more than its form" {
+  page = contents(Shared(with_sentences()), :tables)
+  expect page.contains("<td><i>purini</i><br><small>Confirmed</small></td>")
+  lists = page.split_text("</table>").list()[1..].map(it => it.cut_text("</section>").0)
+  expect lists[0] == """
+    <ul class='sentences'><li><i dir='auto'>=&lt;qayna&gt; ñuqa <b>purini</b>.</i> (walk, 1SG, present)</li>
+    <li><i dir='auto'><b>purini</b>!</i> (walk, 1SG, present)</li>
+    </ul><ul><li><i>purini</i> (walk, 1SG, present): slowly</li></ul>
+    """
+  expect lists[1] == """
+    <ul class='sentences'><li><i dir='auto'><b>takiq</b>  ñuqa <b>karqani</b></i> (sing, 1SG, present)</li>
+    </ul>
+    """
+}
+
+test "a notebook file keeps the picks, and is refused if one doesn't fit its answer" {
+  text = contents(Shared(with_sentences()), :notebook)
+  expect read_notebook(text) == with_sentences()
+  expect read_notebook(text.replace("takiq  ñuqa karqani", "takiq karqani")) fails Refusal { .. }
+  for picks in ["[0,3]", "[-1]", "[2,0]", "[2,2]", "[0.5]"] {
+    expect read_notebook(text.replace("[0,2]", picks)) fails Refusal { .. }
+  }
 }
 
 test "the tables end with the same list, which has nothing declined or withheld" {

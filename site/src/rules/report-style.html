@@ -6,5 +6,6 @@
   th, td { padding: .3rem .5rem; border-top: 1px solid #ddd5ca; text-align: start; vertical-align: baseline }
   i { white-space: pre-wrap; overflow-wrap: anywhere }
   small { font: 12px system-ui, sans-serif; color: #6d635a }
+  .sentences { padding: 0; list-style: none }
   ol small { display: block; margin-bottom: .4rem }
 </style>

@@ -1,9 +1,11 @@
 // The tables as one HTML page, which needs nothing else to be read or printed.
 import markup
+import unicode
 import ./agenda
 import ./cell { Cell }
 import ./notebook { Notebook }
-import ./record { Record }
+import ./record { Answer, Record }
+import ./sentence { pieces_of }
 import ./sharing { Shared }
 import ./survey { Finding, Survey }
 
@@ -49,7 +51,7 @@ fn verb_table(notebook: Notebook, survey: Survey, verb: Str) -> Html {
   """
     <section><h2>‘{verb}’</h2>
     <table><tr><td></td>{headings}</tr>
-    {rows}</table>{notes(notebook.record, verb)}</section>
+    {rows}</table>{sentences(notebook.record, verb)}{notes(notebook.record, verb)}</section>
     """
 }
 
@@ -61,11 +63,32 @@ fn table_cell(record: Record, cell: Cell, finding: Finding) -> Html {
   "<td>{forms}<small>{remark}</small></td>"
 }
 
+fn sentences(record: Record, verb: Str) -> Html {
+  var items = List<Html>()
+  for answer in record.answers {
+    if answer.cell.verb != verb or answer.is_slip { continue }
+    if sentence(answer) is some(shown) { items.push("<li>{shown} ({answer.cell.label()})</li>\n") }
+  }
+
+  if items.is_empty() { "" } else { "<ul class='sentences'>{items}</ul>" }
+}
+
+// It's none if the table's cell has all of the answer already.
+fn sentence(answer: Answer) -> Html? {
+  if answer.picks.is_empty() or unicode.trim(answer.typed) == answer.form() { return none }
+  var parts = List<Html>()
+  for piece in pieces_of(answer.typed, answer.picks) {
+    parts.push(if piece.is_picked { "<b>{piece.text}</b>" } else { "{piece.text}" })
+  }
+
+  "<i dir='auto'>{parts}</i>"
+}
+
 fn notes(record: Record, verb: Str) -> Html {
   var items = List<Html>()
   for answer in record.answers {
     if answer.cell.verb != verb or answer.is_slip or answer.note.is_blank() { continue }
-    items.push("<li><i>{answer.typed}</i> ({answer.cell.label()}): {answer.note}</li>")
+    items.push("<li><i>{answer.form()}</i> ({answer.cell.label()}): {answer.note}</li>")
   }
 
   if items.is_empty() { "" } else { "<ul>{items}</ul>" }
