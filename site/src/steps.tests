@@ -1,4 +1,5 @@
 // Steps that the page's tests share.
+import csv
 import json
 import test_tabs { BrowserTab, css, open_blank_tab }
 import ./rules/exports { Format }
@@ -40,6 +41,12 @@ pub fn download_all(tab: BrowserTab) -> Text {
   tab.click("Export")
   for format in Format.all { tab.click("Download {format.title}") }
   tab.downloads().map(file => file.text()).join("\n")
+}
+
+// The form and the sentence of each answer in the CSV, after `download_all`.
+pub fn csv_sentences(tab: BrowserTab) -> List<(Text, Text)> {
+  files = tab.downloads()
+  csv.rows(files[files.size - 2].text(), ',')[1..].map(row => (row[7], row[11]))
 }
 
 pub fn saved(tab: BrowserTab) -> Notebook {

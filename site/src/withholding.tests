@@ -2,8 +2,8 @@ import csv
 import test_tabs { BrowserTab, css }
 import ./keeping { FakeKeeping, Keeping }
 import ./rules/notebook { Notebook }
-import ./rules/samples { at, me, past_notebook, past_template, said, you }
-import ./steps { answer, begin, download_all, open_notebook }
+import ./rules/samples { at, me, past_notebook, past_template, picked, said, you }
+import ./steps { answer, begin, csv_sentences, download_all, open_notebook }
 
 with test_tabs, Keeping = FakeKeeping {}
 
@@ -66,6 +66,24 @@ test "a note that quotes a private answer is withheld, and its question isn't" {
   expect not download_all(tab).contains("purirqani")
   expect csv_answers(tab) == ["Q|takirqani|[withheld]"]
   expect tab.texts(css(".withheld li")) == ["The note for sing, 1SG, past"]
+}
+
+test "a private form's sentence stays out, and so does another sentence that has its form" {
+  var notebook = past_notebook([
+    picked(at("walk", me, "past"), "qayna wasiman *purirqani"),
+    picked(at("sing", me, "past"), "qayna *takirqani", note: "ends like purirqani"),
+    picked(at("sing", you, "past"), "ñuqa purirqani, qam *takirqanki"),
+  ])
+  notebook.set_private(:form(at("walk", me, "past")), true)
+  tab = open_notebook(notebook)
+  files = download_all(tab)
+  expect not files.contains("purirqani") and not files.contains("wasiman")
+  expect csv_answers(tab) == ["Q|takirqani|[withheld]", "Q|takirqanki|"]
+  expect csv_sentences(tab) == [("takirqani", "qayna takirqani"), ("takirqanki", "[withheld]")]
+  expect files.contains("<li>[withheld] (sing, 2SG, past)</li>")
+  expect tab.texts(css(".withheld li"))
+    == ["The note for sing, 1SG, past", "The sentence for sing, 2SG, past"]
+  expect tab.count(css(".mentions")) == 0
 }
 
 fn set_template(tab: BrowserTab, template: Str) {

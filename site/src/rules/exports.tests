@@ -3,7 +3,8 @@ import ./change { Change }
 import ./notebook { Occasion }
 import ./record { Answer, Entry }
 import ./samples { at, me, notebook_with, picked, said, she, you }
-import ./secrets { public_text, searchable, secrets_of }
+import ./secrets { Secret, has_secret, public_text, searchable, secrets_of }
+import ./sentence { words_of }
 
 fn sample() -> Notebook {
   var notebook = notebook_with(
@@ -150,6 +151,39 @@ fn with_secrets(secret: Str, note: Str, is_unsure: Bool) -> Shared {
   Shared(notebook)
 }
 
+test "no export depends on the words around a form, once one of them is private" (
+  before: List<Text>,
+  after: Text,
+) {
+  for format in Format.all {
+    expect contents(with_rosa(before.join(" "), after), format)
+      == contents(with_rosa("", ""), format)
+  }
+}
+
+fn with_rosa(before: Str, after: Str) -> Shared {
+  opening = "{before} Rosa"
+  picks: List<Int> = [words_of(opening).size]
+  var notebook =
+    notebook_with(["walk"], [Answer { ..said(at("walk"), "{opening} purini {after}"), picks }])
+  notebook.edit_cover(:is_speaker_private(true))
+  Shared(notebook)
+}
+
+test "a withheld sentence stays so in a notebook that's opened from the file, and has no picks" {
+  shared = with_rosa("qayna", "")
+  text = contents(shared, :notebook)
+  expect text.contains(`"form":"purini","picks":[],"sentence":"[withheld]"`)
+
+  var opened = read_notebook(text)
+  opened.apply(:set_picks(0, [0]), Occasion { now: Moment.epoch(), seed: 0 })
+  for format in Format.all {
+    expect contents(Shared(opened), format) == contents(shared, format)
+  }
+
+  expect read_notebook(text.replace(`"picks":[]`, `"picks":[0]`)) fails Refusal { .. }
+}
+
 test "a notebook file opens again with its answers and its refusals, and asks nothing withheld" {
   var expected = sample()
   expected.decline(:form(at("walk", me, "past")))
@@ -207,13 +241,19 @@ test "any notebook's file opens again, with each answer that isn't private and n
   secrets = secrets_of(notebook)
   expect opened.record.answers
     == record.answers.filter(it => not record.is_private(it.cell)).map(it => Answer {
-      ..it,
+      ..public_sentence(it, secrets),
       question: public_text(it.question, secrets),
       note: public_text(it.note, secrets),
     })
 
   expect opened.plan.cells().filter(it => not opened.record.is_declined(it))
     == notebook.plan.cells().filter(it => not record.is_declined(it) and not record.is_private(it))
+}
+
+fn public_sentence(answer: Answer, secrets: [Secret]) -> Answer {
+  is_clear = [answer.typed, answer.form()].all(text => not has_secret(text, secrets))
+  if answer.picks.is_empty() or is_clear { return answer }
+  Answer { ..answer, typed: answer.form(), picks: [], omission: :withheld }
 }
 
 test "the list has a recheck in other words, even when its last question is withheld" {

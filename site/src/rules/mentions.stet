@@ -1,6 +1,6 @@
-// Finds where private words were typed somewhere else too. A note or a question that has one is
-// withheld. In the plan or a form it's for the researcher to judge, since she can reword or mark
-// those, and a match may be chance, as when two forms sound alike.
+// Finds where private words were typed somewhere else too. A note, a question or the sentence
+// around a form that has one is withheld. In the plan or a form it's for the researcher to judge,
+// since she can reword or mark those, and a match may be chance, as when two forms sound alike.
 import ./notebook { Notebook }
 import ./secrets { has_secret, searchable, secrets_of }
 import ./sharing { Shared }
@@ -36,19 +36,20 @@ fn places_in(shared: Shared) -> Map<Text, Text> {
   places["the plan"] = planned.map(it => searchable(it)).join("")
   for answer in shared.notebook.record.answers {
     edit text = places.get_or_insert("the answer for {answer.cell.label()}", "")
-    text.add(searchable(answer.typed))
+    text.add(searchable(answer.form()))
   }
 
   places
 }
 
-// Names each note and question that the exports withhold.
+// Names each sentence, note and question that the exports withhold.
 pub fn withheld_texts(notebook: Notebook) -> List<Text> {
   secrets = secrets_of(notebook)
   var names = Set<Text>()
   for answer in notebook.record.answers {
     if notebook.record.is_private(answer.cell) { continue }
     if has_secret(answer.question, secrets) { names.add("The question for {answer.cell.label()}") }
+    if answer.has_private_sentence(secrets) { names.add("The sentence for {answer.cell.label()}") }
     if has_secret(answer.note, secrets) { names.add("The note for {answer.cell.label()}") }
   }
 

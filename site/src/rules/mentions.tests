@@ -1,5 +1,5 @@
 import ./example
-import ./samples { at, notebook_with, said, she, you }
+import ./samples { at, notebook_with, picked, said, she, you }
 
 // The same words are pointed out in a form, and withhold a note.
 fn secrets_in(text: Str, speaker: Str) -> List<Text> {
@@ -40,3 +40,23 @@ test "a private form that was given twice is named once, with each place that ha
   places: List<Text> = ["the answer for walk, 2SG, present", "the answer for walk, 3SG, present"]
   expect mentions(notebook) == [Mention { secret: "puri", places }]
 }
+
+// What the files have of an answer, and what's pointed out, when "qayna takiq ñuqa karqani" is
+// private and has the form "takiq karqani".
+fn beside_private(starred: Str) -> (Text, List<Text>) {
+  var notebook = notebook_with(
+    ["sing"],
+    [picked(at("sing"), starred), picked(at("sing", you), "qayna *takiq ñuqa *karqani")],
+  )
+  notebook.set_private(:form(at("sing", you)), true)
+  exported = Shared(notebook).notebook.record.answers[0]
+  expect withheld_texts(notebook).join("")
+    == if exported.omission is none { "" } else { "The sentence for sing, 1SG, present" }
+  (exported.typed, mentions(notebook).map(it => it.secret))
+}
+
+expect beside_private("qayna ñuqa *takini") == ("qayna ñuqa takini", [])
+expect beside_private("Takiq karqani, *nini") == ("nini", [])
+expect beside_private("qayna takiq ñuqa karqani, *nini") == ("nini", [])
+expect beside_private("*takiq pay *karqani") == ("takiq karqani", ["takiq karqani"])
+expect beside_private("takiq karqani, nini") == ("takiq karqani, nini", ["takiq karqani"])

@@ -189,6 +189,7 @@ pub fn Notebook.apply(edit self, change: Change, occasion: Occasion) {
     @record.answers[i].picks
       == if change is :set_picks(position, picks)
           and position == i
+          and answer.omission is none
           and picks_fit(answer.typed, picks) {
             picks
           } else {

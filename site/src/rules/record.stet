@@ -14,6 +14,10 @@ pub data Prompt { cell: Cell, question: Text }
 pub data Entry { typed: Text, picks: List<Int> = [], note: Text = "", is_unsure: Bool = false }
   where picks_fit(typed, picks)
 
+pub type Omission = withheld
+
+Omission is Json { withheld as "[withheld]" }
+
 pub data Answer {
   cell: Cell,
   question: Text,
@@ -21,16 +25,26 @@ pub data Answer {
   typed: Text,
   // Which of its words are the form. With none, all that was typed is.
   picks: List<Int> = [],
+  // An export leaves out a sentence that has a private word. `typed` is then just its form.
+  omission: Omission? = none,
   note: Text = "",
   is_unsure: Bool = false,
   // A slip of the keyboard stays in the record, but doesn't count as something that was said.
   is_slip: Bool = false,
-} where picks_fit(typed, picks)
+} where picks_fit(typed, picks) and (omission is none or picks.is_empty())
 
 // The saved name dates from when the whole answer was always the form.
-pub Answer is Json { typed as "form" }
+pub Answer is Json {
+  typed as "form"
+  omission as "sentence"
+}
 
 pub fn Answer.form(self) -> Text { form_of(@typed, @picks) }
+
+// An answer with no pick is all form, and a form is never withheld.
+pub fn Answer.has_private_sentence(self, secrets: [Secret]) -> Bool {
+  not @picks.is_empty() and (has_secret(@typed, secrets) or has_secret(@form(), secrets))
+}
 
 pub type Record {
   pub readonly answers: List<Answer> = [],
@@ -69,6 +83,7 @@ pub spec fn is_as_entered(answer: Answer, prompt: Prompt, entry: Entry, session:
   (answer.cell, answer.question, answer.session) == (prompt.cell, prompt.question, session)
     and (answer.typed, answer.note, answer.is_unsure) == (entry.typed, entry.note, entry.is_unsure)
     and answer.picks == entry.picks
+    and answer.omission is none
     and not answer.is_slip
 }
 
@@ -169,9 +184,11 @@ pub fn Record.set_slip(edit self, position: Int, is_slip: Bool) {
   if edit @answers.get(position) is some(answer) { answer.is_slip = is_slip }
 }
 
-// Picks that don't fit the answer leave it as it was.
+// Nothing happens if the picks don't fit the answer, or its sentence was withheld.
 pub fn Record.set_picks(edit self, position: Int, picks: [Int]) {
-  if edit @answers.get(position) is some(answer) and picks_fit(answer.typed, picks) {
+  if edit @answers.get(position) is some(answer)
+      and answer.omission is none
+      and picks_fit(answer.typed, picks) {
     answer.picks = picks
   }
 }
@@ -207,13 +224,30 @@ pub fn Record.last_question(self, cell: Cell) -> Text? {
   answer.question
 }
 
-// An exported answer loses its question or its note just if that has a private word, and no more.
+// An exported answer loses its question or its note just if that has a private word, and the words
+// around its form just if it has a pick and a private word. It loses no more.
 pub spec fn as_exported(answer: Answer, secrets: [Secret]) -> Answer {
+  is_withheld = answer.picks.size > 0
+    and (has_secret(answer.typed, secrets) or has_secret(answer.form(), secrets))
   Answer {
     ..answer,
+    typed: if is_withheld { answer.form() } else { answer.typed },
+    picks: if is_withheld { [] } else { answer.picks },
+    omission: if is_withheld { some(:withheld) } else { answer.omission },
     question: if has_secret(answer.question, secrets) { "[withheld]" } else { answer.question },
     note: if has_secret(answer.note, secrets) { "[withheld]" } else { answer.note },
   }
+}
+
+fn Answer.public_part(self, secrets: [Secret]) -> Answer {
+  public = Answer {
+    ..self,
+    question: public_text(@question, secrets),
+    note: public_text(@note, secrets),
+  }
+
+  if not @has_private_sentence(secrets) { return public }
+  Answer { ..public, typed: @form(), picks: [], omission: :withheld }
 }
 
 // The record with nothing private in it. A private form leaves only its mark, so that a table can
@@ -237,11 +271,9 @@ pub fn Record.public_part(self, secrets: [Secret]) -> Record {
   }
 
   Record {
-    answers: @answers.filter(answer => not @is_private(answer.cell)).map(answer => Answer {
-      ..answer,
-      question: public_text(answer.question, secrets),
-      note: public_text(answer.note, secrets),
-    }),
+    answers: @answers
+      .filter(answer => not @is_private(answer.cell))
+      .map(answer => answer.public_part(secrets)),
     declined: @declined.filter(
       scope => not @private.has(scope) and not @is_private_verb(scope.verb_name())
     ),

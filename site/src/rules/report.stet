@@ -5,6 +5,7 @@ import ./agenda
 import ./cell { Cell }
 import ./notebook { Notebook }
 import ./record { Answer, Record }
+import ./secrets { withheld }
 import ./sentence { pieces_of }
 import ./sharing { Shared }
 import ./survey { Finding, Survey }
@@ -75,6 +76,7 @@ fn sentences(record: Record, verb: Str) -> Html {
 
 // It's none if the table's cell has all of the answer already.
 fn sentence(answer: Answer) -> Html? {
+  if answer.omission is not none { return "{withheld}" }
   if answer.picks.is_empty() or unicode.trim(answer.typed) == answer.form() { return none }
   var parts = List<Html>()
   for piece in pieces_of(answer.typed, answer.picks) {

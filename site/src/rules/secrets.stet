@@ -53,7 +53,7 @@ fn private_texts(notebook: Notebook) -> List<Text> {
   }
 
   for answer in notebook.record.answers {
-    if notebook.record.is_private(answer.cell) { secrets.push(answer.typed) }
+    if notebook.record.is_private(answer.cell) { secrets.extend([answer.form(), answer.typed]) }
   }
 
   secrets

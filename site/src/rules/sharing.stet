@@ -38,7 +38,12 @@ pub fn Shared.new(notebook: Notebook) -> Shared {
       and (answer.question == "[withheld]" or not has_secret(answer.question, secrets))
   }
 
-  // Every other answer does, unchanged but for those two texts.
+  // An answer's own words give a private one away only if they're all form.
+  claim every answer in result.notebook.record.answers {
+    if has_secret(answer.typed, secrets) { answer.picks.is_empty() }
+  }
+
+  // Every other answer gets out, unchanged but for those two texts and a withheld sentence.
   claim every answer in notebook.record.answers {
     private.has(:form(answer.cell))
       or private.has(:verb(answer.cell.verb))

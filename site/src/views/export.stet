@@ -43,7 +43,7 @@ view Mentions(mentioned: List<Mention>) {
         <li>"“{mention.secret}” is in {listed(mention.places)}."</li>
       }
     </ul>
-    <p>"Before you download, reword the plan, or mark those forms private under Tables."</p>
+    <p>"Before you download, reword the plan, or go to Tables to pick other words or mark those forms private."</p>
   </section>
 }
 
@@ -95,8 +95,8 @@ view LeftOut(notebook: Notebook, is_name_exported: Bool) {
 
 view Withheld(texts: List<Text>) {
   <aside class="card stack">
-    <h2>"Withheld notes and questions"</h2>
-    <ul class="withheld" aria-label="Withheld notes and questions" tabindex="0">
+    <h2>"Withheld sentences, notes and questions"</h2>
+    <ul class="withheld" aria-label="Withheld sentences, notes and questions" tabindex="0">
       for text in texts { <li>{text}</li> }
     </ul>
     <p class="muted">
