@@ -120,3 +120,19 @@ test "a notebook keeps its language if that's blanked, and is erased only after 
   tab.click("Erase it")
   expect tab.is_visible("Start a notebook") and tab.stored_file("notebooks/test") is none
 }
+
+test "a new notebook takes the whole answer for the verb, and keeps another choice" {
+  tab = open_tab("/")
+  tab.click("Start a notebook")
+  tab.type("Language", "Quechua")
+  tab.click("Create")
+  expect tab.value("The verb is usually") == "whole_answer"
+  for (label, name) in [
+    ("the last word", "last_word"), ("the first word", "first_word"),
+    ("the whole answer", "whole_answer"),
+  ] {
+    tab.type("The verb is usually", label)
+    tab.reload()
+    expect tab.value("The verb is usually") == name
+  }
+}

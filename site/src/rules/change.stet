@@ -2,6 +2,7 @@
 // that the claims on `Notebook.apply` don't cover.
 import ./cell { Scope, Subject }
 import ./record { Entry, Prompt }
+import ./sentence { VerbPlace }
 import ./session { Minutes }
 
 pub type Change =
@@ -29,5 +30,6 @@ pub type PlanEdit =
   | set_pronoun_words(subject: Subject, words: Text)
   | add_tense(name: Text, lines: Text)
   | set_templates(name: Text, lines: Text)
+  | set_verb_place(VerbPlace)
 
 pub type Part = verb(Text) | subject(Subject) | tense(Text)

@@ -439,6 +439,7 @@ fn Notebook.edit_plan(edit self, how: PlanEdit) {
     :set_pronoun_words(subject, words) => @plan.set_pronoun_words(subject, words)
     :add_tense(name, lines) => @plan.add_tense(name, lines)
     :set_templates(name, lines) => @plan.set_templates(name, lines)
+    :set_verb_place(place) => @plan.verb_place = place
   }
 }
 

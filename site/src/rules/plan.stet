@@ -3,6 +3,7 @@
 import json { Json }
 import unicode
 import ./cell { Cell, Subject }
+import ./sentence { VerbPlace }
 import ./template
 
 // How a verb is put in the language of the interview, as "walked" is for the past of "walk". With
@@ -12,7 +13,7 @@ pub data Verb { key meaning: Text, wordings: List<Wording> = [] }
 pub data Pronoun { subject: Subject, words: Text }
 pub data Tense { key name: Text, templates: List<Text> }
 
-pub data Plan { verbs: List<Verb> = [], pronouns: List<Pronoun> = [], tenses: List<Tense> = [] }
+pub data Plan { verbs: List<Verb> = [], pronouns: List<Pronoun> = [], tenses: List<Tense> = [], verb_place: VerbPlace = :whole_answer }
 
 pub Plan is Json
 

@@ -4,6 +4,13 @@ import unicode
 // A run of an answer's text.
 pub data Piece { text: Text, is_picked: Bool }
 
+// Where the plan says that an answer's verb usually is.
+pub table VerbPlace | label: Str {
+  whole_answer      | "the whole answer"
+  last_word         | "the last word"
+  first_word        | "the first word"
+}
+
 // Apostrophes, hyphens and colons aren't among these, since they spell sounds.
 fn is_mark(c: Char) -> Bool {
   c is '.' | ',' | ';' | '!' | '?' | '¿' | '¡' | '"' | '“' | '”'
@@ -19,6 +26,18 @@ pub fn picks_fit(typed: Str, picks: [Int]) -> Bool {
   count = words_of(typed).size
   picks.all(pick => 0 <= pick < count)
     and every later in 1..picks.size { picks[later - 1] < picks[later] }
+}
+
+pub fn VerbPlace.picks_in(self, typed: Str) -> List<Int> {
+  claim picks_fit(typed, result)
+
+  count = words_of(typed).size
+  if count == 0 { return [] }
+  match self {
+    :whole_answer => []
+    :last_word => [count - 1]
+    :first_word => [0]
+  }
 }
 
 pub fn form_of(typed: Str, picks: [Int]) -> Text {

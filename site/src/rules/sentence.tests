@@ -8,6 +8,9 @@ expect words_of("...").is_empty() and words_of("").is_empty()
 expect form_of("takiq  ñuqa karqani.", [0, 2]) == "takiq karqani"
 expect form_of(" qayna  purirqani.", []) == " qayna  purirqani."
 
+expect VerbPlace.all.map(it => it.picks_in("¿ a b c ?")) == [[], [2], [0]]
+expect VerbPlace.all.all(it => it.picks_in("...").is_empty())
+
 expect picks_fit("...", []) and picks_fit("a . b", [0, 1])
 
 test "a pick doesn't fit if it names no word, is repeated or is out of order" {

@@ -1,6 +1,7 @@
 // Where the researcher says what to ask, and how.
 import ../library { open_library }
 import ../rules/notebook { Notebook }
+import ./plan_answers { Answers }
 import ./plan_cover { CoverForm }
 import ./plan_persons { Persons }
 import ./plan_tenses { Tenses }
@@ -22,6 +23,7 @@ pub view PlanEditor(library: open_library, id: Str, notebook: Notebook) {
         <Tenses library={library} id={id} notebook={notebook}/>
       </div>
       <div class="stack">
+        <Answers library={library} id={id} verb_place={@plan.verb_place}/>
         <Persons library={library} id={id} notebook={notebook}/>
         <CoverForm library={library} id={id} cover={notebook.cover}/>
       </div>
