@@ -3,7 +3,7 @@
 import json { Json }
 import ./cell { Cell, Scope }
 import ./secrets { Secret, has_secret, public_text }
-import ./sentence { form_of, picks_fit }
+import ./sentence { VerbPlace, form_of, picks_fit, words_of }
 
 // How many other answers have to come between two answers for the same form.
 pub const recheck_gap = 3
@@ -13,6 +13,14 @@ pub data Prompt { cell: Cell, question: Text }
 // What the researcher enters for a prompt.
 pub data Entry { typed: Text, picks: List<Int> = [], note: Text = "", is_unsure: Bool = false }
   where picks_fit(typed, picks)
+
+// The picks last until the number of words changes, and then the plan's choice returns.
+pub fn Entry.retyped(self, typed: Str, verb_place: VerbPlace) -> Entry {
+  claim result == Entry { ..self, typed, picks: result.picks }
+
+  has_as_many = words_of(typed).size == words_of(@typed).size
+  Entry { ..self, typed, picks: if has_as_many { @picks } else { verb_place.picks_in(typed) } }
+}
 
 pub type Omission = withheld
 

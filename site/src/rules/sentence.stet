@@ -40,6 +40,12 @@ pub fn VerbPlace.picks_in(self, typed: Str) -> List<Int> {
   }
 }
 
+pub fn with_pick(picks: [Int], position: Int, is_picked: Bool) -> List<Int> {
+  var others = picks.filter(pick => pick != position)
+  if is_picked { others.push(position) }
+  others.sorted()
+}
+
 pub fn form_of(typed: Str, picks: [Int]) -> Text {
   proved require picks_fit(typed, picks)
 

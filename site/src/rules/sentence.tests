@@ -11,6 +11,9 @@ expect form_of(" qayna  purirqani.", []) == " qayna  purirqani."
 expect VerbPlace.all.map(it => it.picks_in("¿ a b c ?")) == [[], [2], [0]]
 expect VerbPlace.all.all(it => it.picks_in("...").is_empty())
 
+expect with_pick([0, 3], 2, true) == [0, 2, 3] and with_pick([0, 3], 3, true) == [0, 3]
+expect with_pick([0, 3], 0, false) == [3]
+
 expect picks_fit("...", []) and picks_fit("a . b", [0, 1])
 
 test "a pick doesn't fit if it names no word, is repeated or is out of order" {

@@ -81,6 +81,7 @@ pub view Interview(library: open_library, id: Str, notebook: Notebook, session: 
           prompt={prompt}
           is_private={notebook.record.is_private(prompt.cell)}
           letters={notebook.cover.letters}
+          verb_place={notebook.plan.verb_place}
           practice={
             if id == example_id { example.practice_reply(notebook, prompt.cell) } else { none }
           }

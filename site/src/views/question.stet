@@ -7,7 +7,9 @@ import widgets/dialog
 import ../rules/cell { Cell }
 import ../rules/change { Reply }
 import ../rules/record { Entry, Prompt }
+import ../rules/sentence { VerbPlace }
 import ./typing { LeaveGuard }
+import ./words { Words }
 
 // `practice` is what the example's pretend speaker would say. A private mark is saved as it's
 // ticked, and not with the answer, since the question may be left without one.
@@ -15,6 +17,7 @@ pub view Question(
   prompt: Prompt,
   is_private: Bool,
   letters: Str,
+  verb_place: VerbPlace,
   practice: Entry?,
   on.private: Bool,
   on.reply: Reply,
@@ -49,11 +52,13 @@ pub view Question(
     }
   }
 
+  fn retype(typed: Str) { @entry = @entry.retyped(typed, verb_place) }
+
   fn insert(letter: Str) {
     field = document.element("input#answer")
     before = String.slice(@entry.typed, 0, field.selection_start else 0)
     after = String.slice(@entry.typed, field.selection_end else 0, @entry.typed.utf16_size())
-    @entry.typed = "{before}{letter}{after}"
+    retype("{before}{letter}{after}")
     Window.focus("answer")
     Window.place_caret("answer", "{before}{letter}")
   }
@@ -81,7 +86,14 @@ pub view Question(
       autocapitalize="off"
       autocorrect="off"
       spellcheck="false"
-      value={edit @entry.typed}
+      value={@entry.typed}
+      on.input={retype(value)}
+      on.keydown={save_as_unsure(event)}
+    />
+    <Words
+      typed={@entry.typed}
+      picks={@entry.picks}
+      on.pick={@entry.picks = value}
       on.keydown={save_as_unsure(event)}
     />
     if @is_missing and not @has_answer {
