@@ -8,14 +8,9 @@ import ./rules/notebook { Notebook, Occasion }
 import ./rules/record { Answer }
 import ./rules/samples { at, me, notebook_with, said, you }
 import ./rules/sharing { Shared }
-import ./steps { answer, answer_the_rest, asking, begin, download_all, open_notebook, saved }
+import ./steps { answer, answer_the_rest, asking, begin, download_all, open_file, open_notebook, saved }
 
 with test_tabs, Keeping = FakeKeeping {}
-
-fn open_file(tab: BrowserTab, bytes: [u8]) {
-  tab.add_file("chosen.json", "application/json", bytes)
-  tab.type(css("input[type=file]"), "chosen.json")
-}
 
 test "an answer that was marked private is in no file, and nor is its recheck" {
   tab = open_notebook(notebook_with(["walk"], []))

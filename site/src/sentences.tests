@@ -1,8 +1,11 @@
-import test_tabs { BrowserTab, css, open_blank_tab }
+import test_tabs { BrowserTab, css, open_blank_tab, open_tab }
 import ./keeping { FakeKeeping, Keeping }
 import ./rules/notebook { Notebook, Occasion }
-import ./rules/samples { past_notebook }
-import ./steps { answer, asking, begin, csv_sentences, download_all, open_notebook, saved }
+import ./rules/record { Answer }
+import ./rules/samples { at, me, past_notebook, picked, she }
+import ./steps {
+  answer, asking, begin, csv_sentences, download_all, open_file, open_notebook, saved,
+}
 
 with test_tabs, Keeping = FakeKeeping {}
 
@@ -175,4 +178,147 @@ test "on a phone, a long sentence's words wrap, and a tap picks one" {
   expect tab.is_checked("Pick takiq")
   expect not tab.overflows_horizontally(css("html"))
     and not tab.overflows_horizontally(css(".words"))
+}
+
+// The reasons that the next session's list gives for walk's 1SG.
+fn listed_reasons(tab: BrowserTab) -> List<Text> {
+  tab.click("Sessions")
+  tab.texts(css("tbody tr"))
+    .filter(it => it.contains("walk, 1SG"))
+    .map(it => it.cut_text("past ").1 else it)
+}
+
+fn repick(tab: BrowserTab, words: [Str]) {
+  tab.click("Tables")
+  tab.click(css(".entry", showing: "purirqani"))
+  for word in words {
+    tab.click(css(".given:last-of-type [aria-label='Pick {word}']"))
+  }
+
+  expect tab.texts(css(".given .form")) == ["qayna purirqani", "ñuqa qayna purirqani."]
+}
+
+test "two sentences with one form confirm it, and the tables and the list follow a new pick" {
+  tab = in_session()
+  skip_to(tab, "walk · 1SG · past")
+  tab.type("Answer", "qayna purirqani")
+  tab.press("shift+enter")
+  end_session(tab)
+  begin(tab)
+  while asking(tab) is some(form) and form != "walk · 1SG · past" {
+    answer(tab, regular_sentence(form))
+  }
+
+  expect tab.value("Answer") == "" and offered(tab) == ""
+  answer(tab, "ñuqa qayna purirqani.")
+  end_session(tab)
+  expect cells(tab)[0] == "purirqani Confirmed" and listed_reasons(tab).is_empty()
+
+  repick(tab, ["qayna", "purirqani"])
+  expect tab.texts(css(".given mark")) == ["purirqani", "qayna"]
+  expect tab.texts(css(".entry"))[0] == "purirqani qayna Recheck"
+  tab.click("Done")
+  expect listed_reasons(tab) == ["Two answers differ"]
+
+  repick(tab, ["qayna", "purirqani"])
+  tab.click("Done")
+  expect cells(tab)[0] == "purirqani Confirmed" and listed_reasons(tab).is_empty()
+  _ = download_all(tab)
+  expect csv_sentences(tab).filter(it => it.0 == "purirqani").map(it => it.1)
+    == ["qayna purirqani", "ñuqa qayna purirqani."]
+}
+
+fn regular_sentence(asked: Str) -> Text {
+  stem = if asked.starts_with("walk") { "puri" } else { "taki" }
+  ending = if asked.contains("1SG") { "ni" } else if asked.contains("2SG") { "nki" } else { "n" }
+  "qayna {stem}rqa{ending}."
+}
+
+test "the words on offer for a recheck don't depend on the earlier answer" {
+  earlier = each("*takiq ñuqa karqani", "takiq ñuqa karqani", "pay *takirqan")
+  doubted = Answer { ..picked(at("sing", me, "past"), earlier), is_unsure: true }
+  tab = open_notebook(by_last_word(past_notebook([doubted])))
+  begin(tab)
+  while asking(tab) is some(form) and form != "sing · 1SG · past" {
+    answer(tab, regular_sentence(form))
+  }
+
+  expect offered(tab) == ""
+  tab.type("Answer", "takiq ñuqa karqani")
+  expect offered(tab) == "takiq ñuqa *karqani"
+}
+
+// This is what the page wrote before answers had picks.
+const old_notebook: Text = [
+  `{"cover":{"language":"Quechua","speaker":"Rosa Quispe","is_speaker_private":false,"letters":""},`,
+  `"plan":{"verbs":[{"meaning":"walk","wordings":[]},{"meaning":"sing","wordings":[]}],"pronouns":[`,
+  `{"subject":{"person":"first","number":"singular","kind":""},"words":"I"},`,
+  `{"subject":{"person":"second","number":"singular","kind":""},"words":"you"},`,
+  `{"subject":{"person":"third","number":"singular","kind":""},"words":"she"}],`,
+  `"tenses":[{"name":"past","templates":["How would you say “Yesterday {person} {verb}”?"]}]},`,
+  `"record":{"answers":[{"cell":{"verb":"sing",`,
+  `"subject":{"person":"second","number":"singular","kind":""},"tense":"past"},`,
+  `"question":"Q","session":1,"form":"qayna takirqanki","note":"","is_unsure":false,"is_slip":false}],`,
+  `"declined":[],"private":[]},"sessions":["2027-01-05T15:00:00.000Z"]}`,
+].join("")
+
+test "an old notebook opens with nothing picked, and then keeps its picks, in its file too" {
+  is_file = each(false, true)
+  tab = open_tab("/")
+  if is_file {
+    open_file(tab, old_notebook.bytes)
+  } else {
+    tab.store_file("notebooks/test", old_notebook.bytes)
+    tab.visit("/?notebook=test")
+  }
+
+  expect cells(tab)[4] == "qayna takirqanki"
+  tab.click(css(".entry", showing: "takirqanki"))
+  tab.click("Pick takirqanki")
+  tab.click("Done")
+  expect cells(tab)[4] == "takirqanki"
+  tab.click("Plan")
+  expect tab.value("The verb is usually") == "whole_answer"
+  tab.type("The verb is usually", "the last word")
+  tab.reload()
+  _ = download_all(tab)
+  file = tab.downloads()[3].text()
+
+  phone = open_tab("/", browser: "phone")
+  open_file(phone, file.replace("qayna takirqanki", "qayna").bytes)
+  expect phone.is_visible("That isn’t a notebook file from this page.")
+  open_file(phone, file.bytes)
+  for either in [tab, phone] {
+    expect cells(either)[4] == "takirqanki"
+    either.click("Plan")
+    expect either.value("The verb is usually") == "last_word"
+  }
+}
+
+test "a private name in a sentence is withheld, and only pointed out once it's picked" {
+  var notebook = past_notebook([picked(at("sing", she, "past"), "Rosa qayna *takirqan")])
+  notebook.edit_cover(:is_speaker_private(true))
+  tab = open_notebook(notebook)
+  files = download_all(tab)
+  expect not files.contains("Rosa") and not files.contains("qayna")
+  expect csv_sentences(tab) == [("takirqan", "[withheld]")]
+  expect tab.texts(css(".withheld li")) == ["The sentence for sing, 3SG, past"]
+  expect tab.texts(css(".left-out li")) == ["The speaker’s name"]
+  expect tab.count(css(".mentions")) == 0
+
+  phone = open_tab("/", browser: "phone")
+  open_file(phone, tab.downloads()[3].body)
+  expect cells(phone)[5] == "takirqan"
+  phone.click(css(".entry", showing: "takirqan"))
+  expect phone.texts(css(".given .form")) == ["takirqan"] and offered(phone) == ""
+
+  tab.click("Tables")
+  tab.click(css(".entry", showing: "takirqan"))
+  expect offered(tab) == "Rosa qayna *takirqan"
+  tab.click("Pick Rosa")
+  tab.click("Done")
+  expect not download_all(tab).contains("qayna")
+  expect csv_sentences(tab) == [("Rosa takirqan", "[withheld]")]
+  expect tab.texts(css(".mentions li")) == ["“Rosa” is in the answer for sing, 3SG, past."]
+  expect tab.texts(css(".left-out li")).is_empty()
 }

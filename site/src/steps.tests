@@ -13,6 +13,11 @@ pub fn open_notebook(notebook: Notebook, view: Str = "") -> BrowserTab {
   tab
 }
 
+pub fn open_file(tab: BrowserTab, bytes: [u8]) {
+  tab.add_file("chosen.json", "application/json", bytes)
+  tab.type(css("input[type=file]"), "chosen.json")
+}
+
 pub fn begin(tab: BrowserTab, minutes: Int = 30) {
   tab.type("Minutes", "{minutes}")
   tab.click("Begin the session")

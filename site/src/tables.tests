@@ -56,9 +56,9 @@ test "a form's details list each answer, and a slip stops counting but stays" {
   expect tab.texts(css(".given .form")) == ["purirqani", "Purirani"]
   expect tab.is_visible("quickly") and tab.texts(css(".standing")) == ["Two answers differ."]
 
-  tab.click(css(".given:last-of-type label:last-child input"))
+  tab.click(css(".given:last-of-type .row label:last-child input"))
   expect tab.texts(css(".slip .form")) == ["Purirani"] and entries(tab)[1] == "purirqani"
-  tab.click(css(".given:first-of-type label:first-child input"))
+  tab.click(css(".given:first-of-type .row label:first-child input"))
   expect tab.texts(css(".standing")) == ["Marked as unsure."]
 }
 

@@ -5,7 +5,9 @@ import ../rules/cell { Cell, Scope }
 import ../rules/notebook { Notebook }
 import ../rules/pattern { Departure }
 import ../rules/record { Answer }
+import ../rules/sentence { pieces_of }
 import ../rules/survey { Finding }
+import ./words { Words }
 
 pub action ask_to_decline(library: open_library, id: Text, scope: Scope) {
   skip if running
@@ -80,7 +82,20 @@ view Hint(departure: Departure) {
 
 view Given(library: open_library, id: Str, position: Int, answer: Answer) {
   <article class="given" class.slip={answer.is_slip} aria-label="The answer {answer.typed}">
-    <p class="form" dir="auto">{answer.typed}</p>
+    <p class="form" dir="auto">
+      for place, piece in pieces_of(answer.typed, answer.picks) key place {
+        if piece.is_picked { <mark>{piece.text}</mark> } else { {piece.text} }
+      }
+    </p>
+    if answer.omission is none {
+      <Words
+        typed={answer.typed}
+        picks={answer.picks}
+        on.pick={library.change(id, :set_picks(position, value))}
+      />
+    } else {
+      <p class="muted">"Its sentence reads “[withheld]” in the file that this notebook came from."</p>
+    }
     if not answer.note.is_blank() { <p>{answer.note}</p> }
     <small class="muted">"Session {answer.session}: {answer.question}"</small>
     <div class="row">

@@ -18,6 +18,9 @@ h1 { min-height: 2.5em; font-size: clamp(1.5rem, 3.6vw, 2.4rem); font-weight: 40
 #answer:focus { border-color: var(--primary) }
 #answer::placeholder { opacity: 0.6 }
 
+/* A row is kept for the words, so that the first letter typed moves nothing. */
+.question :global(.words) { min-height: 2.6rem }
+
 .aids { --gap: 0.35rem }
 .letter { min-width: 2.3rem; padding-inline: 0.4rem; font: 1.2rem var(--font-heading) }
 .marks { --gap: 0.75rem 1.25rem; align-items: center; margin-block: 0.5rem }

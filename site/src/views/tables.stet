@@ -20,7 +20,7 @@ pub view Tables(library: open_library, id: Str, notebook: Notebook, survey: Surv
 
   <div class="stack tables">
     <p class="muted">
-      "Choose a form to see each of its answers. The beginning that most of a verb’s forms share is paler."
+      "Choose a form to see each of its answers, and to pick its words. The beginning that most of a verb’s forms share is paler."
     </p>
     for position, verb in notebook.plan.verbs key verb.meaning {
       <section class="card stack dye-{position % 6}">

@@ -1,5 +1,4 @@
-/* One row is kept even with no words, so that the first letter typed moves nothing. */
-.words { display: flex; flex-wrap: wrap; gap: 0.4rem; min-width: 0; min-height: 2.6rem }
+.words { display: flex; flex-wrap: wrap; gap: 0.4rem; min-width: 0 }
 
 .word {
   display: flex;
