@@ -1,8 +1,10 @@
 import test_tabs { BrowserTab, css, open_blank_tab, open_tab }
 import ./keeping { FakeKeeping, Keeping }
-import ./rules/notebook { Notebook, Occasion }
+import ./rules/example { in_a_sentence, regular }
+import ./rules/notebook { Cover, Notebook, Occasion }
 import ./rules/record { Answer }
 import ./rules/samples { at, me, past_notebook, picked, she }
+import ./rules/starter
 import ./steps {
   answer, asking, begin, csv_sentences, download_all, open_file, open_notebook, saved,
 }
@@ -321,4 +323,36 @@ test "a private name in a sentence is withheld, and only pointed out once it's p
   expect csv_sentences(tab) == [("Rosa takirqan", "[withheld]")]
   expect tab.texts(css(".mentions li")) == ["“Rosa” is in the answer for sing, 3SG, past."]
   expect tab.texts(css(".left-out li")).is_empty()
+}
+
+test "the example's tables have forms, and opening one shows its sentence" {
+  tab = open_tab("/")
+  tab.click("Try the Quechua example")
+  tab.click("Tables")
+  tab.click(css(".entry", text: "purinqa"))
+  expect tab.texts(css(".given .form")) == ["Paqarin pay purinqa."]
+  expect tab.texts(css(".given mark")) == ["purinqa"]
+}
+
+test "after a session of sentences, each cell has just its verb, with the stem paler" {
+  set_time_limit(120s)
+  plan = starter.quechua_plan()
+  by_label = Map.of(plan.cells(), it => (it.label().replace(", ", " · "), it))
+  tab = open_notebook(by_last_word(Notebook(Cover { language: "Quechua" }, plan)))
+  begin(tab, 120)
+  var asked = 0
+  while asking(tab) is some(label) {
+    tab.paste(
+      "Answer",
+      in_a_sentence(by_label.get(label) else panic("it's in the plan"), asked % 2 == 0),
+    )
+    tab.press("enter")
+    asked += 1
+  }
+
+  end_session(tab)
+  expect asked == 84 and tab.is_visible("Nothing is left to ask.")
+  expect cells(tab).sorted() == plan.cells().map(regular).sorted()
+  expect tab.texts(css(".shared"))
+    == ["puri", "taki", "llamkʼa", "rima"].flat_map(it => List.filled(21, Text(it)))
 }

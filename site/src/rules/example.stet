@@ -38,9 +38,29 @@ fn ending(cell: Cell) -> Text? {
   }
 }
 
+// She gives a few forms in a sentence, which ends with its verb.
+table opening(label: Str) -> Str? {
+  "walk, 1SG, past" or "work, 1SG, past"       => "Qayna ñuqa"
+  "walk, 3SG, future" or "speak, 3SG, future"  => "Paqarin pay"
+  "sing, 2SG, present" or "sing, 3PL, present" => "Sapa pʼunchaw"
+  else                                         => none
+}
+
 // What the pretend speaker says when she's asked for a form now. It's none for one that she doesn't
-// know.
+// know. She keeps to bare verbs unless the plan would pick the verb out of her sentence.
 pub fn practice_reply(notebook: Notebook, cell: Cell) -> Entry? {
+  bare = try bare_reply(notebook, cell)
+  place = notebook.plan.verb_place
+  typed = if place == :last_word and opening(cell.label()) is some(words) {
+    "{words} {bare.typed}."
+  } else {
+    bare.typed
+  }
+
+  Entry { ..bare, typed, picks: place.picks_in(typed) }
+}
+
+fn bare_reply(notebook: Notebook, cell: Cell) -> Entry? {
   is_first_time = notebook.record.forms(cell).is_empty()
   regular = "{try stem(cell.verb)}{try ending(cell)}"
   match cell.label() {
@@ -63,6 +83,7 @@ pub fn practice_reply(notebook: Notebook, cell: Cell) -> Entry? {
 pub fn notebook(now: Moment) -> Notebook {
   var plan = starter.quechua_plan()
   plan.verbs.extend([starter.english_verb("dream", "dreamed"), starter.english_verb("die", "died")])
+  plan.verb_place = :last_word
   var example =
     Notebook(Cover { language: "Quechua", speaker: "Rosa", letters: starter.letters }, plan)
   example.set_private(:verb("dream"), true)
@@ -82,7 +103,9 @@ pub fn notebook(now: Moment) -> Notebook {
 }
 
 test "the example has something of each kind to show" {
-  survey = notebook(Moment.epoch()).survey()
+  example = notebook(Moment.epoch())
+  expect example.record.answers.count(it => it.typed != it.form()) >= 3
+  survey = example.survey()
   expect survey.count(it => it == :declined) == 21
   expect survey.count(it => it == :confirmed) > 0
   expect survey.count(it => it is :due(_)) > 1
