@@ -4,7 +4,7 @@ import ./notebook { Occasion }
 import ./record { Answer, Entry }
 import ./samples { at, me, notebook_with, picked, said, she, you }
 import ./secrets { Secret, has_secret, public_text, searchable, secrets_of }
-import ./sentence { words_of }
+import ./sentence { VerbPlace, words_of }
 
 fn sample() -> Notebook {
   var notebook = notebook_with(
@@ -248,6 +248,31 @@ test "any notebook's file opens again, with each answer that isn't private and n
 
   expect opened.plan.cells().filter(it => not opened.record.is_declined(it))
     == notebook.plan.cells().filter(it => not record.is_declined(it) and not record.is_private(it))
+}
+
+// The proof that the copy can be made supposes that memory lasts, and doesn't cover the files.
+test "the copy and its files can be made, whatever was typed and whichever of it is private" (
+  speaker: Text,
+  meaning: Text,
+  texts: List<(Text, Text, Text, Bool)>,
+) {
+  var answers = List<Answer>()
+  for turn, (typed, note, question, is_picked) in texts {
+    cell = at(["walk", meaning[..]][turn % 2], [me, you, she][turn % 3])
+    sentence = "{typed} {if turn % 5 == 0 { speaker } else { "" }}"
+    picks = if is_picked { VerbPlace.first_word.picks_in(sentence) } else { [] }
+    answers.push(Answer { ..said(cell, sentence, note: note), question, picks })
+  }
+
+  var notebook = notebook_with(["walk", meaning], answers)
+  notebook.edit_cover(:speaker(speaker))
+  notebook.edit_cover(:is_speaker_private(true))
+  notebook.set_private(:verb(meaning), true)
+  notebook.set_private(:form(at("walk", you)), true)
+  shared = Shared(notebook)
+  expect shared.notebook.record.answers.map(it => it.form())
+    == answers.filter(it => it.cell.verb != meaning and it.cell.subject != you).map(it => it.form())
+  for format in Format.all { expect not contents(shared, format).is_empty() }
 }
 
 fn public_sentence(answer: Answer, secrets: [Secret]) -> Answer {

@@ -15,6 +15,10 @@ pub type Shared {
 }
 
 pub fn Shared.new(notebook: Notebook) -> Shared {
+  // The copy can always be made, unless memory runs out.
+  claim never panics
+  claim terminates
+
   spec private = notebook.record.private
 
   // Nothing that's marked private gets out.
