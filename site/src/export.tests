@@ -8,7 +8,9 @@ import ./rules/notebook { Notebook, Occasion }
 import ./rules/record { Answer }
 import ./rules/samples { at, me, notebook_with, said, you }
 import ./rules/sharing { Shared }
-import ./steps { answer, answer_the_rest, asking, begin, download_all, open_file, open_notebook, saved }
+import ./steps {
+  answer, answer_the_rest, asking, begin, download_all, open_file, open_notebook, saved,
+}
 
 with test_tabs, Keeping = FakeKeeping {}
 

@@ -13,7 +13,12 @@ pub data Verb { key meaning: Text, wordings: List<Wording> = [] }
 pub data Pronoun { subject: Subject, words: Text }
 pub data Tense { key name: Text, templates: List<Text> }
 
-pub data Plan { verbs: List<Verb> = [], pronouns: List<Pronoun> = [], tenses: List<Tense> = [], verb_place: VerbPlace = :whole_answer }
+pub data Plan {
+  verbs: List<Verb> = [],
+  pronouns: List<Pronoun> = [],
+  tenses: List<Tense> = [],
+  verb_place: VerbPlace = :whole_answer,
+}
 
 pub Plan is Json
 

@@ -17,6 +17,14 @@ pub data Entry { typed: Text, picks: List<Int> = [], note: Text = "", is_unsure:
 // The picks last until the number of words changes, and then the plan's choice returns.
 pub fn Entry.retyped(self, typed: Str, verb_place: VerbPlace) -> Entry {
   claim result == Entry { ..self, typed, picks: result.picks }
+  spec count = words_of(typed).size
+  claim if count == words_of(@typed).size {
+    result.picks == @picks
+  } else if count == 0 or verb_place == :whole_answer {
+    result.picks.is_empty()
+  } else {
+    result.picks == [if verb_place == :first_word { 0 } else { count - 1 }]
+  }
 
   has_as_many = words_of(typed).size == words_of(@typed).size
   Entry { ..self, typed, picks: if has_as_many { @picks } else { verb_place.picks_in(typed) } }
@@ -47,7 +55,16 @@ pub Answer is Json {
   omission as "sentence"
 }
 
-pub fn Answer.form(self) -> Text { form_of(@typed, @picks) }
+pub fn Answer.form(self) -> Text {
+  // It's only ever the whole answer, or its own words, which `picks_fit` keeps in order.
+  claim if @picks.is_empty() {
+    result == @typed
+  } else {
+    result == @picks.map(pick => words_of(@typed)[pick]).join(" ")
+  }
+
+  form_of(@typed, @picks)
+}
 
 // An answer with no pick is all form, and a form is never withheld.
 pub fn Answer.has_private_sentence(self, secrets: [Secret]) -> Bool {
@@ -235,19 +252,22 @@ pub fn Record.last_question(self, cell: Cell) -> Text? {
 // An exported answer loses its question or its note just if that has a private word, and the words
 // around its form just if it has a pick and a private word. It loses no more.
 pub spec fn as_exported(answer: Answer, secrets: [Secret]) -> Answer {
-  is_withheld = answer.picks.size > 0
-    and (has_secret(answer.typed, secrets) or has_secret(answer.form(), secrets))
-  Answer {
-    ..answer,
-    typed: if is_withheld { answer.form() } else { answer.typed },
-    picks: if is_withheld { [] } else { answer.picks },
-    omission: if is_withheld { some(:withheld) } else { answer.omission },
-    question: if has_secret(answer.question, secrets) { "[withheld]" } else { answer.question },
-    note: if has_secret(answer.note, secrets) { "[withheld]" } else { answer.note },
+  question = if has_secret(answer.question, secrets) { "[withheld]" } else { answer.question }
+  note = if has_secret(answer.note, secrets) { "[withheld]" } else { answer.note }
+  if answer.picks.size > 0
+      and (has_secret(answer.typed, secrets) or has_secret(answer.form(), secrets)) {
+    Answer { ..answer, question, note, typed: answer.form(), picks: [], omission: :withheld }
+  } else {
+    Answer { ..answer, question, note }
   }
 }
 
 fn Answer.public_part(self, secrets: [Secret]) -> Answer {
+  claim result == as_exported(self, secrets)
+
+  // Withholding a sentence leaves its form as it was.
+  claim result.form() == @form()
+
   public = Answer {
     ..self,
     question: public_text(@question, secrets),

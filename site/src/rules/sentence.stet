@@ -56,8 +56,12 @@ pub fn form_of(typed: Str, picks: [Int]) -> Text {
 
 // The whole answer, cut before and after each word.
 pub fn pieces_of(typed: Str, picks: [Int]) -> List<Piece> {
+  claim result.flat_map(piece => piece.text.bytes) == typed.bytes
+
   var pieces = List<Piece>(), rest = typed
   for position, word in words_of(typed) {
+    invariant pieces.flat_map(piece => piece.text.bytes) + rest.bytes == typed.bytes
+
     // Only spaces and marks come before the word, and it begins with neither.
     (before, some(after)) = rest.cut_text(word) else panic("the words are the answer's, in order")
     pieces.push(Piece { text: before, is_picked: false })

@@ -42,9 +42,9 @@ pub fn Shared.new(notebook: Notebook) -> Shared {
       and (answer.question == "[withheld]" or not has_secret(answer.question, secrets))
   }
 
-  // An answer's own words give a private one away only if they're all form.
+  // An answer gives a private word away only if it's in the form itself.
   claim every answer in result.notebook.record.answers {
-    if has_secret(answer.typed, secrets) { answer.picks.is_empty() }
+    if has_secret(answer.typed, secrets) { answer.typed == answer.form() }
   }
 
   // Every other answer gets out, unchanged but for those two texts and a withheld sentence.

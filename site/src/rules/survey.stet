@@ -90,6 +90,14 @@ pub fn standing_of(answers: [Answer], is_declined: Bool, departs: Bool) -> Stand
   // After three answers, a form is due only if the latest is unsure.
   claim if result is :due(_) { answers.size < 3 or answers[answers.size - 1].is_unsure }
 
+  // A form that's given again, surely, is confirmed, whatever words were around it.
+  claim if not is_declined
+      and answers.size > 1
+      and answers.last() is some(last)
+      and not last.is_unsure {
+    if every answer in answers { answer.form() == last.form() } { result == :confirmed }
+  }
+
   if is_declined { return :declined }
   latest = answers.last() else return :open
   if latest.is_unsure { return :due(:unsure) }

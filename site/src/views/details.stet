@@ -94,7 +94,9 @@ view Given(library: open_library, id: Str, position: Int, answer: Answer) {
         on.pick={library.change(id, :set_picks(position, value))}
       />
     } else {
-      <p class="muted">"Its sentence reads “[withheld]” in the file that this notebook came from."</p>
+      <p class="muted">
+        "Its sentence reads “[withheld]” in the file that this notebook came from."
+      </p>
     }
     if not answer.note.is_blank() { <p>{answer.note}</p> }
     <small class="muted">"Session {answer.session}: {answer.question}"</small>

@@ -43,7 +43,9 @@ view Mentions(mentioned: List<Mention>) {
         <li>"“{mention.secret}” is in {listed(mention.places)}."</li>
       }
     </ul>
-    <p>"Before you download, reword the plan, or go to Tables to pick other words or mark those forms private."</p>
+    <p>
+      "Before you download, reword the plan, or go to Tables to pick other words or mark those forms private."
+    </p>
   </section>
 }
 

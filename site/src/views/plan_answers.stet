@@ -19,7 +19,9 @@ pub view Answers(library: open_library, id: Str, verb_place: VerbPlace) {
           <option value={place.name}>{place.label}</option>
         }
       </select>
-      <small>"You can pick other words as you type. Changing this leaves saved answers as they are."</small>
+      <small>
+        "You can pick other words as you type. Changing this leaves saved answers as they are."
+      </small>
     </label>
   </section>
 }
