@@ -6,7 +6,7 @@ import ./rules/change { Change }
 import ./rules/exports { Format }
 import ./rules/notebook { Notebook, Occasion }
 import ./rules/record { Answer }
-import ./rules/samples { at, me, notebook_with, said, you }
+import ./rules/samples { at, me, notebook_with, picked, said, you }
 import ./rules/sharing { Shared }
 import ./steps {
   answer, answer_the_rest, asking, begin, download_all, open_file, open_notebook, saved,
@@ -182,8 +182,9 @@ test "a private name that's in a note is withheld, and the page says so" {
 // Each text that someone can type into it has a word of its own, such as "in-note".
 fn with_secret(kind: Str) -> Notebook {
   public = Answer { ..said(at("walk"), "in-form", note: "in-note"), question: "in-question" }
+  sentence = picked(at("walk"), "*purini in-sentence")
   hidden = said(at("walk", you), if kind == "answer" { "Hush" } else { "purinki" })
-  var notebook = notebook_with(["walk", "in-meaning"], [public, hidden])
+  var notebook = notebook_with(["walk", "in-meaning"], [public, sentence, hidden])
   subject = Subject { person: :first, number: :dual, kind: "in-kind" }
   for change in [
     Change.edit_cover(:language("in-language")),
@@ -211,6 +212,7 @@ test "the page warns just when a file has a private word, wherever that was type
   place = each(
     "nowhere",
     "form",
+    "sentence",
     "note",
     "question",
     "meaning",
@@ -229,7 +231,7 @@ test "the page warns just when a file has a private word, wherever that was type
   notebook = json.decode<Notebook>(text)
   is_exported =
     Format.all.any(format => exports.contents(Shared(notebook), format).contains("HUSH"))
-  is_withheld = place is "note" | "question"
+  is_withheld = place is "sentence" | "note" | "question"
   expect is_exported
     == not (is_withheld or place == "nowhere" or (kind, place) == ("name", "speaker"))
 
