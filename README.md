@@ -35,17 +35,17 @@ An answer is kept whole, and its *form* is what goes in the tables.
 - **Under Tables,** a cell shows each differing form once. Opening it shows each whole answer with its picked words set off, and any answer's picks can be changed there.
 - **The pattern, the paler beginning and whether answers agree go by forms alone.** Two sentences with the same form confirm it, and both are kept.
 - **In the files,** the tables' cells and the CSV's "form" have the form. Under each verb's table comes every answer that has a pick and is more than its form, apart from typing slips. Outer spaces don't make it more, and a period does. The CSV's last column, "sentence", has every answer as typed.
-- **The notebook file** keeps the picks and the plan's choice. In it, "form" is still the whole answer, and "picks" counts its words from 0. A file is refused if a pick names no word of its answer, is repeated or is out of order.
-- **A private form's sentences stay out with it,** and its whole answer and its form both count as private words. Its other words don't count one by one.
-- **Another answer that has a pick and a private word reads "[withheld]" in the files,** even if it's no more than its form, and Export says so. Its form is still exported, and a private word in that is only pointed out. An answer with no pick is all form, so a private word anywhere in it is only pointed out. In a notebook that's opened from the file, a withheld answer keeps its form, and can't be picked again.
+- **The notebook file** keeps the picks and the plan's choice. In it, "form" is still the whole answer, and "picks" counts its words from 0. A file is refused if a pick names no word of its answer, is repeated or is out of order. Older notebooks and files open with nothing picked, and an older version of the page drops the picks of a notebook that it opens from a file or changes.
+- **A private form's sentences stay out with it,** and its whole answer and its form both count as private words. Its other words don't count one by one, and a form of several words is found only where they stand together.
+- **Another answer that has a pick and a private word reads "[withheld]" in the files,** even if it's no more than its form, and Export says so. Its form is still exported, and a private word in that is only pointed out. An answer with no pick is all form, so a private word anywhere in it is only pointed out. In a notebook that's opened from the file, a withheld answer keeps its form, can't be picked again, and is still "[withheld]" in that notebook's files.
 
 ## Using it
 
-To look around, choose **Try the Quechua example**. It has a pretend speaker who answers for you. Its forms follow Southern Quechua, but it isn't field data.
+To look around, choose **Try the Quechua example**. It has a pretend speaker who answers for you. Her forms follow Southern Quechua, and a few come in sentences, but it isn't field data.
 
-1. **Plan.** Start a notebook, and give it meanings, persons, tenses and question templates such as `How would you say “Yesterday {person} {verb}”?`. A verb's *Wording* says how it reads in each tense, so the questions can be in any language.
-2. **Sessions.** Agree on a length, and begin. Type each answer and press Enter, or Shift+Enter if it's unsure. A question can also be marked private, skipped for the rest of the session, or declined.
-3. **Tables.** Between sessions, choose a form to see each of its answers and what the pattern suggested.
+1. **Plan.** Start a notebook, and give it meanings, persons, tenses and question templates such as `How would you say “Yesterday {person} {verb}”?`. A verb's *Wording* says how it reads in each tense, so the questions can be in any language. If the answers will be sentences, say where their verb usually is.
+2. **Sessions.** Agree on a length, and begin. Type each answer, check which words are picked, and press Enter, or Shift+Enter if it's unsure. A question can also be marked private, skipped for the rest of the session, or declined.
+3. **Tables.** Between sessions, choose a form to see each of its answers and what the pattern suggested, or to pick other words.
 4. **Export.** Download the tables, the next session's list, the answers as CSV, or a notebook file to open on another device.
 
 ## The rules that it keeps
@@ -56,10 +56,12 @@ The rules are in site/src/rules/, which has no vars or views. A screen changes a
 |-|-|-|
 | A recheck never comes right after the original. | The question that's waiting is never for the same form as any of the last three answers, even across sessions. No form is asked more than twice in a session, or again in the session that skipped it. | |
 | A recheck never displays the earlier answer. | A new question's words are among those made from the plan, which holds no answers. | That the screen and its title are the same as for a first asking, apart from the wording and any private mark, and that the browser's suggestions are off. The tables can't be opened during a session. |
-| Differing answers are both kept exactly as typed. | An answer is stored with the text and the note that were entered, under the question that was on the screen and the current session. No change removes one or alters any of that, or takes its form out of the plan. Its unsure and slip flags change only when that's asked for. A table's cell is given every answer for its form, apart from those marked as typing slips. | That the screen passes on what was typed. Saving it, and writing it to the files. That every screen warns for as long as a save has failed, and that a reload or a skip asks before it drops what's been typed. |
+| Differing answers are both kept exactly as typed. | An answer is stored with the text and the note that were entered, under the question that was on the screen and the current session. No change removes one or alters any of that, or takes its form out of the plan. Its unsure and slip flags change only when that's asked for. A table's cell is given the form of each of its answers, once, apart from those marked as typing slips. | That the screen passes on what was typed. Saving it, and writing it to the files. That every screen warns for as long as a save has failed, and that a reload or a skip asks before it drops what's been typed. |
+| A form is its whole answer, or words picked from it, in order. | An answer's form is what was typed if nothing is picked, and otherwise its picked words with a space between. It's stored with the picks that were entered, and only picking again changes them, so no change to the plan does. No pick changes what was typed, and the pieces that a sentence is shown in add up to it. As an answer is typed, its picks last just until its number of words changes, and are then the plan's. | Where the words begin and end, and which pieces are set off. Picking on the screen, and that no earlier answer shows there. That picks are in order and name words of their answer is checked whenever one is made or read, and it's tested that a file is refused otherwise. |
+| Words outside the form never cause or prevent a recheck. | Whether two answers differ goes by their forms. Answers that all have one form confirm it, if the latest is sure and it isn't declined. | That the pattern and the paler beginning are given just the forms. That drawn sessions ask the same questions in sentences as in bare verbs. |
 | What the speaker declines is never asked again. | A refusal is recorded as it's made. No change forgets one, or takes what was declined out of the plan. A declined form or verb is never the waiting question, and is never on the next session's list, whether that's shown or exported. Declining the previous answer's form leaves the waiting question. A notebook that's opened from a file declines each withheld form. | That *Never ask again* declines the right form, and leaves what's typed. That a declined verb can't be added again in other capitals, and that a file's refusals are read back. |
 | A private mark stays. | A mark on a form, a verb or the name is recorded as it's made, and only the change that unticks that same mark lifts it. Skipping, ending a session and marking a slip all leave it. | That each box sets the right mark as it's ticked, and that it outlasts a reload. |
-| What's marked private stays out of exports. | The copy that exports are made from has no answer or note for a private form, no private verb, and a blank for a private name. It has every other answer and verb, and no answer or verb that the notebook hasn't. An answer's note or question reads "[withheld]" there if the search finds a private word in it, and nothing else in an answer changes. The compiler checks that files are downloaded by just one function, which takes that copy. | Which words are private, and the search for them. That the four files come out byte for byte the same, whatever the private answers were, apart from which notes and questions are withheld. That the Export screen names those, and points out a private word in the plan or another form. That a printout of the page shows none of its screens or dialogs, and has no private name in its title. |
+| What's marked private stays out of exports. | The copy that exports are made from has no answer or note for a private form, no private verb, and a blank for a private name. It has every other answer and verb, and no answer or verb that the notebook hasn't. An answer's note or question reads "[withheld]" there if the search finds a private word in it. An answer with a pick is cut down to its form, and marked as withheld, if the search finds one in its sentence or its form. Nothing else in an answer changes, and its form never does. So the search finds a private word in an exported answer only if that's all form. The copy can always be made: unless memory runs out, making it ends without a panic, the search included. The compiler checks that files are downloaded by just one function, which takes that copy. | Which words are private, and that the search finds them. That the copy and its four files can be made from drawn texts. That the files come out byte for byte the same, whatever the private answers and the words around a withheld form were, apart from which sentences, notes and questions are withheld. That the Export screen names those, and points out a private word in the plan or another form. That a printout of the page shows none of its screens or dialogs, and has no private name in its title. |
 | The plan stays as it was made. | Only an edit or a removal changes the plan, and only an edit of the cover changes that. A refused one changes neither. No form leaves the plan but those of a verb, person or tense that's removed. | What each edit does. |
 | It winds down at the agreed time. | A session's time is up when it was agreed to be, and only agreeing on five more minutes moves that. No new question is put afterward. The last tenth of the time, up to five minutes, starts no new forms, and nor does the last minute of extra time. | The clock on the screen, and its notices. |
 | It doesn't stop early. | After each change, a session has a question waiting if it has time for a new or a due form that's *free*: not skipped or asked twice in this session, or among the last three answers. If such a form is only too recent, and a settled one is free, there's a question too. This takes every tense to have a template, which no change undoes, and a file is refused without. | That the starting plans have templates, and that a session is offered just when it would put a question. |
@@ -73,7 +75,7 @@ The rules are in site/src/rules/, which has no vars or views. A screen changes a
 - That the screens ask for the right changes, and draw what the rules give them, is only tested.
 - The compiler checks that only site/src/library.stet uses the browser's storage, and it's proved that its `remove` is only called after a yes in a dialog. That the rest of that file hands each change to `Notebook.apply`, and never writes a new notebook over an old one, is only tested.
 - A claim is about one change to one copy of a notebook. That only one tab has a copy is only tested.
-- A claim says nothing about a call that panics or never ends. The searches for a pattern and for private words aren't proved free of either.
+- A claim says nothing about a call that panics or never ends. The search for a pattern, and the writing of the files, aren't proved free of either. The search for private words is, but not that it has memory enough, so the claim on the exported list is for a copy that has been made.
 
 ## Choices where the brief was silent
 
@@ -81,7 +83,7 @@ The rules are in site/src/rules/, which has no vars or views. A screen changes a
 - **A form is asked at most twice in a session.** A recheck uses another template if its tense has one. When only rechecks are left, settled forms are asked again to make the gap, however many answers they have.
 - **What has been asked about stays in the plan,** and so does the form whose question is waiting.
 - **A long list of verbs** is taken four at a time, and the last seven together.
-- **Answers can't be edited.** One can be marked as a typing slip, which keeps it in the record but out of the tables. Two answers agree if they differ only in outer spaces or in how an accent is encoded, and both are still shown.
+- **Answers can't be edited,** apart from their picks. One can be marked as a typing slip, which keeps it in the record but out of the tables. Two answers agree if their forms differ only in outer spaces or in how an accent is encoded, and both are still shown.
 - **Privacy covers a whole form or verb,** with its later answers, since a recheck would give the same words away. An exported table says "Withheld" for a private form.
 - **A question's Private box marks its form at once,** whether or not it's answered. It can be unticked while that question is on the screen. If the question comes back, or the page is reloaded, the box is ticked and locked, since the mark may cover an earlier answer. Lift it with *Keep private* just after answering, or under Tables.
 - **The notebook file is an export too,** so the browser has the only copy of what's private, and clearing its data erases that. The file opens as a new notebook, which treats each withheld form as declined. Printing the page itself gives only a pointer to the exported tables.
@@ -91,4 +93,4 @@ The rules are in site/src/rules/, which has no vars or views. A screen changes a
 
 ## Stet's parts
 
-It uses the look, icons, dialog, toasts, tabs, uploads and extra/data_table. It leaves out combobox, since suggestions would show earlier answers, and shortcuts, since there's just one key to handle and Alt chords are how people type accents. It leaves out extra/sortable, since the page chooses the order of the questions. The exported tables are plain HTML, so that they need no script.
+It uses the look, icons, dialog, toasts, tabs, uploads and extra/data_table. It leaves out combobox, since suggestions would show earlier answers and an answer's words are just a row of checkboxes, and shortcuts, since there's just one key to handle and Alt chords are how people type accents. It leaves out extra/sortable, since the page chooses the order of the questions. The exported tables are plain HTML, so that they need no script.
