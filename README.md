@@ -39,12 +39,22 @@ An answer is kept whole, and its *form* is what goes in the tables.
 - **A private form's sentences stay out with it,** and its whole answer and its form both count as private words. Its other words don't count one by one, and a form of several words is found only where they stand together.
 - **Another answer that has a pick and a private word reads "[withheld]" in the files,** even if it's no more than its form, and Export says so. Its form is still exported, and a private word in that is only pointed out. An answer with no pick is all form, so a private word anywhere in it is only pointed out. In a notebook that's opened from the file, a withheld answer keeps its form, can't be picked again, and is still "[withheld]" in that notebook's files.
 
+## Looking back
+
+*Look back* is beside "The previous answer", on the closing screen too.
+
+- **It lists up to eight of this session's latest answers,** newest first, each with its verb, person and tense, and its picked words set off. Slips are listed, and so are private answers and those whose form was declined afterward. The list is for the researcher: a speaker who can see the screen can read it.
+- **While a form is being asked again, its earlier answers are left out,** slips too, since a recheck never displays the earlier answer. Older answers fill the list, and nothing marks the gap, so it doesn't give the recheck away. Once that question is answered or skipped, they can be listed again.
+- **Picks and *My typing slip* can be changed there,** just as under Tables. A change is saved at once, and counts for the questions still to come. The question that's already waiting stays, with all that's typed and picked for it.
+- **No question is put while the list is open.** If a change on the closing screen leaves something to ask, that's put once the list is closed, if there's still time. So a pick that's moved in two taps, or a tick that's taken back, costs no question.
+- **It's closed until it's opened,** after a reload too. *Done*, Escape or a click outside closes it, and the cursor goes to the answer field, or else to the closing screen's heading. The clock runs on meanwhile.
+
 ## Using it
 
 To look around, choose **Try the Quechua example**. It has a pretend speaker who answers for you. Her forms follow Southern Quechua, and a few come in sentences, but it isn't field data.
 
 1. **Plan.** Start a notebook, and give it meanings, persons, tenses and question templates such as `How would you say “Yesterday {person} {verb}”?`. A verb's *Wording* says how it reads in each tense, so the questions can be in any language. If the answers will be sentences, say where their verb usually is.
-2. **Sessions.** Agree on a length, and begin. Type each answer, check which words are picked, and press Enter, or Shift+Enter if it's unsure. A question can also be marked private, skipped for the rest of the session, or declined.
+2. **Sessions.** Agree on a length, and begin. Type each answer, check which words are picked, and press Enter, or Shift+Enter if it's unsure. A question can also be marked private, skipped for the rest of the session, or declined. In a pause, *Look back* to put a pick or a slip right.
 3. **Tables.** Between sessions, choose a form to see each of its answers and what the pattern suggested, or to pick other words.
 4. **Export.** Download the tables, the next session's list, the answers as CSV, or a notebook file to open on another device.
 
