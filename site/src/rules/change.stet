@@ -9,6 +9,7 @@ pub type Change =
   | begin(Minutes)
   | reply(seen: Prompt, reply: Reply)
   | extend
+  | resume  // Puts the next question, if corrections have left one to ask.
   | end
   | decline(Scope)
   | set_private(scope: Scope, is_private: Bool)

@@ -42,3 +42,33 @@ test "an answer isn't listed while its form is asked again, and an older one fil
   reply(edit notebook, :skipped)
   expect latest_answers(notebook) == [11, 10, 9, 8, 7, 6, 5, 4]
 }
+
+// Nothing is left to ask, and there's time to spare.
+fn closing() -> Notebook {
+  var notebook = begun(["walk", "sing", "speak"])
+  while notebook.record.prompt is not none {
+    reply(edit notebook, :answered(Entry { typed: "qayna puri puri", picks: [2] }))
+  }
+
+  notebook
+}
+
+test "a correction puts no question until the session resumes" {
+  var notebook = closing()
+  listed = latest_answers(notebook)
+  act(edit notebook, each(Change.set_slip(listed[7], true), :set_picks(listed[7], [0])))
+  expect notebook.record.prompt is none and latest_answers(notebook) == listed
+  act(edit notebook, :resume)
+  expect notebook.record.prompt?.cell == notebook.record.answers[listed[7]].cell
+}
+
+test "a pick that's moved in two steps, or a tick that's taken back, costs no question" {
+  var notebook = closing()
+  session = copy notebook.current
+  act(edit notebook, :set_picks(12, [1, 2]))
+  expect notebook.survey().finding(notebook.record.answers[12].cell).standing == :due(:departs)
+  act(edit notebook, :set_picks(12, [1]))
+  for is_slip in [true, false] { act(edit notebook, :set_slip(13, is_slip)) }
+  act(edit notebook, :resume)
+  expect notebook.record.prompt is none and notebook.current == session
+}

@@ -260,8 +260,11 @@ pub fn Notebook.apply(edit self, change: Change, occasion: Occasion) {
     }
   }
 
-  // A session has a question waiting whenever there's time left and a form to ask.
+  // A session has a question waiting whenever there's time left and a form to ask. After a
+  // correction, that's so again at the next change of any other kind.
+  spec is_correction = change is :set_slip(_, _) | :set_picks(_, _)
   claim if succeeds
+      and not is_correction
       and @plan.has_templates()
       and @current is some(session)
       and @record.prompt is none {
@@ -269,7 +272,7 @@ pub fn Notebook.apply(edit self, change: Change, occasion: Occasion) {
   }
 
   // The same, from the speaker's answers alone: it doesn't stop short of a new or an unsure form.
-  claim if succeeds and @plan.has_templates() and @record.prompt is none {
+  claim if succeeds and not is_correction and @plan.has_templates() and @record.prompt is none {
     every cell: Cell { not @could_ask(cell, occasion.now) }
   }
 
@@ -277,6 +280,7 @@ pub fn Notebook.apply(edit self, change: Change, occasion: Occasion) {
     :begin(minutes) => @begin(minutes, occasion.now)
     :reply(seen, reply) => @reply(seen, reply)
     :extend => @extend(occasion.now)
+    :resume => {}
     :end => @end()
     :decline(scope) => @decline(scope)
     :set_private(scope, is_private) => @set_private(scope, is_private)
@@ -287,6 +291,10 @@ pub fn Notebook.apply(edit self, change: Change, occasion: Occasion) {
     :edit_plan(how) => @edit_plan(how)
     :remove(part) => @remove(part)
   }
+
+  // Corrections are made with earlier answers on the screen, and moving a pick takes two of them. A
+  // question that was put now could be for one of those answers, or for a form that's half mended.
+  if change is :set_slip(_, _) | :set_picks(_, _) { return }
 
   // Most kinds of change can take the question away, or give a finished session another to ask.
   @advance(occasion)
