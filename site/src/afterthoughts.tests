@@ -5,7 +5,7 @@ import ./steps { answer, answer_the_rest, asking, begin, open_notebook, saved }
 
 with test_tabs, Keeping = FakeKeeping {}
 
-const declined_row = "The previous answer: Keep private Declined, and never asked again"
+const declined_row = "The previous answer: Keep private Declined, and never asked again Look back"
 
 fn previous_row(tab: BrowserTab) -> Text { tab.texts(css(".afterthoughts"))[0] }
 
@@ -37,7 +37,8 @@ test "the previous answer's form can be declined, and the question on the screen
 
   rest = answer_the_rest(tab)
   expect Set.of(rest).size == 5 and not rest.has(first)
-  expect previous_row(tab) == "The previous answer: Ask again later Keep private Never ask again"
+  expect previous_row(tab)
+    == "The previous answer: Ask again later Keep private Never ask again Look back"
   tab.click("Finish the session")
   expect tab.is_visible("Nothing is left to ask.")
   tab.click("Tables")

@@ -1,20 +1,16 @@
 import test_tabs { BrowserTab, css, open_blank_tab, open_tab }
 import ./keeping { FakeKeeping, Keeping }
 import ./rules/example { in_a_sentence, regular }
-import ./rules/notebook { Cover, Notebook, Occasion }
+import ./rules/notebook { Cover, Notebook }
 import ./rules/record { Answer }
 import ./rules/samples { at, me, past_notebook, picked, she }
 import ./rules/starter
 import ./steps {
-  answer, asking, begin, csv_sentences, download_all, open_file, open_notebook, saved,
+  answer, asking, begin, by_last_word, csv_sentences, download_all, end_session, open_file,
+  open_notebook, saved,
 }
 
 with test_tabs, Keeping = FakeKeeping {}
-
-fn by_last_word(take notebook: Notebook) -> Notebook {
-  notebook.apply(:edit_plan(:set_verb_place(:last_word)), Occasion { now: Moment.epoch(), seed: 0 })
-  notebook
-}
 
 fn in_session() -> BrowserTab {
   tab = open_notebook(by_last_word(past_notebook()))
@@ -24,12 +20,6 @@ fn in_session() -> BrowserTab {
 
 fn skip_to(tab: BrowserTab, form: Str) {
   while asking(tab) != form { tab.click("Skip for today") }
-}
-
-fn end_session(tab: BrowserTab) {
-  if asking(tab) is none { return tab.click("Finish the session") }
-  tab.click("End session")
-  tab.click("End it")
 }
 
 // The words on offer, with a star before each that's picked.

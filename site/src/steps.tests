@@ -3,10 +3,20 @@ import csv
 import json
 import test_tabs { BrowserTab, css, open_blank_tab }
 import ./rules/exports { Format }
-import ./rules/notebook { Notebook }
+import ./rules/notebook { Notebook, Occasion }
 
-pub fn open_notebook(notebook: Notebook, view: Str = "") -> BrowserTab {
+pub fn by_last_word(take notebook: Notebook) -> Notebook {
+  notebook.apply(:edit_plan(:set_verb_place(:last_word)), Occasion { now: Moment.epoch(), seed: 0 })
+  notebook
+}
+
+pub fn open_notebook(notebook: Notebook, view: Str = "", is_phone: Bool = false) -> BrowserTab {
   tab = open_blank_tab()
+  if is_phone {
+    tab.add_touch_screen()
+    tab.resize(390, 800)
+  }
+
   tab.visit("/")
   tab.store_file("notebooks/test", json.encode(notebook).bytes)
   tab.visit("/?notebook=test&view={view}")
@@ -40,6 +50,12 @@ pub fn answer_the_rest(tab: BrowserTab) -> List<Text> {
   }
 
   asked
+}
+
+pub fn end_session(tab: BrowserTab) {
+  if asking(tab) is none { return tab.click("Finish the session") }
+  tab.click("End session")
+  tab.click("End it")
 }
 
 pub fn download_all(tab: BrowserTab) -> Text {

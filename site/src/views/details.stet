@@ -80,7 +80,14 @@ view Hint(departure: Departure) {
   }
 }
 
-view Given(library: open_library, id: Str, position: Int, answer: Answer) {
+// One answer, and what can be put right in it. A brief one has just its picks and its slip box.
+pub view Given(
+  library: open_library,
+  id: Str,
+  position: Int,
+  answer: Answer,
+  is_brief: Bool = false,
+) {
   <article class="given" class.slip={answer.is_slip} aria-label="The answer {answer.typed}">
     <p class="form" dir="auto">
       for place, piece in pieces_of(answer.typed, answer.picks) key place {
@@ -98,17 +105,21 @@ view Given(library: open_library, id: Str, position: Int, answer: Answer) {
         "Its sentence reads “[withheld]” in the file that this notebook came from."
       </p>
     }
-    if not answer.note.is_blank() { <p>{answer.note}</p> }
-    <small class="muted">"Session {answer.session}: {answer.question}"</small>
+    if not is_brief {
+      if not answer.note.is_blank() { <p>{answer.note}</p> }
+      <small class="muted">"Session {answer.session}: {answer.question}"</small>
+    }
     <div class="row">
-      <label>
-        <input
-          type="checkbox"
-          checked={answer.is_unsure}
-          on.change={library.change(id, :set_unsure(position, checked))}
-        />
-        "Unsure"
-      </label>
+      if not is_brief {
+        <label>
+          <input
+            type="checkbox"
+            checked={answer.is_unsure}
+            on.change={library.change(id, :set_unsure(position, checked))}
+          />
+          "Unsure"
+        </label>
+      }
       <label>
         <input
           type="checkbox"

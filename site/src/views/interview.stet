@@ -3,17 +3,20 @@ import icons { Icon }
 import locale
 import widgets/dialog
 import ../library { open_library, example_id }
+import ../rules/agenda { has_next_question }
 import ../rules/cell { Cell }
 import ../rules/change { Change }
 import ../rules/example
 import ../rules/notebook { Notebook }
 import ../rules/session { Phase, Session, extra_minutes }
 import ./details { confirm_decline }
+import ./look_back { LookBack }
 import ./question { Question }
 import ./weave { Weave }
 
 pub view Interview(library: open_library, id: Str, notebook: Notebook, session: Session) {
   var now = Clock.now()
+  var is_looking_back = false
   live phase = session.phase(@now)
   live survey = notebook.survey()
   live answered = notebook.record.answers.count(it => it.session == notebook.sessions.size)
@@ -23,6 +26,14 @@ pub view Interview(library: open_library, id: Str, notebook: Notebook, session: 
       await sleep(1s)
       @now = Clock.now()
     }
+  }
+
+  // Corrections put no question themselves. This runs as the screen appears too, since the page may
+  // have been left while the list was open.
+  task resume {
+    run while not @is_looking_back
+
+    if has_next_question(notebook, @survey, Clock.now()) { step(:resume) }
   }
 
   // Each step reads the clock for the screen too, so that the two never disagree.
@@ -45,6 +56,15 @@ pub view Interview(library: open_library, id: Str, notebook: Notebook, session: 
     skip if running
 
     if await confirm_decline(:form(cell)) { step(:decline(:form(cell))) }
+    return_from_dialog()
+  }
+
+  fn stop_looking_back() {
+    @is_looking_back = false
+    return_from_dialog()
+  }
+
+  fn return_from_dialog() {
     Window.focus(if notebook.record.prompt is none { "closing" } else { "answer" })
   }
 
@@ -100,6 +120,7 @@ pub view Interview(library: open_library, id: Str, notebook: Notebook, session: 
           on.unsure={doubt(notebook.record.answers.size - 1, value)}
           on.private={set_private(last.cell, value)}
           on.decline={decline(last.cell)}
+          on.look_back={@is_looking_back = true}
         />
       }
     </div>
@@ -108,6 +129,9 @@ pub view Interview(library: open_library, id: Str, notebook: Notebook, session: 
       <p class="tally">"{@answered.with_noun("answer", "answers")} this session"</p>
     </footer>
   </main>
+  if @is_looking_back {
+    <LookBack library={library} id={id} notebook={notebook} on.close={stop_looking_back()}/>
+  }
 }
 
 // For a speaker who thinks again just after answering. It doesn't say what the answer was.
@@ -119,6 +143,7 @@ view Afterthoughts(
   on.unsure: Bool,
   on.private: Bool,
   on.decline,
+  on.look_back,
 ) {
   <div class="row afterthoughts" role="group" aria-label="The previous answer">
     <span class="muted">"The previous answer:"</span>
@@ -142,6 +167,7 @@ view Afterthoughts(
     } else {
       <button class="small" on.click={on.decline()}>"Never ask again"</button>
     }
+    <button class="small" on.click={on.look_back()}>"Look back"</button>
   </div>
 }
 

@@ -1,0 +1,205 @@
+import csv
+import test_tabs { BrowserTab, css, wait }
+import ./keeping { FakeKeeping, Keeping }
+import ./rules/cell { Cell }
+import ./rules/example { in_a_sentence, regular }
+import ./rules/notebook { Cover, Notebook }
+import ./rules/starter
+import ./steps {
+  answer, asking, begin, by_last_word, csv_sentences, download_all, end_session, open_notebook,
+  saved,
+}
+
+with test_tabs, Keeping = FakeKeeping {}
+
+fn in_session(is_phone: Bool = false) -> BrowserTab {
+  notebook = by_last_word(Notebook(Cover { language: "Quechua" }, starter.quechua_plan()))
+  tab = open_notebook(notebook, is_phone: is_phone)
+  begin(tab)
+  tab
+}
+
+fn waiting(tab: BrowserTab) -> Cell {
+  label = asking(tab)?.replace(" · ", ", ")
+  starter.quechua_plan().cells().first_where(it => it.label() == label)
+    else panic("a question is waiting")
+}
+
+// Returns the form that was asked for.
+fn say(tab: BrowserTab, typed: Str) -> Cell {
+  cell = waiting(tab)
+  tab.paste("Answer", typed)
+  tab.press("enter")
+  cell
+}
+
+fn say_regular(tab: BrowserTab) -> Cell { say(tab, in_a_sentence(waiting(tab), false)) }
+
+fn listed(tab: BrowserTab) -> List<Text> { tab.texts(css(".look-back h3")) }
+
+// A box in the list, whose rows count from 1.
+fn pick(row: Int, word: Str) -> Text {
+  css(".look-back li:nth-child({row}) [aria-label='Pick {word}']")
+}
+
+fn slip(row: Int) -> Text { css(".look-back li:nth-child({row}) .row input") }
+
+fn cell_text(tab: BrowserTab, cell: Cell) -> Text {
+  tab.click("Tables")
+  plan = starter.quechua_plan()
+  row = plan.pronouns.find_where(it => it.subject == cell.subject) else panic("it's in the plan")
+  column = plan.tenses.find_where(it => it.name == cell.tense) else panic("it's in the plan")
+  table = plan.verbs.find_where(it => it.meaning == cell.verb) else panic("it's in the plan")
+  tab.texts(css(".entry"))[table * 21 + row * 3 + column]
+}
+
+test "the list has the answers that were given, newest first, with their picks set off" {
+  tab = in_session()
+  expect not tab.is_visible("Look back")
+  first = say_regular(tab)
+  tab.click("Skip for today")
+  tab.click("Speaker declines")
+  tab.click("Only this form")
+  fourth = say_regular(tab)
+  expect tab.is_visible("Look back") and listed(tab).is_empty()
+
+  tab.click("Look back")
+  expect listed(tab) == [fourth.label(), first.label()]
+  expect tab.texts(css(".given .form")) == [fourth, first].map(it => in_a_sentence(it, false))
+  expect tab.texts(css(".given mark")) == [regular(fourth), regular(first)]
+  expect tab.texts(css(".given .row")) == ["My typing slip", "My typing slip"]
+  expect tab.count(css(".look-back :is(textarea, input:not([type=checkbox]))")) == 0
+}
+
+test "it has the latest eight, and none from an earlier session" {
+  tab = in_session()
+  given = List.filled_by(10, _ => say_regular(tab).label())
+  eleventh = waiting(tab)
+  tab.click("Look back")
+  expect listed(tab) == given[2..].reversed()
+  tab.click("Done")
+  expect listed(tab).is_empty() and waiting(tab) == eleventh and tab.is_focused("Answer")
+
+  end_session(tab)
+  begin(tab)
+  expect not tab.is_visible("Look back")
+  only = say_regular(tab)
+  tab.click("Look back")
+  expect listed(tab) == [only.label()]
+}
+
+test "a form whose pick is put right isn't asked again" {
+  set_time_limit(120s)
+  tab = in_session()
+  verb = regular(waiting(tab))
+  first = say(tab, "{verb} qayna.")
+  tab.click("Look back")
+  expect tab.texts(css(".given mark")) == ["qayna"]
+  tab.click(pick(1, verb))
+  tab.click(pick(1, "qayna"))
+  expect tab.texts(css(".given mark")) == [verb]
+  tab.click("Done")
+
+  var rest = List<Cell>()
+  while asking(tab) is not none { rest.push(say_regular(tab)) }
+  expect rest.size == 83 and not rest.has(first)
+  end_session(tab)
+  expect tab.is_visible("Nothing is left to ask.")
+  expect cell_text(tab, first) == verb
+  _ = download_all(tab)
+  expect csv_sentences(tab)[0] == (verb, "{verb} qayna.")
+}
+
+test "a slip is saved at once and stays listed, and the list is closed after a reload" {
+  tab = in_session()
+  first = say(tab, "qayna pruini")
+  second = say_regular(tab)
+  tab.click("Look back")
+  tab.click(slip(2))
+  expect saved(tab).record.answers.map(it => it.is_slip) == [true, false]
+  expect listed(tab) == [second.label(), first.label()]
+  expect tab.texts(css(".slip .form")) == ["qayna pruini"]
+
+  if each(true, false) { tab.click("Done") }
+  tab.reload()
+  expect listed(tab).is_empty()
+  tab.click("Look back")
+  expect tab.is_checked(slip(2)) and not tab.is_checked(slip(1))
+  tab.click("Done")
+
+  end_session(tab)
+  expect cell_text(tab, first) == "—"
+  _ = download_all(tab)
+  row = csv.rows(tab.downloads()[2].text(), ',')[1]
+  expect (row[10], row[11]) == ("yes", "qayna pruini")
+  expect tab.downloads()[1].text().contains("{first.label()}. Not yet answered.")
+}
+
+fn tab_to(tab: BrowserTab, target: Str) {
+  for _ in 0..30 {
+    if tab.is_focused(target) { return }
+    tab.press("tab")
+  }
+
+  panic("Tab doesn't reach {target}")
+}
+
+test "it works by keyboard alone, and leaves all that's entered for the waiting question" {
+  tab = in_session()
+  first = say_regular(tab)
+  _ = say_regular(tab)
+  third = waiting(tab)
+  tab.type("Answer", "takiq ñuqa karqani")
+  tab.click("Pick takiq")
+  tab.click("Unsure")
+  tab.type("Note", "slowly")
+  question = tab.texts(css("#question"))
+
+  tab_to(tab, "Look back")
+  tab.press("enter")
+  tab_to(tab, pick(2, regular(first)))
+  tab.press("space")
+  tab.press("enter")
+  expect tab.is_focused(pick(2, regular(first)))
+  if each(true, false) { tab.press("escape") } else { tab.press_in("Done", "enter") }
+
+  expect listed(tab).is_empty() and tab.is_focused("Answer")
+  expect saved(tab).record.answers.map(it => it.picks.size) == [0, 1]
+  expect tab.texts(css("#question")) == question and tab.value("Answer") == "takiq ñuqa karqani"
+  expect ["Pick takiq", "Pick ñuqa", "Pick karqani"].map(it => tab.is_checked(it))
+    == [true, false, true]
+  expect tab.is_checked("Unsure") and tab.value("Note") == "slowly"
+  tab.press("enter")
+  kept = saved(tab).record.answers[2]
+  expect (kept.cell, kept.form(), kept.note) == (third, "takiq karqani", "slowly")
+    and kept.is_unsure
+}
+
+const long_sentence =
+  "Qayna pʼunchaw ñuqanchik llapanchik hatun urqupatamanta mayukama purirqanchik kusisqalla."
+
+test "on a phone's closing screen, a long sentence wraps, and its pick is moved by touch" {
+  set_time_limit(120s)
+  tab = in_session(is_phone: true)
+  for _ in 0..8 { _ = say_regular(tab) }
+  tab.set_frame_rate(1)
+  wait(30m + 1s)
+  last = say(tab, long_sentence)
+  tab.tap("Look back")
+  expect tab.texts(css(".given .form"))[0] == long_sentence
+  sentences = tab.bounding_boxes(css(".given .form"))
+  expect sentences[1..].any(it => sentences[0].height > 2.0 * it.height)
+  box = tab.bounding_box(css(".look-back"))
+  expect box.x >= 0.0
+    and box.x + box.width <= 390.0
+    and box.y >= 0.0
+    and box.y + box.height <= 800.0
+  expect ["html", ".look-back", ".look-back ol"].all(it => not tab.overflows_horizontally(css(it)))
+
+  tab.tap(pick(1, "purirqanchik"))
+  tab.tap(pick(1, "kusisqalla"))
+  tab.tap("Done")
+  expect asking(tab) is none and tab.is_focused(css(".closing h1"))
+  tab.tap("Finish the session")
+  expect cell_text(tab, last) == "purirqanchik"
+}
