@@ -158,6 +158,9 @@ test "a printout of any screen shows nothing private, and nor does the title abo
   begin(tab)
   tab.type("Answer", "hush")
   expect_unprinted(tab, "hush")
+  tab.press_in("Answer", "enter")
+  tab.click("Look back")
+  expect_unprinted(tab, "hush")
   tab.visit("/")
   expect_unprinted(tab, "Rosa")
 }

@@ -203,3 +203,14 @@ test "on a phone's closing screen, a long sentence wraps, and its pick is moved 
   tab.tap("Finish the session")
   expect cell_text(tab, last) == "purirqanchik"
 }
+
+test "the list says when a change couldn't be saved" {
+  tab = in_session()
+  _ = say_regular(tab)
+  tab.click("Look back")
+  tab.set_storage_full(true)
+  expect tab.count(css(".look-back [role=alert]")) == 0
+  tab.click(slip(1))
+  expect tab.texts(css(".look-back [role=alert]"))
+    == ["Your latest changes aren’t saved on this device."]
+}

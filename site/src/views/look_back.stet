@@ -12,6 +12,10 @@ pub view LookBack(library: open_library, id: Str, notebook: Notebook, on.close) 
       <h2>"Your latest answers"</h2>
       <button class="primary end" autofocus on.click={on.close()}>"Done"</button>
     </header>
+    // The list can cover the page's own warning.
+    if library.has_failed {
+      <p class="alert danger" role="alert">"Your latest changes aren’t saved on this device."</p>
+    }
     <ol class="stack">
       for position in latest_answers(notebook) {
         answer = notebook.record.answers[position]
