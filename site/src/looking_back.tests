@@ -4,10 +4,10 @@ import ./keeping { FakeKeeping, Keeping }
 import ./rules/cell { Cell }
 import ./rules/example { in_a_sentence, regular }
 import ./rules/notebook { Cover, Notebook }
+import ./rules/samples { past_notebook }
 import ./rules/starter
 import ./steps {
-  answer, asking, begin, by_last_word, csv_sentences, download_all, end_session, open_notebook,
-  saved,
+  asking, begin, by_last_word, csv_sentences, download_all, end_session, open_notebook, saved,
 }
 
 with test_tabs, Keeping = FakeKeeping {}
@@ -213,4 +213,108 @@ test "the list says when a change couldn't be saved" {
   tab.click(slip(1))
   expect tab.texts(css(".look-back [role=alert]"))
     == ["Your latest changes aren’t saved on this device."]
+}
+
+test "a recheck's earlier answer isn't shown, and the list doesn't give the recheck away" {
+  is_slip = each(false, true)
+  tab = in_session()
+  tab.click("Unsure")
+  doubted = say(tab, "qayna zaqʼa")
+  tab.click("Look back")
+  expect tab.screen().contains("zaqʼa")
+  if is_slip { tab.click(slip(1)) }
+  wording = tab.texts(css(".look-back > :not(ol)"))
+  tab.click("Done")
+
+  // Skipping brings the form back while its answer is still among the latest eight.
+  others = List.filled_by(3, _ => say_regular(tab).label())
+  while waiting(tab) != doubted { tab.click("Skip for today") }
+  tab.click("Look back")
+  expect listed(tab) == others.reversed() and not tab.screen().contains("zaq")
+  expect tab.texts(css(".look-back > :not(ol)")) == wording
+  tab.click("Done")
+
+  _ = say_regular(tab)
+  tab.click("Look back")
+  expect listed(tab) == [doubted.label()] + others.reversed() + [doubted.label()]
+}
+
+// The six forms of walk and sing are answered, with time to spare, and the list is open.
+fn on_closing_screen() -> BrowserTab {
+  tab = open_notebook(by_last_word(past_notebook()))
+  begin(tab)
+  while asking(tab) is not none { _ = say_regular(tab) }
+  tab.click("Look back")
+  tab
+}
+
+test "a slip on the closing screen stays listed, and its form is asked once the list has gone" {
+  way = each("Done", "escape", "reload")
+  tab = on_closing_screen()
+  rows = listed(tab)
+  tab.click(slip(6))
+  wait(2s)
+  expect listed(tab) == rows and tab.is_checked(slip(6)) and saved(tab).record.prompt is none
+  match way {
+    "Done" => tab.click("Done")
+    "escape" => tab.press("escape")
+    else => tab.reload()
+  }
+
+  expect waiting(tab).label() == rows[5] and tab.is_focused("Answer")
+}
+
+test "changes on the closing screen that are taken back cost no question" {
+  tab = on_closing_screen()
+  before = saved(tab)
+  for target in [pick(6, "qayna"), slip(5), pick(6, "qayna"), slip(5)] {
+    tab.click(target)
+    expect tab.count(css(".question")) == 0
+  }
+
+  tab.click("Done")
+  expect saved(tab) == before and tab.is_focused(css(".closing h1"))
+}
+
+test "the clock runs on while the list is open, and no question is put once the time is up" {
+  tab = on_closing_screen()
+  tab.click(slip(6))
+  wait(30m + 1s)
+  expect listed(tab).size == 6
+  tab.click("Done")
+  expect tab.texts(css("[role=timer]")) == ["Time is up"] and asking(tab) is none
+}
+
+const boxes = ["[aria-label='Pick qayna']", ".word:last-child input", ".row label:last-child input"]
+
+test "changes in the list have the same effect as under Tables" {
+  // A step is one of the six answers, and one of its three boxes.
+  steps = [(0, 0), (1, 1), (2, 2), (3, 0), (3, 1), (4, 2), (4, 0), (5, 2), (5, 2)]
+  tab = on_closing_screen()
+  before = saved(tab)
+  for (answer, box) in steps {
+    tab.click(css(".look-back li:nth-child({6 - answer}) {boxes[box]}"))
+  }
+
+  tab.click("Done")
+  end_session(tab)
+  by_list = saved(tab)
+  expect by_list.record.answers.map(it => (it.picks, it.is_slip))
+    == [([0, 1], false), ([], false), ([1], true), ([0], false), ([0, 1], true), ([1], false)]
+  expect by_list.record.answers.map(it => it.typed) == before.record.answers.map(it => it.typed)
+  tab.close()
+
+  other = open_notebook(before)
+  end_session(other)
+  other.click("Tables")
+  for (answer, box) in steps {
+    cell = before.record.answers[answer].cell
+    other.click(
+      css("[aria-label='Forms of {cell.verb}'] tr:nth-child({cell.subject.person.digit}) .entry")
+    )
+    other.click(css(".given {boxes[box]}"))
+    other.click("Done")
+  }
+
+  expect saved(other) == by_list
 }
