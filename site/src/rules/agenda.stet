@@ -77,6 +77,10 @@ pub fn has_first_question(notebook: Notebook, survey: Survey) -> Bool {
 
 // Whether the session has no question waiting, and would put one now.
 pub fn has_next_question(notebook: Notebook, survey: Survey, now: Moment) -> Bool {
+  claim if notebook.current is some(session) and notebook.record.prompt is none {
+    result == order.has_more(survey, notebook.record, session, session.phase(now))
+  }
+
   notebook.record.prompt is none
     and notebook.current is some(session)
     and order.choose(survey, notebook.record, session, session.phase(now), 0) is not none

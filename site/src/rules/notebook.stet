@@ -260,9 +260,14 @@ pub fn Notebook.apply(edit self, change: Change, occasion: Occasion) {
     }
   }
 
+  // A correction puts no question, and neither it nor resuming takes away the one that's waiting.
+  spec is_correction = change is :set_slip(_, _) | :set_picks(_, _)
+  claim if is_correction or (change == :resume and was.prompt is not none) {
+    @record.prompt == was.prompt and @current == old @current
+  }
+
   // A session has a question waiting whenever there's time left and a form to ask. After a
   // correction, that's so again at the next change of any other kind.
-  spec is_correction = change is :set_slip(_, _) | :set_picks(_, _)
   claim if succeeds
       and not is_correction
       and @plan.has_templates()
