@@ -44,7 +44,7 @@ An answer is kept whole, and its *form* is what goes in the tables.
 *Look back* is beside "The previous answer", on the closing screen too.
 
 - **It lists up to eight of this session's latest answers,** newest first, each with its verb, person and tense, and its picked words set off. Slips are listed, and so are private answers and those whose form was declined afterward. The list is for the researcher: a speaker who can see the screen can read it.
-- **While a form is being asked again, its earlier answers are left out,** slips too, since a recheck never displays the earlier answer. Older answers fill the list, and nothing marks the gap, so it doesn't give the recheck away. Once that question is answered or skipped, they can be listed again.
+- **While a form is being asked again, its earlier answers are left out,** slips too, since a recheck never displays the earlier answer. Older answers fill the list, and nothing marks the gap, so it doesn't give the recheck away. Once that question is answered or skipped, they can be listed again. So a wrong pick can't be put right while its own recheck is on the screen.
 - **Picks and *My typing slip* can be changed there,** just as under Tables. A change is saved at once, and counts for the questions still to come. The question that's already waiting stays, with all that's typed and picked for it.
 - **No question is put while the list is open.** If a change on the closing screen leaves something to ask, that's put once the list is closed, if there's still time. So a pick that's moved in two taps, or a tick that's taken back, costs no question.
 - **It's closed until it's opened,** after a reload too. *Done*, Escape or a click outside closes it, and the cursor goes to the answer field, or else to the closing screen's heading. The clock runs on meanwhile.
@@ -65,16 +65,17 @@ The rules are in site/src/rules/, which has no vars or views. A screen changes a
 | Rule | Proved | Only tested |
 |-|-|-|
 | A recheck never comes right after the original. | The question that's waiting is never for the same form as any of the last three answers, even across sessions. No form is asked more than twice in a session, or again in the session that skipped it. | |
-| A recheck never displays the earlier answer. | A new question's words are among those made from the plan, which holds no answers. | That the screen and its title are the same as for a first asking, apart from the wording and any private mark, and that the browser's suggestions are off. The tables can't be opened during a session. |
+| A recheck never displays the earlier answer. | A new question's words are among those made from the plan, which holds no answers. The answers that are chosen for *Look back* never include one for the waiting question's form. | That the screen and its title are the same as for a first asking, apart from the wording and any private mark, and that the browser's suggestions are off. That *Look back* draws just the chosen answers, and doesn't say when one is left out. The tables can't be opened during a session. |
 | Differing answers are both kept exactly as typed. | An answer is stored with the text and the note that were entered, under the question that was on the screen and the current session. No change removes one or alters any of that, or takes its form out of the plan. Its unsure and slip flags change only when that's asked for. A table's cell is given the form of each of its answers, once, apart from those marked as typing slips. | That the screen passes on what was typed. Saving it, and writing it to the files. That every screen warns for as long as a save has failed, and that a reload or a skip asks before it drops what's been typed. |
 | A form is its whole answer, or words picked from it, in order. | An answer's form is what was typed if nothing is picked, and otherwise its picked words with a space between. It's stored with the picks that were entered, and only picking again changes them, so no change to the plan does. No pick changes what was typed, and the pieces that a sentence is shown in add up to it. As an answer is typed, its picks last just until its number of words changes, and are then the plan's. | Where the words begin and end, and which pieces are set off. Picking on the screen, and that no earlier answer shows there. That picks are in order and name words of their answer is checked whenever one is made or read, and it's tested that a file is refused otherwise. |
 | Words outside the form never cause or prevent a recheck. | Whether two answers differ goes by their forms. Answers that all have one form confirm it, if the latest is sure and it isn't declined. | That the pattern and the paler beginning are given just the forms. That drawn sessions ask the same questions in sentences as in bare verbs. |
+| Looking back changes only picks and slips, as Tables would. | The answers that are chosen for the list are this session's latest eight, or all if there are fewer, newest first, apart from those for the waiting question's form. Changing picks or a slip leaves every answer's text, the waiting question and the session as they were. Making that change and then ending the session gives the same notebook as ending it and then making the change. | That each box changes the right answer, and is saved at once. That what's typed and picked for the waiting question stays. Opening and closing the list, where the cursor goes, and that it works by touch and keyboard and fits a phone. |
 | What the speaker declines is never asked again. | A refusal is recorded as it's made. No change forgets one, or takes what was declined out of the plan. A declined form or verb is never the waiting question, and is never on the next session's list, whether that's shown or exported. Declining the previous answer's form leaves the waiting question. A notebook that's opened from a file declines each withheld form. | That *Never ask again* declines the right form, and leaves what's typed. That a declined verb can't be added again in other capitals, and that a file's refusals are read back. |
 | A private mark stays. | A mark on a form, a verb or the name is recorded as it's made, and only the change that unticks that same mark lifts it. Skipping, ending a session and marking a slip all leave it. | That each box sets the right mark as it's ticked, and that it outlasts a reload. |
 | What's marked private stays out of exports. | The copy that exports are made from has no answer or note for a private form, no private verb, and a blank for a private name. It has every other answer and verb, and no answer or verb that the notebook hasn't. An answer's note or question reads "[withheld]" there if the search finds a private word in it. An answer with a pick is cut down to its form, and marked as withheld, if the search finds one in its sentence or its form. Nothing else in an answer changes, and its form never does. So the search finds a private word in an exported answer only if that's all form. The copy can always be made: unless memory runs out, making it ends without a panic, the search included. The compiler checks that files are downloaded by just one function, which takes that copy. | Which words are private, and that the search finds them. That the copy and its four files can be made from drawn texts. That the files come out byte for byte the same, whatever the private answers and the words around a withheld form were, apart from which sentences, notes and questions are withheld. That the Export screen names those, and points out a private word in the plan or another form. That a printout of the page shows none of its screens or dialogs, and has no private name in its title. |
 | The plan stays as it was made. | Only an edit or a removal changes the plan, and only an edit of the cover changes that. A refused one changes neither. No form leaves the plan but those of a verb, person or tense that's removed. | What each edit does. |
 | It winds down at the agreed time. | A session's time is up when it was agreed to be, and only agreeing on five more minutes moves that. No new question is put afterward. The last tenth of the time, up to five minutes, starts no new forms, and nor does the last minute of extra time. | The clock on the screen, and its notices. |
-| It doesn't stop early. | After each change, a session has a question waiting if it has time for a new or a due form that's *free*: not skipped or asked twice in this session, or among the last three answers. If such a form is only too recent, and a settled one is free, there's a question too. This takes every tense to have a template, which no change undoes, and a file is refused without. | That the starting plans have templates, and that a session is offered just when it would put a question. |
+| It doesn't stop early. | After each change, other than to an answer's picks or slip, a session has a question waiting if it has time for a new or a due form that's *free*: not skipped or asked twice in this session, or among the last three answers. If such a form is only too recent, and a settled one is free, there's a question too. This takes every tense to have a template, which no change undoes, and a file is refused without. | That the starting plans have templates, and that a session is offered just when it would put a question. That after a change to picks or a slip, the session goes on once the list is closed or the page is reloaded. |
 | Similar questions are spaced apart. | No free recheck is less like the session's previous question than the one that's put. In a plan of up to seven verbs, no free new form is either, until the wind-down. In any plan, the verb changes if a free form that it has time for would change it. Sharing a verb counts for more than sharing a person and a tense. | Which new forms a longer plan offers, how ties are settled, and that the order varies. |
 | Doubtful answers come back. | Unless it's declined, a form of the plan is due just when its latest answer is unsure, its only answer was found to break the pattern, or it has two that differ. Slips don't count. The next session's list has every form that's due or unanswered and no other. The exported list is worked out afresh from the copy for exports, and has every such form there that isn't private. A session may run out of time before it reaches a due form. | Finding the forms that break the pattern, what counts as differing, and that rechecks come among the new forms and not last. |
 | No tab undoes what another has saved. | | That just one of up to three tabs has the notebooks, and that no saved answer, refusal or mark is lost, as they open, close, reload and fail to save. That a tab takes over from the last save after a crash, and that one that's alone doesn't wait (site/test/tabs.mjs). |
