@@ -60,33 +60,87 @@ To look around, choose **Try the Quechua example**. It has a pretend speaker who
 
 ## The rules that it keeps
 
-The rules are in site/src/rules/, which has no vars or views. A screen changes a notebook by naming a `Change`, and the claims on `Notebook.apply` and on its types cover every one of those. "No change" below means that.
+The proofs are about the rules in site/src/rules/, and cover every change that a screen can ask for in a notebook. The screens, the saving and the writing of the files are only tested. REVIEWS.md has the bugs that were found in what isn't proved.
 
-| Rule | Proved | Only tested |
-|-|-|-|
-| A recheck never comes right after the original. | The question that's waiting is never for the same form as any of the last three answers, even across sessions. No form is asked more than twice in a session, or again in the session that skipped it. | |
-| A recheck never displays the earlier answer. | A new question's words are among those made from the plan, which holds no answers. The answers that are chosen for *Look back* never include one for the waiting question's form. | That the screen and its title are the same as for a first asking, apart from the wording and any private mark, and that the browser's suggestions are off. That *Look back* draws just the chosen answers, and doesn't say when one is left out. The tables can't be opened during a session. |
-| Differing answers are both kept exactly as typed. | An answer is stored with the text and the note that were entered, under the question that was on the screen and the current session. No change removes one or alters any of that, or takes its form out of the plan. Its unsure and slip flags change only when that's asked for. A table's cell is given the form of each of its answers, once, apart from those marked as typing slips. | That the screen passes on what was typed. Saving it, and writing it to the files. That every screen warns for as long as a save has failed, and that a reload or a skip asks before it drops what's been typed. |
-| A form is its whole answer, or words picked from it, in order. | An answer's form is what was typed if nothing is picked, and otherwise its picked words with a space between. It's stored with the picks that were entered, and only picking again changes them, so no change to the plan does. No pick changes what was typed, and the pieces that a sentence is shown in add up to it. As an answer is typed, its picks last just until its number of words changes, and are then the plan's. | Where the words begin and end, and which pieces are set off. Picking on the screen, and that no earlier answer shows there. That picks are in order and name words of their answer is checked whenever one is made or read, and it's tested that a file is refused otherwise. |
-| Words outside the form never cause or prevent a recheck. | Whether two answers differ goes by their forms. Answers that all have one form confirm it, if the latest is sure and it isn't declined. | That the pattern and the paler beginning are given just the forms. That drawn sessions ask the same questions in sentences as in bare verbs. |
-| Looking back changes only picks and slips, as Tables would. | The answers that are chosen for the list are this session's latest eight, or all if there are fewer, newest first, apart from those for the waiting question's form. Changing picks or a slip leaves every answer's text, the waiting question and the session as they were. Making that change and then ending the session gives the same notebook as ending it and then making the change. | That each box changes the right answer, and is saved at once. That what's typed and picked for the waiting question stays. Opening and closing the list, where the cursor goes, and that it works by touch and keyboard and fits a phone. |
-| What the speaker declines is never asked again. | A refusal is recorded as it's made. No change forgets one, or takes what was declined out of the plan. A declined form or verb is never the waiting question, and is never on the next session's list, whether that's shown or exported. Declining the previous answer's form leaves the waiting question. A notebook that's opened from a file declines each withheld form. | That *Never ask again* declines the right form, and leaves what's typed. That a declined verb can't be added again in other capitals, and that a file's refusals are read back. |
-| A private mark stays. | A mark on a form, a verb or the name is recorded as it's made, and only the change that unticks that same mark lifts it. Skipping, ending a session and marking a slip all leave it. | That each box sets the right mark as it's ticked, and that it outlasts a reload. |
-| What's marked private stays out of exports. | The copy that exports are made from has no answer or note for a private form, no private verb, and a blank for a private name. It has every other answer and verb, and no answer or verb that the notebook hasn't. An answer's note or question reads "[withheld]" there if the search finds a private word in it. An answer with a pick is cut down to its form, and marked as withheld, if the search finds one in its sentence or its form. Nothing else in an answer changes, and its form never does. So the search finds a private word in an exported answer only if that's all form. The copy can always be made: unless memory runs out, making it ends without a panic, the search included. The compiler checks that files are downloaded by just one function, which takes that copy. | Which words are private, and that the search finds them. That the copy and its four files can be made from drawn texts. That the files come out byte for byte the same, whatever the private answers and the words around a withheld form were, apart from which sentences, notes and questions are withheld. That the Export screen names those, and points out a private word in the plan or another form. That a printout of the page shows none of its screens or dialogs, and has no private name in its title. |
-| The plan stays as it was made. | Only an edit or a removal changes the plan, and only an edit of the cover changes that. A refused one changes neither. No form leaves the plan but those of a verb, person or tense that's removed. | What each edit does. |
-| It winds down at the agreed time. | A session's time is up when it was agreed to be, and only agreeing on five more minutes moves that. No new question is put afterward. The last tenth of the time, up to five minutes, starts no new forms, and nor does the last minute of extra time. | The clock on the screen, and its notices. |
-| It doesn't stop early. | After each change, other than to an answer's picks or slip, a session has a question waiting if it has time for a new or a due form that's *free*: not skipped or asked twice in this session, or among the last three answers. If such a form is only too recent, and a settled one is free, there's a question too. This takes every tense to have a template, which no change undoes, and a file is refused without. | That the starting plans have templates, and that a session is offered just when it would put a question. That after a change to picks or a slip, the session goes on once the list is closed or the page is reloaded. |
-| Similar questions are spaced apart. | No free recheck is less like the session's previous question than the one that's put. In a plan of up to seven verbs, no free new form is either, until the wind-down. In any plan, the verb changes if a free form that it has time for would change it. Sharing a verb counts for more than sharing a person and a tense. | Which new forms a longer plan offers, how ties are settled, and that the order varies. |
-| Doubtful answers come back. | Unless it's declined, a form of the plan is due just when its latest answer is unsure, its only answer was found to break the pattern, or it has two that differ. Slips don't count. The next session's list has every form that's due or unanswered and no other. The exported list is worked out afresh from the copy for exports, and has every such form there that isn't private. A session may run out of time before it reaches a due form. | Finding the forms that break the pattern, what counts as differing, and that rechecks come among the new forms and not last. |
-| No tab undoes what another has saved. | | That just one of up to three tabs has the notebooks, and that no saved answer, refusal or mark is lost, as they open, close, reload and fail to save. That a tab takes over from the last save after a crash, and that one that's alone doesn't wait (site/test/tabs.mjs). |
-| The browser is asked to keep the notebooks. | | When it's asked, and that the list warns until it agrees. The browser's answers are faked, in site/test/keeping.mjs too. |
-| It works without a network. | | That after one visit, the built page opens in a new Chromium with its server gone, and takes an answer (site/test/offline.mjs). |
+**A recheck never comes right after the original.**
+- Proved: the waiting question is never for the form of any of the last three answers, even across sessions. No form is asked more than twice in a session, or again in the session that skipped it.
+
+**A recheck never displays the earlier answer.**
+- Proved: a question's words come from the plan, which holds no answers. No answer for the waiting question's form is chosen for *Look back*.
+- Only tested: a recheck looks like a first asking, apart from its wording and any private mark. *Look back* doesn't say when it leaves an answer out. The browser's suggestions are off, and the tables can't be opened during a session.
+
+**Differing answers are both kept exactly as typed.**
+- Proved: an answer is stored with its text and note as entered, under the question that was on the screen and the current session. Nothing removes it, alters any of that, or takes its form out of the plan. Its unsure and slip marks change only when that's asked for. A table's cell is given the form of every answer that isn't a typing slip, and no form twice.
+- Only tested: slips are kept out of the cells. Every screen warns for as long as a save has failed. A reload or a skip asks before it drops what's been typed.
+
+**A form is its whole answer, or words picked from it, in order.**
+- Proved: the form is the picked words with a space between, or the whole answer if none is picked. Saved picks change only by picking again, and never change what was typed. The pieces that a sentence is shown in add up to it. As an answer is typed, its picks last until its number of words changes, and are then the plan's.
+- Checked whenever an answer is made or read: its picks are in order, and name its own words.
+- Only tested: where words begin and end, which are set off, and that a file with bad picks is refused.
+
+**Words outside the form never cause or prevent a recheck.**
+- Proved: whether two answers differ goes by their forms. Two or more answers that all have one form confirm it, if the latest is sure and it isn't declined.
+- Only tested: the pattern and the paler beginning go by forms too.
+
+**Looking back changes only picks and slips, as Tables would.**
+- Proved: the list is given this session's latest eight answers, or all if there are fewer, newest first, apart from those for the waiting question's form. Changing a pick or a slip leaves every answer's text, the waiting question and the session as they were. It gives the same notebook as making that change after the session.
+- Only tested: each box changes the right answer, and what's typed and picked for the waiting question stays. Also opening and closing the list, the cursor, touch, the keyboard and the fit on a phone.
+
+**What the speaker declines is never asked again.**
+- Proved: a refusal is recorded as it's made, and is never forgotten. What was declined stays in the plan, and is never asked or put on the next session's list, shown or exported. Declining the previous answer's form leaves the waiting question. A notebook that's opened from a file declines each form that it has as withheld.
+- Only tested: a file's refusals and withheld forms are read back, and a declined verb can't be added again in other capitals.
+- Not covered: another notebook. Even one that's opened from this one's file doesn't know of a verb that was both declined and private.
+
+**A private mark stays.**
+- Proved: a mark on a form, a verb or the name is recorded as it's made, and only unticking that same mark lifts it.
+- Only tested: each box sets the right mark, and the mark outlasts a reload.
+
+**What's marked private stays out of exports.** The files are all written from one copy of the notebook.
+- Proved: that copy has no answer or note for a private form, no private verb, and a blank for a private name. It has every other answer and verb, and adds none. Where the search finds a private word, a note or a recorded question reads "[withheld]", and an answer with a pick is cut down to its form. Nothing else in an answer changes. The copy can always be made, unless memory runs out.
+- Checked by the compiler: just one function downloads files, and it takes that copy.
+- Only tested: which words are private, and that the search finds them. So **it isn't proved that a private word typed somewhere else stays out,** and REVIEWS.md has cases where it doesn't. Also only tested: the files don't depend on the private answers, apart from which texts are withheld; Export names those texts; and a printout of the page shows no screen or private name.
+- Not covered: a private word in the plan, or in another answer's form, is exported. That Export points it out is only tested.
+
+**The plan stays as it was made.**
+- Proved: the plan, the language, the speaker's name and the letters at hand change only when they're edited, and a refused edit changes nothing in them. A form leaves the plan only when its verb, person or tense is removed.
+- Only tested: what each edit does.
+
+**It winds down at the agreed time.**
+- Proved: only agreeing on five more minutes moves a session's end, and no new question is put after it. No new form is started in the last tenth of the time, up to five minutes, or in the last minute of extra time.
+- Only tested: the clock on the screen, and its notices.
+
+**It doesn't stop early.** A form is *free* unless it's declined, is among the last three answers, or has been skipped or asked twice in this session.
+- Proved: a question is waiting whenever there's time for a free form that's new or due. If such a form is only too recent, and a settled one is free, there's a question too. Both take every tense to have a template. No edit undoes that, and a file is refused without.
+- Only tested: the session goes on after a pick or a slip is changed, once *Look back* is closed or the page is reloaded. The starting plans have templates, and a session is offered just when it would put a question.
+
+**Similar questions are spaced apart.** Sharing a verb makes two questions more alike than sharing a person and a tense.
+- Proved: the verb changes from one question to the next whenever there's time for a free form, new or due, that would change it. No free recheck is less like the previous question than the one that's put. In a plan of up to seven verbs, no free new form is either, until the wind-down.
+- Only tested: which new forms a longer plan offers, how ties are settled, and that the order varies.
+
+**Doubtful answers come back.**
+- Proved: a form is *due* just when its latest answer is unsure, its only answer was found to break the pattern, or it has exactly two answers and they differ. Slips don't count, even unsure ones, and a declined form is never due. The next session's list on the screen has every form that's due or unanswered, and no other.
+- Proved of the exported list: it has every form that isn't private and is due or unanswered, judged without the private answers. So **it can lack a recheck that's on the screen,** or have one more, when private answers were what showed the pattern.
+- Only tested: finding the forms that break the pattern, what counts as differing, and that rechecks come among the new forms and not last.
+- Not covered: a session may end before it reaches a due form.
+
+**No tab undoes what another has saved.**
+- Only tested: just one of up to three tabs has the notebooks, and no saved answer, refusal or mark is lost as they open, close, reload and fail to save. A tab takes over from the last save after a crash, and one that's alone doesn't wait (site/test/tabs.mjs).
+
+**A notebook is erased only after a yes.**
+- Proved: erasing always follows a yes in a dialog.
+- Checked by the compiler: only site/src/library.stet uses the browser's storage.
+- Only tested: that file changes a notebook only by the proved rules, and never writes a new one over an old one.
+
+**The browser is asked to keep the notebooks.**
+- Only tested: when it's asked, and that the list warns until it agrees. The browser's answers are faked, in site/test/keeping.mjs too.
+
+**It works without a network.**
+- Only tested: after one visit, the built page opens in a new Chromium with its server gone, and takes an answer (site/test/offline.mjs).
 
 **Where the proofs stop.**
-- That the screens ask for the right changes, and draw what the rules give them, is only tested.
-- The compiler checks that only site/src/library.stet uses the browser's storage, and it's proved that its `remove` is only called after a yes in a dialog. That the rest of that file hands each change to `Notebook.apply`, and never writes a new notebook over an old one, is only tested.
-- A claim is about one change to one copy of a notebook. That only one tab has a copy is only tested.
-- A claim says nothing about a call that panics or never ends. The search for a pattern, and the writing of the files, aren't proved free of either. The search for private words is, but not that it has memory enough, so the claim on the exported list is for a copy that has been made.
+- That a screen passes on what was typed or ticked, and draws what the rules give it, is only tested.
+- A proof is about one copy of a notebook. That only one tab has a copy is only tested.
+- A proof says nothing about a step that fails with an internal error or never ends. That's ruled out for making the copy for the files, but not for the rest, such as finding the pattern or writing the files.
 
 ## Choices where the brief was silent
 
