@@ -51,3 +51,53 @@ README.md names most of these, and each could hurt someone.
 - 500 verbs with 10,440 answers: saving an answer takes about 0.7 s, a change in *Look back* 0.4 s, and opening Tables 5 s.
 
 No other browser, real phone or screen reader was tried.
+
+## 2027-01-09, second review, at 5a06397
+
+This looked where the first review didn't: the plan's editor, how the exported tables read, the pattern, and storage and networks that fail. Three bugs were found. None loses or alters an answer. The code hasn't changed, so bugs 1 to 4 above are still open. All of this was seen in the released page, in Chromium 156. Each case starts from a new notebook with the Quechua plan as it comes.
+
+### Bugs, worst first
+
+**5. The exported tables print words over each other, and break forms in two, once the plan has more tenses.**
+- Input: add the tenses "progressive", "narrative past" and "conditional", and answer every form. Download the tables, and open them on a laptop and on a phone 390 pixels wide.
+- Right: every heading and form can be read, and one form can't be taken for two. The tables are what SPEC.md says comes out, and Export calls the file "A page to read, print or send".
+- Seen: on the phone, three of the six headings are printed over each other, and "1PL.INCL" and "1PL.EXCL" are printed over their forms. Of 169 forms, 167 are broken across lines with no mark, which is also how the file sets two differing forms apart. So a cell with "purirani" and "purirqani" reads "purir / ani / purir / qani". On the laptop 29 are broken, as "purirqankichi / k". With ten tenses the headings overlap there too, and with the starting three, 25 of 85 forms are broken on the phone. Under Tables, the same ten tenses read well.
+
+**6. A right-to-left form has its outer marks at the wrong end in the tables.**
+- Input: answer one question with the Hebrew suffix `-תי`, hyphen first, and the next with `אתמול הלכתי.`, period last. End the session, look under Tables, and download the tables.
+- Right: the hyphen is on the right and the period on the left, as typed. A hyphen's side tells a suffix from a prefix, and README.md says that hyphens and apostrophes spell sounds.
+- Seen: the cells have the hyphen on the left and the period on the right, both under Tables and in the file. So the suffix reads as a prefix. A final apostrophe moves to the front in the same way. Opening the cell shows each the right way round, and the stored text is right.
+
+**7. A person or a tense that's added again in other capitals doesn't get its wordings back.**
+- Input: under *Wording* for walk, give 1PL.INCL, past the words "all walked". Remove 1PL.INCL, and add it again with the kind "INCL", which is how the list of persons spells it. Or remove "past", and add "Past".
+- Right: the questions have "all walked", and "sang". README.md says that a verb keeps its wordings for a tense or a person that's removed, "and uses them if that's added again". The page itself takes the two spellings for one: before the removal, it refuses "INCL" as already in the plan.
+- Seen: the next list has "Yesterday we walked" for walk, 1PL.INCL, past, and "How would you say “I sing”?" for sing, 1SG, Past. Nothing warns, and Plan still shows the unused wording under its verb. With "incl" or "past", the wordings come back.
+
+### Gaps for the owner to decide
+
+- **More ways that a private name is exported,** with no warning, while Export lists it under "Left out of every file". They fall under README.md's limits for the search, or are close to bug 1.
+  - The name is private, and is then cleared under Plan, as a speaker might ask. The note "Rosa laughed" was withheld until then, and now is in three files.
+  - The name was never typed, as "if they agree" invites, and *Keep the speaker's name private* is ticked. The same note gets out.
+  - The name is "T'ika", with the keyboard's apostrophe, and a note has "Tʼika", with the letter ʼ that the page offers. It's the same the other way round.
+  - With "Li Na" private, "Na laughed" gets out. With "王小明" private, so does "王小明笑了".
+- **The starting plan asks for sentences, but starts at "the whole answer".** Each question has a time phrase, and a recheck has another. A speaker who translated them all, with every verb regular, got 118 questions for 84 forms, and left 34 to recheck. Choosing "the last word" afterward mends none of them, so each answer has to be picked by hand.
+- **A letter's button writes in the answer even when the cursor is in the note.** With the answer "purini", type the note "also with ", click ñ, type "uqa" and press Enter. The saved answer is "puriniñuqa", which can't be edited, and the note is "also with ".
+- **A notebook and the copy that's opened from its file have the same name,** with no date or mark. The list differs only in its counts, as "6 of 84 forms" and "5 of 83 forms", and erasing asks "Erase Quechua with Rosa?". It doesn't say that this one may have the only copy of the private answers.
+- ***Skip for today* lasts only for the session.** After a break and a second session on the same day, the form is asked again. README.md says so, but the button doesn't.
+- **The pattern doubts a language's verb classes, and misses an odd ending in a lone verb.** Six regular Spanish verbs in -ar, -er and -ir had 33 of 126 forms flagged. With just one verb, "purirani" among "purirqanki" and the rest isn't flagged.
+- **A misspelled verb is there for good once it has an answer.** "eta" for "eat" can't be renamed or removed, though its questions can be reworded.
+- **Escape drops the templates that are being typed for a tense,** without asking.
+- **A network that answers for the site hides the saved page.** When the address gave a login page, as a captive Wi-Fi can over plain http, that was shown in place of the guide.
+
+### Tried, and found nothing
+
+- The order: 25 sessions of 84 regular forms each took 84 questions, and none ended in a run of one verb.
+- The pattern, on regular Quechua with stems as short as "ka" and on Swahili's prefixes, flags nothing. With four verbs, it finds a form of the wrong verb or person.
+- A plan made from nothing, with names such as `__proto__`, `=sum`, `a.b`, "go, walk", markup and Chinese. All 105 forms were in their own cells, and the four files were the same after the notebook file was opened again. Also 60 persons.
+- Typing and moving the caret under *Wording*, a letter's button in the middle of composed input, twelve odd lengths for a session, and the date and clock in Lima's evening.
+- What a second click would land on after *Begin the session*, *Save answer*, *Finish the session*, *End it* and *Erase this notebook*, at ten screen sizes. Nothing there can't be undone.
+- Killing the whole browser just after an answer and a private mark: both were kept, with the same question waiting. Erasing a notebook leaves no record of it in the browser's storage. Clearing the site's data in a session says that the notebook is gone.
+- Opening offline from `index.html`, and from folders with spaces, accents and brackets. A server that hangs, drops the connection, or gives 404 or 503. Plain http with no locks. From a file on disk, the page says that it needs a web server.
+- 300 verbs with 6,258 sentences, 30 of the verbs private: Export opens in 2.4 s, and a download takes about 1 s.
+
+No other browser, real phone, screen reader or printout on paper was tried. README.md's account of what's proved wasn't checked again.
