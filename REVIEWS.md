@@ -95,7 +95,7 @@ This looked where the first review didn't: the plan's editor, how the exported t
 - The pattern, on regular Quechua with stems as short as "ka" and on Swahili's prefixes, flags nothing. With four verbs, it finds a form of the wrong verb or person.
 - A plan made from nothing, with names such as `__proto__`, `=sum`, `a.b`, "go, walk", markup and Chinese. All 105 forms were in their own cells, and the four files were the same after the notebook file was opened again. Also 60 persons.
 - Typing and moving the caret under *Wording*, a letter's button in the middle of composed input, twelve odd lengths for a session, and the date and clock in Lima's evening.
-- What a second click would land on after *Begin the session*, *Save answer*, *Finish the session*, *End it* and *Erase this notebook*, at ten screen sizes. Nothing there can't be undone.
+- What a second click would land on after *Begin the session*, *Save answer*, *Finish the session*, *End it* and *Erase this notebook*, at ten screen sizes. Nothing there can't be undone. On a small screen that's scrolled down, *Only this form* or *Every form* comes up right under *Speaker declines*, but a second tap within 0.4 s declined nothing.
 - Killing the whole browser just after an answer and a private mark: both were kept, with the same question waiting. Erasing a notebook leaves no record of it in the browser's storage. Clearing the site's data in a session says that the notebook is gone.
 - Opening offline from `index.html`, and from folders with spaces, accents and brackets. A server that hangs, drops the connection, or gives 404 or 503. Plain http with no locks. From a file on disk, the page says that it needs a web server.
 - 300 verbs with 6,258 sentences, 30 of the verbs private: Export opens in 2.4 s, and a download takes about 1 s.
