@@ -3,11 +3,19 @@ import csv
 import json
 import test_tabs { BrowserTab, css, open_blank_tab }
 import ./rules/exports { Format }
-import ./rules/notebook { Notebook, Occasion }
+import ./rules/notebook { Cover, Notebook, Occasion }
+import ./rules/starter
 
 pub fn by_last_word(take notebook: Notebook) -> Notebook {
   notebook.apply(:edit_plan(:set_verb_place(:last_word)), Occasion { now: Moment.epoch(), seed: 0 })
   notebook
+}
+
+// A new notebook with the starting plan and letters, whose verb is usually the last word.
+pub fn quechua(speaker: Str = "Rosa", is_private: Bool = true) -> Notebook {
+  cover =
+    Cover { language: "Quechua", speaker, is_speaker_private: is_private, letters: starter.letters }
+  by_last_word(Notebook(cover, starter.quechua_plan()))
 }
 
 pub fn open_notebook(notebook: Notebook, view: Str = "", is_phone: Bool = false) -> BrowserTab {
@@ -58,10 +66,36 @@ pub fn end_session(tab: BrowserTab) {
   tab.click("End it")
 }
 
+// A whole session, of these answers and their notes.
+pub fn hold_session(tab: BrowserTab, answers: [(Str, Str)]) {
+  tab.click("Sessions")
+  begin(tab)
+  for (typed, note) in answers {
+    tab.type("Note", note)
+    answer(tab, typed)
+  }
+
+  end_session(tab)
+}
+
 pub fn download_all(tab: BrowserTab) -> Text {
   tab.click("Export")
   for format in Format.all { tab.click("Download {format.title}") }
   tab.downloads().map(file => file.text()).join("\n")
+}
+
+// The four files as they are now, without those that were downloaded before.
+pub fn latest_files(tab: BrowserTab) -> Text {
+  _ = download_all(tab)
+  files = tab.downloads()
+  files[files.size - 4..].map(file => file.text()).join("\n")
+}
+
+// The note of each answer in a CSV that's downloaded now.
+pub fn exported_notes(tab: BrowserTab) -> List<Text> {
+  _ = download_all(tab)
+  files = tab.downloads()
+  csv.rows(files[files.size - 2].text(), ',')[1..].map(row => row[8])
 }
 
 // The form and the sentence of each answer in the CSV, after `download_all`.
