@@ -1,7 +1,7 @@
 // Steps that the page's tests share.
 import csv
 import json
-import test_tabs { BrowserTab, css, open_blank_tab }
+import test_tabs { BrowserTab, css, open_blank_tab, wait }
 import ./rules/exports { Format }
 import ./rules/notebook { Cover, Notebook, Occasion }
 import ./rules/starter
@@ -80,7 +80,10 @@ pub fn hold_session(tab: BrowserTab, answers: [(Str, Str)]) {
 
 pub fn download_all(tab: BrowserTab) -> Text {
   tab.click("Export")
+  count = tab.downloads().size
+  wait(1s)  // The browser drops a download that comes too soon after ten others.
   for format in Format.all { tab.click("Download {format.title}") }
+  expect tab.downloads().size == count + 4
   tab.downloads().map(file => file.text()).join("\n")
 }
 

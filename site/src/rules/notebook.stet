@@ -24,6 +24,13 @@ pub fn Cover.title(self) -> Text {
   if @speaker.is_empty() { @language } else { "{@language} with {@speaker}" }
 }
 
+// Every name that the notebook has had for its speaker.
+pub fn Cover.names(self) -> List<Text> {
+  claim result.has(@speaker) or @speaker.is_empty()
+
+  if @speaker.is_empty() { [] } else { [@speaker] }
+}
+
 pub fn Cover.public_part(self) -> Cover {
   Cover { ..self, speaker: if @is_speaker_private { "" } else { @speaker } }
 }
@@ -44,6 +51,10 @@ pub type Notebook {
   }
   // `apply` claims which of its changes may lift a private mark.
   claim every method except [apply, set_private] { keeps_marks(old @record, @record) }
+  // No name is ever forgotten, since the private mark covers them all.
+  claim every method {
+    every name in (old @cover).names() { @cover.names().has(name) }
+  }
   claim every method { keeps_in_plan(old @record, old @plan, @plan) }
   claim every method {
     if (old @plan).has_templates() { @plan.has_templates() }
