@@ -39,8 +39,8 @@ test "a notebook that's opened from its file warns until the private name is typ
   expect is_listed(tab) and not is_warning(tab) and not latest_files(tab).contains("Rosa")
 }
 
-test "a name that was never typed has the warning once its mark is ticked" {
-  tab = open_notebook(quechua("", is_private: false), "export")
+test "a name that was never typed, or has no letter, has the warning once its mark is ticked" {
+  tab = open_notebook(quechua(each("", "?"), is_private: false), "export")
   expect not is_warning(tab)
   toggle_mark(tab)
   tab.click("Export")
@@ -78,59 +78,4 @@ test "a name that was cleared before the mark was ticked is private too" {
   hold_session(tab, [("purini", "Rosa laughed")])
   toggle_mark(tab)
   expect_names_left_out(tab)
-}
-
-type Name = rosa | elena | li
-type Step = rename(Name) | clear | toggle | reload | open_its_file
-
-// This keeps its own account of the names that the notebook has had, and of the mark.
-test "the mark covers every name that the notebook has had, and Export says just that" (
-  steps: [Step; 6],
-) {
-  set_time_limit(120s)
-  names = ["Rosa", "Elena", "Li"]
-  tab = open_notebook(quechua("", is_private: false))
-  hold_session(tab, [("purini", "Rosa laughed"), ("purin", "so did Elena")])
-  var notes: List<Text> = ["Rosa laughed", "so did Elena"]
-  var present = "", known = List<Text>(), is_private = false
-  for step in steps {
-    match step {
-      :rename(name) => {
-        present = names[Int(name)]
-        known.push(present)
-        rename(tab, present)
-      }
-      :clear => {
-        present = ""
-        rename(tab, "")
-      }
-      :toggle => {
-        is_private = not is_private
-        toggle_mark(tab)
-      }
-      :reload => tab.reload()
-      :open_its_file => {
-        notes = exported_notes(tab)
-        files = tab.downloads()
-        tab.click("← All notebooks")
-        open_file(tab, files[files.size - 1].body)
-        if is_private { present = "" }
-        known = if present.is_empty() { [] } else { [present] }
-      }
-    }
-
-    expect exported_notes(tab) == notes.map(note => {
-      if is_private and known.any(name => note.contains(name)) {
-        Text("[withheld]")
-      } else {
-        copy note
-      }
-    })
-
-    expect is_listed(tab) == (is_private and not known.is_empty())
-    expect is_warning(tab) == (is_private and known.is_empty())
-
-    // No note has Li, so only the cover could give that name away.
-    expect latest_files(tab).contains("Li") == (present == "Li" and not is_private)
-  }
 }

@@ -287,6 +287,15 @@ test "an old notebook opens with nothing picked, and then keeps its picks, in it
   }
 }
 
+test "an old notebook knows its present name, and remembers it from then on" {
+  tab = open_tab("/")
+  tab.store_file("notebooks/test", old_notebook.bytes)
+  tab.visit("/?notebook=test&view=plan")
+  tab.type("Speaker", "Elena")
+  tab.press("enter")
+  expect saved(tab).cover.names() == ["Elena", "Rosa Quispe"]
+}
+
 test "a private name in a sentence is withheld, and only pointed out once it's picked" {
   var notebook = past_notebook([picked(at("sing", she, "past"), "Rosa qayna *takirqan")])
   notebook.edit_cover(:is_speaker_private(true))

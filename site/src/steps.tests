@@ -13,8 +13,13 @@ pub fn by_last_word(take notebook: Notebook) -> Notebook {
 
 // A new notebook with the starting plan and letters, whose verb is usually the last word.
 pub fn quechua(speaker: Str = "Rosa", is_private: Bool = true) -> Notebook {
-  cover =
-    Cover { language: "Quechua", speaker, is_speaker_private: is_private, letters: starter.letters }
+  cover = Cover {
+    language: "Quechua",
+    speaker,
+    is_speaker_private: is_private,
+    letters: starter.letters,
+  }
+
   by_last_word(Notebook(cover, starter.quechua_plan()))
 }
 

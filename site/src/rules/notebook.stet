@@ -13,6 +13,8 @@ import ./survey { Survey }
 pub data Cover {
   language: Text,
   speaker: Text = "",
+  // What `speaker` was before it was changed or cleared. These never leave the browser.
+  former_names: List<Text> = [],
   is_speaker_private: Bool = false,
   // Letters that the keyboard lacks, with spaces between them.
   letters: Text = "",
@@ -26,13 +28,15 @@ pub fn Cover.title(self) -> Text {
 
 // Every name that the notebook has had for its speaker.
 pub fn Cover.names(self) -> List<Text> {
-  claim result.has(@speaker) or @speaker.is_empty()
+  claim every name: Text {
+    result.has(name) == (not name.is_empty() and (name == @speaker or @former_names.has(name)))
+  }
 
-  if @speaker.is_empty() { [] } else { [@speaker] }
+  ([@speaker] + @former_names).filter(name => not name.is_empty())
 }
 
 pub fn Cover.public_part(self) -> Cover {
-  Cover { ..self, speaker: if @is_speaker_private { "" } else { @speaker } }
+  Cover { ..self, speaker: if @is_speaker_private { "" } else { @speaker }, former_names: [] }
 }
 
 // The time and the chance that a step depends on, which the page passes in.
@@ -448,7 +452,10 @@ pub fn Notebook.set_private(edit self, scope: Scope, is_private: Bool) {
 pub fn Notebook.edit_cover(edit self, how: CoverEdit) {
   match how {
     :language(language) => @cover.language = language
-    :speaker(speaker) => @cover.speaker = speaker
+    :speaker(speaker) => {
+      @cover.former_names = @cover.names().filter(name => name != speaker)
+      @cover.speaker = speaker
+    }
     :is_speaker_private(is_private) => @cover.is_speaker_private = is_private
     :letters(letters) => @cover.letters = letters
   }

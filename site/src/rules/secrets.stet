@@ -33,14 +33,23 @@ pub fn public_text(text: Str, secrets: [Secret]) -> Text {
   if has_secret(text, secrets) { withheld } else { text }
 }
 
+// Whether there's a name to look for: the present one, or if that's blank, a former one.
+pub fn is_name_known(cover: Cover) -> Bool {
+  names: List<Text> = if cover.speaker.is_empty() { cover.former_names } else { [cover.speaker] }
+  names.any(name => not searchable(name).is_blank())
+}
+
 fn private_names(cover: Cover) -> List<Text> {
-  if not cover.is_speaker_private { return [] }
-  var names = List<Text>()
-  for word in words_of(cover.speaker) {
-    if word.char_count() >= least_name_letters { names.push(word) }
+  if cover.is_speaker_private { cover.names().flat_map(name => name_words(name)) } else { [] }
+}
+
+fn name_words(name: Str) -> List<Text> {
+  var words = List<Text>()
+  for word in words_of(name) {
+    if word.char_count() >= least_name_letters { words.push(word) }
   }
 
-  if names.is_empty() { [cover.speaker] } else { names }
+  if words.is_empty() { [name] } else { words }
 }
 
 fn private_texts(notebook: Notebook) -> List<Text> {

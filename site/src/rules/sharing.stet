@@ -33,6 +33,7 @@ pub fn Shared.new(notebook: Notebook) -> Shared {
 
   claim every scope in result.notebook.record.declined { not private.has(scope) }
   claim if notebook.cover.is_speaker_private { result.notebook.cover.speaker == "" }
+  claim result.notebook.cover.former_names.is_empty()
   claim result.notebook.record.prompt is none and result.notebook.current is none
 
   // Nor does a note or a recorded question that has a private word in it.
@@ -77,8 +78,9 @@ pub fn Shared.new(notebook: Notebook) -> Shared {
 
   claim every verb in result.notebook.plan.verbs { notebook.plan.verbs.has(verb) }
   claim result.notebook.plan == Plan { ..notebook.plan, verbs: result.notebook.plan.verbs }
-  claim result.notebook.cover == Cover { ..notebook.cover, speaker: result.notebook.cover.speaker }
-  claim notebook.cover.is_speaker_private or result.notebook.cover == notebook.cover
+  claim result.notebook.cover
+    == Cover { ..notebook.cover, speaker: result.notebook.cover.speaker, former_names: [] }
+  claim notebook.cover.is_speaker_private or result.notebook.cover.speaker == notebook.cover.speaker
   claim result.notebook.sessions == notebook.sessions
   claim every cell, question in result.next_questions {
     notebook.plan.questions(cell).has(question)

@@ -2,7 +2,7 @@
 .formats li { align-items: center; gap: 1rem; padding-block: 1rem }
 .formats li > div { flex: 1 }
 .formats p { white-space: normal }
-.mentions { grid-column: 1 / -1; overflow-wrap: anywhere }
+.warning { grid-column: 1 / -1; overflow-wrap: anywhere }
 .left-out, .withheld, .mentions ul { margin: 0; padding-inline-start: 1.2rem }
 .withheld { max-height: 16rem; overflow-y: auto; overflow-wrap: anywhere }
 

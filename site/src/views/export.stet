@@ -4,6 +4,7 @@ import ../downloads
 import ../rules/exports { Format }
 import ../rules/mentions { Mention, mentions, withheld_texts }
 import ../rules/notebook { Notebook }
+import ../rules/secrets { is_name_known }
 import ../rules/sharing { Shared }
 
 const most_places = 5
@@ -11,8 +12,15 @@ const most_places = 5
 pub view Export(notebook: Notebook) {
   live mentioned = mentions(notebook)
   live withheld = withheld_texts(notebook)
+  live is_name_unknown = notebook.cover.is_speaker_private and not is_name_known(notebook.cover)
+  live may_have_name = @is_name_unknown or @mentioned.any(it => it.is_name)
 
   <div class="export">
+    if @is_name_unknown {
+      <p class="alert warning">
+        "The speaker’s name is private, but this notebook doesn’t know it. It can’t be looked for until you type it under Plan, so it may be in these files."
+      </p>
+    }
     if not @mentioned.is_empty() { <Mentions mentioned={@mentioned}/> }
     <ul class="list formats">
       for format in Format.all {
@@ -29,7 +37,7 @@ pub view Export(notebook: Notebook) {
       }
     </ul>
     <div class="stack">
-      <LeftOut notebook={notebook} is_name_exported={@mentioned.any(it => it.is_name)}/>
+      <LeftOut notebook={notebook} may_have_name={@may_have_name}/>
       if not @withheld.is_empty() { <Withheld texts={@withheld}/> }
     </div>
   </div>
@@ -57,11 +65,9 @@ fn listed(places: [Text]) -> Text {
 expect listed(["a", "b", "c", "d", "e"]) == "a; b; c; d; e"
 expect listed(["a", "b", "c", "d", "e", "f", "g"]) == "a; b; c; d; e; and 2 more"
 
-fn left_out(notebook: Notebook, is_name_exported: Bool) -> List<Text> {
+fn left_out(notebook: Notebook, may_have_name: Bool) -> List<Text> {
   var things = List<Text>()
-  if notebook.cover.is_speaker_private and not is_name_exported {
-    things.push("The speaker’s name")
-  }
+  if notebook.cover.is_speaker_private and not may_have_name { things.push("The speaker’s name") }
 
   for scope in notebook.record.private {
     things.push(match scope {
@@ -73,10 +79,10 @@ fn left_out(notebook: Notebook, is_name_exported: Bool) -> List<Text> {
   things
 }
 
-view LeftOut(notebook: Notebook, is_name_exported: Bool) {
-  things = left_out(notebook, is_name_exported)
+view LeftOut(notebook: Notebook, may_have_name: Bool) {
+  things = left_out(notebook, may_have_name)
 
-  if things.is_empty() and is_name_exported { return }
+  if things.is_empty() and may_have_name { return }
 
   <aside class="card stack">
     <h2><Icon name={icons.lock}/> " Left out of every file"</h2>
