@@ -1,7 +1,8 @@
 import test_tabs { BrowserTab, css }
 import ./keeping { FakeKeeping, Keeping }
 import ./steps {
-  csv_sentences, exported_notes, hold_session, latest_files, open_file, open_notebook, quechua,
+  answer, asking, begin, csv_sentences, download_all, end_session, exported_notes, hold_session,
+  latest_files, open_file, open_notebook, quechua,
 }
 
 with test_tabs, Keeping = FakeKeeping {}
@@ -78,4 +79,33 @@ test "a name that was cleared before the mark was ticked is private too" {
   hold_session(tab, [("purini", "Rosa laughed")])
   toggle_mark(tab)
   expect_names_left_out(tab)
+}
+
+test "a private name is found before a suffix, and a private form isn't" {
+  tab = open_notebook(quechua())
+  begin(tab)
+  tab.click("Private")
+  answer(tab, "purin")
+  end_session(tab)
+  hold_session(tab, [
+    ("Rosaqa takirqan", "Rosaʼs sister agreed"),
+    ("takini", "a rosary"),
+    ("rimani", "prosaic"),
+    ("llamkʼani", "like purinki"),
+  ])
+  expect exported_notes(tab) == ["[withheld]", "[withheld]", "prosaic", "like purinki"]
+  expect csv_sentences(tab)[0] == ("takirqan", "[withheld]")
+  expect is_listed(tab) and not latest_files(tab).contains("Rosa")
+
+  tab.click("Sessions")
+  begin(tab)
+  label = asking(tab)?.replace(" · ", ", ") else panic("a question is waiting")
+  tab.type("Answer", "Rosawan rimani")
+  tab.click("Pick rimani")
+  tab.click("Save answer")
+  end_session(tab)
+  _ = download_all(tab)
+  expect csv_sentences(tab)[4] == ("Rosawan rimani", "Rosawan rimani")
+  expect tab.texts(css(".mentions li")) == ["“Rosa” is in the answer for {label}."]
+  expect not is_listed(tab)
 }
