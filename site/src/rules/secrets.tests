@@ -56,3 +56,43 @@ test "the mark covers every name that the notebook has had, and no file has a fo
       == (present == :li and not is_private)
   }
 }
+
+type Kind = name | former_name | form | verb
+
+// Whether a note is withheld, when the text is private as that kind of thing.
+fn withholds(kind: Kind, private: Str, note: Str) -> Bool {
+  hidden = said(at("walk", you), if kind == :form { private } else { "?" })
+  meaning = if kind == :verb { private } else { "?" }
+  var notebook = notebook_with(["walk", meaning], [said(at("walk"), "purini", note: note), hidden])
+  notebook.set_private(:form(at("walk", you)), true)
+  notebook.set_private(:verb(meaning), true)
+  if kind is :name | :former_name {
+    notebook.edit_cover(:speaker(private))
+    notebook.edit_cover(:is_speaker_private(true))
+  }
+
+  if kind == :former_name { notebook.edit_cover(:speaker("")) }
+  notes_of(Shared(notebook).notebook)[0] != note
+}
+
+// A word that's drawn from few letters, so that two often begin alike.
+fn spelled(first: u8, rest: [u8]) -> Text {
+  letters = ["ñ", "u", "q"]
+  ([first] + rest[..min(rest.size, 3)]).map(it => letters[it % 3]).join("")
+}
+
+test "a name's word of three letters is found at a word's start, and any other only whole" (
+  kind: Kind,
+  first: u8,
+  rest: List<u8>,
+  before: u8?,
+  after: u8?,
+) {
+  word = spelled(first, rest)
+  prefix = before.map(it => spelled(it, [])) else ""
+  suffix = after.map(it => spelled(it, rest)) else ""
+  typed = "{prefix}{word}{suffix}"
+  is_stem = kind is :name | :former_name and word.char_count() >= 3
+  expect withholds(kind, word, "said “{unicode.upper(typed)}”, twice")
+    == if is_stem { typed.starts_with(word) } else { typed == word }
+}
