@@ -18,7 +18,11 @@ fn secrets_in(text: Str, speaker: Str) -> List<Text> {
 }
 
 expect secrets_in("JUAN’s aunt", "Juan de Dios") == ["Juan"]
-expect secrets_in("la tía de Juana", "Juan de Dios").is_empty()
+expect secrets_in("la tía de Juana", "Juan de Dios") == ["Juan"]
+expect secrets_in("la tía de Sanjuán, después", "Juan de Dios").is_empty()
+expect secrets_in("Li Naqa lied", "Li Na").is_empty()
+expect secrets_in("la línea", "Li\u{301} Wu").is_empty()
+expect secrets_in("Diego", "Die") == ["Die"]
 expect secrets_in("Li laughed", "Li") == ["Li"]
 expect secrets_in("", "").is_empty()
 expect secrets_in("not “to die”", "Rosa") == ["die"]

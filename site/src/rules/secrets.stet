@@ -12,11 +12,17 @@ pub data Secret { typed: Text, words: Text, is_name: Bool }
 
 pub fn secrets_of(notebook: Notebook) -> List<Secret> {
   var found = Map<Text, Secret>()
-  names = private_names(notebook.cover)
-  for typed in names + private_texts(notebook) {
-    words = searchable(typed)
-    if words.is_blank() or found.has(words) { continue }
-    found[words] = Secret { typed, words, is_name: names.has(typed) }
+  names: List<Text> = if notebook.cover.is_speaker_private { notebook.cover.names() } else { [] }
+  stems = names.flat_map(name => long_words(name))
+  name_texts = stems + names.filter(name => long_words(name).is_empty())
+  for typed in name_texts + private_texts(notebook) {
+    whole = searchable(typed)
+    if whole.is_blank() or found.has(whole) { continue }
+
+    // Without its last space, it matches before a suffix too.
+    is_stem = stems.has(typed) and whole.trim().char_count() >= least_name_letters
+    words = if is_stem { whole.trim_end() } else { whole }
+    found[whole] = Secret { typed, words, is_name: name_texts.has(typed) }
   }
 
   found.values()
@@ -39,17 +45,13 @@ pub fn is_name_known(cover: Cover) -> Bool {
   names.any(name => not searchable(name).is_blank())
 }
 
-fn private_names(cover: Cover) -> List<Text> {
-  if cover.is_speaker_private { cover.names().flat_map(name => name_words(name)) } else { [] }
-}
-
-fn name_words(name: Str) -> List<Text> {
+fn long_words(name: Str) -> List<Text> {
   var words = List<Text>()
   for word in words_of(name) {
     if word.char_count() >= least_name_letters { words.push(word) }
   }
 
-  if words.is_empty() { [name] } else { words }
+  words
 }
 
 fn private_texts(notebook: Notebook) -> List<Text> {
