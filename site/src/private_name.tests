@@ -1,8 +1,8 @@
 import test_tabs { BrowserTab, css }
 import ./keeping { FakeKeeping, Keeping }
 import ./steps {
-  answer, asking, begin, csv_sentences, download_all, end_session, exported_notes, hold_session,
-  latest_files, open_file, open_notebook, quechua,
+  answer_privately, asking, begin, csv_sentences, download_all, end_session, exported_notes,
+  hold_session, latest_files, open_file, open_notebook, quechua,
 }
 
 with test_tabs, Keeping = FakeKeeping {}
@@ -83,10 +83,7 @@ test "a name that was cleared before the mark was ticked is private too" {
 
 test "a private name is found before a suffix, and a private form isn't" {
   tab = open_notebook(quechua())
-  begin(tab)
-  tab.click("Private")
-  answer(tab, "purin")
-  end_session(tab)
+  answer_privately(tab, "purin")
   hold_session(tab, [
     ("Rosaqa takirqan", "Rosaʼs sister agreed"),
     ("takini", "a rosary"),

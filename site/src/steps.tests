@@ -83,6 +83,14 @@ pub fn hold_session(tab: BrowserTab, answers: [(Str, Str)]) {
   end_session(tab)
 }
 
+// A session of its own, whose one answer is kept private.
+pub fn answer_privately(tab: BrowserTab, typed: Str) {
+  begin(tab)
+  answer(tab, typed)
+  tab.click("Keep private")
+  end_session(tab)
+}
+
 pub fn download_all(tab: BrowserTab) -> Text {
   tab.click("Export")
   count = tab.downloads().size

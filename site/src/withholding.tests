@@ -3,7 +3,10 @@ import test_tabs { BrowserTab, css }
 import ./keeping { FakeKeeping, Keeping }
 import ./rules/notebook { Notebook }
 import ./rules/samples { at, me, past_notebook, past_template, picked, said, you }
-import ./steps { answer, begin, csv_sentences, download_all, open_notebook }
+import ./steps {
+  answer, answer_privately, begin, csv_sentences, download_all, end_session, exported_notes,
+  hold_session, open_notebook, quechua,
+}
 
 with test_tabs, Keeping = FakeKeeping {}
 
@@ -113,4 +116,35 @@ test "a name in a template isn't listed as left out until that's reworded" {
   expect tab.count(css(".mentions")) == 0
   expect tab.texts(css(".left-out li")) == ["The speaker’s name"]
   expect files_having(tab, "Rosa") == [false, false, false, false]
+}
+
+test "a private word is found with any of İ, I, ı and i" {
+  tab = open_notebook(quechua("İpek Işık"))
+  answer_privately(tab, "içtim")
+  hold_session(tab, [
+    ("İçtim ve yürüdüm.", ""),
+    ("geldim", "IŞIK laughed"),
+    ("geldin", "ışık laughed"),
+    ("geldi", "ipek laughed"),
+    ("geldik", "İPEK laughed"),
+  ])
+  expect exported_notes(tab) == ["", "[withheld]", "[withheld]", "[withheld]", "[withheld]"]
+  expect csv_sentences(tab)[0] == ("yürüdüm", "[withheld]")
+}
+
+test "a private word is found with any apostrophe" {
+  tab = open_notebook(quechua(each("T'ika", "Tʼika")))
+  answer_privately(tab, "llamkʼani")
+  notes = ["Tʼika laughed", "T’ika laughed", "T'ika laughed", "like llamk'ani", "like 'llamkʼani'"]
+  hold_session(tab, notes.map(note => ("purini", note)))
+  expect exported_notes(tab) == List.filled(5, Text("[withheld]"))
+}
+
+test "outside that search, two answers that differ in an apostrophe or an i still differ" {
+  (first, second) = each(("llamkʼanki", "llamk'anki"), ("ılık", "ilik"))
+  cell = at("walk", you, "past")
+  tab = open_notebook(past_notebook([said(cell, first), said(cell, second)]), "tables")
+  expect tab.texts(css(".entry .form")) == [first, second]
+  _ = download_all(tab)
+  expect tab.downloads()[1].text().contains("walk, 2SG, past. Two answers differ.")
 }
