@@ -96,3 +96,74 @@ test "a name's word of three letters is found at a word's start, and any other o
   expect withholds(kind, word, "said “{unicode.upper(typed)}”, twice")
     == if is_stem { typed.starts_with(word) } else { typed == word }
 }
+
+// Each row has the ways to type what the search takes for one letter.
+table Sign   | ways: Str {
+  k          | "kK"
+  i          | "iIıİ"
+  apostrophe | "ʼ'’"
+  space      | " ,"
+}
+
+// A sign, and which of its ways it's typed in on each of two occasions.
+data Stroke { sign: Sign, ways: [u8; 2] }
+
+fn typed_on(occasion: Int, strokes: [Stroke]) -> Text {
+  var text = ""
+  for stroke in strokes {
+    ways = stroke.sign.ways.char_list()
+    text.push_char(ways[Int(stroke.ways[occasion]) % ways.size])
+  }
+
+  text
+}
+
+// The note has a part of the private text, or all of it, with other letters on either side.
+data Quoting { private: List<Stroke>, dropped: (u8, u8), before: Stroke?, after: Stroke? }
+
+fn Quoting.texts(self, private_on: Int, note_on: Int) -> (Text, Text) {
+  private = @private[..min(@private.size, 7)]
+  from = min(Int(@dropped.0 % 3), private.size)
+  to = max(from, private.size - Int(@dropped.1 % 3))
+  var note = List<Stroke>()
+  if @before is some(stroke) { note.push(stroke) }
+  note.extend(private[from..to])
+  if @after is some(stroke) { note.push(stroke) }
+  (typed_on(private_on, private), typed_on(note_on, note))
+}
+
+test "how a letter is typed, in a private word or in a note, never decides what's withheld" (
+  kind: Kind,
+  quotings: List<Quoting>,
+) {
+  for quoting in quotings {
+    (private, note) = quoting.texts(0, 0)
+    for (other_private, other_note) in [quoting.texts(0, 1), quoting.texts(1, 0)] {
+      expect withholds(kind, other_private, other_note) == withholds(kind, private, note)
+    }
+  }
+}
+
+// The plainest search, in which ʼ is a letter and the other apostrophes aren't.
+fn has_whole_words(text: Str, sought: Str) -> Bool {
+  (words, run) = (plain_words(unicode.name_key(text)), plain_words(unicode.name_key(sought)))
+  not run.is_empty()
+    and any from in 0..=words.size - run.size { words[from..from + run.size] == run }
+}
+
+fn plain_words(text: Str) -> List<Text> {
+  parts = unicode.split_where(text, c => not unicode.is_word_char(c))
+  parts.filter(it => not it.is_empty()).map(it => copy it)
+}
+
+test "whatever a plain search by whole words would find is withheld" (
+  kind: Kind,
+  quotings: List<Quoting>,
+) {
+  for quoting in quotings {
+    (private, note) = quoting.texts(0, 0)
+    long = plain_words(private).filter(it => kind is :name | :former_name and it.char_count() >= 3)
+    sought: List<Text> = if long.is_empty() { [private] } else { long }
+    if sought.any(it => has_whole_words(note, it)) { expect withholds(kind, private, note) }
+  }
+}
