@@ -16,6 +16,7 @@ It's a web page with no server. Notebooks are saved in the browser, and after th
 - **A note or a recorded question that has a private word reads "[withheld]" in the files,** as a whole. Its answer's form is still exported, and Export says which were withheld. The browser keeps both texts, so lifting the mark brings them back, though not in a notebook that was opened from the file. A private word in the plan, or in another answer's form, is only pointed out, and while the name is there, Export doesn't list it as left out.
 - **While the name's mark is ticked, every name that the notebook has had is private,** whether it was changed before or after the tick. Former names are kept in the browser alone, and are never added to a file, ticked or not. One can't be forgotten, so a stand-in such as "Consultant B" stays private too. A notebook that's older than this rule, or was opened from a file, knows no former name, and an older version of the page drops those of a notebook that it changes. If no name is known, Export doesn't list it as left out, and warns that it can't be looked for until it's typed under Plan. A name with no letter or digit counts as unknown.
 - **The search for private words goes by whole words,** in any capitals. It looks for each word of a private name that has three letters or more, or the whole name if none has; a private verb's meaning and each of its wordings; and each private answer, both whole and as its form. One of several words has to be there in full. So it misses a form or a verb that has a suffix, any word in another spelling, a nickname, and the words of a private form's note. A chance match is withheld too.
+- **In that search alone, İ, I, ı and i are one letter, and the apostrophes ', ’ and ʼ are one mark.** An apostrophe also ends a word there, so a private "ani" is found in "llamkʼani", and the name Tʼika in "ika". A private text that's only apostrophes is found in any text that has one. A word is missed with its apostrophe left out or typed as another letter, such as ʻ.
 - **A name's word of three letters or more is also found at the start of a longer word,** so Rosa is found in "Rosaqa", and by chance in "rosary". It's missed after a prefix, inside a word, in the middle of writing that has no spaces, and where a suffix changes its letters or accents, as in "Rosita" or "Rosáy". A shorter word is never found before a suffix, or apart from the rest of its name, so "Li Na" is missed in "Na laughed" and "Li Naqa".
 - **A form can be declined just after it's answered.** *Never ask again* is beside "The previous answer", on the closing screen too. It asks first, naming the form and never its answer, and then declines that one form, as under Tables. The answer is kept, and so are the question on the screen and what's typed for it. It reaches only the session's latest answer, and can't be undone.
 - **The browser is asked to keep the notebooks for good,** once there is one. It's asked at most once each time that the page is loaded, and never while a session is on the screen. Until it has agreed, the list of notebooks warns that they may be cleared. It may refuse without asking anyone, and its agreement doesn't stop a person from clearing its data.

@@ -122,7 +122,7 @@ test "the list has questions and no answers" {
 // Two notebooks that differ only in what's private have to give the same bytes, so long as both or
 // neither have the word of the recorded question, "Q", among their private words.
 test "no export depends on anything private" (secret: Text, note: Text, is_unsure: Bool) {
-  other = if searchable(secret) == " q " { "Q" } else { "purinki" }
+  other = if searchable(secret).trim_suffix("ʼ") == " q " { "Q" } else { "purinki" }
   for format in Format.all {
     expect contents(with_secrets(secret, note, is_unsure), format)
       == contents(with_secrets(other, "", false), format)

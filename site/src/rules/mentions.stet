@@ -13,7 +13,12 @@ pub fn mentions(notebook: Notebook) -> List<Mention> {
   var found = List<Mention>()
   for secret in secrets_of(notebook) {
     having = places.filter((_, text) => text.contains(secret.words)).map((place, _) => place)
-    if not having.is_empty() {
+    if having.is_empty() { continue }
+
+    // Where "Tʼika" is pointed out, "ika" needn't be.
+    is_named =
+      found.any(it => it.is_name and it.places == having and it.secret.ends_with(secret.typed))
+    if not (secret.is_name and is_named) {
       found.push(Mention { secret: secret.typed, places: having, is_name: secret.is_name })
     }
   }

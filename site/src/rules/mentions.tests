@@ -24,6 +24,12 @@ expect secrets_in("Li Naqa lied", "Li Na").is_empty()
 expect secrets_in("la línea", "Li\u{301} Wu").is_empty()
 expect secrets_in("Diego", "Die") == ["Die"]
 expect secrets_in("Li laughed", "Li") == ["Li"]
+expect secrets_in("T'ikaqa", "Tʼika") == ["Tʼika"]
+expect secrets_in("Brienqa", "O’Brien") == ["Brien"]
+expect secrets_in("‘K'aqa’", "Kʼa Quispe") == ["Kʼa"]
+expect secrets_in("Na'qa", "Naʼ Quispe") == ["Naʼ"]
+expect secrets_in("a nasal", "Naʼ Quispe").is_empty()
+expect secrets_in("I\u{307}PEK'in", "ıpek") == ["ıpek"]
 expect secrets_in("", "").is_empty()
 expect secrets_in("not “to die”", "Rosa") == ["die"]
 expect secrets_in("on a diet", "Rosa").is_empty()
