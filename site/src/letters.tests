@@ -1,3 +1,4 @@
+import random
 import test_tabs { BrowserTab }
 import ./keeping { FakeKeeping, Keeping }
 import ./steps { begin, open_notebook, quechua, saved }
@@ -41,4 +42,66 @@ test "a letter goes in the note that's being typed, and in the answer at the nex
   expect (tab.value("Answer"), tab.value("Note")) == ("ñ", "ñuqa") and tab.is_focused("Note")
   press_keys(tab, "x")
   expect tab.value("Note") == "ñxuqa"
+}
+
+// What a field should have. The selection runs back from `anchor` to `cursor`.
+data Field { label: Text, letters: List<Char> = [], cursor: Int = 0, anchor: Int = 0 }
+
+fn Field.text(self) -> Text { @letters.map(it => "{it}").join("") }
+
+fn Field.write(edit self, text: Str) {
+  @letters = @letters[..@cursor] + text.char_list() + @letters[@anchor..]
+  @cursor += text.char_count()
+  @anchor = @cursor
+}
+
+type Step = go_to | select_back | key | letter | tick_unsure | skip
+
+// The cursor needs Chromium, where a few long walks cost far less than many short ones.
+test "a letter goes where a key would have, and nothing else changes" {
+  set_time_limit(120s)
+  var rng = random.new(each(0..3))
+  var notebook = quechua()
+  notebook.edit_cover(:letters("t𝼀"))
+  tab = open_notebook(notebook)
+  begin(tab)
+  blank = [Field { label: "Answer" }, Field { label: "Note" }]
+  var fields = copy blank, current = 0
+  for _ in 0..80 {
+    label = copy fields[current].label
+    match Step.all[rng.below(Step.all.size)] {
+      :go_to => {
+        current = rng.below(2)
+        edit field = fields[current]
+        tab.press_in(field.label, "end")
+        field.cursor = field.letters.size
+        field.anchor = field.cursor
+      }
+      :select_back => if tab.is_focused(label) {
+        tab.press("shift+left")
+        fields[current].cursor = max(0, fields[current].cursor - 1)
+      }
+      :key => if tab.is_focused(label) {
+        press_keys(tab, "a")
+        fields[current].write("a")
+      }
+      :letter => {
+        way = ["mouse", "space", "enter"][rng.below(3)]
+        if way == "mouse" { tab.click("Insert t𝼀") } else { tab.press_in("Insert t𝼀", way) }
+        fields[current].write("t𝼀")
+        expect tab.is_focused(label)
+      }
+      :tick_unsure => tab.click("Unsure")
+      :skip => if rng.below(3) == 0 {
+        tab.click("Skip for today")
+        if tab.is_visible("Skip it") { tab.click("Skip it") }
+        fields = copy blank
+        current = 0
+      }
+    }
+
+    for field in fields { expect tab.value(field.label) == field.text() }
+    answer = fields[0].text()
+    expect answer.is_empty() or tab.is_checked("Pick {answer}")
+  }
 }
