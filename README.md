@@ -57,7 +57,7 @@ An answer is kept whole, and its *form* is what goes in the tables.
 To look around, choose **Try the Quechua example**. It has a pretend speaker who answers for you. Her forms follow Southern Quechua, and a few come in sentences, but it isn't field data.
 
 1. **Plan.** Start a notebook, and give it meanings, persons, tenses and question templates such as `How would you say “Yesterday {person} {verb}”?`. A verb's *Wording* says how it reads in each tense, so the questions can be in any language. If the answers will be sentences, say where their verb usually is.
-2. **Sessions.** Agree on a length, and begin. Type each answer, check which words are picked, and press Enter, or Shift+Enter if it's unsure. A question can also be marked private, skipped for the rest of the session, or declined. In a pause, *Look back* to put a pick or a slip right.
+2. **Sessions.** Agree on a length, and begin. Type each answer, check which words are picked, and press Enter, or Shift+Enter if it's unsure. A letter's button writes at the cursor, over any selection, in whichever of the answer and the note last had it. For each new question that's the answer. A question can also be marked private, skipped for the rest of the session, or declined. In a pause, *Look back* to put a pick or a slip right.
 3. **Tables.** Between sessions, choose a form to see each of its answers and what the pattern suggested, or to pick other words.
 4. **Export.** Download the tables, the next session's list, the answers as CSV, or a notebook file to open on another device.
 

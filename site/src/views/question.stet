@@ -27,6 +27,9 @@ pub view Question(
   var entry = Entry { typed: "" }
   var is_missing = false
   var is_declining = false
+
+  // Whether the note has had the cursor since the answer last did.
+  var is_in_note = false
   live is_locked = is_private and @came_private
   live has_answer = not unicode.trim(@entry.typed).is_empty()
   live has_typing = @has_answer or not unicode.trim(@entry.note).is_empty()
@@ -55,12 +58,20 @@ pub view Question(
   fn retype(typed: Str) { @entry = @entry.retyped(typed, verb_place) }
 
   fn insert(letter: Str) {
-    field = document.element("input#answer")
-    before = String.slice(@entry.typed, 0, field.selection_start else 0)
-    after = String.slice(@entry.typed, field.selection_end else 0, @entry.typed.utf16_size())
-    retype("{before}{letter}{after}")
-    Window.focus("answer")
-    Window.place_caret("answer", "{before}{letter}")
+    id = if @is_in_note { "note" } else { "answer" }
+    field = if @is_in_note {
+      document.element("input#note")
+    } else {
+      document.element("input#answer")
+    }
+
+    text = copy if @is_in_note { @entry.note } else { @entry.typed }
+    before = String.slice(text, 0, field.selection_start else 0)
+    after = String.slice(text, field.selection_end else 0, text.utf16_size())
+    written = "{before}{letter}{after}"
+    if @is_in_note { @entry.note = written } else { retype(written) }
+    Window.focus(id)
+    Window.place_caret(id, "{before}{letter}")
   }
 
   fn hear(said: Entry) {
@@ -87,6 +98,7 @@ pub view Question(
       autocorrect="off"
       spellcheck="false"
       value={@entry.typed}
+      on.focus={@is_in_note = false}
       on.input={retype(value)}
       on.keydown={save_as_unsure(event)}
     />
@@ -129,7 +141,14 @@ pub view Question(
           "This form or its verb is marked private. The mark can be lifted under Tables."
         </small>
       }
-      <input class="note" aria-label="Note" placeholder="Add a note" value={edit @entry.note}/>
+      <input
+        id="note"
+        class="note"
+        aria-label="Note"
+        placeholder="Add a note"
+        value={edit @entry.note}
+        on.focus={@is_in_note = true}
+      />
     </div>
     <div class="row">
       <button class="primary" on.keydown={save_as_unsure(event)}>"Save answer"</button>
