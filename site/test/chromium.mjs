@@ -72,7 +72,8 @@ export async function inChromium(profile, steps) {
 
 function tabOf(send) {
   const evaluate = async (expression) =>
-    (await send("Runtime.evaluate", { expression, awaitPromise: true }))?.result.value;
+    (await send("Runtime.evaluate", { expression, awaitPromise: true, returnByValue: true }))?.result
+      .value;
 
   async function until(what, expression) {
     const deadline = Date.now() + patienceMs;
@@ -86,6 +87,7 @@ function tabOf(send) {
 
   return {
     send,
+    evaluate,
     until,
     visit: (url) => send("Page.navigate", { url }),
     type: (text) => send("Input.insertText", { text }),
