@@ -60,6 +60,36 @@ function quechua(tenseCount) {
   };
 }
 
+// The widest letters, other scripts, and the marks that a browser would break a word at.
+const alphabets = ["aiklnpqruyʼñ", "Wm", "ШЩЮжÆ", "ab-:ˈ/", "王小明笑", "אתמול", "ʃχŋʰɰ"];
+
+// A plan and forms that are drawn from the seed. Many words have just 20 letters, and some more.
+function drawn(seed) {
+  let state = seed;
+  const below = (count) => (state = (state * 48271 + 11) % 2147483647) % count;
+  const oneOf = (items) => items[below(items.length)];
+  const some = (most, make) => Array.from({ length: 1 + below(most) }, (_, at) => make(at));
+
+  function word() {
+    const letters = [...oneOf(alphabets)];
+    const length = oneOf([1 + below(20), 1 + below(8), 20, 21 + below(100)]);
+    return Array.from({ length }, () => oneOf(letters)).join("");
+  }
+
+  const phrase = () => some(3, word).join(oneOf([" ", " ", "  ", "\u00a0"]));
+  return {
+    name: `The plan from seed ${seed}`,
+    verbs: [phrase()],
+    persons: some(4, (at) => {
+      const kind = `${at}${word()}`;
+      const subject = { person: "first", number: "plural", kind };
+      return { gloss: `1PL.${kind.toUpperCase()}`, subject, words: phrase() };
+    }),
+    tenses: some(30, (at) => `${phrase()}${at}`),
+    formsOf: () => [...new Set(some(2, phrase))],
+  };
+}
+
 // Its notebook file, and the forms that belong under each verb, person and tense.
 function written({ verbs, persons, tenses, formsOf }) {
   const answers = [];
@@ -184,7 +214,8 @@ async function downloadTables(tab, home, folder, file) {
   throw new Error("The tables weren't downloaded.");
 }
 
-const samples = [3, 6, 10].map(quechua);
+const seeds = Array.from({ length: 16 }, (_, at) => at + 1);
+const samples = [...seeds.map(drawn), ...[3, 6, 10].map(quechua)];
 
 await withSite(async ({ home, profile }) => {
   await inChromium(profile, async (guide, openTab) => {
