@@ -6,7 +6,7 @@ It's a web page with no server. Notebooks are saved in the browser, and after th
 
     stet run --watch    # serves it at http://127.0.0.1:8080
     stet test           # runs the tests, some of which need Chromium
-                        # with --scripts, it also tries the built page, offline and in several tabs
+                        # with --scripts, it also tries the built page, offline and in several tabs, and its downloaded tables
     stet prove          # proves the claims
     stet release        # writes the site to site/dist, which works in any folder
 
@@ -41,6 +41,13 @@ An answer is kept whole, and its *form* is what goes in the tables.
 - **The notebook file** keeps the picks and the plan's choice. In it, "form" is still the whole answer, and "picks" counts its words from 0. A file is refused if a pick names no word of its answer, is repeated or is out of order. Older notebooks and files open with nothing picked, and an older version of the page drops the picks of a notebook that it opens from a file or changes.
 - **A private form's sentences stay out with it,** and its whole answer and its form both count as private words. Its other words don't count one by one, and a form of several words is found only where they stand together.
 - **Another answer that has a pick and a private word reads "[withheld]" in the files,** even if it's no more than its form, and Export says so. Its form is still exported, and a private word in that is only pointed out. An answer with no pick is all form, so a private word anywhere in it is only pointed out. In a notebook that's opened from the file, a withheld answer keeps its form, can't be picked again, and is still "[withheld]" in that notebook's files.
+
+## The downloaded tables
+
+- **A verb's tenses are split among as many tables as it takes to fit upright A4.** Each has its verb, persons and tenses. On a narrow screen, a table scrolls sideways.
+- **A word of up to 20 letters is never broken,** even at a hyphen. A much longer one may be, and is never cut off.
+- **A form that wraps has its later lines indented,** and where a cell has several forms, each has a bullet.
+- **The limits.** The file has no script, so widths are reckoned from the letters, generously. Wide margins, or letters far wider than an M, leave it to the browser to shrink the printout. A word that has more marks than letters may count as a long one.
 
 ## Looking back
 

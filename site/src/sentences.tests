@@ -47,7 +47,7 @@ test "one Enter saves a sentence, and just its verb goes in the tables" {
   _ = download_all(tab)
   expect csv_sentences(tab) == [("purirqani", "Qayna ñuqa purirqani.")]
   (tables, list) = (tab.downloads()[0].text(), tab.downloads()[1].text())
-  expect tables.contains("<td><i>purirqani</i><br>")
+  expect tables.contains("<td><p><i>purirqani</i></p>")
   expect tables.contains("Qayna ñuqa <b>purirqani</b>.</i> (walk, 1SG, past)")
   expect ["Qayna", "ñuqa", "purirqani"].all(word => not list.contains(word))
 

@@ -12,6 +12,7 @@ const media = [
   { name: "a phone", media: "screen", width: 390 },
   { name: "a laptop", media: "screen", width: 1200 },
   { name: "paper", media: "print", width: 718 },
+  { name: "paper, in a wide font", media: "print", width: 718, font: "DejaVu Serif" },
 ];
 
 const persons = [
@@ -170,7 +171,7 @@ function read(isPaper) {
       if (boxes.some((it) => isBelow(it, boxes[0]) && it.left < margin + 8)) {
         faults.push(`${form.textContent} looks like two forms`);
       }
-      const next = form.parentElement.querySelectorAll("i");
+      const next = form.closest("td").querySelectorAll("i");
       const after = next[[...next].indexOf(form) + 1];
       if (after && !isBelow(wordsIn(after)[0].boxes[0], boxes.at(-1))) {
         faults.push(`${form.textContent} runs into the next form`);
@@ -226,11 +227,12 @@ await withSite(async ({ home, profile }) => {
       const tab = await openTab();
       await tab.visit(`file://${path}`);
       await tab.sees("The next session");
-      for (const { name, media: kind, width } of media) {
+      for (const { name, media: kind, width, font } of media) {
         await tab.send("Emulation.setEmulatedMedia", { media: kind });
         await tab.send("Emulation.setScrollbarsHidden", { hidden: true });
         const device = { width, height: 800, deviceScaleFactor: 1, mobile: false };
         await tab.send("Emulation.setDeviceMetricsOverride", device);
+        if (font) await tab.evaluate(`document.body.style.fontFamily = "${font}"`);
         const { forms, faults } = await tab.evaluate(`(${read})(${kind === "print"})`);
         const summary = `${faults.length} faults, such as: ${faults.slice(0, 3).join("; ")}`;
         assert(faults.length === 0, `${sample.name}, on ${name}, has ${summary}`);

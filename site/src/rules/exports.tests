@@ -34,12 +34,12 @@ test "the spreadsheet has every answer as it was typed" {
 test "the tables put each form in its place, and escape it" {
   page = contents(Shared(sample()), :tables)
   expect page.contains("From 1 session with Rosa.")
-  expect page.contains("<td></td><th>present</th><th>past</th>")
+  expect page.contains("‘walk’</span></small></td><th>present</th><th>past</th>")
   expect page.contains(
-    "I</small></th><td><i>purini</i><br><small></small></td><td><small>Withheld</small>"
+    "I</small></th><td><p><i>purini</i></p><small></small></td><td><small>Withheld</small>"
   )
   expect page.contains(
-    "<i>purirqanki </i><br><i>Puriranki</i><br><small>Marked as unsure</small></td></tr>"
+    "<p><i>purirqanki </i></p><p><i>Puriranki</i></p><small>Marked as unsure</small></td></tr>"
   )
   expect page.contains("<small>Not yet answered</small></td><td><small>Declined</small></td></tr>")
   expect page.contains("said &lt;softly&gt;, twice") and not page.contains("pruin")
@@ -70,8 +70,8 @@ test "the spreadsheet has each form, and ends with each whole answer, made safe"
 
 test "under a verb's table comes each answer that has a pick and is more than its form" {
   page = contents(Shared(with_sentences()), :tables)
-  expect page.contains("<td><i>purini</i><br><small>Confirmed</small></td>")
-  lists = page.split_text("</table>").list()[1..].map(it => it.cut_text("</section>").0)
+  expect page.contains("<td><p><i>purini</i></p><small>Confirmed</small></td>")
+  lists = page.split_text("</table></div>").list()[1..].map(it => it.cut_text("</section>").0)
   expect lists[0] == """
     <ul class='sentences'><li><i dir='auto'>=&lt;qayna&gt; ñuqa <b>purini</b>.</i> (walk, 1SG, present)</li>
     <li><i dir='auto'><b>purini</b>!</i> (walk, 1SG, present)</li>

@@ -3,6 +3,7 @@ import markup
 import unicode
 import ./agenda
 import ./cell { Cell }
+import ./fitting { least_width, runs_of, sheet_width, tables_for }
 import ./notebook { Notebook }
 import ./record { Answer, Record }
 import ./secrets { withheld }
@@ -12,18 +13,23 @@ import ./survey { Finding, Survey }
 
 const style: Html = embed "report-style.html"
 
+// What's allowed in a column for the style, and for a remark's longest word, in tenths of an em.
+const cell_padding = 10
+const form_indents = 18
+const remark_width = 55
+
 pub fn page(shared: Shared) -> Html {
   notebook = shared.notebook
   survey = notebook.survey()
   title = "{notebook.cover.language} verb forms"
-  tables = notebook.plan.verbs.map(verb => verb_table(notebook, survey, verb.meaning))
+  sections = notebook.plan.verbs.map(verb => verb_section(notebook, survey, verb.meaning))
   """
     <!doctype html>
     <html lang="en"><head><meta charset="utf-8"><title>{title}</title>
     <meta name="viewport" content="width=device-width, initial-scale=1">{style}</head><body>
     <h1>{title}</h1>
     <p>{byline(notebook)}</p>
-    {tables}
+    {sections}
     <h2>The next session</h2>
     {next_list(shared)}
     </body></html>
@@ -36,32 +42,71 @@ fn byline(notebook: Notebook) -> Text {
   if speaker.is_empty() { "From {sessions}." } else { "From {sessions} with {speaker}." }
 }
 
-fn verb_table(notebook: Notebook, survey: Survey, verb: Str) -> Html {
+// Its tenses go in as many tables as it takes for each to fit on paper.
+fn verb_section(notebook: Notebook, survey: Survey, verb: Str) -> Html {
+  plan = notebook.plan
+  labels = plan.pronouns.flat_map(it => [it.subject.gloss(), it.words]) + ["‘{verb}’"]
+  widths = plan.tenses.map(tense => column_width(notebook, verb, tense.name))
+  tables = tables_for(widths, sheet_width - cell_padding - least_width(labels))
+    .map(columns => table_of(notebook, survey, verb, columns.map(at => plan.tenses[at].name)))
+  """
+    <section><h2>‘{verb}’</h2>
+    {tables}{sentences(notebook.record, verb)}{notes(notebook.record, verb)}</section>
+    """
+}
+
+fn column_width(notebook: Notebook, verb: Str, tense: Str) -> Int {
+  forms = notebook.plan.pronouns.flat_map(it => {
+    notebook.record.forms(Cell { verb, subject: it.subject, tense })
+  })
+
+  cell_padding + form_indents + max(remark_width, least_width(forms + [tense]))
+}
+
+// Each table names its verb, since it may be printed on a later sheet than the heading.
+fn table_of(notebook: Notebook, survey: Survey, verb: Str, tenses: [Text]) -> Html {
   var headings = List<Html>(), rows = List<Html>()
-  for tense in notebook.plan.tenses { headings.push("<th>{tense.name}</th>") }
+  for tense in tenses { headings.push("<th>{unbroken(tense)}</th>") }
   for pronoun in notebook.plan.pronouns {
     var cells = List<Html>()
-    for tense in notebook.plan.tenses {
-      cell = Cell { verb, subject: pronoun.subject, tense: tense.name }
+    for tense in tenses {
+      cell = Cell { verb, subject: pronoun.subject, tense }
       cells.push(table_cell(notebook.record, cell, survey.finding(cell)))
     }
 
-    rows.push("<tr><th>{pronoun.subject.gloss()} <small>{pronoun.words}</small></th>{cells}</tr>\n")
+    (gloss, words) = (unbroken(pronoun.subject.gloss()), unbroken(pronoun.words))
+    rows.push("<tr><th>{gloss} <small>{words}</small></th>{cells}</tr>\n")
   }
 
+  corner = unbroken("‘{verb}’")
   """
-    <section><h2>‘{verb}’</h2>
-    <table><tr><td></td>{headings}</tr>
-    {rows}</table>{sentences(notebook.record, verb)}{notes(notebook.record, verb)}</section>
+    <div class='frame'><table><thead><tr><td><small>{corner}</small></td>{headings}</tr></thead>
+    {rows}</table></div>
     """
 }
 
 fn table_cell(record: Record, cell: Cell, finding: Finding) -> Html {
   if record.is_private(cell) { return "<td><small>Withheld</small></td>" }
   var forms = List<Html>()
-  for form in record.forms(cell) { forms.push("<i>{form}</i><br>") }
+  for form in record.forms(cell) { forms.push("<p><i>{unbroken(form)}</i></p>") }
   remark = if finding.standing == :recorded { "" } else { finding.standing.label() }
   "<td>{forms}<small>{remark}</small></td>"
+}
+
+const plain_letters = ascii_set_where(c => c is 'a'..='z' | 'A'..='Z' | '0'..='9')
+
+// The text can wrap between its runs, and nowhere else. Left alone, a browser would break a word at
+// a hyphen or between Chinese letters, and would never wrap at a no-break space.
+fn unbroken(text: Str) -> Html {
+  var parts = List<Html>()
+  runs = runs_of(text)
+  for at, run in runs {
+    if at > 0 and run != " " and runs[at - 1] != " " { parts.push("<wbr>") }
+    is_plain = run == " " or run.bytes.all(byte => plain_letters.has(byte))
+    parts.push(if is_plain { "{run}" } else { "<span>{run}</span>" })
+  }
+
+  "{parts}"
 }
 
 fn sentences(record: Record, verb: Str) -> Html {
