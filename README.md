@@ -121,7 +121,8 @@ The proofs are about the rules in site/src/rules/, and cover every change that a
 
 **It doesn't stop early.** A form is *free* unless it's declined, is among the last three answers, or has been skipped or asked twice in this session.
 - Proved: a question is waiting whenever there's time for a free form that's new or due. If such a form is only too recent, and a settled one is free, there's a question too. Both take every tense to have a template. No edit undoes that, and a file is refused without.
-- Only tested: the session goes on after a pick or a slip is changed, once *Look back* is closed or the page is reloaded. The starting plans have templates, and a session is offered just when it would put a question.
+- Proved: a change of a pick or a slip puts no question itself, but the same holds again after the step that resumes the session, whatever was changed. The screen takes that step in the handler that closes *Look back*, and whenever a session appears, as after a reload.
+- Only tested: each way of closing the list reaches that handler, and the notebook that the step gives is saved and drawn. The starting plans have templates, and a session is offered just when it would put a question.
 
 **Similar questions are spaced apart.** Sharing a verb makes two questions more alike than sharing a person and a tense.
 - Proved: the verb changes from one question to the next whenever there's time for a free form, new or due, that would change it. No free recheck is less like the previous question than the one that's put. In a plan of up to seven verbs, no free new form is either, until the wind-down.

@@ -65,8 +65,12 @@ pub helper open_library() {
   }
 
   pub fn change(id: Str, wanted: Change) {
-    occasion = Occasion { now: Clock.now(), seed: Random.below(1 << 30) }
+    occasion = this_occasion()
     @store.change(id, notebook => notebook.apply(wanted, occasion))
+  }
+
+  pub fn resume(id: Str) {
+    if @notebooks.get(id)?.resumed(this_occasion()) is some(next) { @store.set(id, next) }
   }
 
   // Any save includes the changes that an earlier one failed to store.
@@ -78,6 +82,8 @@ pub helper open_library() {
 
   pub fn remove(id: Str) { @store.remove(id) }
 }
+
+fn this_occasion() -> Occasion { Occasion { now: Clock.now(), seed: Random.below(1 << 30) } }
 
 pub data BrowserKeeping {}
 

@@ -215,6 +215,14 @@ test "the list says when a change couldn't be saved" {
     == ["Your latest changes aren’t saved on this device."]
 }
 
+test "closing the list saves nothing, unless it puts a question" {
+  tab = on_closing_screen()
+  tab.set_storage_full(true)
+  tab.click("Done")
+  tab.reload()
+  expect tab.count(css("[role=alert]")) == 0 and tab.is_visible("Finish the session")
+}
+
 test "a recheck's earlier answer isn't shown, and the list doesn't give the recheck away" {
   is_slip = each(false, true)
   tab = in_session()

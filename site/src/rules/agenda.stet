@@ -75,17 +75,6 @@ pub fn has_first_question(notebook: Notebook, survey: Survey) -> Bool {
   order.choose(survey, notebook.record, Session(Moment.epoch(), 1), :working, 0) is not none
 }
 
-// Whether the session has no question waiting, and would put one now.
-pub fn has_next_question(notebook: Notebook, survey: Survey, now: Moment) -> Bool {
-  claim if notebook.current is some(session) and notebook.record.prompt is none {
-    result == order.has_more(survey, notebook.record, session, session.phase(now))
-  }
-
-  notebook.record.prompt is none
-    and notebook.current is some(session)
-    and order.choose(survey, notebook.record, session, session.phase(now), 0) is not none
-}
-
 fn next_question(notebook: Notebook, cell: Cell) -> Text {
   notebook.question_for(cell, 0) else cell.label()
 }

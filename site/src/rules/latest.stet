@@ -60,8 +60,5 @@ fn after_both(
   now: Occasion,
   later: Occasion,
 ) -> Notebook? {
-  var changed = notebook
-  changed.apply(first, now) catch _ { return none }
-  changed.apply(second, later) catch _ { return none }
-  changed
+  (try notebook.after(first, now)).after(second, later)
 }

@@ -281,8 +281,10 @@ pub fn Notebook.apply(edit self, change: Change, occasion: Occasion) {
     @record.prompt == was.prompt and @current == old @current
   }
 
+  claim if change == :resume and @record.prompt is none { identical(self, old self) }
+
   // A session has a question waiting whenever there's time left and a form to ask. After a
-  // correction, that's so again at the next change of any other kind.
+  // correction, that's so again once it's `resumed`, or at the next change of any other kind.
   claim if succeeds
       and not is_correction
       and @plan.has_templates()
@@ -318,6 +320,37 @@ pub fn Notebook.apply(edit self, change: Change, occasion: Occasion) {
 
   // Most kinds of change can take the question away, or give a finished session another to ask.
   @advance(occasion)
+}
+
+// The step that the screen takes when Look back closes. It's none if there's no question to put, so
+// that nothing has to be saved.
+pub fn Notebook.resumed(self, occasion: Occasion) -> Notebook? {
+  // Whatever was corrected, a question is then waiting if there's time left and a form to ask.
+  spec is_waiting = (result else self).record.prompt is not none
+  claim if @plan.has_templates() and @current is some(session) {
+    is_waiting or not order.has_more(@survey(), @record, session, session.phase(occasion.now))
+  }
+
+  // The same, from the speaker's answers alone.
+  claim if @plan.has_templates() {
+    is_waiting or every cell: Cell { not @could_ask(cell, occasion.now) }
+  }
+
+  // It's the change `resume` and no more, so all that `apply` claims is true of it.
+  claim if result is some(next) {
+    @record.prompt is none and next.record.prompt is not none and @after(:resume, occasion) == next
+  }
+
+  if @record.prompt is not none { return none }
+  next = try @after(:resume, occasion)
+  if next.record.prompt is none { none } else { next }
+}
+
+// It's none if the change is refused.
+pub fn Notebook.after(self, change: Change, occasion: Occasion) -> Notebook? {
+  var changed = self
+  changed.apply(change, occasion) catch _ { return none }
+  changed
 }
 
 fn Notebook.begin(edit self, minutes: Minutes, now: Moment) {

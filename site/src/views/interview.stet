@@ -3,7 +3,6 @@ import icons { Icon }
 import locale
 import widgets/dialog
 import ../library { open_library, example_id }
-import ../rules/agenda { has_next_question }
 import ../rules/cell { Cell }
 import ../rules/change { Change }
 import ../rules/example
@@ -28,12 +27,11 @@ pub view Interview(library: open_library, id: Str, notebook: Notebook, session: 
     }
   }
 
-  // Corrections put no question themselves. This runs as the screen appears too, since the page may
-  // have been left while the list was open.
-  task resume {
-    run while not @is_looking_back
+  // The page may have been left while the list was open.
+  task resume_on_opening {
+    claim open_library.resume called
 
-    if has_next_question(notebook, @survey, Clock.now()) { step(:resume) }
+    library.resume(id)
   }
 
   // Each step reads the clock for the screen too, so that the two never disagree.
@@ -59,13 +57,21 @@ pub view Interview(library: open_library, id: Str, notebook: Notebook, session: 
     return_from_dialog()
   }
 
+  // Corrections put no question themselves.
   fn stop_looking_back() {
+    claim open_library.resume called
+
     @is_looking_back = false
+    library.resume(id)
+    @now = Clock.now()
     return_from_dialog()
   }
 
+  // `notebook` is what was last drawn, and a question may have been put since.
   fn return_from_dialog() {
-    Window.focus(if notebook.record.prompt is none { "closing" } else { "answer" })
+    Window.focus(
+      if library.notebooks.get(id)?.record.prompt is none { "closing" } else { "answer" }
+    )
   }
 
   fn extend() {
