@@ -12,7 +12,7 @@ It's a web page with no server. Notebooks are saved in the browser, and after th
 
 ## The owner's choices, and their limits
 
-- **One tab at a time uses the notebooks.** Any other says so, and shows nothing else. Once the first is closed, crashes or goes to another site, one waiting tab reads what was last saved and carries on. Changes that the first couldn't save go with it. Reloading the first also gives a waiting tab the turn. This takes the browser's locks, which need https or localhost. Without them the page still opens, and warns to use just one tab. A tab that's still running a version from before this rule isn't kept out.
+- **One tab at a time uses the notebooks.** Any other says so, and shows nothing else. Once the first is closed, crashes or goes to another site, one waiting tab reads what was last saved and carries on. After a move to another site, that can take three minutes, unless the waiting tab is reloaded. Changes that the first couldn't save go with it. Reloading the first also gives a waiting tab the turn. This takes the browser's locks, which need https or localhost. Without them the page still opens, and warns to use just one tab. A tab that's still running a version from before this rule isn't kept out.
 - **A note or a recorded question that has a private word reads "[withheld]" in the files,** as a whole. Its answer's form is still exported, and Export says which were withheld. The browser keeps both texts, so lifting the mark brings them back, though not in a notebook that was opened from the file. A private word in the plan, or in another answer's form, is only pointed out, and while the name is there, Export doesn't list it as left out.
 - **While the name's mark is ticked, every name that the notebook has had is private,** whether it was changed before or after the tick. Former names are kept in the browser alone, and are never added to a file, ticked or not. One can't be forgotten, so a stand-in such as "Consultant B" stays private too. A notebook that's older than this rule, or was opened from a file, knows no former name, and an older version of the page drops those of a notebook that it changes. If no name is known, Export doesn't list it as left out, and warns that it can't be looked for until it's typed under Plan. A name with no letter or digit counts as unknown.
 - **The search for private words goes by whole words,** in any capitals. It looks for each word of a private name that has three letters or more, or the whole name if none has; a private verb's meaning and each of its wordings; and each private answer, both whole and as its form. One of several words has to be there in full. So it misses a form or a verb that has a suffix, any word in another spelling, a nickname, and the words of a private form's note. A chance match is withheld too.
@@ -24,7 +24,7 @@ It's a web page with no server. Notebooks are saved in the browser, and after th
 - **No file names a private verb, even a declined one.** So in a notebook that's opened from the file, that verb can be added and asked again. If its word was also typed in the plan or as another form, that's only pointed out.
 - **There is no backup with the private parts in it.** The browser has their only copy, and they go with its data or with the device.
 - **A recheck always waits for three other answers, even on a later day.** So a plan with fewer than four forms to ask gets no rechecks. The Sessions screen says so.
-- **The CSV is safe for a spreadsheet, and so isn't exact.** A cell such as `=mi` or `-ni` gets a `'` before it, and so does `'=mi`. A script has to take that off. The other files leave it as typed.
+- **The CSV is safe for a spreadsheet, and so isn't exact.** A cell such as `=mi` or `-ni` gets a `'` before it, and so does `'=mi`. So can such a sign after a comma or a semicolon inside a cell, as in `arí,'=mi`. A script has to take those off. The other files leave it as typed.
 
 ## Sentences and their forms
 
@@ -33,13 +33,13 @@ An answer is kept whole, and its *form* is what goes in the tables.
 - **An answer's words** are what lies between its white space, less any of `. , ; ! ? ¿ ¡ " “ ”` at either end. Those marks alone make no word. Apostrophes, hyphens and colons stay, since they spell sounds.
 - **The form is the picked words,** adjacent or not, in their order, with one space between. With none picked, it's the whole answer, marks and all. No pick changes what was typed.
 - **The limits of that rule.** Only a whole word can be picked, so a verb can't be parted from a clitic that's written on to it, or picked out of writing that has no spaces. Words with just a mark between them, as in `qayna,purirqani`, are one word. Any other mark stays on its word, such as `( ) « » ‘ ’ … — 。`. A listed mark that spells a sound, as `!` does for a click, is lost from either end of a picked word, so pick nothing in such an answer. A verb that's capitalized because it opens the sentence keeps its capital, and so differs from the same verb without one.
-- **The plan says what the verb usually is:** the whole answer, which picks nothing, the last word or the first word. Every notebook starts at the whole answer, old ones too. Changing it alters no saved answer.
+- **The plan says what the verb usually is:** the whole answer, which picks nothing, the last word or the first word. Every notebook starts at the whole answer, old ones too. Changing it alters no saved answer. The starting plan's questions ask for sentences, so choose before the first session, or regular verbs will be rechecked and each answer will have to be picked by hand.
 - **In a session,** the words appear under the field, with the plan's choice picked. They wrap, while the field itself stays one line. Tap or click a word, or Tab to it and press Space. Enter saves from there too. Picks made by hand last until the number of words changes, and then the plan's choice returns. None of this depends on an earlier answer.
 - **Under Tables,** a cell shows each differing form once. Opening it shows each whole answer with its picked words set off, and any answer's picks can be changed there.
 - **The pattern, the paler beginning and whether answers agree go by forms alone.** Two sentences with the same form confirm it, and both are kept.
 - **In the files,** the tables' cells and the CSV's "form" have the form. Under each verb's table comes every answer that has a pick and is more than its form, apart from typing slips. Outer spaces don't make it more, and a period does. The CSV's last column, "sentence", has every answer as typed.
 - **The notebook file** keeps the picks and the plan's choice. In it, "form" is still the whole answer, and "picks" counts its words from 0. A file is refused if a pick names no word of its answer, is repeated or is out of order. Older notebooks and files open with nothing picked, and an older version of the page drops the picks of a notebook that it opens from a file or changes.
-- **A private form's sentences stay out with it,** and its whole answer and its form both count as private words. Its other words don't count one by one, and a form of several words is found only where they stand together.
+- **A private form's sentences stay out with it,** and its whole answer and its form both count as private words. Its other words don't count one by one, so a verb that wasn't picked isn't looked for, and a form of several words is found only where they stand together.
 - **Another answer that has a pick and a private word reads "[withheld]" in the files,** even if it's no more than its form, and Export says so. Its form is still exported, and a private word in that is only pointed out. An answer with no pick is all form, so a private word anywhere in it is only pointed out. In a notebook that's opened from the file, a withheld answer keeps its form, can't be picked again, and is still "[withheld]" in that notebook's files.
 
 ## The downloaded tables
@@ -48,6 +48,7 @@ An answer is kept whole, and its *form* is what goes in the tables.
 - **A word of up to 20 letters is never broken,** even at a hyphen. A much longer one may be, and is never cut off.
 - **A form that wraps has its later lines indented,** and where a cell has several forms, each has a bullet.
 - **The limits.** The file has no script, so widths are reckoned from the letters, generously. Wide margins, or letters far wider than an M, leave it to the browser to shrink the printout. A word that has more marks than letters may count as a long one.
+- **A right-to-left form has an outer hyphen, period or apostrophe at the wrong end,** here and under Tables, so a suffix can look like a prefix. Opening its cell under Tables shows it the right way round.
 
 ## Looking back
 
@@ -56,7 +57,7 @@ An answer is kept whole, and its *form* is what goes in the tables.
 - **It lists up to eight of this session's latest answers,** newest first, each with its verb, person and tense, and its picked words set off. Slips are listed, and so are private answers and those whose form was declined afterward. The list is for the researcher: a speaker who can see the screen can read it.
 - **While a form is being asked again, its earlier answers are left out,** slips too, since a recheck never displays the earlier answer. Older answers fill the list, and nothing marks the gap, so it doesn't give the recheck away. Once that question is answered or skipped, they can be listed again. So a wrong pick can't be put right while its own recheck is on the screen.
 - **Picks and *My typing slip* can be changed there,** just as under Tables. A change is saved at once, and counts for the questions still to come. The question that's already waiting stays, with all that's typed and picked for it.
-- **No question is put while the list is open.** If a change on the closing screen leaves something to ask, that's put once the list is closed, if there's still time. So a pick that's moved in two taps, or a tick that's taken back, costs no question.
+- **No question is put while the list is open.** If a change on the closing screen leaves something to ask, that's put once the list is closed, if there's still time. So a pick that's moved in two taps, or a tick that's taken back, costs no question. But that question can be for a form whose answer was just on the list.
 - **It's closed until it's opened,** after a reload too. *Done*, Escape or a click outside closes it, and the cursor goes to the answer field, or else to the closing screen's heading. The clock runs on meanwhile.
 
 ## Using it
@@ -103,13 +104,22 @@ The proofs are about the rules in site/src/rules/, and cover every change that a
 
 **A private mark stays.**
 - Proved: a mark on a form, a verb or the name is recorded as it's made, and only unticking that same mark lifts it.
-- Only tested: each box sets the right mark, and the mark outlasts a reload.
+- Proved: a notebook never forgets a name that its speaker has had.
+- Only tested: each box sets the right mark, and the mark and the former names outlast a reload.
 
 **What's marked private stays out of exports.** The files are all written from one copy of the notebook.
-- Proved: that copy has no answer or note for a private form, no private verb, and a blank for a private name. It has every other answer and verb, and adds none. Where the search finds a private word, a note or a recorded question reads "[withheld]", and an answer with a pick is cut down to its form. Nothing else in an answer changes. The copy can always be made, unless memory runs out.
+- Proved: that copy has no answer or note for a private form, no private verb, no former name, and a blank for a private name. It has every other answer and verb, and adds none. Where the search finds a private word, a note or a recorded question reads "[withheld]", and an answer with a pick is cut down to its form. Nothing else in an answer changes. The copy can always be made, unless memory runs out.
 - Checked by the compiler: just one function downloads files, and it takes that copy.
-- Only tested: which words are private, and that the search finds them. So **it isn't proved that a private word typed somewhere else stays out,** and REVIEWS.md has cases where it doesn't. Also only tested: the files don't depend on the private answers, apart from which texts are withheld; Export names those texts; and a printout of the page shows no screen or private name.
+- Only tested: which words are private, former names among them, and that the search finds them, with a name's suffix or another i or apostrophe. So **it isn't proved that a private word typed somewhere else stays out,** and the search has the limits above. Also only tested: the files don't depend on the private answers, apart from which texts are withheld; Export names those texts, and lists the name as left out only once it has looked for it; and a printout of the page shows no screen or private name.
 - Not covered: a private word in the plan, or in another answer's form, is exported. That Export points it out is only tested.
+
+**What's typed in a note never changes the answer or its picks.**
+- Only tested: a letter's button writes in the field that last had the cursor, by mouse, touch and keyboard.
+- Not covered: the cursor goes to the answer after *Private*, a box beside "The previous answer", *Look back* or five more minutes, even if it was in the note.
+
+**Every form in the downloaded tables can be read whole.**
+- Proved: when a verb's tenses are shared out among tables, each goes in just one, in order.
+- Only tested: each form is under its person and tense, and no word of up to 20 letters is broken. None overlaps or is cut off, and a wrapped form is indented. That's measured in Chromium at the widths of a phone, a laptop and A4, for up to 30 tenses (site/test/tables.mjs).
 
 **The plan stays as it was made.**
 - Proved: the plan, the language, the speaker's name and the letters at hand change only when they're edited, and a refused edit changes nothing in them. A form leaves the plan only when its verb, person or tense is removed.
@@ -129,7 +139,7 @@ The proofs are about the rules in site/src/rules/, and cover every change that a
 - Only tested: which new forms a longer plan offers, how ties are settled, and that the order varies.
 
 **Doubtful answers come back.**
-- Proved: a form is *due* just when its latest answer is unsure, its only answer was found to break the pattern, or it has exactly two answers and they differ. Slips don't count, even unsure ones, and a declined form is never due. The next session's list on the screen has every form that's due or unanswered, and no other.
+- Proved: a form is *due* just when its latest answer is unsure, its only answer was found to break the pattern, or it has exactly two answers and they differ. Slips don't count, even unsure ones, so *Ask again later* does nothing on a slip, and a declined form is never due. The next session's list on the screen has every form that's due or unanswered, and no other.
 - Proved of the exported list: it has every form that isn't private and is due or unanswered, judged without the private answers. So **it can lack a recheck that's on the screen,** or have one more, when private answers were what showed the pattern.
 - Only tested: finding the forms that break the pattern, what counts as differing, and that rechecks come among the new forms and not last.
 - Not covered: a session may end before it reaches a due form.
@@ -147,6 +157,7 @@ The proofs are about the rules in site/src/rules/, and cover every change that a
 
 **It works without a network.**
 - Only tested: after one visit, the built page opens in a new Chromium with its server gone, and takes an answer (site/test/offline.mjs).
+- Not covered: a network that answers for the site, as a Wi-Fi login page can over plain http, is shown in place of the guide.
 
 **Where the proofs stop.**
 - That a screen passes on what was typed or ticked, and draws what the rules give it, is only tested.
@@ -155,17 +166,17 @@ The proofs are about the rules in site/src/rules/, and cover every change that a
 
 ## Choices where the brief was silent
 
-- **The pattern** is found by analogy with the other verbs: *rimani* is to *rimanki* as *purini* is to *purinki*. A form is also in doubt if it looks unlike the rest of its own verb. This sees endings and prefixes, and not changes inside a stem, so it can miss an odd form or doubt a good one.
+- **The pattern** is found by analogy with the other verbs: *rimani* is to *rimanki* as *purini* is to *purinki*. A form is also in doubt if it looks unlike the rest of its own verb. This sees endings and prefixes, and not changes inside a stem, so it can miss an odd form or doubt a good one. It doubts many in a language with verb classes, and sees little in a lone verb.
 - **A form is asked at most twice in a session.** A recheck uses another template if its tense has one. When only rechecks are left, settled forms are asked again to make the gap, however many answers they have.
-- **What has been asked about stays in the plan,** and so does the form whose question is waiting.
+- **What has been asked about stays in the plan,** and so does the form whose question is waiting. Its name can't be changed, even if it's misspelled.
 - **A long list of verbs** is taken four at a time, and the last seven together.
 - **Answers can't be edited,** apart from their picks. One can be marked as a typing slip, which keeps it in the record but out of the tables. Two answers agree if their forms differ only in outer spaces or in how an accent is encoded, and both are still shown.
 - **Privacy covers a whole form or verb,** with its later answers, since a recheck would give the same words away. An exported table says "Withheld" for a private form.
 - **A question's Private box marks its form at once,** whether or not it's answered. It can be unticked while that question is on the screen. If the question comes back, or the page is reloaded, the box is ticked and locked, since the mark may cover an earlier answer. Lift it with *Keep private* just after answering, or under Tables.
-- **The notebook file is an export too,** so the browser has the only copy of what's private, and clearing its data erases that. The file opens as a new notebook, which treats each withheld form as declined. Printing the page itself gives only a pointer to the exported tables.
+- **The notebook file is an export too,** so the browser has the only copy of what's private, and clearing its data erases that. The file opens as a new notebook, which treats each withheld form as declined. That has the same title as the original, unless the name is private, so take care which one you erase. Printing the page itself gives only a pointer to the exported tables.
 - **Refusals belong to one notebook.** Another notebook, or one opened from an older file, doesn't know of them. They go by name, as answers do, so a verb that's renamed by hand in a file loses both. Erasing a notebook erases everything in it.
-- **A note is saved with its answer,** so skipping or declining a question drops it, after a warning. A verb or a person that's typed and not yet added is dropped on going to another part of the notebook.
-- **A verb keeps its wordings** for a tense or a person that's removed, and uses them if that's added again.
+- **A note is saved with its answer,** so skipping or declining a question drops it, after a warning. A verb or a person that's typed and not yet added is dropped on going to another part of the notebook, and Escape drops a tense's unsaved templates without asking.
+- **A verb keeps its wordings** for a tense or a person that's removed, and uses them if that's added again in the same capitals. With "INCL" for "incl", or "Past" for "past", it doesn't, and nothing warns.
 
 ## Stet's parts
 

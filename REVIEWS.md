@@ -1,5 +1,7 @@
 # Reviews
 
+Bugs 1, 2 and 5 have since been fixed. So have the gaps about a name that has a suffix, was cleared, was never typed or has another apostrophe, and the one about a letter's button. The rest stand, and README.md gives their limits.
+
 ## 2027-01-09, at 7928761
 
 Four bugs were found, and two of them put private words in the files. No answer was lost or altered. All of this was seen in the built page, in Chromium 156. Each case starts from a new notebook with the Quechua plan and the verb usually the last word, unless it says otherwise.
