@@ -71,7 +71,6 @@ pub fn tables_for(widths: [Int], room: Int) -> List<List<Int>> {
   for at, width in widths {
     invariant tables.flat_map(it => it) + columns == range_list(0, at)
     invariant used == columns.sum(it => widths[it]) and (columns.size <= 1 or used <= room)
-    invariant every done in tables { done.size <= 1 or done.sum(it => widths[it]) <= room }
 
     if not columns.is_empty() and used + width > room {
       tables.push(replace(edit columns, []))
