@@ -66,3 +66,13 @@ test "the previous answer shows as declined once its whole verb is" {
   tab.click("Every form of ‘walk’")
   expect previous_row(tab) == declined_row
 }
+
+test "on the closing screen, a box keeps the cursor unless it brings up a question" {
+  tab = open_notebook(past_notebook())
+  begin(tab)
+  _ = answer_the_rest(tab)
+  tab.click("Keep private")
+  expect tab.is_focused("Keep private")
+  tab.click("Ask again later")
+  expect tab.is_focused("Answer")
+}

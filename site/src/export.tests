@@ -9,7 +9,8 @@ import ./rules/record { Answer }
 import ./rules/samples { at, me, notebook_with, picked, said, you }
 import ./rules/sharing { Shared }
 import ./steps {
-  answer, answer_the_rest, asking, begin, download_all, open_file, open_notebook, saved,
+  answer, answer_the_rest, asking, begin, csv_sentences, download_all, exported_notes, hold_session,
+  open_file, open_notebook, quechua, saved,
 }
 
 with test_tabs, Keeping = FakeKeeping {}
@@ -244,4 +245,14 @@ test "the page warns just when a file has a private word, wherever that was type
     == (kind == "name" and not is_exported)
   expect tab.texts(css(".withheld li")).join("; ")
     == if is_withheld { "The {place} for walk, 1SG, present" } else { "" }
+}
+
+test "the CSV guards a sign after a comma or a semicolon, and the other files leave it as typed" {
+  tab = open_notebook(quechua(is_private: false))
+  hold_session(tab, [("arí,=mi purini", "a,-ni;+x")])
+  expect exported_notes(tab) == ["a,'-ni;'+x"]
+  expect csv_sentences(tab) == [("purini", "arí,'=mi purini")]
+  (tables, file) = (tab.downloads()[0].text(), tab.downloads()[3].text())
+  expect tables.contains("arí,=mi <b>purini</b>") and tables.contains("a,-ni;+x")
+  expect file.contains(`"arí,=mi purini"`) and file.contains(`"a,-ni;+x"`)
 }

@@ -1,7 +1,7 @@
 import random
 import test_tabs { BrowserTab }
 import ./keeping { FakeKeeping, Keeping }
-import ./steps { begin, open_notebook, quechua, saved }
+import ./steps { answer, begin, open_notebook, quechua, saved }
 
 with test_tabs, Keeping = FakeKeeping {}
 
@@ -42,6 +42,23 @@ test "a letter goes in the note that's being typed, and in the answer at the nex
   expect (tab.value("Answer"), tab.value("Note")) == ("ñ", "ñuqa") and tab.is_focused("Note")
   press_keys(tab, "x")
   expect tab.value("Note") == "ñxuqa"
+}
+
+test "the cursor returns from the note to the answer after a box or Look back, and so do letters" {
+  tab = in_session()
+  answer(tab, "purini")
+  tab.type("Answer", "taki")
+  tab.type("Note", "slowly")
+  for control in ["Private", "Ask again later", "Keep private", "Look back"] {
+    tab.focus("Note")
+    tab.click(control)
+    if control == "Look back" { tab.click("Done") }
+    expect tab.is_focused("Answer")
+    expect (tab.value("Answer"), tab.value("Note")) == ("taki", "slowly")
+  }
+
+  tab.click("Insert ñ")
+  expect (tab.value("Answer"), tab.value("Note")) == ("takiñ", "slowly")
 }
 
 // What a field should have. The selection runs back from `anchor` to `cursor`.
@@ -101,7 +118,7 @@ test "a letter goes where a key would have, and nothing else changes" {
     }
 
     for field in fields { expect tab.value(field.label) == field.text() }
-    answer = fields[0].text()
-    expect answer.is_empty() or tab.is_checked("Pick {answer}")
+    typed = fields[0].text()
+    expect typed.is_empty() or tab.is_checked("Pick {typed}")
   }
 }

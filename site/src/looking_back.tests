@@ -8,6 +8,7 @@ import ./rules/samples { past_notebook }
 import ./rules/starter
 import ./steps {
   asking, begin, by_last_word, csv_sentences, download_all, end_session, open_notebook, saved,
+  small_notebook,
 }
 
 with test_tabs, Keeping = FakeKeeping {}
@@ -325,4 +326,17 @@ test "changes in the list have the same effect as under Tables" {
   }
 
   expect saved(other) == by_list
+}
+
+test "a slip counts in the session's tally, and not among its new forms or rechecks" {
+  tab = open_notebook(small_notebook())
+  begin(tab)
+  _ = say(tab, "pruini")
+  tab.click("Look back")
+  tab.click(slip(1))
+  tab.click("Done")
+  while asking(tab) is not none { _ = say_regular(tab) }
+  expect tab.texts(css(".tally")) == ["7 answers this session"]
+  end_session(tab)
+  expect tab.texts(css(".history small")) == ["6 new forms, 0 rechecks"]
 }

@@ -1,8 +1,10 @@
 import test_tabs { BrowserTab, css }
 import ./keeping { FakeKeeping, Keeping }
+import ./rules/notebook { Cover, Notebook }
+import ./rules/starter
 import ./steps {
   answer_privately, asking, begin, csv_sentences, download_all, end_session, exported_notes,
-  hold_session, latest_files, open_file, open_notebook, quechua,
+  hold_session, latest_files, open_file, open_notebook, quechua, saved,
 }
 
 with test_tabs, Keeping = FakeKeeping {}
@@ -104,5 +106,28 @@ test "a private name is found before a suffix, and a private form isn't" {
   _ = download_all(tab)
   expect csv_sentences(tab)[4] == ("Rosawan rimani", "Rosawan rimani")
   expect tab.texts(css(".mentions li")) == ["“Rosa” is in the answer for {label}."]
+  expect not is_listed(tab)
+}
+
+test "a name is found by each long word at a word's start, or else whole, with its accents" {
+  (name, withheld, exported) = each(
+    ("Tʼika", "ika", "tika"),
+    ("Tʼika", "ikaqa", "Tʻika"),
+    ("María", "Maríaqa", "Maria"),
+    ("Li Na", "li na laughed", "Na laughed"),
+    ("王小明", "王小明笑了", "是王小明"),
+  )
+  tab = open_notebook(quechua(name))
+  hold_session(tab, [("purini", withheld), ("purini", exported)])
+  expect exported_notes(tab) == ["[withheld]", exported]
+}
+
+test "a name that's in many forms is pointed out in one line, with the first five" {
+  cover = Cover { language: "Quechua", speaker: "Tʼika", is_speaker_private: true }
+  tab = open_notebook(Notebook(cover, starter.quechua_plan()))
+  hold_session(tab, List.filled(7, ("Tʼikawan rimani", "")))
+  tab.click("Export")
+  places = saved(tab).record.answers[..5].map(it => "the answer for {it.cell.label()}")
+  expect tab.texts(css(".mentions li")) == ["“Tʼika” is in {places.join("; ")}; and 2 more."]
   expect not is_listed(tab)
 }

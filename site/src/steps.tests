@@ -4,6 +4,7 @@ import json
 import test_tabs { BrowserTab, css, open_blank_tab, wait }
 import ./rules/exports { Format }
 import ./rules/notebook { Cover, Notebook, Occasion }
+import ./rules/samples { past_notebook }
 import ./rules/starter
 
 pub fn by_last_word(take notebook: Notebook) -> Notebook {
@@ -21,6 +22,11 @@ pub fn quechua(speaker: Str = "Rosa", is_private: Bool = true) -> Notebook {
   }
 
   by_last_word(Notebook(cover, starter.quechua_plan()))
+}
+
+// A new notebook of walk and sing in the past, whose verb is usually the last word.
+pub fn small_notebook() -> Notebook {
+  by_last_word(Notebook(Cover { language: "Quechua" }, past_notebook().plan))
 }
 
 pub fn open_notebook(notebook: Notebook, view: Str = "", is_phone: Bool = false) -> BrowserTab {

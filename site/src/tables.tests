@@ -2,7 +2,7 @@ import test_tabs { BrowserTab, css }
 import ./keeping { FakeKeeping, Keeping }
 import ./rules/notebook { Notebook }
 import ./rules/samples { at, me, notebook_with, said, she, you }
-import ./steps { open_notebook, saved }
+import ./steps { answer, begin, by_last_word, end_session, open_notebook, saved, small_notebook }
 
 with test_tabs, Keeping = FakeKeeping {}
 
@@ -101,4 +101,51 @@ test "declining between sessions asks first, and keeps the answers" {
 test "the beginning that a verb's own forms share is set apart" {
   tab = open_notebook(collected(), "tables")
   expect tab.texts(css(".shared")).filter(it => not it.is_empty()) == ["puri", "puri", "puri"]
+}
+
+test "a form that varies is settled, and one that's unlike the rest of its verb is rechecked" {
+  answers = [
+    said(at("walk", me), "purini"),
+    said(at("walk", you), "purinki"),
+    said(at("walk", she), "purin"),
+    said(at("walk", me, "past"), "hamurqani"),
+    said(at("walk", you, "past"), "purirqanki"),
+    said(at("walk", you, "past"), "puriranki"),
+    said(at("walk", you, "past"), "puriranki"),
+  ]
+  tab = open_notebook(by_last_word(notebook_with(["walk"], answers)), "tables")
+  expect entries(tab)[3] == "purirqanki puriranki Varies"
+  open_entry(tab, 1, 2)
+  expect tab.texts(css(".standing"))
+    == ["Breaks the pattern. It looks unlike the rest of this verb."]
+  tab.click("Done")
+  tab.click("Sessions")
+  expect tab.texts(css(".next-question small")) == ["walk, 1SG, past", "walk, 3SG, past"]
+}
+
+test "a declined verb has no table, and a private verb locks its forms' marks until it's lifted" {
+  tab = open_notebook(small_notebook(), "tables")
+  tab.click("Speaker declines sing")
+  tab.click("Never ask again")
+  tab.click("Private verb: walk")
+  expect tab.texts(css(".tables section:nth-of-type(2) .badge"))
+    == ["Declined, and never asked again"]
+  expect [1, 2].map(verb => tab.count(css(".tables section:nth-of-type({verb}) table"))) == [1, 0]
+
+  tab.click("Sessions")
+  begin(tab)
+  answer(tab, "purini")
+  expect tab.is_checked("Keep private") and tab.is_disabled("Keep private")
+  end_session(tab)
+
+  box = "Keep this form out of exports"
+  tab.click("Tables")
+  tab.click(css(".entry", showing: "purini"))
+  expect tab.is_checked(box) and tab.is_disabled(box)
+  tab.click("Done")
+  tab.click("Private verb: walk")
+  tab.click(css(".entry", showing: "purini"))
+  expect not tab.is_checked(box)
+  tab.click(box)
+  expect tab.is_checked(box)
 }

@@ -148,3 +148,12 @@ test "outside that search, two answers that differ in an apostrophe or an i stil
   _ = download_all(tab)
   expect tab.downloads()[1].text().contains("walk, 2SG, past. Two answers differ.")
 }
+
+test "an apostrophe ends a word, and a private one alone is found in any text that has one" {
+  (private, withheld, exported) =
+    each(("ani", "like llamkʼani", "like rimani"), ("ʼ", "Juan’s", "Juan"))
+  tab = open_notebook(quechua(is_private: false))
+  answer_privately(tab, private)
+  hold_session(tab, [("purini", withheld), ("purini", exported)])
+  expect exported_notes(tab) == ["[withheld]", exported]
+}
