@@ -3,7 +3,7 @@ import ./change { Change }
 import ./notebook { Occasion }
 import ./record { Answer, Entry }
 import ./samples { at, me, notebook_with, picked, said, she, you }
-import ./secrets { Secret, has_secret, public_text, searchable, secrets_of }
+import ./secrets { Secret, has_secret, public_text, secrets_of }
 import ./sentence { VerbPlace, words_of }
 
 fn sample() -> Notebook {
@@ -122,7 +122,8 @@ test "the list has questions and no answers" {
 // Two notebooks that differ only in what's private have to give the same bytes, so long as both or
 // neither have the word of the recorded question, "Q", among their private words.
 test "no export depends on anything private" (secret: Text, note: Text, is_unsure: Bool) {
-  other = if searchable(secret).trim_suffix("ʼ") == " q " { "Q" } else { "purinki" }
+  bare = unicode.trim_where(secret, c => not unicode.is_word_char(c) or c == 'ʼ')
+  other = if bare is "q" | "Q" { "Q" } else { "purinki" }
   for format in Format.all {
     expect contents(with_secrets(secret, note, is_unsure), format)
       == contents(with_secrets(other, "", false), format)

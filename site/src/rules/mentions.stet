@@ -2,7 +2,7 @@
 // around a form that has one is withheld. In the plan or a form it's for the researcher to judge,
 // since she can reword or mark those, and a match may be chance, as when two forms sound alike.
 import ./notebook { Notebook }
-import ./secrets { has_secret, searchable, secrets_of }
+import ./secrets { Searchable, has_secret, secrets_of }
 import ./sharing { Shared }
 
 pub data Mention { key secret: Text, places: List<Text>, is_name: Bool = false }
@@ -12,7 +12,7 @@ pub fn mentions(notebook: Notebook) -> List<Mention> {
   places = places_in(Shared(notebook))
   var found = List<Mention>()
   for secret in secrets_of(notebook) {
-    having = places.filter((_, text) => text.contains(secret.words)).map((place, _) => place)
+    having = places.filter((_, texts) => texts.any(it => secret.is_in(it))).map((place, _) => place)
     if having.is_empty() { continue }
 
     // Where "Tʼika" is pointed out, "ika" needn't be.
@@ -26,8 +26,8 @@ pub fn mentions(notebook: Notebook) -> List<Mention> {
   found
 }
 
-// The words of the plan and of each form, by the place's name.
-fn places_in(shared: Shared) -> Map<Text, Text> {
+// The plan's texts, and each cell's forms, by the place's name.
+fn places_in(shared: Shared) -> Map<Text, List<Searchable>> {
   cover = shared.notebook.cover
   plan = shared.notebook.plan
   wordings = plan.verbs.flat_map(verb => verb.wordings)
@@ -37,11 +37,11 @@ fn places_in(shared: Shared) -> Map<Text, Text> {
     + plan.pronouns.flat_map(pronoun => [pronoun.subject.kind, pronoun.words])
     + plan.tenses.flat_map(tense => [tense.name] + tense.templates)
 
-  var places = Map<Text, Text>()
-  places["the plan"] = planned.map(it => searchable(it)).join("")
+  var places = Map<Text, List<Searchable>>()
+  places["the plan"] = planned.map(it => Searchable(it))
   for answer in shared.notebook.record.answers {
-    edit text = places.get_or_insert("the answer for {answer.cell.label()}", "")
-    text.add(searchable(answer.form()))
+    edit forms = places.get_or_insert("the answer for {answer.cell.label()}", [])
+    forms.push(Searchable(answer.form()))
   }
 
   places

@@ -1,48 +1,79 @@
-// A notebook's private words, and the search for them in other texts.
+// A notebook's private words: which are looked for, and how they match in another text.
 import unicode
 import ./notebook { Cover, Notebook }
 
 // A shorter word of a name, such as "de", is too common to give it away.
 const least_name_letters = 3
 
-pub const withheld = "[withheld]"
+// A text as the search sees it, whatever its capitals and marks.
+pub type Searchable {
+  // There's a space on each side of each word, so that " ani " isn't found in " rimani ".
+  words: Text,
+  has_apostrophe: Bool,
+}
 
-// `words` is what's searched for.
-pub data Secret { typed: Text, words: Text, is_name: Bool }
+type Matching =
+  | whole_words     // All of its words are there, together and in order.
+  | before_suffix   // The same, but the last may be the start of a longer word.
+  | any_apostrophe  // It's nothing but apostrophes, so any apostrophe matches.
 
+pub type Secret {
+  pub readonly typed: Text,
+  pub readonly is_name: Bool,
+  words: Text,
+  matching: Matching,
+}
+
+// Each is listed once, however many ways it was typed, and the names come first.
 pub fn secrets_of(notebook: Notebook) -> List<Secret> {
-  var found = Map<Text, Secret>()
   names: List<Text> = if notebook.cover.is_speaker_private { notebook.cover.names() } else { [] }
-  stems = names.flat_map(name => long_words(name))
-  name_texts = stems + names.filter(name => not words_of(name).any(is_long))
-  for typed in name_texts + private_texts(notebook) {
-    whole = sought(typed)
-    if whole.is_empty() or found.has(whole) { continue }
+  all = names.flat_map(name => long_words(name)).filter_map(word => name_word(word))
+    + names.filter(name => is_short_name(name)).filter_map(name => whole(name, is_name: true))
+    + private_texts(notebook).filter_map(text => whole(text))
 
-    // Without its last space, it matches before a suffix too.
-    is_stem = stems.has(typed) and is_long(whole.trim())
-    words = if is_stem { whole.trim_end() } else { whole }
-    found[whole] = Secret { typed, words, is_name: name_texts.has(typed) }
+  var by_words = Map<Text, Secret>()
+  for secret in take all {
+    if not by_words.has(secret.words) { by_words[copy secret.words] = secret }
   }
 
-  found.values()
+  by_words.values()
+}
+
+pub fn Secret.is_in(self, text: Searchable) -> Bool {
+  match @matching {
+    :whole_words => text.words.contains(@words)
+    :before_suffix => text.words.contains(@words.trim_end())
+    :any_apostrophe => text.has_apostrophe
+  }
 }
 
 pub fn has_secret(text: Str, secrets: [Secret]) -> Bool {
-  if secrets.is_empty() { return false }
-  words = searchable(text)
-  secrets.any(secret => words.contains(secret.words))
-}
-
-// The whole text goes, since the words around a private one may give it away.
-pub fn public_text(text: Str, secrets: [Secret]) -> Text {
-  if has_secret(text, secrets) { withheld } else { text }
+  if text.is_empty() or secrets.is_empty() { return false }
+  searchable = Searchable(text)
+  secrets.any(secret => secret.is_in(searchable))
 }
 
 // Whether there's a name to look for: the present one, or if that's blank, a former one.
 pub fn is_name_known(cover: Cover) -> Bool {
   names: List<Text> = if cover.speaker.is_empty() { cover.former_names } else { [cover.speaker] }
-  names.any(name => not sought(name).is_empty())
+  names.any(name => whole(name) is not none)
+}
+
+// It's none if the text has nothing to look for.
+fn whole(typed: Str, is_name: Bool = false) -> Secret? {
+  Searchable { words, has_apostrophe } = Searchable(typed)
+  if not words.is_blank() {
+    return Secret { typed, is_name, words, matching: :whole_words }
+  }
+
+  if has_apostrophe { Secret { typed, is_name, words, matching: :any_apostrophe } } else { none }
+}
+
+// A name takes suffixes, as in "Rosaqa". But "Naʼ" is too short once its apostrophe has gone, and
+// would be found in "nasal".
+fn name_word(word: Str) -> Secret? {
+  secret = try whole(word, is_name: true)
+  if is_long(secret.words.trim()) { Secret { ..secret, matching: :before_suffix } } else { secret }
 }
 
 // An apostrophe may part two words, or be a letter of one. So a word that's too short runs on past
@@ -68,49 +99,50 @@ fn long_words(name: Str) -> List<Text> {
   words
 }
 
+// One such as "Li Na" is looked for whole.
+fn is_short_name(name: Str) -> Bool { not letter_runs(name).any(is_long) }
+
 fn is_long(word: Str) -> Bool { word.char_count() >= least_name_letters }
 
+// A private verb's meaning and wordings, and each private answer, both as its form and as typed.
 fn private_texts(notebook: Notebook) -> List<Text> {
-  var secrets = List<Text>()
+  var texts = List<Text>()
   for verb in notebook.plan.verbs {
     if notebook.record.is_private_verb(verb.meaning) {
-      secrets.push(verb.meaning)
-      secrets.extend(verb.wordings.map(it => it.words))
+      texts.push(verb.meaning)
+      texts.extend(verb.wordings.map(it => it.words))
     }
   }
 
   for answer in notebook.record.answers {
-    if notebook.record.is_private(answer.cell) { secrets.extend([answer.form(), answer.typed]) }
+    if notebook.record.is_private(answer.cell) { texts.extend([answer.form(), answer.typed]) }
   }
 
-  secrets
+  texts
 }
 
-// Its words, and after them an apostrophe if it has one, for a private text that's nothing else.
-pub fn searchable(text: Str) -> Text {
-  key = folded(text)
-  if key.chars.any(is_apostrophe) { "{spaced(key)}ʼ" } else { spaced(key) }
+pub fn Searchable.new(text: Str) -> Searchable {
+  // `name_key` pairs I with i, keeps ı apart, and makes İ an i with a second dot.
+  folded = unicode.nfc(unicode.name_key(text).replace("ı", "i").replace("i\u{307}", "i"))
+  Searchable {
+    words: " {letter_runs(folded).join(" ")} ",
+    has_apostrophe: folded.chars.any(is_apostrophe),
+  }
 }
 
-// What to look for in a searchable text, to find this one whole.
-fn sought(text: Str) -> Text {
-  words = spaced(folded(text))
-  if words.is_blank() { searchable(text).trim() } else { words }
-}
-
-// `name_key` pairs I with i, keeps ı apart, and makes İ an i with a second dot.
-fn folded(text: Str) -> Text {
-  unicode.nfc(unicode.name_key(text).replace("ı", "i").replace("i\u{307}", "i"))
-}
-
-// It has a space on each side of each word, so that only whole words match.
-fn spaced(text: Str) -> Text { " {words_of(text).join(" ")} " }
-
-fn words_of(text: Str) -> List<Str> {
-  unicode.split_where(text, c => not is_letter(c)).filter(word => not word.is_empty())
+// The search's words. A hyphen or an apostrophe ends one, though it doesn't end an answer's word.
+fn letter_runs(text: Str) -> List<Str> {
+  unicode.split_where(text, c => not is_letter(c)).filter(run => not run.is_empty())
 }
 
 // Any apostrophe may be a quotation mark, so none is part of a word, though Unicode says that ʼ is.
 fn is_letter(c: Char) -> Bool { unicode.is_word_char(c) and not is_apostrophe(c) }
 
 fn is_apostrophe(c: Char) -> Bool { c is '\'' | '’' | 'ʼ' }
+
+pub const withheld = "[withheld]"
+
+// The whole text goes, since the words around a private one may give it away.
+pub fn public_text(text: Str, secrets: [Secret]) -> Text {
+  if has_secret(text, secrets) { withheld } else { text }
+}
