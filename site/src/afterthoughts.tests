@@ -1,7 +1,7 @@
 import test_tabs { BrowserTab, css }
 import ./keeping { FakeKeeping, Keeping }
 import ./rules/samples { past_notebook }
-import ./steps { answer, answer_the_rest, asking, begin, open_notebook, saved }
+import ./steps { answer, answer_the_rest, asking, end_session, in_session, saved, waiting }
 
 with test_tabs, Keeping = FakeKeeping {}
 
@@ -12,9 +12,8 @@ fn previous_row(tab: BrowserTab) -> Text { tab.texts(css(".afterthoughts"))[0] }
 fn confirm(tab: BrowserTab) { tab.click(css("dialog button", text: "Never ask again")) }
 
 test "the previous answer's form can be declined, and the question on the screen stays" {
-  tab = open_notebook(past_notebook())
-  begin(tab)
-  first = asking(tab) else panic("a session begins with a question")
+  tab = in_session(past_notebook())
+  first = waiting(tab)
   tab.click("Unsure")
   answer(tab, "purirqani")
   second = asking(tab)
@@ -27,7 +26,7 @@ test "the previous answer's form can be declined, and the question on the screen
   expect saved(tab) == before and tab.screen() == screen
 
   tab.click("Never ask again")
-  expect tab.is_visible("Never ask for {first.replace(" · ", ", ")} again?")
+  expect tab.is_visible("Never ask for {first.label()} again?")
   expect not tab.screen().contains("purirqani")
   confirm(tab)
   expect asking(tab) == second and tab.is_focused("Answer")
@@ -39,15 +38,14 @@ test "the previous answer's form can be declined, and the question on the screen
   expect Set.of(rest).size == 5 and not rest.has(first)
   expect previous_row(tab)
     == "The previous answer: Ask again later Keep private Never ask again Look back"
-  tab.click("Finish the session")
+  end_session(tab)
   expect tab.is_visible("Nothing is left to ask.")
   tab.click("Tables")
   expect tab.texts(css(".entry", showing: "purirqani")) == ["purirqani Declined"]
 }
 
 test "the last answer's form can be declined on the closing screen" {
-  tab = open_notebook(past_notebook())
-  begin(tab)
+  tab = in_session(past_notebook())
   _ = answer_the_rest(tab)
   tab.click("Never ask again")
   confirm(tab)
@@ -59,8 +57,7 @@ test "the last answer's form can be declined on the closing screen" {
 test "the previous answer shows as declined once its whole verb is" {
   var notebook = past_notebook()
   notebook.decline(:verb("sing"))
-  tab = open_notebook(notebook)
-  begin(tab)
+  tab = in_session(notebook)
   answer(tab, "purirqani")
   tab.click("Speaker declines")
   tab.click("Every form of ‘walk’")
@@ -68,8 +65,7 @@ test "the previous answer shows as declined once its whole verb is" {
 }
 
 test "on the closing screen, a box keeps the cursor unless it brings up a question" {
-  tab = open_notebook(past_notebook())
-  begin(tab)
+  tab = in_session(past_notebook())
   _ = answer_the_rest(tab)
   tab.click("Keep private")
   expect tab.is_focused("Keep private")

@@ -6,28 +6,27 @@ import ./rules/change { Change }
 import ./rules/exports { Format }
 import ./rules/notebook { Notebook, Occasion }
 import ./rules/record { Answer }
-import ./rules/samples { at, me, notebook_with, picked, said, you }
+import ./rules/samples { at, made_up, me, notebook_with, picked, said, you }
 import ./rules/sharing { Shared }
 import ./steps {
-  answer, answer_the_rest, asking, begin, csv_sentences, download_all, exported_notes, hold_session,
-  open_file, open_notebook, quechua, saved,
+  answer, answer_the_rest, asking, begin, csv_sentences, download_all, end_session, exported_notes,
+  hold_session, in_session, open_file, open_notebook, quechua, saved, waiting,
 }
 
 with test_tabs, Keeping = FakeKeeping {}
 
 test "an answer that was marked private is in no file, and nor is its recheck" {
-  tab = open_notebook(notebook_with(["walk"], []))
-  begin(tab)
-  secret = asking(tab)
+  tab = in_session(notebook_with(["walk"], []))
+  secret = waiting(tab)
   tab.click("Private")
   tab.click("Unsure")
   tab.type("Note", "hush-note")
   answer(tab, "hush-one")
-  while asking(tab) is some(form) {
-    answer(tab, if form == secret { "hush-two" } else { "open-word" })
+  while asking(tab) is some(cell) {
+    answer(tab, if cell == secret { "hush-two" } else { "open-word" })
   }
 
-  tab.click("Finish the session")
+  end_session(tab)
   tab.click("Tables")
   expect tab.count(css(".entry"), showing: "hush-two") == 1
 
@@ -37,7 +36,7 @@ test "an answer that was marked private is in no file, and nor is its recheck" {
     "quechua-notebook.json",
   ]
   expect files.contains("open-word") and files.contains("Rosa") and not files.contains("hush")
-  expect tab.texts(css(".left-out li")) == ["The form {(secret else "").replace(" · ", ", ")}"]
+  expect tab.texts(css(".left-out li")) == ["The form {secret.label()}"]
 }
 
 test "a private verb and a private name are in no file" {
@@ -52,7 +51,7 @@ test "a private verb and a private name are in no file" {
 }
 
 test "a notebook file opens on another device, where what was declined still isn't asked" {
-  var notebook = notebook_with(["walk", "die"], [said(at("walk"), "walk · 1SG · present")])
+  var notebook = notebook_with(["walk", "die"], [said(at("walk"), made_up(at("walk")))])
   notebook.decline(:verb("die"))
   tab = open_notebook(notebook, "export")
   tab.click("Download Notebook file")
@@ -62,7 +61,7 @@ test "a notebook file opens on another device, where what was declined still isn
   expect phone.texts(css(".stats dd")) == ["1", "0", "5", "6"]
   begin(phone)
   asked = answer_the_rest(phone)
-  expect asked.size == 5 and asked.all(form => form.starts_with("walk"))
+  expect asked.size == 5 and asked.all(it => it.verb == "walk")
 }
 
 test "opening a notebook's own file leaves that notebook, and its private answers, alone" {
@@ -79,14 +78,12 @@ test "opening a notebook's own file leaves that notebook, and its private answer
 test "an answer and its note are saved, shown and exported just as they were typed" {
   // The accents are separate characters, which tidying would join to their letters.
   (form, note) = (" N\u{303}awi  ʼa ", "said  e\u{301}asily ")
-  tab = open_notebook(notebook_with(["walk"], []))
-  begin(tab)
+  tab = in_session(notebook_with(["walk"], []))
   question = tab.texts(css("h1"))[0]
   tab.type("Note", note)
   answer(tab, form)
   tab.reload()
-  tab.click("End session")
-  tab.click("End it")
+  end_session(tab)
   expect saved(tab).record.answers.map(it => (it.question, it.session, it.typed, it.note))
     == [(question, 2, form, note)]
 
@@ -106,34 +103,32 @@ test "a file that isn't a notebook is turned down" {
 
 test "a question that's ticked as private stays so, however it's left and comes back" {
   leaving = each("skip", "end", "reload")
-  tab = open_notebook(notebook_with(["walk"], []))
-  begin(tab)
-  secret = asking(tab)
+  tab = in_session(notebook_with(["walk"], []))
+  secret = waiting(tab)
   tab.click("Private")
   match leaving {
     "skip" => {
       tab.click("Skip for today")
       _ = answer_the_rest(tab)
-      tab.click("Finish the session")
+      end_session(tab)
       begin(tab)
     }
     "end" => {
-      tab.click("End session")
-      tab.click("End it")
+      end_session(tab)
       begin(tab)
     }
     else => tab.reload()
   }
 
-  while asking(tab) is some(form) {
-    expect tab.is_checked("Private") == (form == secret)
-    answer(tab, if form == secret { "hush" } else { form })
+  while asking(tab) is some(cell) {
+    expect tab.is_checked("Private") == (cell == secret)
+    answer(tab, if cell == secret { "hush" } else { made_up(cell) })
   }
 
-  tab.click("Finish the session")
+  end_session(tab)
   expect saved(tab).record.answers.any(it => it.typed == "hush")
   files = download_all(tab)
-  expect files.contains("walk · ") and not files.contains("hush")
+  expect files.contains("walk-") and not files.contains("hush")
 }
 
 test "a printout of any screen shows nothing private, and nor does the title above it" {

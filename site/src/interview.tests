@@ -1,20 +1,22 @@
 import test_tabs { BrowserTab, css, open_tab, wait }
 import ./keeping { FakeKeeping, Keeping }
-import ./rules/samples { at, me, notebook_with, plan_of, said, she }
-import ./steps { answer, answer_the_rest, asking, begin, open_notebook, saved }
+import ./rules/cell { Cell }
+import ./rules/notebook { Notebook }
+import ./rules/samples { at, made_up, me, notebook_with, plan_of, said, she }
+import ./steps {
+  answer, answer_the_rest, asking, begin, end_session, in_session, open_notebook, saved, waiting,
+}
 
 with test_tabs, Keeping = FakeKeeping {}
 
 const why_locked = "This form or its verb is marked private. The mark can be lifted under Tables."
 
-fn in_session(verbs: [Str] = ["walk", "sing"]) -> BrowserTab {
-  tab = open_notebook(notebook_with(verbs, []))
-  begin(tab)
-  tab
-}
+fn one_verb() -> Notebook { notebook_with(["walk"], []) }
+
+fn two_verbs() -> Notebook { notebook_with(["walk", "sing"], []) }
 
 test "a session asks for each form once, and then closes" {
-  tab = in_session()
+  tab = in_session(two_verbs())
   expect tab.is_focused("Answer")
   asked = answer_the_rest(tab)
   expect asked.size == 12 and Set.of(asked).size == 12
@@ -22,12 +24,12 @@ test "a session asks for each form once, and then closes" {
   expect tab.count(css(".woven")) == 12
   tab.press("enter")
   expect tab.is_visible("That’s all there is to ask today.")
-  tab.click("Finish the session")
+  end_session(tab)
   expect tab.is_visible("Session 3")
 }
 
 test "an unsure answer comes back later, unannounced, and both answers are kept as typed" {
-  tab = in_session()
+  tab = in_session(two_verbs())
   original = asking(tab)
   first_screen = tab.texts(css(".question :is(button, label)"))
   tab.type("Answer", " Zaqʼa ")
@@ -35,8 +37,8 @@ test "an unsure answer comes back later, unannounced, and both answers are kept 
   tab.press_in("Answer", "shift+enter")
 
   var between = 0
-  while asking(tab) is some(form) and form != original {
-    answer(tab, form)
+  while asking(tab) is some(cell) and cell != original {
+    answer(tab, made_up(cell))
     between += 1
   }
 
@@ -52,7 +54,7 @@ test "an unsure answer comes back later, unannounced, and both answers are kept 
 }
 
 test "an empty answer, as from a second Enter, isn't saved" {
-  tab = in_session()
+  tab = in_session(two_verbs())
   answer(tab, "purini")
   next = asking(tab)
   tab.press("enter")
@@ -62,24 +64,24 @@ test "an empty answer, as from a second Enter, isn't saved" {
 }
 
 test "a skipped form waits for the next session, and a declined one never comes back" {
-  tab = in_session(["walk"])
-  skipped = asking(tab) else ""
+  tab = in_session(one_verb())
+  skipped = waiting(tab)
   tab.click("Skip for today")
-  declined = asking(tab) else ""
+  declined = waiting(tab)
   tab.click("Speaker declines")
   tab.click("Only this form")
   rest = answer_the_rest(tab)
   expect rest.size == 4 and not rest.has(skipped) and not rest.has(declined)
 
-  tab.click("Finish the session")
+  end_session(tab)
   tab.reload()
   begin(tab)
   expect answer_the_rest(tab) == [skipped]
 }
 
 test "a whole verb can be declined and kept private, and canceling declines nothing" {
-  tab = in_session()
-  verb = (asking(tab) else "").cut(' ').0
+  tab = in_session(two_verbs())
+  verb = waiting(tab).verb
   tab.click("Speaker declines")
   tab.click("Cancel")
   expect saved(tab).record.declined.is_empty()
@@ -88,12 +90,12 @@ test "a whole verb can be declined and kept private, and canceling declines noth
   tab.click("Keep it private too")
   tab.click("Every form of ‘{verb}’")
   rest = answer_the_rest(tab)
-  expect rest.size == 6 and not rest.any(form => form.starts_with(verb))
+  expect rest.size == 6 and not rest.any(it => it.verb == verb)
   expect saved(tab).record.private == [:verb(verb)]
 }
 
 test "skipping or ending asks before it drops what's been typed" {
-  tab = in_session()
+  tab = in_session(two_verbs())
   tab.type("Answer", "puri")
   for button in ["Skip for today", "End session"] {
     tab.click(button)
@@ -101,16 +103,15 @@ test "skipping or ending asks before it drops what's been typed" {
     expect tab.value("Answer") == "puri"
   }
 
-  tab.click("End session")
-  tab.click("End it")
+  end_session(tab)
   expect tab.is_visible("Begin the session") and saved(tab).record.answers.is_empty()
 }
 
 test "the last minutes are for rechecks, and nothing new" {
-  tab = in_session()
-  doubted = asking(tab) else ""
+  tab = in_session(two_verbs())
+  doubted = waiting(tab)
   tab.click("Unsure")
-  for _ in 0..3 { answer(tab, asking(tab) else "") }
+  for _ in 0..3 { answer(tab, made_up(waiting(tab))) }
   wait(26m)
   expect tab.texts(css("[role=timer]")) == ["4 min left"] and tab.count(css(".notice")) == 0
   wait(61s)
@@ -120,7 +121,7 @@ test "the last minutes are for rechecks, and nothing new" {
 }
 
 test "when the time is up, a half-typed answer can be finished, and more time agreed" {
-  tab = in_session()
+  tab = in_session(two_verbs())
   tab.type("Answer", "puri")
   wait(30m + 1s)
   expect tab.is_visible("The agreed time is up. This is the last question.")
@@ -132,7 +133,7 @@ test "when the time is up, a half-typed answer can be finished, and more time ag
 }
 
 test "a reload, or a tab that takes over, shows the same question and no tables" {
-  tab = in_session()
+  tab = in_session(two_verbs())
   question = asking(tab)
   tab.reload()
   expect asking(tab) == question
@@ -160,7 +161,7 @@ test "the example has a pretend speaker, and its letters go in at the caret" {
 }
 
 test "the previous answer can be made private, or be asked again even after the last question" {
-  tab = in_session(["walk"])
+  tab = in_session(one_verb())
   expect not tab.is_visible("Keep private")
   asked = answer_the_rest(tab)
   tab.click("Keep private")
@@ -188,7 +189,7 @@ test "the tally, the weave and the time bar show how far this session has come" 
 
 test "a question that's ticked as private stays so when it's declined" {
   is_ticked_first = each(true, false)
-  tab = in_session()
+  tab = in_session(two_verbs())
   if is_ticked_first { tab.click("Private") }
   tab.click("Speaker declines")
   if not is_ticked_first { tab.click("Keep it private too") }
@@ -198,7 +199,7 @@ test "a question that's ticked as private stays so when it's declined" {
 }
 
 test "the browser asks before a reload only if an answer is half typed" {
-  tab = in_session()
+  tab = in_session(two_verbs())
   answer(tab, "purini")
   tab.reload()
   expect tab.browser_messages().is_empty()
@@ -208,7 +209,7 @@ test "the browser asks before a reload only if an answer is half typed" {
 }
 
 test "a private mark can be taken back at once, but not when its question returns" {
-  tab = in_session(["walk"])
+  tab = in_session(one_verb())
   secret = asking(tab)
   tab.click("Private")
   tab.click("Private")
@@ -217,38 +218,36 @@ test "a private mark can be taken back at once, but not when its question return
   tab.click("Private")
   tab.click("Unsure")
   answer(tab, "hush")
-  while asking(tab) is some(form) and form != secret {
+  while asking(tab) is some(cell) and cell != secret {
     expect tab.is_enabled("Private")
-    answer(tab, form)
+    answer(tab, made_up(cell))
   }
 
   expect tab.is_checked("Private") and tab.is_disabled("Private")
 }
 
 test "a Private box says why it's locked, and says nothing when it isn't" {
-  tab = in_session(["walk"])
+  tab = in_session(one_verb())
   secret = asking(tab)
   tab.click("Private")
   expect not tab.is_visible(why_locked)
   tab.click("Skip for today")
-  tab.click("End session")
-  tab.click("End it")
+  end_session(tab)
 
   begin(tab)
-  while asking(tab) is some(form) {
+  while asking(tab) is some(cell) {
     expect [tab.is_checked("Private"), tab.is_disabled("Private"), tab.is_visible(why_locked)]
-      == [form == secret; 3]
-    answer(tab, form)
+      == [cell == secret; 3]
+    answer(tab, made_up(cell))
   }
 
-  expect saved(tab).record.answers.any(it => it.typed == secret)
+  expect saved(tab).record.answers.any(it => it.cell == secret)
 }
 
 test "each question about a private verb shows as private" {
   var notebook = notebook_with(["walk"], [])
   notebook.set_private(:verb("walk"), true)
-  tab = open_notebook(notebook)
-  begin(tab)
+  tab = in_session(notebook)
   expect tab.is_checked("Private") and tab.is_disabled("Private") and tab.is_visible(why_locked)
 }
 
@@ -261,8 +260,7 @@ fn last_question_after(earlier: Text?) -> Text {
     answers.insert(0, said(cell, form, note: form, is_unsure: true))
   }
 
-  tab = open_notebook(notebook_with(["walk"], answers))
-  begin(tab)
+  tab = in_session(notebook_with(["walk"], answers))
   expect tab.texts(css("h1")) == ["Once I walk"]
   hints = ["placeholder", "title", "list"].map(name => tab.attribute("Answer", name) else "")
   shown = [tab.title(), tab.screen(), hints.join("|")].join("\n")
@@ -278,23 +276,22 @@ test "a recheck looks just like a first asking, whatever the earlier answer was"
 
 test "sessions don't all open with the same question" {
   tab = open_notebook(notebook_with(["walk", "sing"], []))
-  var openings = Set<Text?>()
+  var openings = Set<Cell?>()
   for _ in 0..5 {
     begin(tab)
     openings.add(asking(tab))
-    tab.click("End session")
-    tab.click("End it")
+    end_session(tab)
   }
 
   expect openings.size > 1
 }
 
 test "a real notebook has no pretend speaker, even for a verb that she knows" {
-  expect not in_session(["walk"]).is_visible("Let the pretend speaker answer")
+  expect not in_session(one_verb()).is_visible("Let the pretend speaker answer")
 }
 
 test "an answer that can't be saved is reported" {
-  tab = in_session()
+  tab = in_session(two_verbs())
   tab.set_storage_full(true)
   answer(tab, "purini")
   expect tab.texts(css("[role=alert]")) == [

@@ -1,6 +1,6 @@
 import test_tabs { BrowserTab, css, open_tab, wait }
 import ./rules/samples { past_notebook }
-import ./steps { answer, answer_the_rest, begin, open_notebook }
+import ./steps { answer, answer_the_rest, begin, end_session, in_session }
 
 // Every page test has one, since the simulated browser can't be asked.
 pub data FakeKeeping { will_agree: Bool = false, has_agreed: Bool = false }
@@ -26,8 +26,7 @@ fn expect_one_request_a_visit(will_agree: Bool) {
   expect Keeping.ask.calls.size == 1
   begin(tab)
   answer(tab, "purini")
-  tab.click("End session")
-  tab.click("End it")
+  end_session(tab)
   tab.click("← All notebooks")
   expect Keeping.ask.calls.size == 1 and is_warning(tab) == not will_agree
 
@@ -47,12 +46,11 @@ test "there's no warning once it agrees"
 
 test "after a reload, the browser isn't asked until the session is off the screen"
     with test_tabs, Keeping = FakeKeeping {} {
-  tab = open_notebook(past_notebook())
-  begin(tab)
+  tab = in_session(past_notebook())
   before = Keeping.ask.calls.size
   tab.reload()
   wait(1m)
   expect answer_the_rest(tab).size == 6 and Keeping.ask.calls.size == before
-  tab.click("Finish the session")
+  end_session(tab)
   expect Keeping.ask.calls.size == before + 1
 }

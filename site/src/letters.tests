@@ -1,15 +1,9 @@
 import random
 import test_tabs { BrowserTab }
 import ./keeping { FakeKeeping, Keeping }
-import ./steps { answer, begin, open_notebook, quechua, saved }
+import ./steps { answer, in_session, quechua, saved }
 
 with test_tabs, Keeping = FakeKeeping {}
-
-fn in_session(is_phone: Bool = false) -> BrowserTab {
-  tab = open_notebook(quechua(), is_phone: is_phone)
-  begin(tab)
-  tab
-}
 
 // Types at the cursor, wherever that is.
 fn press_keys(tab: BrowserTab, text: Str) {
@@ -20,7 +14,7 @@ fn press_keys(tab: BrowserTab, text: Str) {
 
 test "a letter goes in the note that's being typed, and in the answer at the next question" {
   is_touch = each(false, true)
-  tab = in_session(is_phone: is_touch)
+  tab = in_session(quechua(), is_phone: is_touch)
   tab.type("Answer", "qayna purini")
   tab.click("Pick qayna")
   tab.type("Note", "also with ")
@@ -45,7 +39,7 @@ test "a letter goes in the note that's being typed, and in the answer at the nex
 }
 
 test "the cursor returns from the note to the answer after a box or Look back, and so do letters" {
-  tab = in_session()
+  tab = in_session(quechua())
   answer(tab, "purini")
   tab.type("Answer", "taki")
   tab.type("Note", "slowly")
@@ -80,8 +74,7 @@ test "a letter goes where a key would have, and nothing else changes" {
   var rng = random.new(each(0..3))
   var notebook = quechua()
   notebook.edit_cover(:letters("t𝼀"))
-  tab = open_notebook(notebook)
-  begin(tab)
+  tab = in_session(notebook)
   blank = [Field { label: "Answer" }, Field { label: "Note" }]
   var fields = copy blank, current = 0
   for _ in 0..80 {

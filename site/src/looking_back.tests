@@ -3,28 +3,14 @@ import test_tabs { BrowserTab, css, wait }
 import ./keeping { FakeKeeping, Keeping }
 import ./rules/cell { Cell }
 import ./rules/example { in_a_sentence, regular }
-import ./rules/notebook { Cover, Notebook }
 import ./rules/samples { past_notebook }
 import ./rules/starter
 import ./steps {
-  asking, begin, by_last_word, csv_sentences, download_all, end_session, open_notebook, saved,
-  small_notebook,
+  asking, begin, by_last_word, csv_sentences, download_all, end_session, in_session, open_notebook,
+  quechua, saved, small_notebook, waiting,
 }
 
 with test_tabs, Keeping = FakeKeeping {}
-
-fn in_session(is_phone: Bool = false) -> BrowserTab {
-  notebook = by_last_word(Notebook(Cover { language: "Quechua" }, starter.quechua_plan()))
-  tab = open_notebook(notebook, is_phone: is_phone)
-  begin(tab)
-  tab
-}
-
-fn waiting(tab: BrowserTab) -> Cell {
-  label = asking(tab)?.replace(" · ", ", ")
-  starter.quechua_plan().cells().first_where(it => it.label() == label)
-    else panic("a question is waiting")
-}
 
 // Returns the form that was asked for.
 fn say(tab: BrowserTab, typed: Str) -> Cell {
@@ -55,7 +41,7 @@ fn cell_text(tab: BrowserTab, cell: Cell) -> Text {
 }
 
 test "the list has the answers that were given, newest first, with their picks set off" {
-  tab = in_session()
+  tab = in_session(quechua())
   expect not tab.is_visible("Look back")
   first = say_regular(tab)
   tab.click("Skip for today")
@@ -73,7 +59,7 @@ test "the list has the answers that were given, newest first, with their picks s
 }
 
 test "it has the latest eight, and none from an earlier session" {
-  tab = in_session()
+  tab = in_session(quechua())
   given = List.filled_by(10, _ => say_regular(tab).label())
   eleventh = waiting(tab)
   tab.click("Look back")
@@ -91,7 +77,7 @@ test "it has the latest eight, and none from an earlier session" {
 
 test "a form whose pick is put right isn't asked again" {
   set_time_limit(120s)
-  tab = in_session()
+  tab = in_session(quechua())
   verb = regular(waiting(tab))
   first = say(tab, "{verb} qayna.")
   tab.click("Look back")
@@ -112,7 +98,7 @@ test "a form whose pick is put right isn't asked again" {
 }
 
 test "a slip is saved at once and stays listed, and the list is closed after a reload" {
-  tab = in_session()
+  tab = in_session(quechua())
   first = say(tab, "qayna pruini")
   second = say_regular(tab)
   tab.click("Look back")
@@ -146,7 +132,7 @@ fn tab_to(tab: BrowserTab, target: Str) {
 }
 
 test "it works by keyboard alone, and leaves all that's entered for the waiting question" {
-  tab = in_session()
+  tab = in_session(quechua())
   first = say_regular(tab)
   _ = say_regular(tab)
   third = waiting(tab)
@@ -181,7 +167,7 @@ const long_sentence =
 
 test "on a phone's closing screen, a long sentence wraps, and its pick is moved by touch" {
   set_time_limit(120s)
-  tab = in_session(is_phone: true)
+  tab = in_session(quechua(), is_phone: true)
   for _ in 0..8 { _ = say_regular(tab) }
   tab.set_frame_rate(1)
   wait(30m + 1s)
@@ -206,7 +192,7 @@ test "on a phone's closing screen, a long sentence wraps, and its pick is moved 
 }
 
 test "the list says when a change couldn't be saved" {
-  tab = in_session()
+  tab = in_session(quechua())
   _ = say_regular(tab)
   tab.click("Look back")
   tab.set_storage_full(true)
@@ -226,7 +212,7 @@ test "closing the list saves nothing, unless it puts a question" {
 
 test "a recheck's earlier answer isn't shown, and the list doesn't give the recheck away" {
   is_slip = each(false, true)
-  tab = in_session()
+  tab = in_session(quechua())
   tab.click("Unsure")
   doubted = say(tab, "qayna zaqʼa")
   tab.click("Look back")
@@ -250,8 +236,7 @@ test "a recheck's earlier answer isn't shown, and the list doesn't give the rech
 
 // The six forms of walk and sing are answered, with time to spare, and the list is open.
 fn on_closing_screen() -> BrowserTab {
-  tab = open_notebook(by_last_word(past_notebook()))
-  begin(tab)
+  tab = in_session(by_last_word(past_notebook()))
   while asking(tab) is not none { _ = say_regular(tab) }
   tab.click("Look back")
   tab
@@ -329,8 +314,7 @@ test "changes in the list have the same effect as under Tables" {
 }
 
 test "a slip counts in the session's tally, and not among its new forms or rechecks" {
-  tab = open_notebook(small_notebook())
-  begin(tab)
+  tab = in_session(small_notebook())
   _ = say(tab, "pruini")
   tab.click("Look back")
   tab.click(slip(1))

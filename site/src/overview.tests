@@ -3,7 +3,7 @@ import ./keeping { FakeKeeping, Keeping }
 import ./rules/notebook { Notebook, Occasion }
 import ./rules/record { Answer }
 import ./rules/samples { at, me, notebook_with, plan_of, said, she, you }
-import ./steps { answer_the_rest, begin, open_notebook }
+import ./steps { answer_the_rest, begin, end_session, open_notebook }
 
 with test_tabs, Keeping = FakeKeeping {}
 
@@ -31,7 +31,7 @@ test "the totals, the list and the history follow the answers" {
 
   begin(tab)
   _ = answer_the_rest(tab)
-  tab.click("Finish the session")
+  end_session(tab)
   expect tab.texts(css(".history small"))[1] == "3 new forms, 1 recheck"
   expect tab.texts(css(".history small"))[0].starts_with("3 new forms")
   expect tab.texts(css(".stats dd")) == ["6", "0", "0", "6"]

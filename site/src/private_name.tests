@@ -3,8 +3,8 @@ import ./keeping { FakeKeeping, Keeping }
 import ./rules/notebook { Cover, Notebook }
 import ./rules/starter
 import ./steps {
-  answer_privately, asking, begin, csv_sentences, download_all, end_session, exported_notes,
-  hold_session, latest_files, open_file, open_notebook, quechua, saved,
+  answer_privately, begin, csv_sentences, download_all, end_session, exported_notes, hold_session,
+  latest_files, open_file, open_notebook, quechua, saved, waiting,
 }
 
 with test_tabs, Keeping = FakeKeeping {}
@@ -98,7 +98,7 @@ test "a private name is found before a suffix, and a private form isn't" {
 
   tab.click("Sessions")
   begin(tab)
-  label = asking(tab)?.replace(" · ", ", ") else panic("a question is waiting")
+  label = waiting(tab).label()
   tab.type("Answer", "Rosawan rimani")
   tab.click("Pick rimani")
   tab.click("Save answer")

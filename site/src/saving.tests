@@ -1,8 +1,8 @@
 import json
 import test_tabs { BrowserTab, css, open_tab }
 import ./keeping { FakeKeeping, Keeping }
-import ./rules/samples { notebook_with }
-import ./steps { answer, asking, begin, open_notebook, saved }
+import ./rules/samples { made_up, notebook_with }
+import ./steps { answer, asking, begin, in_session, open_file, open_notebook, saved }
 
 with test_tabs, Keeping = FakeKeeping {}
 
@@ -14,8 +14,7 @@ test "the page goes on saying that it can't save, for as long as it can't" {
   other.click("Try the Quechua example")
   other.close()
 
-  tab = open_notebook(notebook_with(["walk"], []))
-  begin(tab)
+  tab = in_session(notebook_with(["walk"], []))
   tab.set_storage_full(true)
   answer(tab, "purini")
   expect is_warning(tab)
@@ -43,8 +42,8 @@ test "on every screen, the page warns just when the device lacks an answer" (ste
     match step {
       :fill_device => tab.set_storage_full(true)
       :free_device => tab.set_storage_full(false)
-      :answer => if asking(tab) is some(form) {
-        answer(tab, form)
+      :answer => if asking(tab) is some(cell) {
+        answer(tab, made_up(cell))
         given += 1
       }
       :wave_away => if tab.count(css("[role=alert] button")) > 0 {
@@ -85,10 +84,7 @@ test "no way of adding a notebook changes one that's stored, readable or not" {
       tab.type("Language", "Quechua")
       tab.click("Create")
     }
-    "file" => {
-      tab.add_file("test.json", "application/json", readable.bytes)
-      tab.type(css("input[type=file]"), "test.json")
-    }
+    "file" => open_file(tab, readable.bytes)
     else => tab.click("Try the Quechua example")
   }
 

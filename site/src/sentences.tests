@@ -1,25 +1,20 @@
 import test_tabs { BrowserTab, css, open_blank_tab, open_tab }
 import ./keeping { FakeKeeping, Keeping }
+import ./rules/cell { Cell }
 import ./rules/example { in_a_sentence, regular }
 import ./rules/notebook { Cover, Notebook }
 import ./rules/record { Answer }
-import ./rules/samples { at, me, past_notebook, picked, she }
+import ./rules/samples { at, me, past_notebook, picked, she, you }
 import ./rules/starter
 import ./steps {
-  answer, asking, begin, by_last_word, csv_sentences, download_all, end_session, open_file,
-  open_notebook, saved,
+  answer, asking, begin, by_last_word, csv_sentences, download_all, end_session, in_session,
+  open_file, open_notebook, saved, small_notebook, waiting,
 }
 
 with test_tabs, Keeping = FakeKeeping {}
 
-fn in_session() -> BrowserTab {
-  tab = open_notebook(by_last_word(past_notebook()))
-  begin(tab)
-  tab
-}
-
-fn skip_to(tab: BrowserTab, form: Str) {
-  while asking(tab) != form { tab.click("Skip for today") }
+fn skip_to(tab: BrowserTab, cell: Cell) {
+  while waiting(tab) != cell { tab.click("Skip for today") }
 }
 
 // The words on offer, with a star before each that's picked.
@@ -36,8 +31,8 @@ fn cells(tab: BrowserTab) -> List<Text> {
 }
 
 test "one Enter saves a sentence, and just its verb goes in the tables" {
-  tab = in_session()
-  skip_to(tab, "walk · 1SG · past")
+  tab = in_session(small_notebook())
+  skip_to(tab, at("walk", me, "past"))
   tab.type("Answer", "Qayna ñuqa purirqani.")
   expect offered(tab) == "Qayna ñuqa *purirqani"
   tab.press("enter")
@@ -56,7 +51,7 @@ test "one Enter saves a sentence, and just its verb goes in the tables" {
   expect cells(tab)[0] == "purirqani"
   tab.click("Sessions")
   begin(tab)
-  skip_to(tab, "sing · 2SG · past")
+  skip_to(tab, at("sing", you, "past"))
   answer(tab, "Takirqanki qayna")
   end_session(tab)
   expect cells(tab) == ["purirqani", "—", "—", "—", "Takirqanki", "—"]
@@ -68,8 +63,8 @@ fn press_all(tab: BrowserTab, keys: [Str]) {
 }
 
 fn pick_takiq_by_keyboard() -> BrowserTab {
-  tab = in_session()
-  skip_to(tab, "sing · 1SG · past")
+  tab = in_session(small_notebook())
+  skip_to(tab, at("sing", me, "past"))
   tab.type("Answer", "takiq  ñuqa karqani")
   press_all(tab, ["tab", "space"])
   expect offered(tab) == "*takiq ñuqa *karqani"
@@ -101,8 +96,7 @@ test "the plan's choice returns when the number of words changes, and stays if t
 test "a letter's button that begins a word moves the pick to it" {
   var notebook = by_last_word(past_notebook())
   notebook.edit_cover(:letters("ñ"))
-  tab = open_notebook(notebook)
-  begin(tab)
+  tab = in_session(notebook)
   tab.type("Answer", "qayna ")
   tab.click("Insert ñ")
   expect offered(tab) == "qayna *ñ"
@@ -125,7 +119,7 @@ test "Enter saves from a word too, and the next question starts with the plan's 
 }
 
 test "marks are left off a picked word, and with nothing picked the whole answer is the form" {
-  tab = in_session()
+  tab = in_session(small_notebook())
   for (typed, words) in [
     ("¿qam llamkʼarqankichu?", "qam *llamkʼarqankichu"),
     ("ñuqa puri: .", "ñuqa *puri:"),
@@ -148,8 +142,7 @@ test "marks are left off a picked word, and with nothing picked the whole answer
 }
 
 test "at the whole answer, the words are on offer with none picked" {
-  tab = open_notebook(past_notebook())
-  begin(tab)
+  tab = in_session(past_notebook())
   tab.type("Answer", "qayna purirqani.")
   expect offered(tab) == "qayna purirqani"
   tab.click("Pick purirqani")
@@ -191,14 +184,14 @@ fn repick(tab: BrowserTab, words: [Str]) {
 }
 
 test "two sentences with one form confirm it, and the tables and the list follow a new pick" {
-  tab = in_session()
-  skip_to(tab, "walk · 1SG · past")
+  tab = in_session(small_notebook())
+  skip_to(tab, at("walk", me, "past"))
   tab.type("Answer", "qayna purirqani")
   tab.press("shift+enter")
   end_session(tab)
   begin(tab)
-  while asking(tab) is some(form) and form != "walk · 1SG · past" {
-    answer(tab, regular_sentence(form))
+  while asking(tab) is some(cell) and cell != at("walk", me, "past") {
+    answer(tab, in_a_sentence(cell, false))
   }
 
   expect tab.value("Answer") == "" and offered(tab) == ""
@@ -220,19 +213,12 @@ test "two sentences with one form confirm it, and the tables and the list follow
     == ["qayna purirqani", "ñuqa qayna purirqani."]
 }
 
-fn regular_sentence(asked: Str) -> Text {
-  stem = if asked.starts_with("walk") { "puri" } else { "taki" }
-  ending = if asked.contains("1SG") { "ni" } else if asked.contains("2SG") { "nki" } else { "n" }
-  "qayna {stem}rqa{ending}."
-}
-
 test "the words on offer for a recheck don't depend on the earlier answer" {
   earlier = each("*takiq ñuqa karqani", "takiq ñuqa karqani", "pay *takirqan")
   doubted = Answer { ..picked(at("sing", me, "past"), earlier), is_unsure: true }
-  tab = open_notebook(by_last_word(past_notebook([doubted])))
-  begin(tab)
-  while asking(tab) is some(form) and form != "sing · 1SG · past" {
-    answer(tab, regular_sentence(form))
+  tab = in_session(by_last_word(past_notebook([doubted])))
+  while asking(tab) is some(cell) and cell != at("sing", me, "past") {
+    answer(tab, in_a_sentence(cell, false))
   }
 
   expect offered(tab) == ""
@@ -336,15 +322,11 @@ test "the example's tables have forms, and opening one shows its sentence" {
 test "after a session of sentences, each cell has just its verb, with the stem paler" {
   set_time_limit(120s)
   plan = starter.quechua_plan()
-  by_label = Map.of(plan.cells(), it => (it.label().replace(", ", " · "), it))
   tab = open_notebook(by_last_word(Notebook(Cover { language: "Quechua" }, plan)))
   begin(tab, 120)
   var asked = 0
-  while asking(tab) is some(label) {
-    tab.paste(
-      "Answer",
-      in_a_sentence(by_label.get(label) else panic("it's in the plan"), asked % 2 == 0),
-    )
+  while asking(tab) is some(cell) {
+    tab.paste("Answer", in_a_sentence(cell, asked % 2 == 0))
     tab.press("enter")
     asked += 1
   }

@@ -2,9 +2,10 @@
 import csv
 import json
 import test_tabs { BrowserTab, css, open_blank_tab, wait }
+import ./rules/cell { Cell }
 import ./rules/exports { Format }
 import ./rules/notebook { Cover, Notebook, Occasion }
-import ./rules/samples { past_notebook }
+import ./rules/samples { made_up, past_notebook }
 import ./rules/starter
 
 pub fn by_last_word(take notebook: Notebook) -> Notebook {
@@ -52,20 +53,35 @@ pub fn begin(tab: BrowserTab, minutes: Int = 30) {
   tab.click("Begin the session")
 }
 
-// The form that's being asked for, such as "walk · 1SG · past".
-pub fn asking(tab: BrowserTab) -> Text? { tab.texts(css(".question .eyebrow")).first() }
+pub fn in_session(notebook: Notebook, is_phone: Bool = false) -> BrowserTab {
+  tab = open_notebook(notebook, is_phone: is_phone)
+  begin(tab)
+  tab
+}
 
-pub fn answer(tab: BrowserTab, form: Str) {
-  tab.type("Answer", form)
+// The form that's being asked for, read from a heading such as "walk · 1SG · past". Every test's
+// persons are among Quechua's.
+pub fn asking(tab: BrowserTab) -> Cell? {
+  heading = try tab.texts(css(".question .eyebrow")).first()
+  [verb, gloss, tense] = heading.split_text(" · ").list() else panic("the heading names a form")
+  pronoun = starter.quechua_plan().pronouns.first_where(it => it.subject.gloss() == gloss)
+  Cell { verb, subject: pronoun?.subject else panic("the heading names a person"), tense }
+}
+
+// The same, where there has to be a question.
+pub fn waiting(tab: BrowserTab) -> Cell { asking(tab) else panic("a question is waiting") }
+
+pub fn answer(tab: BrowserTab, typed: Str) {
+  tab.type("Answer", typed)
   tab.press("enter")
 }
 
 // Answers regularly until there's nothing more to ask, and returns what was asked.
-pub fn answer_the_rest(tab: BrowserTab) -> List<Text> {
-  var asked = List<Text>()
-  while asking(tab) is some(form) {
-    answer(tab, form)
-    asked.push(form)
+pub fn answer_the_rest(tab: BrowserTab) -> List<Cell> {
+  var asked = List<Cell>()
+  while asking(tab) is some(cell) {
+    answer(tab, made_up(cell))
+    asked.push(cell)
   }
 
   asked

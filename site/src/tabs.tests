@@ -2,7 +2,7 @@ import random
 import test_tabs { BrowserTab, css, open_tab }
 import ./keeping { FakeKeeping, Keeping }
 import ./rules/samples { at, me, notebook_with, past_notebook, said }
-import ./steps { answer, asking, begin, download_all, open_notebook, saved }
+import ./steps { answer, asking, begin, download_all, in_session, open_notebook, saved, waiting }
 
 with test_tabs, Keeping = FakeKeeping {}
 
@@ -15,14 +15,13 @@ fn is_waiting(tab: BrowserTab) -> Bool {
 }
 
 test "a second tab waits, and carries on the session once the first is closed" {
-  first = open_notebook(past_notebook())
-  begin(first)
+  first = in_session(past_notebook())
   first.type("Answer", "puri")
   second = open_tab(first.address())
   expect is_waiting(second) and first.value("Answer") == "puri"
 
   answer(first, "purirqani")
-  question = asking(first) else panic("there are five more forms")
+  question = waiting(first)
   first.close()
   for _ in 0..2 {
     expect second.texts(css(".tally")) == ["1 answer this session"] and asking(second) == question

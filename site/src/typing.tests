@@ -1,21 +1,18 @@
 import json
 import test_tabs { BrowserTab, css, wait }
 import ./keeping { FakeKeeping, Keeping }
+import ./rules/notebook { Notebook }
 import ./rules/samples { notebook_with }
-import ./steps { answer, begin, open_notebook, saved }
+import ./steps { answer, in_session, open_notebook, saved }
 
 with test_tabs, Keeping = FakeKeeping {}
 
-fn in_session() -> BrowserTab {
-  tab = open_notebook(notebook_with(["walk", "sing", "work", "speak"], []))
-  begin(tab)
-  tab
-}
+fn four_verbs() -> Notebook { notebook_with(["walk", "sing", "work", "speak"], []) }
 
 fn doubts(tab: BrowserTab) -> List<Bool> { saved(tab).record.answers.map(it => it.is_unsure) }
 
 test "Shift+Enter saves an answer as unsure from its note too" {
-  tab = in_session()
+  tab = in_session(four_verbs())
   tab.type("Answer", "purini")
   tab.type("Note", "hesitated")
   tab.press("shift+enter")
@@ -23,7 +20,7 @@ test "Shift+Enter saves an answer as unsure from its note too" {
 }
 
 test "one Shift+Enter too many doesn't put the next answer in doubt" {
-  tab = in_session()
+  tab = in_session(four_verbs())
   tab.type("Answer", "purini")
   for _ in 0..2 { tab.press("shift+enter") }
   answer(tab, "takin")
@@ -32,7 +29,7 @@ test "one Shift+Enter too many doesn't put the next answer in doubt" {
 
 test "an answer is unsure just if it was ticked so or saved by Shift+Enter, wherever the focus was" {
   stray_key = each("end", "enter", "shift+enter")
-  tab = in_session()
+  tab = in_session(four_verbs())
   for is_ticked in [false, true] {
     for focus in ["Answer", "Note", "Unsure", "Private", "Save answer"] {
       for key in ["enter", "shift+enter"] {
@@ -48,7 +45,7 @@ test "an answer is unsure just if it was ticked so or saved by Shift+Enter, wher
 }
 
 test "skipping a question asks before it drops a note that has no answer" {
-  tab = in_session()
+  tab = in_session(four_verbs())
   tab.type("Note", "Her sister would know.")
   tab.click("Skip for today")
   expect tab.is_visible("Skip, and drop what you’ve typed?")
@@ -100,7 +97,7 @@ test "each way past a question warns just if it would drop something typed" {
   field = each("Answer", "Note")
   typed = each("qqq", " ")
   button = each("Skip for today", "Speaker declines")
-  tab = in_session()
+  tab = in_session(four_verbs())
   tab.type(field, typed)
   tab.click(button)
   expect tab.screen().contains("you’ve typed") == (typed != " ")
@@ -115,7 +112,7 @@ test "a link is followed at once from a field that's saved as it's left" {
 }
 
 test "typing goes on in the answer after five more minutes are agreed" {
-  tab = in_session()
+  tab = in_session(four_verbs())
   wait(each(28m, 31m))
   tab.click("We agreed on 5 more minutes")
   expect tab.is_focused("Answer")

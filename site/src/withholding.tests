@@ -103,8 +103,7 @@ test "a name in a template isn't listed as left out until that's reworded" {
   tab.click("Sessions")
   begin(tab)
   answer(tab, "purirqani")
-  tab.click("End session")
-  tab.click("End it")
+  end_session(tab)
   _ = download_all(tab)
   expect csv_answers(tab) == ["[withheld]|purirqani|"]
   expect tab.texts(css(".mentions li")) == ["“Rosa” is in the plan."]

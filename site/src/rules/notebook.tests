@@ -1,5 +1,5 @@
 import ./record { Entry }
-import ./samples { at, me, plan_of }
+import ./samples { at, made_up, me, plan_of }
 
 const start = Moment.epoch()
 
@@ -8,8 +8,6 @@ fn begun(verbs: [Str], seed: Int = 1) -> Notebook {
   notebook.apply(:begin(30), Occasion { now: start, seed })
   notebook
 }
-
-fn regular(cell: Cell) -> Text { "{cell.verb}-{cell.subject.gloss()}-{cell.tense}" }
 
 // Answers until there's nothing left to ask, and returns the prompts in order.
 fn interview(edit notebook: Notebook, seed: u16, speak: fn(Cell, Int) -> Entry) -> List<Prompt> {
@@ -27,21 +25,21 @@ fn interview(edit notebook: Notebook, seed: u16, speak: fn(Cell, Int) -> Entry) 
 
 test "a sure and regular speaker is asked each form once, with the verbs mixed" (seed: u16) {
   var notebook = begun(["walk", "sing", "speak"], seed)
-  heard = interview(edit notebook, seed, (cell, _) => Entry { typed: regular(cell) })
+  heard = interview(edit notebook, seed, (cell, _) => Entry { typed: made_up(cell) })
   expect heard.size == 18 and Set.of(heard.map(it => it.cell)).size == 18
   for i in 1..12 { expect heard[i].cell.verb != heard[i - 1].cell.verb }
 }
 
 test "the order differs from one session to another" {
   var first = begun(["walk", "sing"], 1), second = begun(["walk", "sing"], 2)
-  expect interview(edit first, 1, (cell, _) => Entry { typed: regular(cell) }).map(it => it.cell)
-    != interview(edit second, 2, (cell, _) => Entry { typed: regular(cell) }).map(it => it.cell)
+  expect interview(edit first, 1, (cell, _) => Entry { typed: made_up(cell) }).map(it => it.cell)
+    != interview(edit second, 2, (cell, _) => Entry { typed: made_up(cell) }).map(it => it.cell)
 }
 
 test "an unsure answer comes back later in other words, even if it was the last" (seed: u16) {
   var notebook = begun(["walk"], seed)
   heard = interview(edit notebook, seed, (cell, times) => Entry {
-    typed: regular(cell),
+    typed: made_up(cell),
     is_unsure: cell == at("walk") and times == 0,
   })
 
@@ -54,7 +52,7 @@ test "an odd form is rechecked, and a third asking waits for another session" (s
   odd = at("sing", me, "past")
   var notebook = begun(["walk", "sing", "speak"], seed)
   _ = interview(edit notebook, seed, (cell, times) => Entry {
-    typed: if cell == odd and times == 0 { "{regular(cell)}ish" } else { regular(cell) },
+    typed: if cell == odd and times == 0 { "{made_up(cell)}ish" } else { made_up(cell) },
   })
 
   expect notebook.record.forms(odd) == ["sing-1SG-pastish", "sing-1SG-past"]
@@ -70,7 +68,7 @@ test "the words around a form never cause or prevent a recheck" (
   while bare.record.prompt is some(waiting) {
     prompt = copy waiting
     (kind, before, after) = turns[asked % turns.size]
-    form = if kind % 4 == 1 { "{regular(prompt.cell)}ish" } else { regular(prompt.cell) }
+    form = if kind % 4 == 1 { "{made_up(prompt.cell)}ish" } else { made_up(prompt.cell) }
     words = before.map(it => "w{it % 3}") + [form] + after.map(it => "w{it % 3}")
     entry = Entry { typed: form, is_unsure: kind % 4 == 2 }
     sentence = Entry { ..entry, typed: "{words.join(" ")}.", picks: [before.size] }
@@ -178,7 +176,7 @@ test "a recheck tends to come among the new forms, neither at once nor at the en
     var notebook = begun(["a", "b", "c", "d", "e", "f", "g"], seed)
     first = copy (notebook.record.prompt else panic("a session begins with a question")).cell
     heard = interview(edit notebook, u16(seed), (cell, times) => Entry {
-      typed: regular(cell),
+      typed: made_up(cell),
       is_unsure: cell == first and times == 0,
     })
 
@@ -194,7 +192,7 @@ test "a session goes on when the verb of its waiting question is declined" {
   var notebook = begun(["walk", "sing"])
   verb = copy (notebook.record.prompt else panic("a session begins with a question")).cell.verb
   notebook.apply(:decline(:verb(verb)), Occasion { now: start, seed: 0 })
-  heard = interview(edit notebook, 0, (cell, _) => Entry { typed: regular(cell) })
+  heard = interview(edit notebook, 0, (cell, _) => Entry { typed: made_up(cell) })
   expect heard.size == 6 and heard.all(it => it.cell.verb != verb)
 }
 

@@ -13,6 +13,9 @@ pub fn at(verb: Str, subject: Subject = me, tense: Str = "present") -> Cell {
   Cell { verb, subject, tense }
 }
 
+// A form of a language that has any verb, and no irregular one.
+pub fn made_up(cell: Cell) -> Text { "{cell.verb}-{cell.subject.gloss()}-{cell.tense}" }
+
 // Three subjects and two tenses, so six forms to a verb.
 pub fn plan_of(meanings: [Str]) -> Plan {
   Plan {
