@@ -9,8 +9,8 @@ import ./rules/record { Answer }
 import ./rules/samples { at, made_up, me, notebook_with, picked, said, you }
 import ./rules/sharing { Shared }
 import ./steps {
-  answer, answer_the_rest, asking, begin, csv_sentences, download_all, end_session, exported_notes,
-  hold_session, in_session, open_file, open_notebook, quechua, saved, waiting,
+  answer, answer_the_rest, asking, begin, download, download_all, end_session, hold_session,
+  in_session, open_file, open_notebook, quechua, saved, waiting,
 }
 
 with test_tabs, Keeping = FakeKeeping {}
@@ -54,10 +54,10 @@ test "a notebook file opens on another device, where what was declined still isn
   var notebook = notebook_with(["walk", "die"], [said(at("walk"), made_up(at("walk")))])
   notebook.decline(:verb("die"))
   tab = open_notebook(notebook, "export")
-  tab.click("Download Notebook file")
+  file = download(tab, :notebook)
 
   phone = open_tab("/", browser: "phone")
-  open_file(phone, tab.downloads()[0].body)
+  open_file(phone, file)
   expect phone.texts(css(".stats dd")) == ["1", "0", "5", "6"]
   begin(phone)
   asked = answer_the_rest(phone)
@@ -68,9 +68,9 @@ test "opening a notebook's own file leaves that notebook, and its private answer
   var notebook = notebook_with(["walk"], [said(at("walk"), "hush")])
   notebook.set_private(:form(at("walk")), true)
   tab = open_notebook(notebook, "export")
-  tab.click("Download Notebook file")
+  file = download(tab, :notebook)
   tab.click("← All notebooks")
-  open_file(tab, tab.downloads()[0].body)
+  open_file(tab, file)
   tab.click("← All notebooks")
   expect tab.count(css(".shelf li")) == 2 and saved(tab) == notebook
 }
@@ -89,9 +89,8 @@ test "an answer and its note are saved, shown and exported just as they were typ
 
   tab.click("Tables")
   expect tab.texts(css(".entry .form")) == ["N\u{303}awi ʼa"]
-  _ = download_all(tab)
-  expect tab.downloads().map(file => file.text().contains(form) and file.text().contains(note))
-    == [true, false, true, true]
+  files = download_all(tab)
+  for text in [form, note] { expect files.having(text) == [:tables, :answers, :notebook] }
 }
 
 test "a file that isn't a notebook is turned down" {
@@ -245,9 +244,8 @@ test "the page warns just when a file has a private word, wherever that was type
 test "the CSV guards a sign after a comma or a semicolon, and the other files leave it as typed" {
   tab = open_notebook(quechua(is_private: false))
   hold_session(tab, [("arí,=mi purini", "a,-ni;+x")])
-  expect exported_notes(tab) == ["a,'-ni;'+x"]
-  expect csv_sentences(tab) == [("purini", "arí,'=mi purini")]
-  (tables, file) = (tab.downloads()[0].text(), tab.downloads()[3].text())
-  expect tables.contains("arí,=mi <b>purini</b>") and tables.contains("a,-ni;+x")
-  expect file.contains(`"arí,=mi purini"`) and file.contains(`"a,-ni;+x"`)
+  files = download_all(tab)
+  expect files.columns(["form", "sentence", "note"]) == ["purini|arí,'=mi purini|a,'-ni;'+x"]
+  expect files.tables.contains("arí,=mi <b>purini</b>") and files.tables.contains("a,-ni;+x")
+  expect files.notebook.contains(`"arí,=mi purini"`) and files.notebook.contains(`"a,-ni;+x"`)
 }

@@ -1,4 +1,3 @@
-import csv
 import test_tabs { BrowserTab, css, wait }
 import ./keeping { FakeKeeping, Keeping }
 import ./rules/cell { Cell }
@@ -6,8 +5,8 @@ import ./rules/example { in_a_sentence, regular }
 import ./rules/samples { past_notebook }
 import ./rules/starter
 import ./steps {
-  asking, begin, by_last_word, csv_sentences, download_all, end_session, in_session, open_notebook,
-  quechua, saved, small_notebook, waiting,
+  asking, begin, by_last_word, download_all, end_session, in_session, open_notebook, quechua, saved,
+  small_notebook, waiting,
 }
 
 with test_tabs, Keeping = FakeKeeping {}
@@ -93,8 +92,7 @@ test "a form whose pick is put right isn't asked again" {
   end_session(tab)
   expect tab.is_visible("Nothing is left to ask.")
   expect cell_text(tab, first) == verb
-  _ = download_all(tab)
-  expect csv_sentences(tab)[0] == (verb, "{verb} qayna.")
+  expect download_all(tab).columns(["form", "sentence"])[0] == "{verb}|{verb} qayna."
 }
 
 test "a slip is saved at once and stays listed, and the list is closed after a reload" {
@@ -116,10 +114,9 @@ test "a slip is saved at once and stays listed, and the list is closed after a r
 
   end_session(tab)
   expect cell_text(tab, first) == "—"
-  _ = download_all(tab)
-  row = csv.rows(tab.downloads()[2].text(), ',')[1]
-  expect (row[10], row[11]) == ("yes", "qayna pruini")
-  expect tab.downloads()[1].text().contains("{first.label()}. Not yet answered.")
+  files = download_all(tab)
+  expect files.columns(["typing slip", "sentence"])[0] == "yes|qayna pruini"
+  expect files.agenda.contains("{first.label()}. Not yet answered.")
 }
 
 fn tab_to(tab: BrowserTab, target: Str) {

@@ -3,8 +3,8 @@ import ./keeping { FakeKeeping, Keeping }
 import ./rules/notebook { Cover, Notebook }
 import ./rules/starter
 import ./steps {
-  answer_privately, begin, csv_sentences, download_all, end_session, exported_notes, hold_session,
-  latest_files, open_file, open_notebook, quechua, saved, waiting,
+  answer_privately, begin, download, download_all, end_session, hold_session, open_file,
+  open_notebook, quechua, saved, waiting,
 }
 
 with test_tabs, Keeping = FakeKeeping {}
@@ -28,18 +28,18 @@ fn is_warning(tab: BrowserTab) -> Bool {
 
 test "a notebook that's opened from its file warns until the private name is typed again" {
   tab = open_notebook(quechua(), "export")
-  tab.click("Download Notebook file")
+  file = download(tab, :notebook)
   tab.click("← All notebooks")
-  open_file(tab, tab.downloads()[0].body)
+  open_file(tab, file)
   hold_session(tab, [("Rosa purirqan", "Rosa laughed")])
   tab.click("Export")
   expect is_warning(tab) and not is_listed(tab)
   expect not tab.screen().contains("Nothing is marked private")
 
   rename(tab, "Rosa")
-  expect exported_notes(tab) == ["[withheld]"]
-  expect csv_sentences(tab) == [("purirqan", "[withheld]")]
-  expect is_listed(tab) and not is_warning(tab) and not latest_files(tab).contains("Rosa")
+  files = download_all(tab)
+  expect files.columns(["form", "sentence", "note"]) == ["purirqan|[withheld]|[withheld]"]
+  expect is_listed(tab) and not is_warning(tab) and not files.contains("Rosa")
 }
 
 test "a name that was never typed, or has no letter, has the warning once its mark is ticked" {
@@ -51,8 +51,8 @@ test "a name that was never typed, or has no letter, has the warning once its ma
 }
 
 fn expect_names_left_out(tab: BrowserTab) {
-  expect exported_notes(tab) == ["[withheld]"]
-  files = latest_files(tab)
+  files = download_all(tab)
+  expect files.column("note") == ["[withheld]"]
   expect not files.contains("Rosa") and not files.contains("Consultant")
   expect is_listed(tab) and not is_warning(tab)
 }
@@ -68,8 +68,8 @@ test "a private name stays out when it's changed or cleared, until the mark is l
   expect_names_left_out(tab)
 
   toggle_mark(tab)
-  expect exported_notes(tab) == ["Rosa laughed"]
-  expect not latest_files(tab).contains("Consultant")
+  files = download_all(tab)
+  expect files.column("note") == ["Rosa laughed"] and not files.contains("Consultant")
   toggle_mark(tab)
   expect_names_left_out(tab)
 }
@@ -77,7 +77,7 @@ test "a private name stays out when it's changed or cleared, until the mark is l
 test "a name that was cleared before the mark was ticked is private too" {
   tab = open_notebook(quechua(is_private: false))
   rename(tab, "")
-  expect not latest_files(tab).contains("Rosa")
+  expect not download_all(tab).contains("Rosa")
   hold_session(tab, [("purini", "Rosa laughed")])
   toggle_mark(tab)
   expect_names_left_out(tab)
@@ -92,9 +92,10 @@ test "a private name is found before a suffix, and a private form isn't" {
     ("rimani", "prosaic"),
     ("llamkʼani", "like purinki"),
   ])
-  expect exported_notes(tab) == ["[withheld]", "[withheld]", "prosaic", "like purinki"]
-  expect csv_sentences(tab)[0] == ("takirqan", "[withheld]")
-  expect is_listed(tab) and not latest_files(tab).contains("Rosa")
+  files = download_all(tab)
+  expect files.column("note") == ["[withheld]", "[withheld]", "prosaic", "like purinki"]
+  expect files.columns(["form", "sentence"])[0] == "takirqan|[withheld]"
+  expect is_listed(tab) and not files.contains("Rosa")
 
   tab.click("Sessions")
   begin(tab)
@@ -103,8 +104,7 @@ test "a private name is found before a suffix, and a private form isn't" {
   tab.click("Pick rimani")
   tab.click("Save answer")
   end_session(tab)
-  _ = download_all(tab)
-  expect csv_sentences(tab)[4] == ("Rosawan rimani", "Rosawan rimani")
+  expect download_all(tab).columns(["form", "sentence"])[4] == "Rosawan rimani|Rosawan rimani"
   expect tab.texts(css(".mentions li")) == ["“Rosa” is in the answer for {label}."]
   expect not is_listed(tab)
 }
@@ -119,7 +119,7 @@ test "a name is found by each long word at a word's start, or else whole, with i
   )
   tab = open_notebook(quechua(name))
   hold_session(tab, [("purini", withheld), ("purini", exported)])
-  expect exported_notes(tab) == ["[withheld]", exported]
+  expect download_all(tab).column("note") == ["[withheld]", exported]
 }
 
 test "a name that's in many forms is pointed out in one line, with the first five" {

@@ -7,8 +7,8 @@ import ./rules/record { Answer }
 import ./rules/samples { at, me, past_notebook, picked, she, you }
 import ./rules/starter
 import ./steps {
-  answer, asking, begin, by_last_word, csv_sentences, download_all, end_session, in_session,
-  open_file, open_notebook, saved, small_notebook, waiting,
+  answer, asking, begin, by_last_word, download_all, end_session, in_session, open_file,
+  open_notebook, saved, small_notebook, waiting,
 }
 
 with test_tabs, Keeping = FakeKeeping {}
@@ -39,12 +39,11 @@ test "one Enter saves a sentence, and just its verb goes in the tables" {
   end_session(tab)
   expect cells(tab)[0] == "purirqani"
 
-  _ = download_all(tab)
-  expect csv_sentences(tab) == [("purirqani", "Qayna ñuqa purirqani.")]
-  (tables, list) = (tab.downloads()[0].text(), tab.downloads()[1].text())
-  expect tables.contains("<td><p><i>purirqani</i></p>")
-  expect tables.contains("Qayna ñuqa <b>purirqani</b>.</i> (walk, 1SG, past)")
-  expect ["Qayna", "ñuqa", "purirqani"].all(word => not list.contains(word))
+  files = download_all(tab)
+  expect files.columns(["form", "sentence"]) == ["purirqani|Qayna ñuqa purirqani."]
+  expect files.tables.contains("<td><p><i>purirqani</i></p>")
+  expect files.tables.contains("Qayna ñuqa <b>purirqani</b>.</i> (walk, 1SG, past)")
+  expect ["Qayna", "ñuqa", "purirqani"].all(word => not files.agenda.contains(word))
 
   tab.click("Plan")
   tab.type("The verb is usually", "the first word")
@@ -79,8 +78,7 @@ test "words that are apart can be picked by keyboard, and stay so through a corr
   expect offered(tab) == "*takiq nuqa *karqani"
   tab.press("enter")
   end_session(tab)
-  _ = download_all(tab)
-  expect csv_sentences(tab) == [("takiq karqani", "takiq  nuqa karqani")]
+  expect download_all(tab).columns(["form", "sentence"]) == ["takiq karqani|takiq  nuqa karqani"]
 }
 
 test "the plan's choice returns when the number of words changes, and stays if that's undone" {
@@ -135,10 +133,10 @@ test "marks are left off a picked word, and with nothing picked the whole answer
   tab.click("Pick purirqani")
   tab.press("enter")
   end_session(tab)
-  _ = download_all(tab)
-  expect csv_sentences(tab).map(it => it.0)
+  files = download_all(tab)
+  expect files.column("form")
     == ["llamkʼarqankichu", "puri:", "t'aqa-rqan", "...", "qayna purirqani."]
-  expect tab.downloads()[0].text().split_text("<li><i dir").list().size - 1 == 3
+  expect files.tables.split_text("<li><i dir").list().size - 1 == 3
 }
 
 test "at the whole answer, the words are on offer with none picked" {
@@ -208,9 +206,8 @@ test "two sentences with one form confirm it, and the tables and the list follow
   repick(tab, ["qayna", "purirqani"])
   tab.click("Done")
   expect cells(tab)[0] == "purirqani Confirmed" and listed_reasons(tab).is_empty()
-  _ = download_all(tab)
-  expect csv_sentences(tab).filter(it => it.0 == "purirqani").map(it => it.1)
-    == ["qayna purirqani", "ñuqa qayna purirqani."]
+  expect download_all(tab).columns(["form", "sentence"]).filter(it => it.starts_with("purirqani|"))
+    == ["purirqani|qayna purirqani", "purirqani|ñuqa qayna purirqani."]
 }
 
 test "the words on offer for a recheck don't depend on the earlier answer" {
@@ -259,8 +256,7 @@ test "an old notebook opens with nothing picked, and then keeps its picks, in it
   expect tab.value("The verb is usually") == "whole_answer"
   tab.type("The verb is usually", "the last word")
   tab.reload()
-  _ = download_all(tab)
-  file = tab.downloads()[3].text()
+  file = download_all(tab).notebook
 
   phone = open_tab("/", browser: "phone")
   open_file(phone, file.replace("qayna takirqanki", "qayna").bytes)
@@ -288,13 +284,13 @@ test "a private name in a sentence is withheld, and only pointed out once it's p
   tab = open_notebook(notebook)
   files = download_all(tab)
   expect not files.contains("Rosa") and not files.contains("qayna")
-  expect csv_sentences(tab) == [("takirqan", "[withheld]")]
+  expect files.columns(["form", "sentence"]) == ["takirqan|[withheld]"]
   expect tab.texts(css(".withheld li")) == ["The sentence for sing, 3SG, past"]
   expect tab.texts(css(".left-out li")) == ["The speaker’s name"]
   expect tab.count(css(".mentions")) == 0
 
   phone = open_tab("/", browser: "phone")
-  open_file(phone, tab.downloads()[3].body)
+  open_file(phone, files.notebook)
   expect cells(phone)[5] == "takirqan"
   phone.click(css(".entry", showing: "takirqan"))
   expect phone.texts(css(".given .form")) == ["takirqan"] and offered(phone) == ""
@@ -304,8 +300,9 @@ test "a private name in a sentence is withheld, and only pointed out once it's p
   expect offered(tab) == "Rosa qayna *takirqan"
   tab.click("Pick Rosa")
   tab.click("Done")
-  expect not download_all(tab).contains("qayna")
-  expect csv_sentences(tab) == [("Rosa takirqan", "[withheld]")]
+  repicked = download_all(tab)
+  expect not repicked.contains("qayna")
+  expect repicked.columns(["form", "sentence"]) == ["Rosa takirqan|[withheld]"]
   expect tab.texts(css(".mentions li")) == ["“Rosa” is in the answer for sing, 3SG, past."]
   expect tab.texts(css(".left-out li")).is_empty()
 }

@@ -113,33 +113,51 @@ pub fn answer_privately(tab: BrowserTab, typed: Str) {
   end_session(tab)
 }
 
-pub fn download_all(tab: BrowserTab) -> Text {
+// The text of each file of one download.
+pub data Download { tables: Text, agenda: Text, answers: Text, notebook: Text }
+
+// Goes to Export, and downloads the four files as they are now.
+pub fn download_all(tab: BrowserTab) -> Download {
   tab.click("Export")
-  count = tab.downloads().size
   wait(1s)  // The browser drops a download that comes too soon after ten others.
-  for format in Format.all { tab.click("Download {format.title}") }
-  expect tab.downloads().size == count + 4
-  tab.downloads().map(file => file.text()).join("\n")
+  Download {
+    tables: download(tab, :tables),
+    agenda: download(tab, :agenda),
+    answers: download(tab, :answers),
+    notebook: download(tab, :notebook),
+  }
 }
 
-// The four files as they are now, without those that were downloaded before.
-pub fn latest_files(tab: BrowserTab) -> Text {
-  _ = download_all(tab)
-  files = tab.downloads()
-  files[files.size - 4..].map(file => file.text()).join("\n")
+// Export has to be on the screen.
+pub fn download(tab: BrowserTab, format: Format) -> Text {
+  count = tab.downloads().size
+  tab.click("Download {format.title}")
+  [file] = tab.downloads()[count..] else panic("a click downloads one file")
+  file.text()
 }
 
-// The note of each answer in a CSV that's downloaded now.
-pub fn exported_notes(tab: BrowserTab) -> List<Text> {
-  _ = download_all(tab)
-  files = tab.downloads()
-  csv.rows(files[files.size - 2].text(), ',')[1..].map(row => row[8])
+pub fn Download.having(self, text: Str) -> List<Format> {
+  Format.all.filter(format => match format {
+    :tables => @tables.contains(text)
+    :agenda => @agenda.contains(text)
+    :answers => @answers.contains(text)
+    :notebook => @notebook.contains(text)
+  })
 }
 
-// The form and the sentence of each answer in the CSV, after `download_all`.
-pub fn csv_sentences(tab: BrowserTab) -> List<(Text, Text)> {
-  files = tab.downloads()
-  csv.rows(files[files.size - 2].text(), ',')[1..].map(row => (row[7], row[11]))
+pub fn Download.contains(self, text: Str) -> Bool { not @having(text).is_empty() }
+
+// What the CSV has under that heading, for each answer.
+pub fn Download.column(self, heading: Str) -> List<Text> {
+  rows = csv.rows(@answers, ',')
+  position = rows[0].find(heading) else panic("the CSV has that heading")
+  rows[1..].map(row => row[position])
+}
+
+// The same for several headings, with a bar between an answer's cells.
+pub fn Download.columns(self, headings: [Str]) -> List<Text> {
+  columns = headings.map(heading => @column(heading))
+  List.filled_by(columns[0].size, row => columns.map(cells => cells[row]).join("|"))
 }
 
 pub fn saved(tab: BrowserTab) -> Notebook {

@@ -1,11 +1,9 @@
-import csv
 import test_tabs { BrowserTab, css }
 import ./keeping { FakeKeeping, Keeping }
 import ./rules/notebook { Notebook }
 import ./rules/samples { at, me, past_notebook, past_template, picked, said, you }
 import ./steps {
-  answer, answer_privately, begin, csv_sentences, download_all, end_session, exported_notes,
-  hold_session, open_notebook, quechua,
+  answer, answer_privately, begin, download_all, end_session, hold_session, open_notebook, quechua,
 }
 
 with test_tabs, Keeping = FakeKeeping {}
@@ -26,25 +24,15 @@ test "a private name in a note is in no file, and the answer's form still is" {
     and not files.contains("laughed")
 }
 
-// Whether the latest tables, list, CSV and notebook file each have the text.
-fn files_having(tab: BrowserTab, text: Str) -> List<Bool> {
-  files = tab.downloads()
-  files[files.size - 4..].map(file => file.text().contains(text))
-}
-
-// The question, form and note of each answer in the first CSV.
-fn csv_answers(tab: BrowserTab) -> List<Text> {
-  csv.rows(tab.downloads()[2].text(), ',')[1..].map(row => row[6..9].join("|"))
-}
-
 test "just the note that has the name is withheld, and lifting the mark brings it back" {
   tab = open_notebook(with_name_in_note())
-  _ = download_all(tab)
+  files = download_all(tab)
   for text in ["takirqani", "takirqanki", "[withheld]", "said prosaically"] {
-    expect files_having(tab, text) == [true, false, true, true]
+    expect files.having(text) == [:tables, :answers, :notebook]
   }
 
-  expect csv_answers(tab) == ["Q|takirqani|[withheld]", "Q|takirqanki|said prosaically"]
+  expect files.columns(["question", "form", "note"])
+    == ["Q|takirqani|[withheld]", "Q|takirqanki|said prosaically"]
   expect tab.texts(css(".withheld li")) == ["The note for sing, 1SG, past"]
   expect tab.count(css(".mentions")) == 0
 
@@ -54,9 +42,8 @@ test "just the note that has the name is withheld, and lifting the mark brings i
   tab.click("Done")
   tab.click("Plan")
   tab.click("Keep the speaker’s name private")
-  _ = download_all(tab)
+  expect download_all(tab).having("ROSA laughed") == [:tables, :answers, :notebook]
   expect tab.count(css(".withheld")) == 0
-  expect files_having(tab, "ROSA laughed") == [true, false, true, true]
 }
 
 test "a note that quotes a private answer is withheld, and its question isn't" {
@@ -66,8 +53,9 @@ test "a note that quotes a private answer is withheld, and its question isn't" {
   ])
   notebook.set_private(:form(at("walk", me, "past")), true)
   tab = open_notebook(notebook)
-  expect not download_all(tab).contains("purirqani")
-  expect csv_answers(tab) == ["Q|takirqani|[withheld]"]
+  files = download_all(tab)
+  expect not files.contains("purirqani")
+  expect files.columns(["question", "form", "note"]) == ["Q|takirqani|[withheld]"]
   expect tab.texts(css(".withheld li")) == ["The note for sing, 1SG, past"]
 }
 
@@ -81,8 +69,9 @@ test "a private form's sentence stays out, and so does another sentence that has
   tab = open_notebook(notebook)
   files = download_all(tab)
   expect not files.contains("purirqani") and not files.contains("wasiman")
-  expect csv_answers(tab) == ["Q|takirqani|[withheld]", "Q|takirqanki|"]
-  expect csv_sentences(tab) == [("takirqani", "qayna takirqani"), ("takirqanki", "[withheld]")]
+  expect files.columns(["question", "form", "note"]) == ["Q|takirqani|[withheld]", "Q|takirqanki|"]
+  expect files.columns(["form", "sentence"])
+    == ["takirqani|qayna takirqani", "takirqanki|[withheld]"]
   expect files.contains("<li>[withheld] (sing, 2SG, past)</li>")
   expect tab.texts(css(".withheld li"))
     == ["The note for sing, 1SG, past", "The sentence for sing, 2SG, past"]
@@ -104,17 +93,15 @@ test "a name in a template isn't listed as left out until that's reworded" {
   begin(tab)
   answer(tab, "purirqani")
   end_session(tab)
-  _ = download_all(tab)
-  expect csv_answers(tab) == ["[withheld]|purirqani|"]
+  expect download_all(tab).columns(["question", "form", "note"]) == ["[withheld]|purirqani|"]
   expect tab.texts(css(".mentions li")) == ["“Rosa” is in the plan."]
   expect tab.texts(css(".left-out li")).is_empty()
   expect not tab.screen().contains("Nothing is marked private")
 
   set_template(tab, past_template)
-  _ = download_all(tab)
+  expect not download_all(tab).contains("Rosa")
   expect tab.count(css(".mentions")) == 0
   expect tab.texts(css(".left-out li")) == ["The speaker’s name"]
-  expect files_having(tab, "Rosa") == [false, false, false, false]
 }
 
 test "a private word is found with any of İ, I, ı and i" {
@@ -127,8 +114,9 @@ test "a private word is found with any of İ, I, ı and i" {
     ("geldi", "ipek laughed"),
     ("geldik", "İPEK laughed"),
   ])
-  expect exported_notes(tab) == ["", "[withheld]", "[withheld]", "[withheld]", "[withheld]"]
-  expect csv_sentences(tab)[0] == ("yürüdüm", "[withheld]")
+  files = download_all(tab)
+  expect files.column("note") == ["", "[withheld]", "[withheld]", "[withheld]", "[withheld]"]
+  expect files.columns(["form", "sentence"])[0] == "yürüdüm|[withheld]"
 }
 
 test "a private word is found with any apostrophe" {
@@ -136,7 +124,7 @@ test "a private word is found with any apostrophe" {
   answer_privately(tab, "llamkʼani")
   notes = ["Tʼika laughed", "T’ika laughed", "T'ika laughed", "like llamk'ani", "like 'llamkʼani'"]
   hold_session(tab, notes.map(note => ("purini", note)))
-  expect exported_notes(tab) == List.filled(5, Text("[withheld]"))
+  expect download_all(tab).column("note") == List.filled(5, Text("[withheld]"))
 }
 
 test "outside that search, two answers that differ in an apostrophe or an i still differ" {
@@ -144,8 +132,7 @@ test "outside that search, two answers that differ in an apostrophe or an i stil
   cell = at("walk", you, "past")
   tab = open_notebook(past_notebook([said(cell, first), said(cell, second)]), "tables")
   expect tab.texts(css(".entry .form")) == [first, second]
-  _ = download_all(tab)
-  expect tab.downloads()[1].text().contains("walk, 2SG, past. Two answers differ.")
+  expect download_all(tab).agenda.contains("walk, 2SG, past. Two answers differ.")
 }
 
 test "an apostrophe ends a word, and a private one alone is found in any text that has one" {
@@ -154,5 +141,5 @@ test "an apostrophe ends a word, and a private one alone is found in any text th
   tab = open_notebook(quechua(is_private: false))
   answer_privately(tab, private)
   hold_session(tab, [("purini", withheld), ("purini", exported)])
-  expect exported_notes(tab) == ["[withheld]", exported]
+  expect download_all(tab).column("note") == ["[withheld]", exported]
 }

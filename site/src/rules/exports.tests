@@ -23,7 +23,8 @@ fn sample() -> Notebook {
 
 test "the spreadsheet has every answer as it was typed" {
   rows = csv.rows(contents(Shared(sample()), :answers), ',').map(row => row.join("|"))
-  expect rows[1..] == [
+  expect rows == [
+    "session|meaning|person|number|gloss|tense|question|form|note|unsure|typing slip|sentence",
     "1|walk|1|singular|1SG|present|Q|purini||no|no|purini",
     "1|walk|2|singular|2SG|past|Q|purirqanki |said <softly>, twice|no|no|purirqanki ",
     "1|walk|3|singular|3SG|present|Q|pruin||no|yes|pruin",
@@ -62,7 +63,8 @@ fn with_sentences() -> Notebook {
 
 test "the spreadsheet has each form, and ends with each whole answer, made safe" {
   rows = csv.rows(contents(Shared(with_sentences()), :answers), ',')
-  expect rows.map(row => "{row[7]}|{row[row.size - 1]}") == [
+  form = rows[0].find("form") else panic("the CSV has that heading")
+  expect rows.map(row => "{row[form]}|{row[row.size - 1]}") == [
     "form|sentence", "purini|'=<qayna> ñuqa purini.", "takiq karqani|takiq  ñuqa karqani",
     "purini|purini!", "purinki|purinki ", "pay purin.|pay purin.", "...|...", "tkain|pay tkain",
   ]
