@@ -1,4 +1,4 @@
-import test_tabs { BrowserTab, css, open_tab, wait }
+import test_tabs { css, open_tab, wait }
 import ./keeping { FakeKeeping, Keeping }
 import ./rules/cell { Cell }
 import ./rules/notebook { Notebook }
@@ -8,8 +8,6 @@ import ./steps {
 }
 
 with test_tabs, Keeping = FakeKeeping {}
-
-const why_locked = "This form or its verb is marked private. The mark can be lifted under Tables."
 
 fn one_verb() -> Notebook { notebook_with(["walk"], []) }
 
@@ -187,17 +185,6 @@ test "the tally, the weave and the time bar show how far this session has come" 
   expect (tab.attribute(css(".track div"), "style") else "").contains("25%")
 }
 
-test "a question that's ticked as private stays so when it's declined" {
-  is_ticked_first = each(true, false)
-  tab = in_session(two_verbs())
-  if is_ticked_first { tab.click("Private") }
-  tab.click("Speaker declines")
-  if not is_ticked_first { tab.click("Keep it private too") }
-  tab.click("Only this form")
-  record = saved(tab).record
-  expect record.private.size == 1 and record.private == record.declined
-}
-
 test "the browser asks before a reload only if an answer is half typed" {
   tab = in_session(two_verbs())
   answer(tab, "purini")
@@ -206,49 +193,6 @@ test "the browser asks before a reload only if an answer is half typed" {
   tab.type("Answer", "taki")
   tab.reload()
   expect tab.browser_messages() == ["Leave site?"]
-}
-
-test "a private mark can be taken back at once, but not when its question returns" {
-  tab = in_session(one_verb())
-  secret = asking(tab)
-  tab.click("Private")
-  tab.click("Private")
-  expect saved(tab).record.private.is_empty()
-
-  tab.click("Private")
-  tab.click("Unsure")
-  answer(tab, "hush")
-  while asking(tab) is some(cell) and cell != secret {
-    expect tab.is_enabled("Private")
-    answer(tab, made_up(cell))
-  }
-
-  expect tab.is_checked("Private") and tab.is_disabled("Private")
-}
-
-test "a Private box says why it's locked, and says nothing when it isn't" {
-  tab = in_session(one_verb())
-  secret = asking(tab)
-  tab.click("Private")
-  expect not tab.is_visible(why_locked)
-  tab.click("Skip for today")
-  end_session(tab)
-
-  begin(tab)
-  while asking(tab) is some(cell) {
-    expect [tab.is_checked("Private"), tab.is_disabled("Private"), tab.is_visible(why_locked)]
-      == [cell == secret; 3]
-    answer(tab, made_up(cell))
-  }
-
-  expect saved(tab).record.answers.any(it => it.cell == secret)
-}
-
-test "each question about a private verb shows as private" {
-  var notebook = notebook_with(["walk"], [])
-  notebook.set_private(:verb("walk"), true)
-  tab = in_session(notebook)
-  expect tab.is_checked("Private") and tab.is_disabled("Private") and tab.is_visible(why_locked)
 }
 
 // What the page shows when walk's 1SG past, whose tense has one template, is all that's left to

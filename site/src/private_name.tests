@@ -1,10 +1,14 @@
-import test_tabs { BrowserTab, css }
+// The speaker's name, while it's marked private.
+import test_tabs { BrowserTab, css, open_tab }
 import ./keeping { FakeKeeping, Keeping }
 import ./rules/notebook { Cover, Notebook }
+import ./rules/samples {
+  at, me, notebook_with, past_notebook, past_template, picked, said, she, you,
+}
 import ./rules/starter
 import ./steps {
-  answer_privately, begin, download, download_all, end_session, hold_session, open_file,
-  open_notebook, quechua, saved, waiting,
+  answer, answer_privately, begin, cells, download, download_all, end_session, hold_session,
+  offered, open_file, open_notebook, quechua, saved, waiting,
 }
 
 with test_tabs, Keeping = FakeKeeping {}
@@ -130,4 +134,116 @@ test "a name that's in many forms is pointed out in one line, with the first fiv
   places = saved(tab).record.answers[..5].map(it => "the answer for {it.cell.label()}")
   expect tab.texts(css(".mentions li")) == ["“Tʼika” is in {places.join("; ")}; and 2 more."]
   expect not is_listed(tab)
+}
+
+fn with_name_in_note() -> Notebook {
+  var notebook = past_notebook([
+    said(at("sing", me, "past"), "takirqani", note: "ROSA laughed"),
+    said(at("sing", you, "past"), "takirqanki", note: "said prosaically"),
+  ])
+  notebook.edit_cover(:is_speaker_private(true))
+  notebook
+}
+
+test "a private name in a note is in no file, and the answer's form still is" {
+  files = download_all(open_notebook(with_name_in_note()))
+  expect files.contains("takirqani")
+    and not files.contains("ROSA")
+    and not files.contains("laughed")
+}
+
+test "just the note that has the name is withheld, and lifting the mark brings it back" {
+  tab = open_notebook(with_name_in_note())
+  files = download_all(tab)
+  for text in ["takirqani", "takirqanki", "[withheld]", "said prosaically"] {
+    expect files.having(text) == [:tables, :answers, :notebook]
+  }
+
+  expect files.columns(["question", "form", "note"])
+    == ["Q|takirqani|[withheld]", "Q|takirqanki|said prosaically"]
+  expect tab.texts(css(".withheld li")) == ["The note for sing, 1SG, past"]
+  expect tab.count(css(".mentions")) == 0
+
+  tab.click("Tables")
+  tab.click(css(".entry", showing: "takirqani"))
+  expect tab.is_visible("ROSA laughed")
+  tab.click("Done")
+  tab.click("Plan")
+  tab.click("Keep the speaker’s name private")
+  expect download_all(tab).having("ROSA laughed") == [:tables, :answers, :notebook]
+  expect tab.count(css(".withheld")) == 0
+}
+
+fn set_template(tab: BrowserTab, template: Str) {
+  tab.click("Plan")
+  tab.click("Questions for past")
+  tab.type("Templates", template)
+  tab.click("Save")
+}
+
+test "a name in a template isn't listed as left out until that's reworded" {
+  tab = open_notebook(past_notebook(), "plan")
+  tab.click("Keep the speaker’s name private")
+  set_template(tab, `Rosa, how would you say “{person} {verb}”?`)
+  tab.click("Sessions")
+  begin(tab)
+  answer(tab, "purirqani")
+  end_session(tab)
+  expect download_all(tab).columns(["question", "form", "note"]) == ["[withheld]|purirqani|"]
+  expect tab.texts(css(".mentions li")) == ["“Rosa” is in the plan."]
+  expect tab.texts(css(".left-out li")).is_empty()
+  expect not tab.screen().contains("Nothing is marked private")
+
+  set_template(tab, past_template)
+  expect not download_all(tab).contains("Rosa")
+  expect tab.count(css(".mentions")) == 0
+  expect tab.texts(css(".left-out li")) == ["The speaker’s name"]
+}
+
+test "a private name that's in a note is withheld, and the page says so" {
+  var notebook = notebook_with(["walk"], [said(at("walk"), "purini", note: "Rosa’s aunt says so.")])
+  notebook.edit_cover(:is_speaker_private(true))
+  tab = open_notebook(notebook, "export")
+  expect tab.texts(css(".withheld li")) == ["The note for walk, 1SG, present"]
+  expect not download_all(tab).contains("Rosa")
+}
+
+test "a private verb and a private name are in no file" {
+  tab = open_tab("/")
+  tab.click("Try the Quechua example")
+  tab.click("Plan")
+  tab.click("Keep the speaker’s name private")
+  files = download_all(tab)
+  expect tab.texts(css(".left-out li")) == ["The speaker’s name", "Everything about ‘dream’"]
+  expect files.contains("takirani") and files.contains("takirqani")
+  for secret in ["dream", "musqu", "Rosa"] { expect not files.contains(secret) }
+}
+
+test "a private name in a sentence is withheld, and only pointed out once it's picked" {
+  var notebook = past_notebook([picked(at("sing", she, "past"), "Rosa qayna *takirqan")])
+  notebook.edit_cover(:is_speaker_private(true))
+  tab = open_notebook(notebook)
+  files = download_all(tab)
+  expect not files.contains("Rosa") and not files.contains("qayna")
+  expect files.columns(["form", "sentence"]) == ["takirqan|[withheld]"]
+  expect tab.texts(css(".withheld li")) == ["The sentence for sing, 3SG, past"]
+  expect tab.texts(css(".left-out li")) == ["The speaker’s name"]
+  expect tab.count(css(".mentions")) == 0
+
+  phone = open_tab("/", browser: "phone")
+  open_file(phone, files.notebook)
+  expect cells(phone)[5] == "takirqan"
+  phone.click(css(".entry", showing: "takirqan"))
+  expect phone.texts(css(".given .form")) == ["takirqan"] and offered(phone) == ""
+
+  tab.click("Tables")
+  tab.click(css(".entry", showing: "takirqan"))
+  expect offered(tab) == "Rosa qayna *takirqan"
+  tab.click("Pick Rosa")
+  tab.click("Done")
+  repicked = download_all(tab)
+  expect not repicked.contains("qayna")
+  expect repicked.columns(["form", "sentence"]) == ["Rosa takirqan|[withheld]"]
+  expect tab.texts(css(".mentions li")) == ["“Rosa” is in the answer for sing, 3SG, past."]
+  expect tab.texts(css(".left-out li")).is_empty()
 }

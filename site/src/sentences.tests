@@ -4,30 +4,17 @@ import ./rules/cell { Cell }
 import ./rules/example { in_a_sentence, regular }
 import ./rules/notebook { Cover, Notebook }
 import ./rules/record { Answer }
-import ./rules/samples { at, me, past_notebook, picked, she, you }
+import ./rules/samples { at, me, past_notebook, picked, you }
 import ./rules/starter
 import ./steps {
-  answer, asking, begin, by_last_word, download_all, end_session, in_session, open_file,
-  open_notebook, saved, small_notebook, waiting,
+  answer, asking, begin, by_last_word, cells, download_all, end_session, in_session, offered,
+  open_file, open_notebook, saved, small_notebook, waiting,
 }
 
 with test_tabs, Keeping = FakeKeeping {}
 
 fn skip_to(tab: BrowserTab, cell: Cell) {
   while waiting(tab) != cell { tab.click("Skip for today") }
-}
-
-// The words on offer, with a star before each that's picked.
-fn offered(tab: BrowserTab) -> Text {
-  tab.texts(css(".word"))
-    .map(it => if tab.is_checked("Pick {it}") { "*{it}" } else { it })
-    .join(" ")
-}
-
-// Walk's 1SG, 2SG and 3SG, and then sing's.
-fn cells(tab: BrowserTab) -> List<Text> {
-  tab.click("Tables")
-  tab.texts(css(".entry"))
 }
 
 test "one Enter saves a sentence, and just its verb goes in the tables" {
@@ -276,35 +263,6 @@ test "an old notebook knows its present name, and remembers it from then on" {
   tab.type("Speaker", "Elena")
   tab.press("enter")
   expect saved(tab).cover.names() == ["Elena", "Rosa Quispe"]
-}
-
-test "a private name in a sentence is withheld, and only pointed out once it's picked" {
-  var notebook = past_notebook([picked(at("sing", she, "past"), "Rosa qayna *takirqan")])
-  notebook.edit_cover(:is_speaker_private(true))
-  tab = open_notebook(notebook)
-  files = download_all(tab)
-  expect not files.contains("Rosa") and not files.contains("qayna")
-  expect files.columns(["form", "sentence"]) == ["takirqan|[withheld]"]
-  expect tab.texts(css(".withheld li")) == ["The sentence for sing, 3SG, past"]
-  expect tab.texts(css(".left-out li")) == ["The speaker’s name"]
-  expect tab.count(css(".mentions")) == 0
-
-  phone = open_tab("/", browser: "phone")
-  open_file(phone, files.notebook)
-  expect cells(phone)[5] == "takirqan"
-  phone.click(css(".entry", showing: "takirqan"))
-  expect phone.texts(css(".given .form")) == ["takirqan"] and offered(phone) == ""
-
-  tab.click("Tables")
-  tab.click(css(".entry", showing: "takirqan"))
-  expect offered(tab) == "Rosa qayna *takirqan"
-  tab.click("Pick Rosa")
-  tab.click("Done")
-  repicked = download_all(tab)
-  expect not repicked.contains("qayna")
-  expect repicked.columns(["form", "sentence"]) == ["Rosa takirqan|[withheld]"]
-  expect tab.texts(css(".mentions li")) == ["“Rosa” is in the answer for sing, 3SG, past."]
-  expect tab.texts(css(".left-out li")).is_empty()
 }
 
 test "the example's tables have forms, and opening one shows its sentence" {

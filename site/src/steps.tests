@@ -113,6 +113,19 @@ pub fn answer_privately(tab: BrowserTab, typed: Str) {
   end_session(tab)
 }
 
+// The words on offer, with a star before each that's picked.
+pub fn offered(tab: BrowserTab) -> Text {
+  tab.texts(css(".word"))
+    .map(it => if tab.is_checked("Pick {it}") { "*{it}" } else { it })
+    .join(" ")
+}
+
+// Goes to Tables, and reads each verb's cells, row by row.
+pub fn cells(tab: BrowserTab) -> List<Text> {
+  tab.click("Tables")
+  tab.texts(css(".entry"))
+}
+
 // The text of each file of one download.
 pub data Download { tables: Text, agenda: Text, answers: Text, notebook: Text }
 
