@@ -1,6 +1,6 @@
 import test_tabs { BrowserTab, css }
 import ./keeping { FakeKeeping, Keeping }
-import ./rules/samples { past_notebook }
+import ./rules/samples { notebook_with, past_notebook }
 import ./steps { answer, answer_the_rest, asking, end_session, in_session, saved, waiting }
 
 with test_tabs, Keeping = FakeKeeping {}
@@ -71,4 +71,20 @@ test "on the closing screen, a box keeps the cursor unless it brings up a questi
   expect tab.is_focused("Keep private")
   tab.click("Ask again later")
   expect tab.is_focused("Answer")
+}
+
+test "the previous answer can be made private, or be asked again even after the last question" {
+  tab = in_session(notebook_with(["walk"], []))
+  expect not tab.is_visible("Keep private")
+  asked = answer_the_rest(tab)
+  tab.click("Keep private")
+  record = saved(tab).record
+  expect record.private == [:form(record.answers[5].cell)]
+
+  tab.click("Keep private")
+  expect saved(tab).record.private.is_empty()
+
+  tab.click("Ask again later")
+  again = answer_the_rest(tab)
+  expect again.size == 4 and again.find(asked[5]) == 3
 }

@@ -1,4 +1,4 @@
-import test_tabs { css, open_tab, wait }
+import test_tabs { css, wait }
 import ./keeping { FakeKeeping, Keeping }
 import ./rules/cell { Cell }
 import ./rules/notebook { Notebook }
@@ -92,19 +92,6 @@ test "a whole verb can be declined and kept private, and canceling declines noth
   expect saved(tab).record.private == [:verb(verb)]
 }
 
-test "skipping or ending asks before it drops what's been typed" {
-  tab = in_session(two_verbs())
-  tab.type("Answer", "puri")
-  for button in ["Skip for today", "End session"] {
-    tab.click(button)
-    tab.click("Cancel")
-    expect tab.value("Answer") == "puri"
-  }
-
-  end_session(tab)
-  expect tab.is_visible("Begin the session") and saved(tab).record.answers.is_empty()
-}
-
 test "the last minutes are for rechecks, and nothing new" {
   tab = in_session(two_verbs())
   doubted = waiting(tab)
@@ -130,50 +117,6 @@ test "when the time is up, a half-typed answer can be finished, and more time ag
   expect tab.texts(css("[role=timer]")) == ["5 min left"] and asking(tab) is not none
 }
 
-test "a reload, or a tab that takes over, shows the same question and no tables" {
-  tab = in_session(two_verbs())
-  question = asking(tab)
-  tab.reload()
-  expect asking(tab) == question
-
-  other = open_tab("/?notebook=test&view=tables")
-  answer(tab, "purini")
-  next = asking(tab)
-  tab.close()
-  expect asking(other) == next and other.value("Answer") == ""
-  answer(other, "takin")
-  expect saved(other).record.answers.map(it => it.typed) == ["purini", "takin"]
-}
-
-test "the example has a pretend speaker, and its letters go in at the caret" {
-  tab = open_tab("/")
-  tab.click("Try the Quechua example")
-  begin(tab)
-  tab.type("Answer", "ʃaa")
-  tab.press("left")
-  tab.click("Insert ñ")
-  tab.click("Insert ʼ")
-  expect tab.value("Answer") == "ʃañʼa" and tab.is_focused("Answer")
-  tab.click("Let the pretend speaker answer")
-  expect ["puri", "taki", "llamkʼa", "rima", "musqu"].any(it => tab.value("Answer").starts_with(it))
-}
-
-test "the previous answer can be made private, or be asked again even after the last question" {
-  tab = in_session(one_verb())
-  expect not tab.is_visible("Keep private")
-  asked = answer_the_rest(tab)
-  tab.click("Keep private")
-  record = saved(tab).record
-  expect record.private == [:form(record.answers[5].cell)]
-
-  tab.click("Keep private")
-  expect saved(tab).record.private.is_empty()
-
-  tab.click("Ask again later")
-  again = answer_the_rest(tab)
-  expect again.size == 4 and again.find(asked[5]) == 3
-}
-
 test "the tally, the weave and the time bar show how far this session has come" {
   tab = open_notebook(notebook_with(["walk", "sing"], [said(at("sing", she), "takin")]))
   begin(tab, 20)
@@ -183,16 +126,6 @@ test "the tally, the weave and the time bar show how far this session has come" 
   expect tab.count(css(".patch:nth-child(2) > :first-child > .woven:nth-child(3)")) == 1
   wait(5m + 1s)
   expect (tab.attribute(css(".track div"), "style") else "").contains("25%")
-}
-
-test "the browser asks before a reload only if an answer is half typed" {
-  tab = in_session(two_verbs())
-  answer(tab, "purini")
-  tab.reload()
-  expect tab.browser_messages().is_empty()
-  tab.type("Answer", "taki")
-  tab.reload()
-  expect tab.browser_messages() == ["Leave site?"]
 }
 
 // What the page shows when walk's 1SG past, whose tense has one template, is all that's left to
@@ -232,13 +165,4 @@ test "sessions don't all open with the same question" {
 
 test "a real notebook has no pretend speaker, even for a verb that she knows" {
   expect not in_session(one_verb()).is_visible("Let the pretend speaker answer")
-}
-
-test "an answer that can't be saved is reported" {
-  tab = in_session(two_verbs())
-  tab.set_storage_full(true)
-  answer(tab, "purini")
-  expect tab.texts(css("[role=alert]")) == [
-    "Your latest changes aren’t saved on this device. Keep this tab open, and use no other. Make room and try again, or download the notebook file under Export. Try again",
-  ]
 }

@@ -1,7 +1,8 @@
 import random
-import test_tabs { BrowserTab }
+import test_tabs { BrowserTab, open_tab }
 import ./keeping { FakeKeeping, Keeping }
-import ./steps { answer, in_session, quechua, saved }
+import ./rules/samples { past_notebook }
+import ./steps { answer, begin, by_last_word, in_session, offered, quechua, saved }
 
 with test_tabs, Keeping = FakeKeeping {}
 
@@ -114,4 +115,26 @@ test "a letter goes where a key would have, and nothing else changes" {
     typed = fields[0].text()
     expect typed.is_empty() or tab.is_checked("Pick {typed}")
   }
+}
+
+test "a letter's button that begins a word moves the pick to it" {
+  var notebook = by_last_word(past_notebook())
+  notebook.edit_cover(:letters("ñ"))
+  tab = in_session(notebook)
+  tab.type("Answer", "qayna ")
+  tab.click("Insert ñ")
+  expect offered(tab) == "qayna *ñ"
+}
+
+test "the example has a pretend speaker, and its letters go in at the caret" {
+  tab = open_tab("/")
+  tab.click("Try the Quechua example")
+  begin(tab)
+  tab.type("Answer", "ʃaa")
+  tab.press("left")
+  tab.click("Insert ñ")
+  tab.click("Insert ʼ")
+  expect tab.value("Answer") == "ʃañʼa" and tab.is_focused("Answer")
+  tab.click("Let the pretend speaker answer")
+  expect ["puri", "taki", "llamkʼa", "rima", "musqu"].any(it => tab.value("Answer").starts_with(it))
 }

@@ -91,3 +91,12 @@ test "no way of adding a notebook changes one that's stored, readable or not" {
   expect tab.address().contains("notebook=")
   for key in keys { expect tab.stored_file(key)?.text() == stored }
 }
+
+test "an answer that can't be saved is reported" {
+  tab = in_session(notebook_with(["walk", "sing"], []))
+  tab.set_storage_full(true)
+  answer(tab, "purini")
+  expect tab.texts(css("[role=alert]")) == [
+    "Your latest changes aren’t saved on this device. Keep this tab open, and use no other. Make room and try again, or download the notebook file under Export. Try again",
+  ]
+}

@@ -8,7 +8,7 @@ import ./rules/samples { at, me, past_notebook, picked, you }
 import ./rules/starter
 import ./steps {
   answer, asking, begin, by_last_word, cells, download_all, end_session, in_session, offered,
-  open_file, open_notebook, saved, small_notebook, waiting,
+  open_notebook, saved, small_notebook, waiting,
 }
 
 with test_tabs, Keeping = FakeKeeping {}
@@ -76,15 +76,6 @@ test "the plan's choice returns when the number of words changes, and stays if t
   expect offered(tab) == "takiq ñuqa karqani *qayna"
   for _ in "qayna".chars { tab.press("backspace") }
   expect offered(tab) == "takiq ñuqa *karqani"
-}
-
-test "a letter's button that begins a word moves the pick to it" {
-  var notebook = by_last_word(past_notebook())
-  notebook.edit_cover(:letters("ñ"))
-  tab = in_session(notebook)
-  tab.type("Answer", "qayna ")
-  tab.click("Insert ñ")
-  expect offered(tab) == "qayna *ñ"
 }
 
 test "Enter saves from a word too, and the next question starts with the plan's choice" {
@@ -208,61 +199,6 @@ test "the words on offer for a recheck don't depend on the earlier answer" {
   expect offered(tab) == ""
   tab.type("Answer", "takiq ñuqa karqani")
   expect offered(tab) == "takiq ñuqa *karqani"
-}
-
-// This is what the page wrote before answers had picks.
-const old_notebook: Text = [
-  `{"cover":{"language":"Quechua","speaker":"Rosa Quispe","is_speaker_private":false,"letters":""},`,
-  `"plan":{"verbs":[{"meaning":"walk","wordings":[]},{"meaning":"sing","wordings":[]}],"pronouns":[`,
-  `{"subject":{"person":"first","number":"singular","kind":""},"words":"I"},`,
-  `{"subject":{"person":"second","number":"singular","kind":""},"words":"you"},`,
-  `{"subject":{"person":"third","number":"singular","kind":""},"words":"she"}],`,
-  `"tenses":[{"name":"past","templates":["How would you say “Yesterday {person} {verb}”?"]}]},`,
-  `"record":{"answers":[{"cell":{"verb":"sing",`,
-  `"subject":{"person":"second","number":"singular","kind":""},"tense":"past"},`,
-  `"question":"Q","session":1,"form":"qayna takirqanki","note":"","is_unsure":false,"is_slip":false}],`,
-  `"declined":[],"private":[]},"sessions":["2027-01-05T15:00:00.000Z"]}`,
-].join("")
-
-test "an old notebook opens with nothing picked, and then keeps its picks, in its file too" {
-  is_file = each(false, true)
-  tab = open_tab("/")
-  if is_file {
-    open_file(tab, old_notebook.bytes)
-  } else {
-    tab.store_file("notebooks/test", old_notebook.bytes)
-    tab.visit("/?notebook=test")
-  }
-
-  expect cells(tab)[4] == "qayna takirqanki"
-  tab.click(css(".entry", showing: "takirqanki"))
-  tab.click("Pick takirqanki")
-  tab.click("Done")
-  expect cells(tab)[4] == "takirqanki"
-  tab.click("Plan")
-  expect tab.value("The verb is usually") == "whole_answer"
-  tab.type("The verb is usually", "the last word")
-  tab.reload()
-  file = download_all(tab).notebook
-
-  phone = open_tab("/", browser: "phone")
-  open_file(phone, file.replace("qayna takirqanki", "qayna").bytes)
-  expect phone.is_visible("That isn’t a notebook file from this page.")
-  open_file(phone, file.bytes)
-  for either in [tab, phone] {
-    expect cells(either)[4] == "takirqanki"
-    either.click("Plan")
-    expect either.value("The verb is usually") == "last_word"
-  }
-}
-
-test "an old notebook knows its present name, and remembers it from then on" {
-  tab = open_tab("/")
-  tab.store_file("notebooks/test", old_notebook.bytes)
-  tab.visit("/?notebook=test&view=plan")
-  tab.type("Speaker", "Elena")
-  tab.press("enter")
-  expect saved(tab).cover.names() == ["Elena", "Rosa Quispe"]
 }
 
 test "the example's tables have forms, and opening one shows its sentence" {

@@ -97,3 +97,18 @@ test "whatever three tabs do, no answer, refusal or private mark that was saved 
     expect was.private.all(it => now.private.has(it))
   }
 }
+
+test "a reload, or a tab that takes over, shows the same question and no tables" {
+  tab = in_session(notebook_with(["walk", "sing"], []))
+  question = asking(tab)
+  tab.reload()
+  expect asking(tab) == question
+
+  other = open_tab("/?notebook=test&view=tables")
+  answer(tab, "purini")
+  next = asking(tab)
+  tab.close()
+  expect asking(other) == next and other.value("Answer") == ""
+  answer(other, "takin")
+  expect saved(other).record.answers.map(it => it.typed) == ["purini", "takin"]
+}

@@ -3,7 +3,7 @@ import test_tabs { BrowserTab, css, wait }
 import ./keeping { FakeKeeping, Keeping }
 import ./rules/notebook { Notebook }
 import ./rules/samples { notebook_with }
-import ./steps { answer, in_session, open_notebook, saved }
+import ./steps { answer, end_session, in_session, open_notebook, saved }
 
 with test_tabs, Keeping = FakeKeeping {}
 
@@ -116,4 +116,27 @@ test "typing goes on in the answer after five more minutes are agreed" {
   wait(each(28m, 31m))
   tab.click("We agreed on 5 more minutes")
   expect tab.is_focused("Answer")
+}
+
+test "the browser asks before a reload only if an answer is half typed" {
+  tab = in_session(notebook_with(["walk", "sing"], []))
+  answer(tab, "purini")
+  tab.reload()
+  expect tab.browser_messages().is_empty()
+  tab.type("Answer", "taki")
+  tab.reload()
+  expect tab.browser_messages() == ["Leave site?"]
+}
+
+test "skipping or ending asks before it drops what's been typed" {
+  tab = in_session(notebook_with(["walk", "sing"], []))
+  tab.type("Answer", "puri")
+  for button in ["Skip for today", "End session"] {
+    tab.click(button)
+    tab.click("Cancel")
+    expect tab.value("Answer") == "puri"
+  }
+
+  end_session(tab)
+  expect tab.is_visible("Begin the session") and saved(tab).record.answers.is_empty()
 }
