@@ -5,5 +5,8 @@ limits site
   may connect to self
   // A screen can change a saved notebook only by way of the library, and so by Notebook.apply.
   only site/src/library may use storage.records, storage.slot, Storage
+  // Only the copy for the files is put together from parts.
+  only site/src/rules/sharing may use site/src/rules/notebook.Notebook.from_parts
+  only site/src/rules/sharing may use site/src/rules/record.Record.from_parts
 
 ui site/

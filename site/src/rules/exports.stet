@@ -6,7 +6,6 @@ import ./agenda
 import ./notebook { Notebook }
 import ./plan { Refusal }
 import ./report
-import ./secrets
 import ./sharing { Shared }
 
 pub table Format | title: Str            | suffix: Str        | purpose: Str {
@@ -64,7 +63,7 @@ fn answers_csv(shared: Shared) -> Text {
       answer.note,
       yes_or_no(answer.is_unsure),
       yes_or_no(answer.is_slip),
-      if answer.omission is none { answer.typed } else { secrets.withheld },
+      if answer.omission is none { answer.typed } else { sharing.withheld },
     ])
   }
 

@@ -3,8 +3,9 @@ import ./change { Change }
 import ./notebook { Occasion }
 import ./record { Answer, Entry }
 import ./samples { at, me, notebook_with, picked, said, she, you }
-import ./secrets { Secret, has_secret, public_text, secrets_of }
+import ./secrets { Secret, has_secret, secrets_of }
 import ./sentence { VerbPlace, words_of }
+import ./sharing { public_text }
 
 fn sample() -> Notebook {
   var notebook = notebook_with(

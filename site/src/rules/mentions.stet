@@ -3,7 +3,7 @@
 // since she can reword or mark those, and a match may be chance, as when two forms sound alike.
 import ./notebook { Notebook }
 import ./secrets { Searchable, has_secret, secrets_of }
-import ./sharing { Shared }
+import ./sharing { Shared, has_private_sentence }
 
 pub data Mention { key secret: Text, places: List<Text>, is_name: Bool = false }
 
@@ -54,7 +54,7 @@ pub fn withheld_texts(notebook: Notebook) -> List<Text> {
   for answer in notebook.record.answers {
     if notebook.record.is_private(answer.cell) { continue }
     if has_secret(answer.question, secrets) { names.add("The question for {answer.cell.label()}") }
-    if answer.has_private_sentence(secrets) { names.add("The sentence for {answer.cell.label()}") }
+    if has_private_sentence(answer, secrets) { names.add("The sentence for {answer.cell.label()}") }
     if has_secret(answer.note, secrets) { names.add("The note for {answer.cell.label()}") }
   }
 

@@ -5,7 +5,6 @@ import ./change { Change, CoverEdit, Part, PlanEdit, Reply }
 import ./order
 import ./plan { Plan, Refusal }
 import ./record { Prompt, Record, is_as_entered, keeps_answers, keeps_declines, keeps_marks }
-import ./secrets { secrets_of }
 import ./sentence { picks_fit }
 import ./session { Minutes, Session }
 import ./survey { Survey }
@@ -33,10 +32,6 @@ pub fn Cover.names(self) -> List<Text> {
   }
 
   ([@speaker] + @former_names).filter(name => not name.is_empty())
-}
-
-pub fn Cover.public_part(self) -> Cover {
-  Cover { ..self, speaker: if @is_speaker_private { "" } else { @speaker }, former_names: [] }
 }
 
 // The time and the chance that a step depends on, which the page passes in.
@@ -107,6 +102,16 @@ spec fn Notebook.is_least_like(self, cell: Cell, previous: Cell, now: Moment) ->
 }
 
 pub fn Notebook.new(take cover: Cover, take plan: Plan) -> Notebook { Notebook { cover, plan } }
+
+// This is for the copy that sharing.stet makes, and package.stet lets nothing else use it.
+pub fn Notebook.from_parts(
+  take cover: Cover,
+  take plan: Plan,
+  take record: Record,
+  take sessions: List<Moment>,
+) -> Notebook {
+  Notebook { cover, plan, record, sessions }
+}
 
 pub fn Notebook.survey(self) -> Survey {
   claim result.describes(@plan, @record)
@@ -536,16 +541,5 @@ fn Notebook.remove(edit self, part: Part) {
     :verb(meaning) => @plan.verbs.retain(verb => verb.meaning != meaning)
     :subject(subject) => @plan.pronouns.retain(pronoun => pronoun.subject != subject)
     :tense(name) => @plan.tenses.retain(tense => tense.name != name)
-  }
-}
-
-// A copy with nothing private in it, and no session under way.
-pub fn Notebook.public_part(self) -> Notebook {
-  verbs = @plan.verbs.filter(verb => not @record.is_private_verb(verb.meaning))
-  Notebook {
-    cover: @cover.public_part(),
-    plan: Plan { ..@plan, verbs },
-    record: @record.public_part(secrets_of(self)),
-    sessions: @sessions,
   }
 }

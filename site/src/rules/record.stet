@@ -2,7 +2,6 @@
 // promises to the speaker are claims on this type, so nothing else in the page can break them.
 import json { Json }
 import ./cell { Cell, Scope }
-import ./secrets { Secret, has_secret, public_text }
 import ./sentence { VerbPlace, form_of, picks_fit, words_of }
 
 // How many other answers have to come between two answers for the same form.
@@ -66,11 +65,6 @@ pub fn Answer.form(self) -> Text {
   form_of(@typed, @picks)
 }
 
-// An answer with no pick is all form, and a form is never withheld.
-pub fn Answer.has_private_sentence(self, secrets: [Secret]) -> Bool {
-  not @picks.is_empty() and (has_secret(@typed, secrets) or has_secret(@form(), secrets))
-}
-
 pub type Record {
   pub readonly answers: List<Answer> = [],
   pub readonly declined: List<Scope> = [],
@@ -123,6 +117,15 @@ pub spec fn keeps_marks(was: Record, now: Record) -> Bool {
 }
 
 pub fn Record.new() -> Record { Record {} }
+
+// This is for the copy that sharing.stet makes, and package.stet lets nothing else use it.
+pub fn Record.from_parts(
+  take answers: List<Answer>,
+  take declined: List<Scope>,
+  take private: List<Scope>,
+) -> Record {
+  Record { answers, declined, private }
+}
 
 // These three are for the claims, so that those don't share the code's helpers.
 pub spec fn Record.said_for(self, cell: Cell) -> [Answer] {
@@ -247,64 +250,4 @@ pub fn Record.forms(self, cell: Cell) -> List<Text> {
 pub fn Record.last_question(self, cell: Cell) -> Text? {
   answer = try @answers.last_where(it => it.cell == cell)
   answer.question
-}
-
-// An exported answer loses its question or its note just if that has a private word, and the words
-// around its form just if it has a pick and a private word. It loses no more.
-pub spec fn as_exported(answer: Answer, secrets: [Secret]) -> Answer {
-  question = if has_secret(answer.question, secrets) { "[withheld]" } else { answer.question }
-  note = if has_secret(answer.note, secrets) { "[withheld]" } else { answer.note }
-  if answer.picks.size > 0
-      and (has_secret(answer.typed, secrets) or has_secret(answer.form(), secrets)) {
-    Answer { ..answer, question, note, typed: answer.form(), picks: [], omission: :withheld }
-  } else {
-    Answer { ..answer, question, note }
-  }
-}
-
-fn Answer.public_part(self, secrets: [Secret]) -> Answer {
-  claim result == as_exported(self, secrets)
-
-  // Withholding a sentence leaves its form as it was.
-  claim result.form() == @form()
-
-  public = Answer {
-    ..self,
-    question: public_text(@question, secrets),
-    note: public_text(@note, secrets),
-  }
-
-  if not @has_private_sentence(secrets) { return public }
-  Answer { ..public, typed: @form(), picks: [], omission: :withheld }
-}
-
-// The record with nothing private in it. A private form leaves only its mark, so that a table can
-// say that it was withheld, and a private verb leaves nothing at all.
-pub fn Record.public_part(self, secrets: [Secret]) -> Record {
-  claim result.answers
-    == @answers.filter(it => not @is_private(it.cell)).map(it => as_exported(it, secrets))
-  claim result.prompt is none
-  claim every scope in result.declined {
-    not @private.has(scope) and not @private.has(:verb(scope.verb_name()))
-  }
-
-  claim every scope in result.private {
-    @private.has(scope) and not @private.has(:verb(scope.verb_name()))
-  }
-
-  claim every scope in @declined {
-    result.declined.has(scope)
-      or result.private.has(scope)
-      or @private.has(:verb(scope.verb_name()))
-  }
-
-  Record {
-    answers: @answers
-      .filter(answer => not @is_private(answer.cell))
-      .map(answer => answer.public_part(secrets)),
-    declined: @declined.filter(
-      scope => not @private.has(scope) and not @is_private_verb(scope.verb_name())
-    ),
-    private: @private.filter(scope => not @is_private_verb(scope.verb_name())),
-  }
 }

@@ -6,9 +6,8 @@ import ./cell { Cell }
 import ./fitting { least_width, runs_of, sheet_width, tables_for }
 import ./notebook { Notebook }
 import ./record { Answer, Record }
-import ./secrets { withheld }
 import ./sentence { pieces_of }
-import ./sharing { Shared }
+import ./sharing { Shared, withheld }
 import ./survey { Finding, Survey }
 
 const style: Html = embed "report-style.html"

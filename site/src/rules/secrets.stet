@@ -139,10 +139,3 @@ fn letter_runs(text: Str) -> List<Str> {
 fn is_letter(c: Char) -> Bool { unicode.is_word_char(c) and not is_apostrophe(c) }
 
 fn is_apostrophe(c: Char) -> Bool { c is '\'' | '’' | 'ʼ' }
-
-pub const withheld = "[withheld]"
-
-// The whole text goes, since the words around a private one may give it away.
-pub fn public_text(text: Str, secrets: [Secret]) -> Text {
-  if has_secret(text, secrets) { withheld } else { text }
-}

@@ -4,8 +4,10 @@
 import ./cell { Cell }
 import ./notebook { Cover, Notebook }
 import ./plan { Plan }
-import ./record { as_exported }
-import ./secrets { has_secret, secrets_of, withheld }
+import ./record { Answer, Record }
+import ./secrets { Secret, has_secret, secrets_of }
+
+pub const withheld = "[withheld]"
 
 pub type Shared {
   pub readonly notebook: Notebook,
@@ -86,7 +88,7 @@ pub fn Shared.new(notebook: Notebook) -> Shared {
     notebook.plan.questions(cell).has(question)
   }
 
-  public = notebook.public_part()
+  public = public_notebook(notebook)
   var next_questions = Map<Cell, Text>()
   for answer in public.record.answers {
     if answer.question == withheld and notebook.question_for(answer.cell, 0) is some(question) {
@@ -95,4 +97,91 @@ pub fn Shared.new(notebook: Notebook) -> Shared {
   }
 
   Shared { notebook: public, next_questions }
+}
+
+// A copy with nothing private in it, and no session under way.
+fn public_notebook(notebook: Notebook) -> Notebook {
+  verbs = notebook.plan.verbs.filter(verb => not notebook.record.is_private_verb(verb.meaning))
+  Notebook.from_parts(
+    public_cover(notebook.cover),
+    Plan { ..notebook.plan, verbs },
+    public_record(notebook.record, secrets_of(notebook)),
+    notebook.sessions,
+  )
+}
+
+pub fn public_cover(cover: Cover) -> Cover {
+  speaker = if cover.is_speaker_private { "" } else { cover.speaker }
+  Cover { ..cover, speaker, former_names: [] }
+}
+
+// A private form leaves only its mark, so that a table can say that it was withheld, and a private
+// verb leaves nothing at all.
+fn public_record(record: Record, secrets: [Secret]) -> Record {
+  claim result.answers == record.answers
+    .filter(it => not record.is_private(it.cell))
+    .map(it => as_exported(it, secrets))
+  claim result.prompt is none
+  claim every scope in result.declined {
+    not record.private.has(scope) and not record.private.has(:verb(scope.verb_name()))
+  }
+
+  claim every scope in result.private {
+    record.private.has(scope) and not record.private.has(:verb(scope.verb_name()))
+  }
+
+  claim every scope in record.declined {
+    result.declined.has(scope)
+      or result.private.has(scope)
+      or record.private.has(:verb(scope.verb_name()))
+  }
+
+  answers = record.answers
+    .filter(answer => not record.is_private(answer.cell))
+    .map(answer => public_answer(answer, secrets))
+  declined = record.declined.filter(
+    scope => not record.private.has(scope) and not record.is_private_verb(scope.verb_name())
+  )
+  private = record.private.filter(scope => not record.is_private_verb(scope.verb_name()))
+  Record.from_parts(answers, declined, private)
+}
+
+// An exported answer loses its question or its note just if that has a private word, and the words
+// around its form just if it has a pick and a private word. It loses no more.
+spec fn as_exported(answer: Answer, secrets: [Secret]) -> Answer {
+  question = if has_secret(answer.question, secrets) { "[withheld]" } else { answer.question }
+  note = if has_secret(answer.note, secrets) { "[withheld]" } else { answer.note }
+  if answer.picks.size > 0
+      and (has_secret(answer.typed, secrets) or has_secret(answer.form(), secrets)) {
+    Answer { ..answer, question, note, typed: answer.form(), picks: [], omission: :withheld }
+  } else {
+    Answer { ..answer, question, note }
+  }
+}
+
+fn public_answer(answer: Answer, secrets: [Secret]) -> Answer {
+  claim result == as_exported(answer, secrets)
+
+  // Withholding a sentence leaves its form as it was.
+  claim result.form() == answer.form()
+
+  public = Answer {
+    ..answer,
+    question: public_text(answer.question, secrets),
+    note: public_text(answer.note, secrets),
+  }
+
+  if not has_private_sentence(answer, secrets) { return public }
+  Answer { ..public, typed: answer.form(), picks: [], omission: :withheld }
+}
+
+// An answer with no pick is all form, and a form is never withheld.
+pub fn has_private_sentence(answer: Answer, secrets: [Secret]) -> Bool {
+  not answer.picks.is_empty()
+    and (has_secret(answer.typed, secrets) or has_secret(answer.form(), secrets))
+}
+
+// The whole text goes, since the words around a private one may give it away.
+pub fn public_text(text: Str, secrets: [Secret]) -> Text {
+  if has_secret(text, secrets) { withheld } else { text }
 }

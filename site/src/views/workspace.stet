@@ -3,6 +3,7 @@ import router
 import widgets/tabs
 import ../library { open_library }
 import ../rules/notebook { Notebook }
+import ../rules/sharing { public_cover }
 import ./export { Export }
 import ./overview { Overview }
 import ./plan_editor { PlanEditor }
@@ -21,7 +22,7 @@ pub view Workspace(library: open_library, id: Str, notebook: Notebook) {
   live section = Section.from_name(router.query("view") else "") else :sessions
 
   // A browser puts the title on each sheet that it prints.
-  <title>"{@section.label} · {notebook.cover.public_part().title()}"</title>
+  <title>"{@section.label} · {public_cover(notebook.cover).title()}"</title>
   <main class="workspace">
     <header class="masthead">
       <div>
