@@ -1,6 +1,6 @@
 import test_tabs { BrowserTab, css }
 import ./keeping { FakeKeeping, Keeping }
-import ./rules/samples { notebook_with, past_notebook }
+import ./rules/samples { act, notebook_with, past_notebook }
 import ./steps { answer, answer_the_rest, asking, end_session, in_session, saved, waiting }
 
 with test_tabs, Keeping = FakeKeeping {}
@@ -56,7 +56,7 @@ test "the last answer's form can be declined on the closing screen" {
 
 test "the previous answer shows as declined once its whole verb is" {
   var notebook = past_notebook()
-  notebook.decline(:verb("sing"))
+  act(edit notebook, :decline(:verb("sing")))
   tab = in_session(notebook)
   answer(tab, "purirqani")
   tab.click("Speaker declines")

@@ -1,7 +1,7 @@
 import random
 import test_tabs { BrowserTab, open_tab }
 import ./keeping { FakeKeeping, Keeping }
-import ./rules/samples { past_notebook }
+import ./rules/samples { act, past_notebook }
 import ./steps { answer, begin, by_last_word, in_session, offered, quechua, saved }
 
 with test_tabs, Keeping = FakeKeeping {}
@@ -74,7 +74,7 @@ test "a letter goes where a key would have, and nothing else changes" {
   set_time_limit(120s)
   var rng = random.new(each(0..3))
   var notebook = quechua()
-  notebook.edit_cover(:letters("t𝼀"))
+  act(edit notebook, :edit_cover(:letters("t𝼀")))
   tab = in_session(notebook)
   blank = [Field { label: "Answer" }, Field { label: "Note" }]
   var fields = copy blank, current = 0
@@ -119,7 +119,7 @@ test "a letter goes where a key would have, and nothing else changes" {
 
 test "a letter's button that begins a word moves the pick to it" {
   var notebook = by_last_word(past_notebook())
-  notebook.edit_cover(:letters("ñ"))
+  act(edit notebook, :edit_cover(:letters("ñ")))
   tab = in_session(notebook)
   tab.type("Answer", "qayna ")
   tab.click("Insert ñ")

@@ -1,7 +1,7 @@
 // Opening a notebook from its file, and one that an older version of the page wrote.
 import test_tabs { css, open_tab }
 import ./keeping { FakeKeeping, Keeping }
-import ./rules/samples { at, made_up, notebook_with, said }
+import ./rules/samples { act, at, made_up, notebook_with, said }
 import ./steps {
   answer_the_rest, begin, cells, download, download_all, open_file, open_notebook, saved,
 }
@@ -10,7 +10,7 @@ with test_tabs, Keeping = FakeKeeping {}
 
 test "a notebook file opens on another device, where what was declined still isn't asked" {
   var notebook = notebook_with(["walk", "die"], [said(at("walk"), made_up(at("walk")))])
-  notebook.decline(:verb("die"))
+  act(edit notebook, :decline(:verb("die")))
   tab = open_notebook(notebook, "export")
   file = download(tab, :notebook)
 
@@ -24,7 +24,7 @@ test "a notebook file opens on another device, where what was declined still isn
 
 test "opening a notebook's own file leaves that notebook, and its private answers, alone" {
   var notebook = notebook_with(["walk"], [said(at("walk"), "hush")])
-  notebook.set_private(:form(at("walk")), true)
+  act(edit notebook, :set_private(:form(at("walk")), true))
   tab = open_notebook(notebook, "export")
   file = download(tab, :notebook)
   tab.click("← All notebooks")

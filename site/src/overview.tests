@@ -1,8 +1,8 @@
 import test_tabs { css }
 import ./keeping { FakeKeeping, Keeping }
-import ./rules/notebook { Notebook, Occasion }
+import ./rules/notebook { Notebook }
 import ./rules/record { Answer }
-import ./rules/samples { at, me, notebook_with, plan_of, said, she, you }
+import ./rules/samples { act, at, me, notebook_with, plan_of, said, she, you }
 import ./steps { answer_the_rest, begin, end_session, open_notebook }
 
 with test_tabs, Keeping = FakeKeeping {}
@@ -17,7 +17,7 @@ fn partly_done() -> Notebook {
       said(at("walk", you), "purinkim"),
     ],
   )
-  notebook.decline(:verb("die"))
+  act(edit notebook, :decline(:verb("die")))
   notebook
 }
 
@@ -59,7 +59,10 @@ test "a recheck that no session can put isn't offered as one, and the page says 
       said(at("walk", she), "purin"),
     ],
   )
-  for subject in [me, you, she] { notebook.decline(:form(at("walk", subject, "past"))) }
+  for subject in [me, you, she] {
+    act(edit notebook, :decline(:form(at("walk", subject, "past"))))
+  }
+
   tab = open_notebook(notebook)
   expect tab.texts(css(".reason")) == ["Marked as unsure"]
   expect not tab.is_visible("Begin the session")
@@ -72,9 +75,9 @@ test "a session is offered just when it would put a question" {
   cells = plan_of(["walk"]).cells()
   last = Answer { ..said(cells[0], "puri"), is_unsure, is_slip }
   var notebook = notebook_with(["walk"], cells[1..size].map(it => said(it, "puri")) + [last])
-  for cell in cells[size..] { notebook.decline(:form(cell)) }
+  for cell in cells[size..] { act(edit notebook, :decline(:form(cell))) }
   is_offered = open_notebook(notebook).is_visible("Begin the session")
 
-  notebook.apply(:begin(30), Occasion { now: Moment.epoch(), seed: 0 })
+  act(edit notebook, :begin(30))
   expect is_offered == (notebook.record.prompt is not none)
 }

@@ -1,7 +1,7 @@
 // Marking a form or a verb as private, and what the files then leave out.
 import test_tabs { css }
 import ./keeping { FakeKeeping, Keeping }
-import ./rules/samples { at, made_up, me, notebook_with, past_notebook, picked, said, you }
+import ./rules/samples { act, at, made_up, me, notebook_with, past_notebook, picked, said, you }
 import ./steps {
   answer, answer_the_rest, asking, begin, download_all, end_session, in_session, open_notebook,
   saved, waiting,
@@ -60,7 +60,7 @@ test "a Private box says why it's locked, and says nothing when it isn't" {
 
 test "each question about a private verb shows as private" {
   var notebook = notebook_with(["walk"], [])
-  notebook.set_private(:verb("walk"), true)
+  act(edit notebook, :set_private(:verb("walk"), true))
   tab = in_session(notebook)
   expect tab.is_checked("Private") and tab.is_disabled("Private") and tab.is_visible(why_locked)
 }
@@ -124,7 +124,7 @@ test "a note that quotes a private answer is withheld, and its question isn't" {
     said(at("walk", me, "past"), "purirqani", note: "purirqani, twice"),
     said(at("sing", me, "past"), "takirqani", note: "ends like purirqani"),
   ])
-  notebook.set_private(:form(at("walk", me, "past")), true)
+  act(edit notebook, :set_private(:form(at("walk", me, "past")), true))
   tab = open_notebook(notebook)
   files = download_all(tab)
   expect not files.contains("purirqani")
@@ -138,7 +138,7 @@ test "a private form's sentence stays out, and so does another sentence that has
     picked(at("sing", me, "past"), "qayna *takirqani", note: "ends like purirqani"),
     picked(at("sing", you, "past"), "ñuqa purirqani, qam *takirqanki"),
   ])
-  notebook.set_private(:form(at("walk", me, "past")), true)
+  act(edit notebook, :set_private(:form(at("walk", me, "past")), true))
   tab = open_notebook(notebook)
   files = download_all(tab)
   expect not files.contains("purirqani") and not files.contains("wasiman")

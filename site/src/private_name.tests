@@ -3,7 +3,7 @@ import test_tabs { BrowserTab, css, open_tab }
 import ./keeping { FakeKeeping, Keeping }
 import ./rules/notebook { Cover, Notebook }
 import ./rules/samples {
-  at, me, notebook_with, past_notebook, past_template, picked, said, she, you,
+  act, at, me, notebook_with, past_notebook, past_template, picked, said, she, you,
 }
 import ./rules/starter
 import ./steps {
@@ -141,7 +141,7 @@ fn with_name_in_note() -> Notebook {
     said(at("sing", me, "past"), "takirqani", note: "ROSA laughed"),
     said(at("sing", you, "past"), "takirqanki", note: "said prosaically"),
   ])
-  notebook.edit_cover(:is_speaker_private(true))
+  act(edit notebook, :edit_cover(:is_speaker_private(true)))
   notebook
 }
 
@@ -202,7 +202,7 @@ test "a name in a template isn't listed as left out until that's reworded" {
 
 test "a private name that's in a note is withheld, and the page says so" {
   var notebook = notebook_with(["walk"], [said(at("walk"), "purini", note: "Rosa’s aunt says so.")])
-  notebook.edit_cover(:is_speaker_private(true))
+  act(edit notebook, :edit_cover(:is_speaker_private(true)))
   tab = open_notebook(notebook, "export")
   expect tab.texts(css(".withheld li")) == ["The note for walk, 1SG, present"]
   expect not download_all(tab).contains("Rosa")
@@ -221,7 +221,7 @@ test "a private verb and a private name are in no file" {
 
 test "a private name in a sentence is withheld, and only pointed out once it's picked" {
   var notebook = past_notebook([picked(at("sing", she, "past"), "Rosa qayna *takirqan")])
-  notebook.edit_cover(:is_speaker_private(true))
+  act(edit notebook, :edit_cover(:is_speaker_private(true)))
   tab = open_notebook(notebook)
   files = download_all(tab)
   expect not files.contains("Rosa") and not files.contains("qayna")

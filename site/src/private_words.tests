@@ -5,9 +5,9 @@ import ./keeping { FakeKeeping, Keeping }
 import ./rules/cell { Subject }
 import ./rules/change { Change }
 import ./rules/exports { Format }
-import ./rules/notebook { Notebook, Occasion }
+import ./rules/notebook { Notebook }
 import ./rules/record { Answer }
-import ./rules/samples { at, me, notebook_with, past_notebook, picked, said, you }
+import ./rules/samples { act, at, me, notebook_with, past_notebook, picked, said, you }
 import ./rules/sharing { Shared }
 import ./steps { answer_privately, begin, download_all, hold_session, open_notebook, quechua }
 
@@ -56,9 +56,9 @@ test "an apostrophe ends a word, and a private one alone is found in any text th
 test "a printout of any screen shows nothing private, and nor does the title above it" {
   set_time_limit(120s)
   var notebook = notebook_with(["walk", "taboo"], [said(at("walk"), "hush", note: "hush-note")])
-  notebook.set_private(:form(at("walk")), true)
-  notebook.set_private(:verb("taboo"), true)
-  notebook.edit_cover(:is_speaker_private(true))
+  act(edit notebook, :set_private(:form(at("walk")), true))
+  act(edit notebook, :set_private(:verb("taboo"), true))
+  act(edit notebook, :edit_cover(:is_speaker_private(true)))
   tab = open_notebook(notebook, "tables")
   expect_unprinted(tab, "hush")
   tab.click(css(".entry", showing: "hush"))
@@ -114,7 +114,7 @@ fn with_secret(kind: Str) -> Notebook {
     :set_private(:verb(if kind == "verb" { "hush" } else { "taboo" }), true),
     :set_private(:form(at("walk", you)), true),
   ] {
-    notebook.apply(change, Occasion { now: Moment.epoch(), seed: 0 })
+    act(edit notebook, change)
   }
 
   notebook

@@ -4,12 +4,12 @@ import json
 import test_tabs { BrowserTab, css, open_blank_tab, wait }
 import ./rules/cell { Cell }
 import ./rules/exports { Format }
-import ./rules/notebook { Cover, Notebook, Occasion }
-import ./rules/samples { made_up, past_notebook }
+import ./rules/notebook { Cover, Notebook }
+import ./rules/samples { act, made_up, past_notebook }
 import ./rules/starter
 
 pub fn by_last_word(take notebook: Notebook) -> Notebook {
-  notebook.apply(:edit_plan(:set_verb_place(:last_word)), Occasion { now: Moment.epoch(), seed: 0 })
+  act(edit notebook, :edit_plan(:set_verb_place(:last_word)))
   notebook
 }
 

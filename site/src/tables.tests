@@ -1,7 +1,7 @@
 import test_tabs { BrowserTab, css }
 import ./keeping { FakeKeeping, Keeping }
 import ./rules/notebook { Notebook }
-import ./rules/samples { at, me, notebook_with, said, she, you }
+import ./rules/samples { act, at, me, notebook_with, said, she, you }
 import ./steps { answer, begin, by_last_word, end_session, open_notebook, saved, small_notebook }
 
 with test_tabs, Keeping = FakeKeeping {}
@@ -19,8 +19,8 @@ fn collected() -> Notebook {
       said(at("walk", me, "past"), "Purirani"),
     ],
   )
-  notebook.decline(:form(at("walk", she)))
-  notebook.set_private(:form(at("walk")), true)
+  act(edit notebook, :decline(:form(at("walk", she))))
+  act(edit notebook, :set_private(:form(at("walk")), true))
   notebook
 }
 

@@ -1,12 +1,12 @@
-import ./samples { at, me, notebook_with, said, she, you }
+import ./samples { act, at, me, notebook_with, said, she, you }
 
 test "the list has the rechecks, then the gaps, and nothing settled or declined" {
   var notebook = notebook_with(
     ["walk"],
     [said(at("walk"), "purini"), said(at("walk", she, "past"), "purirqan", is_unsure: true)],
   )
-  notebook.decline(:form(at("walk", you)))
-  notebook.set_private(:form(at("walk", you, "past")), true)
+  act(edit notebook, :decline(:form(at("walk", you))))
+  act(edit notebook, :set_private(:form(at("walk", you, "past")), true))
   listed = agenda(notebook, notebook.survey())
   expect listed == [
     Item { cell: at("walk", she, "past"), question: "Once she walk", doubt: :unsure },

@@ -2,7 +2,7 @@
 // but the speaker and her hesitations are made up.
 import ./cell { Cell }
 import ./change { Reply }
-import ./notebook { Cover, Notebook, Occasion }
+import ./notebook { Cover, Notebook, Occasion, between_sessions }
 import ./record { Entry }
 import ./starter
 
@@ -86,7 +86,7 @@ pub fn notebook(now: Moment) -> Notebook {
   plan.verb_place = :last_word
   var example =
     Notebook(Cover { language: "Quechua", speaker: "Rosa", letters: starter.letters }, plan)
-  example.set_private(:verb("dream"), true)
+  example.apply(:set_private(:verb("dream"), true), between_sessions)
   example.apply(:begin(45), Occasion { now: now - 24h, seed })
   for turn in 1..=first_session_size {
     prompt = copy (example.record.prompt else break)
@@ -98,7 +98,7 @@ pub fn notebook(now: Moment) -> Notebook {
     example.apply(:reply(prompt, reply), Occasion { now: now - 24h, seed: seed + turn })
   }
 
-  example.end()
+  example.apply(:end, between_sessions)
   example
 }
 

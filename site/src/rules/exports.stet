@@ -3,7 +3,7 @@ import csv
 import json
 import unicode
 import ./agenda
-import ./notebook { Notebook }
+import ./notebook { Notebook, between_sessions }
 import ./plan { Refusal }
 import ./report
 import ./sharing { Shared }
@@ -86,7 +86,7 @@ pub fn read_notebook(text: Str) -> Notebook {
   refusal = Refusal { reason: "That isn’t a notebook file from this page." }
   var notebook = json.try_decode<Notebook>(text) else fail refusal
   if not notebook.plan.is_sound() { fail refusal }
-  notebook.end()
+  notebook.apply(:end, between_sessions)
 
   // The file doesn't say which of its withheld forms were declined, so none of them is asked.
   withheld = copy notebook.record.private
@@ -94,7 +94,7 @@ pub fn read_notebook(text: Str) -> Notebook {
     invariant notebook.current is none and notebook.record.prompt is none
     invariant every earlier in withheld[..at] { notebook.record.declined.has(earlier) }
 
-    notebook.decline(scope)
+    notebook.apply(:decline(scope), between_sessions)
   }
 
   notebook

@@ -2,7 +2,7 @@ import ./cell { Scope }
 import ./change { Change }
 import ./notebook { Occasion }
 import ./record { Answer, Entry }
-import ./samples { at, me, notebook_with, picked, said, she, you }
+import ./samples { act, at, me, notebook_with, picked, said, she, you }
 import ./secrets { Secret, has_secret, secrets_of }
 import ./sentence { VerbPlace, words_of }
 import ./sharing { public_text }
@@ -17,8 +17,8 @@ fn sample() -> Notebook {
       said(at("walk", you, "past"), "Puriranki", is_unsure: true),
     ],
   )
-  notebook.decline(:form(at("walk", she, "past")))
-  notebook.set_private(:form(at("walk", me, "past")), true)
+  act(edit notebook, :decline(:form(at("walk", she, "past"))))
+  act(edit notebook, :set_private(:form(at("walk", me, "past")), true))
   notebook
 }
 
@@ -145,13 +145,13 @@ fn with_secrets(secret: Str, note: Str, is_unsure: Bool) -> Shared {
       said(at("sing", you), "takinki"),
     ],
   )
-  notebook.edit_cover(:speaker(secret))
-  notebook.edit_cover(:is_speaker_private(true))
-  notebook.set_private(:form(at("walk", you)), true)
-  notebook.set_private(:form(at(verb, she)), true)
-  notebook.set_private(:verb(verb), true)
-  notebook.decline(:form(at(verb, you)))
-  if is_unsure { notebook.decline(:form(at("walk", you))) }
+  act(edit notebook, :edit_cover(:speaker(secret)))
+  act(edit notebook, :edit_cover(:is_speaker_private(true)))
+  act(edit notebook, :set_private(:form(at("walk", you)), true))
+  act(edit notebook, :set_private(:form(at(verb, she)), true))
+  act(edit notebook, :set_private(:verb(verb), true))
+  act(edit notebook, :decline(:form(at(verb, you))))
+  if is_unsure { act(edit notebook, :decline(:form(at("walk", you)))) }
   Shared(notebook)
 }
 
@@ -170,7 +170,7 @@ fn with_rosa(before: Str, after: Str) -> Shared {
   picks: List<Int> = [words_of(opening).size]
   var notebook =
     notebook_with(["walk"], [Answer { ..said(at("walk"), "{opening} purini {after}"), picks }])
-  notebook.edit_cover(:is_speaker_private(true))
+  act(edit notebook, :edit_cover(:is_speaker_private(true)))
   Shared(notebook)
 }
 
@@ -180,7 +180,7 @@ test "a withheld sentence stays so in a notebook that's opened from the file, an
   expect text.contains(`"form":"purini","picks":[],"sentence":"[withheld]"`)
 
   var opened = read_notebook(text)
-  opened.apply(:set_picks(0, [0]), Occasion { now: Moment.epoch(), seed: 0 })
+  act(edit opened, :set_picks(0, [0]))
   for format in Format.all {
     expect contents(Shared(opened), format) == contents(shared, format)
   }
@@ -190,7 +190,7 @@ test "a withheld sentence stays so in a notebook that's opened from the file, an
 
 test "a notebook file opens again with its answers and its refusals, and asks nothing withheld" {
   var expected = sample()
-  expected.decline(:form(at("walk", me, "past")))
+  act(edit expected, :decline(:form(at("walk", me, "past"))))
   expect read_notebook(contents(Shared(sample()), :notebook)) == expected
 }
 
@@ -204,7 +204,7 @@ test "any other file is refused" {
 
 test "a file is named after its language" {
   var notebook = sample()
-  notebook.edit_cover(:language("Quechua (Cusco/Collao)"))
+  act(edit notebook, :edit_cover(:language("Quechua (Cusco/Collao)")))
   expect file_name(Shared(notebook), :answers) == "quechua-cusco-collao-answers.csv"
 }
 
@@ -269,10 +269,10 @@ test "the copy and its files can be made, whatever was typed and whichever of it
   }
 
   var notebook = notebook_with(["walk", meaning], answers)
-  notebook.edit_cover(:speaker(speaker))
-  notebook.edit_cover(:is_speaker_private(true))
-  notebook.set_private(:verb(meaning), true)
-  notebook.set_private(:form(at("walk", you)), true)
+  act(edit notebook, :edit_cover(:speaker(speaker)))
+  act(edit notebook, :edit_cover(:is_speaker_private(true)))
+  act(edit notebook, :set_private(:verb(meaning), true))
+  act(edit notebook, :set_private(:form(at("walk", you)), true))
   shared = Shared(notebook)
   expect shared.notebook.record.answers.map(it => it.form())
     == answers.filter(it => it.cell.verb != meaning and it.cell.subject != you).map(it => it.form())
@@ -289,12 +289,9 @@ test "the list has a recheck in other words, even when its last question is with
   asked = Answer { ..said(at("walk"), "purini", is_unsure: true), question: "Rosa, I walk" }
   var notebook = notebook_with(["walk"], [asked])
   templates = "Rosa, \{person} \{verb}\nNow \{person} \{verb}"
-  notebook.apply(:edit_plan(:set_templates("present", templates)), Occasion {
-    now: Moment.epoch(),
-    seed: 0,
-  })
+  act(edit notebook, :edit_plan(:set_templates("present", templates)))
 
   before = contents(Shared(notebook), :agenda)
-  notebook.edit_cover(:is_speaker_private(true))
+  act(edit notebook, :edit_cover(:is_speaker_private(true)))
   expect before.contains("[ ] Now I walk") and contents(Shared(notebook), :agenda) == before
 }

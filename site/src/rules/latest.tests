@@ -1,11 +1,6 @@
 import ./change { Change, Reply }
-import ./notebook { Occasion }
 import ./record { Entry }
-import ./samples { at, notebook_with, said }
-
-fn act(edit notebook: Notebook, change: Change) {
-  notebook.apply(change, Occasion { now: Moment.epoch(), seed: notebook.record.answers.size })
-}
+import ./samples { act, at, notebook_with, said }
 
 fn reply(edit notebook: Notebook, how: Reply) {
   prompt = copy (notebook.record.prompt else panic("a question is waiting"))

@@ -1,5 +1,5 @@
 import ./example
-import ./samples { at, notebook_with, picked, said, she, you }
+import ./samples { act, at, notebook_with, picked, said, she, you }
 
 // The same words are pointed out in a form, and withhold a note.
 fn secrets_in(text: Str, speaker: Str) -> List<Text> {
@@ -7,10 +7,10 @@ fn secrets_in(text: Str, speaker: Str) -> List<Text> {
     ["walk", "die"],
     [said(at("walk"), text, note: text), said(at("walk", you), "wañu rqan")],
   )
-  notebook.edit_cover(:speaker(speaker))
-  notebook.edit_cover(:is_speaker_private(true))
-  notebook.set_private(:form(at("walk", you)), true)
-  notebook.set_private(:verb("die"), true)
+  act(edit notebook, :edit_cover(:speaker(speaker)))
+  act(edit notebook, :edit_cover(:is_speaker_private(true)))
+  act(edit notebook, :set_private(:form(at("walk", you)), true))
+  act(edit notebook, :set_private(:verb("die"), true))
   found = mentions(notebook).map(it => it.secret)
   expect Shared(notebook).notebook.record.answers[0].note
     == if found.is_empty() { text } else { "[withheld]" }
@@ -46,7 +46,7 @@ test "a private form that was given twice is named once, with each place that ha
       said(at("walk"), "Puri"),
     ],
   )
-  notebook.set_private(:form(at("walk")), true)
+  act(edit notebook, :set_private(:form(at("walk")), true))
   places: List<Text> = ["the answer for walk, 2SG, present", "the answer for walk, 3SG, present"]
   expect mentions(notebook) == [Mention { secret: "puri", places }]
 }
@@ -58,7 +58,7 @@ fn beside_private(starred: Str) -> (Text, List<Text>) {
     ["sing"],
     [picked(at("sing"), starred), picked(at("sing", you), "qayna *takiq ñuqa *karqani")],
   )
-  notebook.set_private(:form(at("sing", you)), true)
+  act(edit notebook, :set_private(:form(at("sing", you)), true))
   exported = Shared(notebook).notebook.record.answers[0]
   expect withheld_texts(notebook).join("")
     == if exported.omission is none { "" } else { "The sentence for sing, 1SG, present" }

@@ -37,6 +37,9 @@ pub fn Cover.names(self) -> List<Text> {
 // The time and the chance that a step depends on, which the page passes in.
 pub data Occasion { now: Moment, seed: Int }
 
+// For a change that leaves no session under way, and so depends on neither.
+pub const between_sessions = Occasion { now: Moment.epoch(), seed: 0 }
+
 pub type Notebook {
   pub readonly cover: Cover,
   pub readonly plan: Plan,
@@ -49,7 +52,7 @@ pub type Notebook {
     keeps_answers(old @record, @record) and keeps_declines(old @record, @record)
   }
   // `apply` claims which of its changes may lift a private mark.
-  claim every method except [apply, set_private] { keeps_marks(old @record, @record) }
+  claim every method except [apply] { keeps_marks(old @record, @record) }
   // No name is ever forgotten, since the private mark covers them all.
   claim every method {
     every name in (old @cover).names() { @cover.names().has(name) }
@@ -119,7 +122,7 @@ pub fn Notebook.survey(self) -> Survey {
   Survey(@plan, @record)
 }
 
-// The one way that a screen changes a notebook.
+// The one way that other modules can change a notebook.
 pub fn Notebook.apply(edit self, change: Change, occasion: Occasion) {
   spec was = old @record
 
@@ -309,8 +312,8 @@ pub fn Notebook.apply(edit self, change: Change, occasion: Occasion) {
     :extend => @extend(occasion.now)
     :resume => {}
     :end => @end()
-    :decline(scope) => @decline(scope)
-    :set_private(scope, is_private) => @set_private(scope, is_private)
+    :decline(scope) => @record.decline(scope)
+    :set_private(scope, is_private) => @record.set_private(scope, is_private)
     :set_unsure(position, is_unsure) => @record.set_unsure(position, is_unsure)
     :set_slip(position, is_slip) => @record.set_slip(position, is_slip)
     :set_picks(position, picks) => @record.set_picks(position, picks)
@@ -473,21 +476,13 @@ fn Notebook.extend(edit self, now: Moment) {
 }
 
 // A session in which nothing was answered isn't counted.
-pub fn Notebook.end(edit self) {
+fn Notebook.end(edit self) {
   @record.withdraw_prompt()
   if @current.take() is none { return }
   if @record.answers.last()?.session != @sessions.size { _ = @sessions.pop() }
 }
 
-pub fn Notebook.decline(edit self, scope: Scope) { @record.decline(scope) }
-
-pub fn Notebook.set_private(edit self, scope: Scope, is_private: Bool) {
-  claim @record.private.has(scope) == is_private
-
-  @record.set_private(scope, is_private)
-}
-
-pub fn Notebook.edit_cover(edit self, how: CoverEdit) {
+fn Notebook.edit_cover(edit self, how: CoverEdit) {
   match how {
     :language(language) => @cover.language = language
     :speaker(speaker) => {

@@ -1,5 +1,5 @@
 import ./record { Entry }
-import ./samples { at, made_up, me, plan_of }
+import ./samples { act, at, made_up, me, plan_of }
 
 const start = Moment.epoch()
 
@@ -96,7 +96,7 @@ test "whatever happens in the room, the promises to the speaker hold" (
     match step {
       :wait(minutes) => now = now + 1m * Int(minutes % 20)
       :extend => notebook.apply(:extend, occasion)
-      :end => notebook.end()
+      :end => notebook.apply(:end, occasion)
       :begin => notebook.apply(:begin(30), occasion)
       else => {
         prompt = copy (notebook.record.prompt else continue)
@@ -153,14 +153,14 @@ test "a reply that's sent twice counts once" {
 
 test "a session with no answers isn't counted" {
   var notebook = begun(["walk"])
-  notebook.end()
+  act(edit notebook, :end)
   expect notebook.sessions.is_empty() and notebook.record.prompt is none
 }
 
 test "what has been declined can't be taken out of the plan" {
   var notebook = Notebook(Cover { language: "Test" }, plan_of(["walk", "die", "sing"]))
-  notebook.decline(:verb("die"))
-  notebook.decline(:form(at("sing")))
+  act(edit notebook, :decline(:verb("die")))
+  act(edit notebook, :decline(:form(at("sing"))))
   for part in [Part.verb("die"), :verb("sing"), :subject(me), :tense("present")] {
     expect notebook.remove(part) fails Refusal { .. }
   }

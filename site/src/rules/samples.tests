@@ -1,7 +1,8 @@
 // Small plans and cells that the tests of the rules share.
 import json
 import ./cell { Cell, Subject }
-import ./notebook { Cover, Notebook }
+import ./change { Change }
+import ./notebook { Cover, Notebook, Occasion }
 import ./plan { Plan, Pronoun, Tense, Verb }
 import ./record { Answer, Entry, Prompt, Record }
 
@@ -30,6 +31,11 @@ pub fn plan_of(meanings: [Str]) -> Plan {
       Tense { name: "past", templates: [`Once {person} {verb}`] },
     ],
   }
+}
+
+// For a test in which no time passes.
+pub fn act(edit notebook: Notebook, change: Change) {
+  notebook.apply(change, Occasion { now: Moment.epoch(), seed: notebook.record.answers.size })
 }
 
 pub fn put(edit record: Record, cell: Cell, entry: Entry) {

@@ -1,5 +1,5 @@
 import ./exports { Format, contents, read_notebook }
-import ./samples { at, notebook_with, said, you }
+import ./samples { act, at, notebook_with, said, you }
 import ./sharing { Shared }
 
 fn notes_of(notebook: Notebook) -> List<Text> { notebook.record.answers.map(it => it.note) }
@@ -30,11 +30,11 @@ test "the mark covers every name that the notebook has had, and no file has a fo
       :rename(name) => {
         present = name
         if name != :cleared { known.push(name) }
-        notebook.edit_cover(:speaker(name.text))
+        act(edit notebook, :edit_cover(:speaker(name.text)))
       }
       :toggle => {
         is_private = not is_private
-        notebook.edit_cover(:is_speaker_private(is_private))
+        act(edit notebook, :edit_cover(:is_speaker_private(is_private)))
       }
       :open_its_file => {
         if is_private { present = :cleared }
@@ -64,14 +64,14 @@ fn withholds(kind: Kind, private: Str, note: Str) -> Bool {
   hidden = said(at("walk", you), if kind == :form { private } else { "?" })
   meaning = if kind == :verb { private } else { "?" }
   var notebook = notebook_with(["walk", meaning], [said(at("walk"), "purini", note: note), hidden])
-  notebook.set_private(:form(at("walk", you)), true)
-  notebook.set_private(:verb(meaning), true)
+  act(edit notebook, :set_private(:form(at("walk", you)), true))
+  act(edit notebook, :set_private(:verb(meaning), true))
   if kind is :name | :former_name {
-    notebook.edit_cover(:speaker(private))
-    notebook.edit_cover(:is_speaker_private(true))
+    act(edit notebook, :edit_cover(:speaker(private)))
+    act(edit notebook, :edit_cover(:is_speaker_private(true)))
   }
 
-  if kind == :former_name { notebook.edit_cover(:speaker("")) }
+  if kind == :former_name { act(edit notebook, :edit_cover(:speaker(""))) }
   notes_of(Shared(notebook).notebook)[0] != note
 }
 
