@@ -1,7 +1,8 @@
 // The speaker's name, while it's marked private.
 import test_tabs { BrowserTab, css, open_tab }
 import ./keeping { FakeKeeping, Keeping }
-import ./rules/notebook { Cover, Notebook }
+import ./rules/cover { Cover }
+import ./rules/notebook { Notebook }
 import ./rules/samples {
   act, at, me, notebook_with, past_notebook, past_template, picked, said, she, you,
 }

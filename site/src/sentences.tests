@@ -1,8 +1,9 @@
 import test_tabs { BrowserTab, css, open_blank_tab, open_tab }
 import ./keeping { FakeKeeping, Keeping }
 import ./rules/cell { Cell }
+import ./rules/cover { Cover }
 import ./rules/example { in_a_sentence, regular }
-import ./rules/notebook { Cover, Notebook }
+import ./rules/notebook { Notebook }
 import ./rules/record { Answer }
 import ./rules/samples { at, me, past_notebook, picked, you }
 import ./rules/starter

@@ -3,8 +3,9 @@ import csv
 import json
 import test_tabs { BrowserTab, css, open_blank_tab, wait }
 import ./rules/cell { Cell }
+import ./rules/cover { Cover }
 import ./rules/exports { Format }
-import ./rules/notebook { Cover, Notebook }
+import ./rules/notebook { Notebook }
 import ./rules/samples { act, made_up, past_notebook }
 import ./rules/starter
 

@@ -1,8 +1,9 @@
 // Every change that a screen can ask for. A change is a value and not a closure, so there's none
 // that the claims on `Notebook.apply` don't cover.
-import ./cell { Scope, Subject }
+import ./cell { Scope }
+import ./cover { CoverEdit }
+import ./plan { Part, PlanEdit }
 import ./record { Entry, Prompt }
-import ./sentence { VerbPlace }
 import ./session { Minutes }
 
 pub type Change =
@@ -21,16 +22,3 @@ pub type Change =
   | remove(Part)
 
 pub type Reply = answered(Entry) | skipped | declined(scope: Scope, is_private: Bool)
-
-pub type CoverEdit = language(Text) | speaker(Text) | is_speaker_private(Bool) | letters(Text)
-
-pub type PlanEdit =
-  | add_verb(meaning: Text)
-  | set_wording(meaning: Text, tense: Text, subject: Subject?, words: Text)
-  | add_pronoun(subject: Subject, words: Text)
-  | set_pronoun_words(subject: Subject, words: Text)
-  | add_tense(name: Text, lines: Text)
-  | set_templates(name: Text, lines: Text)
-  | set_verb_place(VerbPlace)
-
-pub type Part = verb(Text) | subject(Subject) | tense(Text)

@@ -2,7 +2,8 @@
 // but the speaker and her hesitations are made up.
 import ./cell { Cell }
 import ./change { Reply }
-import ./notebook { Cover, Notebook, Occasion, between_sessions }
+import ./cover { Cover }
+import ./notebook { Notebook, Occasion, between_sessions }
 import ./record { Entry }
 import ./starter
 

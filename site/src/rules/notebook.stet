@@ -1,38 +1,14 @@
 // All the work with one speaker: the plan, the record and the sessions.
 import json { Json }
 import ./cell { Cell, Scope, likeness }
-import ./change { Change, CoverEdit, Part, PlanEdit, Reply }
+import ./change { Change, Reply }
+import ./cover { Cover }
 import ./order
-import ./plan { Plan, Refusal }
+import ./plan { Part, Plan, Refusal, is_in_part }
 import ./record { Prompt, Record, is_as_entered, keeps_answers, keeps_declines, keeps_marks }
 import ./sentence { picks_fit }
 import ./session { Minutes, Session }
 import ./survey { Survey }
-
-pub data Cover {
-  language: Text,
-  speaker: Text = "",
-  // What `speaker` was before it was changed or cleared. These never leave the browser.
-  former_names: List<Text> = [],
-  is_speaker_private: Bool = false,
-  // Letters that the keyboard lacks, with spaces between them.
-  letters: Text = "",
-}
-
-pub Cover is Json
-
-pub fn Cover.title(self) -> Text {
-  if @speaker.is_empty() { @language } else { "{@language} with {@speaker}" }
-}
-
-// Every name that the notebook has had for its speaker.
-pub fn Cover.names(self) -> List<Text> {
-  claim every name: Text {
-    result.has(name) == (not name.is_empty() and (name == @speaker or @former_names.has(name)))
-  }
-
-  ([@speaker] + @former_names).filter(name => not name.is_empty())
-}
 
 // The time and the chance that a step depends on, which the page passes in.
 pub data Occasion { now: Moment, seed: Int }
@@ -317,8 +293,8 @@ pub fn Notebook.apply(edit self, change: Change, occasion: Occasion) {
     :set_unsure(position, is_unsure) => @record.set_unsure(position, is_unsure)
     :set_slip(position, is_slip) => @record.set_slip(position, is_slip)
     :set_picks(position, picks) => @record.set_picks(position, picks)
-    :edit_cover(how) => @edit_cover(how)
-    :edit_plan(how) => @edit_plan(how)
+    :edit_cover(how) => @cover.apply(how)
+    :edit_plan(how) => @plan.apply(how)
     :remove(part) => @remove(part)
   }
 
@@ -482,39 +458,6 @@ fn Notebook.end(edit self) {
   if @record.answers.last()?.session != @sessions.size { _ = @sessions.pop() }
 }
 
-fn Notebook.edit_cover(edit self, how: CoverEdit) {
-  match how {
-    :language(language) => @cover.language = language
-    :speaker(speaker) => {
-      @cover.former_names = @cover.names().filter(name => name != speaker)
-      @cover.speaker = speaker
-    }
-    :is_speaker_private(is_private) => @cover.is_speaker_private = is_private
-    :letters(letters) => @cover.letters = letters
-  }
-}
-
-fn Notebook.edit_plan(edit self, how: PlanEdit) {
-  match how {
-    :add_verb(meaning) => @plan.add_verb(meaning)
-    :set_wording(meaning, tense, subject, words) =>
-      @plan.set_wording(meaning, tense, subject, words)
-    :add_pronoun(subject, words) => @plan.add_pronoun(subject, words)
-    :set_pronoun_words(subject, words) => @plan.set_pronoun_words(subject, words)
-    :add_tense(name, lines) => @plan.add_tense(name, lines)
-    :set_templates(name, lines) => @plan.set_templates(name, lines)
-    :set_verb_place(place) => @plan.verb_place = place
-  }
-}
-
-fn is_in_part(cell: Cell, part: Part) -> Bool {
-  match part {
-    :verb(meaning) => cell.verb == meaning
-    :subject(subject) => cell.subject == subject
-    :tense(name) => cell.tense == name
-  }
-}
-
 // A part of the plan has to stay once the speaker has said anything about it, or is about to.
 // Otherwise its answers would be hidden, and what was declined could be added again under another
 // spelling.
@@ -532,9 +475,5 @@ fn Notebook.remove(edit self, part: Part) {
     fail Refusal { reason: "That has been asked about, so it has to stay." }
   }
 
-  match part {
-    :verb(meaning) => @plan.verbs.retain(verb => verb.meaning != meaning)
-    :subject(subject) => @plan.pronouns.retain(pronoun => pronoun.subject != subject)
-    :tense(name) => @plan.tenses.retain(tense => tense.name != name)
-  }
+  @plan.remove(part)
 }

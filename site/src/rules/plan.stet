@@ -22,6 +22,17 @@ pub data Plan {
 
 pub Plan is Json
 
+pub type PlanEdit =
+  | add_verb(meaning: Text)
+  | set_wording(meaning: Text, tense: Text, subject: Subject?, words: Text)
+  | add_pronoun(subject: Subject, words: Text)
+  | set_pronoun_words(subject: Subject, words: Text)
+  | add_tense(name: Text, lines: Text)
+  | set_templates(name: Text, lines: Text)
+  | set_verb_place(VerbPlace)
+
+pub type Part = verb(Text) | subject(Subject) | tense(Text)
+
 // A change that was refused, with the reason in words for the researcher.
 pub data Refusal { reason: Text }
 
@@ -76,9 +87,37 @@ pub fn Verb.words_for(self, tense: Str, subject: Subject?) -> Text {
   unicode.trim(words)
 }
 
+pub fn Plan.apply(edit self, how: PlanEdit) {
+  match how {
+    :add_verb(meaning) => @add_verb(meaning)
+    :set_wording(meaning, tense, subject, words) => @set_wording(meaning, tense, subject, words)
+    :add_pronoun(subject, words) => @add_pronoun(subject, words)
+    :set_pronoun_words(subject, words) => @set_pronoun_words(subject, words)
+    :add_tense(name, lines) => @add_tense(name, lines)
+    :set_templates(name, lines) => @set_templates(name, lines)
+    :set_verb_place(place) => @verb_place = place
+  }
+}
+
+pub fn Plan.remove(edit self, part: Part) {
+  match part {
+    :verb(meaning) => @verbs.retain(verb => verb.meaning != meaning)
+    :subject(subject) => @pronouns.retain(pronoun => pronoun.subject != subject)
+    :tense(name) => @tenses.retain(tense => tense.name != name)
+  }
+}
+
+pub fn is_in_part(cell: Cell, part: Part) -> Bool {
+  match part {
+    :verb(meaning) => cell.verb == meaning
+    :subject(subject) => cell.subject == subject
+    :tense(name) => cell.tense == name
+  }
+}
+
 // Blank words go back to the more general wording. Others aren't trimmed until they're used, since
 // this is called at each key.
-pub fn Plan.set_wording(edit self, meaning: Str, tense: Str, subject: Subject?, words: Str) {
+fn Plan.set_wording(edit self, meaning: Str, tense: Str, subject: Subject?, words: Str) {
   for edit verb in @verbs {
     if verb.meaning != meaning { continue }
     verb.wordings.retain(it => it.tense != tense or it.subject != subject)
@@ -86,30 +125,30 @@ pub fn Plan.set_wording(edit self, meaning: Str, tense: Str, subject: Subject?, 
   }
 }
 
-pub fn Plan.add_verb(edit self, meaning: Str) {
+fn Plan.add_verb(edit self, meaning: Str) {
   name = new_name(meaning, "meaning", @verbs.map(it => it.meaning))
   @verbs.push(Verb { meaning: name })
 }
 
-pub fn Plan.add_pronoun(edit self, subject: Subject, words: Str) {
+fn Plan.add_pronoun(edit self, subject: Subject, words: Str) {
   _ = new_name(subject.gloss(), "person", @pronouns.map(it => it.subject.gloss()))
   @pronouns.push(Pronoun { subject, words: filled(words, "words for this person") })
   @pronouns.sort_by(it => (Int(it.subject.number), Int(it.subject.person)))
 }
 
-pub fn Plan.set_pronoun_words(edit self, subject: Subject, words: Str) {
+fn Plan.set_pronoun_words(edit self, subject: Subject, words: Str) {
   trimmed = filled(words, "words for this person")
   for edit pronoun in @pronouns {
     if pronoun.subject == subject { pronoun.words = trimmed }
   }
 }
 
-pub fn Plan.add_tense(edit self, name: Str, lines: Str) {
+fn Plan.add_tense(edit self, name: Str, lines: Str) {
   fresh = new_name(name, "name of the tense", @tenses.map(it => it.name))
   @tenses.push(Tense { name: fresh, templates: checked_templates(lines) })
 }
 
-pub fn Plan.set_templates(edit self, name: Str, lines: Str) {
+fn Plan.set_templates(edit self, name: Str, lines: Str) {
   templates = checked_templates(lines)
   for edit tense in @tenses {
     if tense.name == name { tense.templates = templates }

@@ -2,7 +2,8 @@
 import json
 import ./cell { Cell, Subject }
 import ./change { Change }
-import ./notebook { Cover, Notebook, Occasion }
+import ./cover { Cover }
+import ./notebook { Notebook, Occasion }
 import ./plan { Plan, Pronoun, Tense, Verb }
 import ./record { Answer, Entry, Prompt, Record }
 

@@ -1,6 +1,7 @@
 // A notebook's private words: which are looked for, and how they match in another text.
 import unicode
-import ./notebook { Cover, Notebook }
+import ./cover { Cover }
+import ./notebook { Notebook }
 
 // A shorter word of a name, such as "de", is too common to give it away.
 const least_name_letters = 3

@@ -2,7 +2,8 @@
 // can make one. Patterns and lists are worked out afresh from it, so they can't hint at a private
 // form either.
 import ./cell { Cell }
-import ./notebook { Cover, Notebook }
+import ./cover { Cover }
+import ./notebook { Notebook }
 import ./plan { Plan }
 import ./record { Answer, Record }
 import ./secrets { Secret, has_secret, secrets_of }

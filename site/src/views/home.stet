@@ -7,8 +7,9 @@ import widgets/dialog
 import widgets/toasts
 import ../keeping
 import ../library { open_library, example_id }
+import ../rules/cover { Cover }
 import ../rules/exports
-import ../rules/notebook { Cover, Notebook }
+import ../rules/notebook { Notebook }
 import ../rules/plan { Plan }
 import ../rules/starter
 import ./typing { LeaveGuard }

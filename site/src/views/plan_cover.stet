@@ -2,7 +2,7 @@
 import router
 import widgets/dialog
 import ../library { open_library }
-import ../rules/notebook { Cover }
+import ../rules/cover { Cover }
 import ./typing { SavedField }
 
 pub view CoverForm(library: open_library, id: Str, cover: Cover) {

@@ -3,8 +3,8 @@ import icons { Icon }
 import widgets/dialog
 import widgets/toasts
 import ../library { open_library }
-import ../rules/change { Part }
 import ../rules/notebook { Notebook }
+import ../rules/plan { Part }
 
 pub view Problem(reason: Text?) {
   if reason is some(words) { <p class="danger" role="alert">{words}</p> }

@@ -1,9 +1,8 @@
 // The columns of each table, and the questions that ask for them.
 import widgets/dialog
 import ../library { open_library }
-import ../rules/change { PlanEdit }
 import ../rules/notebook { Notebook }
-import ../rules/plan { Plan, Tense }
+import ../rules/plan { Plan, PlanEdit, Tense }
 import ../rules/template
 import ./plan_parts { Problem, RemoveButton }
 import ./typing { LeaveGuard }
