@@ -1,4 +1,5 @@
-// The steps of a session, which `Notebook.apply` takes.
+// The steps of a session, which `Notebook.apply` takes. Its claims cover them, so they claim only
+// what it doesn't.
 part of notebook
 
 fn Notebook.begin(edit self, minutes: Minutes, now: Moment) {
@@ -9,20 +10,13 @@ fn Notebook.begin(edit self, minutes: Minutes, now: Moment) {
 
 // Puts the next question, unless one is already waiting for its answer.
 fn Notebook.advance(edit self, occasion: Occasion) {
-  // No question is put once the agreed time is up.
+  // Each of these three says more than `apply` does. Once the time is up, nothing at all changes.
   claim if (old @current) is some(session) and occasion.now >= session.ends {
     identical(self, old self)
   }
 
-  // A question's words come from the plan alone.
-  claim if (old @record.prompt) is none and @record.prompt is some(prompt) {
-    @plan.questions(prompt.cell).has(prompt.question)
-  }
-
-  claim if @plan.has_templates() and @current is some(session) and @record.prompt is none {
-    not order.has_more(@survey(), @record, session, session.phase(occasion.now))
-  }
-
+  // No recheck is less like the previous question, whatever put it in doubt. `apply` says that only
+  // of the unsure ones.
   claim if (old @record.prompt) is none and @record.prompt is some(prompt) {
     (old @current) is some(session)
       and order.is_well_spaced(
@@ -34,13 +28,7 @@ fn Notebook.advance(edit self, occasion: Occasion) {
       )
   }
 
-  claim if (old @record.prompt) is none and @record.prompt is some(prompt) {
-    if asked_in(old @current).last() is some(previous) {
-      @is_least_like(prompt.cell, previous, occasion.now)
-    }
-  }
-
-  claim identical(@record.answers, old @record.answers)
+  // The private marks keep their order, which is the one that Export lists them in.
   claim identical(@record.private, old @record.private)
 
   if @record.prompt is not none { return }
@@ -85,18 +73,9 @@ fn pick_question(questions: [Text], last: Text?, seed: Int) -> Text? {
 // `seen` is the prompt that was on the screen. If the session has moved on since, nothing happens,
 // so that an answer is never filed under a different question.
 fn Notebook.reply(edit self, seen: Prompt, reply: Reply) {
+  // `apply` says what such a reply leaves as it was, one thing at a time. This says it of
+  // everything.
   claim if old @record.prompt != seen { identical(self, old self) }
-  claim if old @record.prompt == seen and reply is :answered(entry) {
-    @record.answers.last() is some(kept) and kept.typed == entry.typed and kept.cell == seen.cell
-  }
-
-  claim if old @record.prompt == seen and reply is :declined(scope, _) {
-    @record.declined.has(scope)
-  }
-
-  claim if old @record.prompt == seen and reply is :declined(scope, true) {
-    @record.private.has(scope)
-  }
 
   if @record.prompt != seen { return }
   match reply {
