@@ -42,19 +42,19 @@ pub view Interview(library: open_library, id: Str, notebook: Notebook, session: 
 
   fn doubt(position: Int, is_unsure: Bool) {
     step(:set_unsure(position, is_unsure))
-    return_to_answer()
+    return_cursor()
   }
 
   fn set_private(cell: Cell, is_private: Bool) {
     step(:set_private(:form(cell), is_private))
-    return_to_answer()
+    return_cursor()
   }
 
   action decline(cell: Cell) {
     skip if running
 
     if await confirm_decline(:form(cell)) { step(:decline(:form(cell))) }
-    return_from_dialog()
+    return_cursor(is_from_dialog: true)
   }
 
   // Corrections put no question themselves.
@@ -64,23 +64,23 @@ pub view Interview(library: open_library, id: Str, notebook: Notebook, session: 
     @is_looking_back = false
     library.resume(id)
     @now = Clock.now()
-    return_from_dialog()
-  }
-
-  // `notebook` is what was last drawn, and a question may have been put since.
-  fn return_from_dialog() {
-    Window.focus(
-      if library.notebooks.get(id)?.record.prompt is none { "closing" } else { "answer" }
-    )
+    return_cursor(is_from_dialog: true)
   }
 
   fn extend() {
     step(:extend)
-    return_to_answer()
+    return_cursor()
   }
 
-  fn return_to_answer() {
-    if notebook.record.prompt is not none { Window.focus("answer") }
+  // The cursor goes to the answer, even if it was in the note. The closing screen has no answer, so
+  // there it leaves only a dialog, for the heading. This asks the library, since `notebook` is what
+  // was last drawn, and a question may have been put since.
+  fn return_cursor(is_from_dialog: Bool = false) {
+    if library.notebooks.get(id)?.record.prompt is not none {
+      Window.focus("answer")
+    } else if is_from_dialog {
+      Window.focus("closing")
+    }
   }
 
   action end_early() {

@@ -58,20 +58,11 @@ pub view Question(
   fn retype(typed: Str) { @entry = @entry.retyped(typed, verb_place) }
 
   fn insert(letter: Str) {
-    id = if @is_in_note { "note" } else { "answer" }
-    field = if @is_in_note {
-      document.element("input#note")
+    if @is_in_note {
+      @entry.note = write_at_cursor(document.element("input#note"), @entry.note, letter)
     } else {
-      document.element("input#answer")
+      retype(write_at_cursor(document.element("input#answer"), @entry.typed, letter))
     }
-
-    text = copy if @is_in_note { @entry.note } else { @entry.typed }
-    before = String.slice(text, 0, field.selection_start else 0)
-    after = String.slice(text, field.selection_end else 0, text.utf16_size())
-    written = "{before}{letter}{after}"
-    if @is_in_note { @entry.note = written } else { retype(written) }
-    Window.focus(id)
-    Window.place_caret(id, "{before}{letter}")
   }
 
   fn hear(said: Entry) {
@@ -169,6 +160,15 @@ pub view Question(
       on.close={@is_declining = false}
     />
   }
+}
+
+// Returns the field's text with the letter over its selection, and leaves the cursor after that.
+fn write_at_cursor(field: HTMLInputElement, text: Str, letter: Str) -> Text {
+  before = String.slice(text, 0, field.selection_start else 0)
+  after = String.slice(text, field.selection_end else 0, text.utf16_size())
+  Window.focus(field.id)
+  Window.place_caret(field.id, "{before}{letter}")
+  "{before}{letter}{after}"
 }
 
 view Decline(cell: Cell, is_marked_private: Bool, has_typing: Bool, on.reply: Reply, on.close) {
