@@ -8,7 +8,7 @@ import ../rules/change { Change }
 import ../rules/example
 import ../rules/notebook { Notebook }
 import ../rules/session { Phase, Session, extra_minutes }
-import ./details { confirm_decline }
+import ./declining { confirm_decline }
 import ./look_back { LookBack }
 import ./question { Question }
 import ./weave { Weave }

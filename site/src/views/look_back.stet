@@ -3,7 +3,7 @@ import widgets/dialog
 import ../library { open_library }
 import ../rules/latest { latest_answers }
 import ../rules/notebook { Notebook }
-import ./details { Given }
+import ./given { Given, SlipBox }
 
 // Its words are the same whether or not an answer is left out, so they don't give a recheck away.
 pub view LookBack(library: open_library, id: Str, notebook: Notebook, on.close) {
@@ -21,7 +21,11 @@ pub view LookBack(library: open_library, id: Str, notebook: Notebook, on.close) 
         answer = notebook.record.answers[position]
         <li>
           <h3 class="eyebrow">{answer.cell.label()}</h3>
-          <Given library={library} id={id} position={position} answer={answer} is_brief={true}/>
+          <Given library={library} id={id} position={position} answer={answer}>
+            <div class="row">
+              <SlipBox library={library} id={id} position={position} answer={answer}/>
+            </div>
+          </Given>
         </li>
       }
     </ol>

@@ -8,6 +8,7 @@ import ../rules/notebook { Notebook }
 import ../rules/record { Record }
 import ../rules/stem
 import ../rules/survey { Finding, Standing, Survey }
+import ./declining
 import ./details { Details }
 
 pub view Tables(library: open_library, id: Str, notebook: Notebook, survey: Survey) {
@@ -72,7 +73,7 @@ view VerbHeader(library: open_library, id: Str, record: Record, verb: Str) {
       <button
         class="small"
         aria-label="Speaker declines {verb}"
-        on.click={details.ask_to_decline(library, id, :verb(verb))}
+        on.click={declining.ask_to_decline(library, id, :verb(verb))}
       >
         "Speaker declines"
       </button>
