@@ -2,8 +2,19 @@
 // widths are reckoned from the letters, generously, in tenths of an em.
 import unicode
 
-// report-style.html makes a laptop's page this wide, and the type on paper small enough for it.
-pub const sheet_width = 480
+// These four follow report_style.stet. A laptop's page is this wide, and the type on paper is small
+// enough for the same.
+const sheet_width = 480
+
+// A cell's two sides together.
+const cell_padding = 10
+
+// This is between the indent of a wrapped form and that of a bulleted one. The letters' generous
+// widths make up the rest.
+const form_indents = 18
+
+// The longest word of a remark, such as "Confirmed", in its smaller type.
+const remark_width = 55
 
 // A word of up to this many letters is never broken, unless its marks make it wider than a column
 // can be.
@@ -12,6 +23,13 @@ const widest_column = 360
 
 // A longer word may break after this much.
 const widest_run = 240
+
+// Shares a verb's columns out among tables that each fit the sheet, by their positions. It's given
+// the texts of each column, and the labels that every table has in a first column of its own.
+pub fn split_to_fit(labels: [Text], columns: [List<Text>]) -> List<List<Int>> {
+  widths = columns.map(texts => cell_padding + form_indents + max(remark_width, least_width(texts)))
+  tables_for(widths, sheet_width - cell_padding - least_width(labels))
+}
 
 fn char_width(c: Char) -> Int {
   match c {
@@ -44,6 +62,8 @@ pub fn runs_of(text: Str) -> List<Text> {
 
 fn parts_of(word: Str) -> List<Text> {
   if word.is_empty() { return [] }
+
+  // Unicode calls ʼ a letter, but it's an apostrophe, and the others don't count toward the limit.
   letters = word.char_list().count(c => unicode.is_letter(c) and c != 'ʼ')
   if letters <= most_whole_letters and width_of(word) <= widest_column { return [word] }
 
@@ -57,12 +77,12 @@ fn parts_of(word: Str) -> List<Text> {
 }
 
 // How wide a column has to be for these texts, if they wrap wherever they may.
-pub fn least_width(texts: [Text]) -> Int {
+fn least_width(texts: [Text]) -> Int {
   texts.flat_map(text => runs_of(text)).map(run => width_of(run)).max() else 0
 }
 
-// Shares the columns out among tables, by their positions.
-pub fn tables_for(widths: [Int], room: Int) -> List<List<Int>> {
+// Each table takes as many columns as it has room for, and at least one.
+fn tables_for(widths: [Int], room: Int) -> List<List<Int>> {
   // Each column is in just one table, and they keep their order.
   claim result.flat_map(columns => columns) == range_list(0, widths.size)
   claim every columns in result { columns.size <= 1 or columns.sum(at => widths[at]) <= room }

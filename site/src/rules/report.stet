@@ -3,19 +3,13 @@ import markup
 import unicode
 import ./agenda
 import ./cell { Cell }
-import ./fitting { least_width, runs_of, sheet_width, tables_for }
+import ./fitting { runs_of, split_to_fit }
 import ./notebook { Notebook }
 import ./record { Answer, Record }
+import ./report_style { style }
 import ./sentence { pieces_of }
 import ./sharing { Shared, withheld }
 import ./survey { Finding, Survey }
-
-const style: Html = embed "report-style.html"
-
-// What's allowed in a column for the style, and for a remark's longest word, in tenths of an em.
-const cell_padding = 10
-const form_indents = 18
-const remark_width = 55
 
 pub fn page(shared: Shared) -> Html {
   notebook = shared.notebook
@@ -45,8 +39,7 @@ fn byline(notebook: Notebook) -> Text {
 fn verb_section(notebook: Notebook, survey: Survey, verb: Str) -> Html {
   plan = notebook.plan
   labels = plan.pronouns.flat_map(it => [it.subject.gloss(), it.words]) + ["‘{verb}’"]
-  widths = plan.tenses.map(tense => column_width(notebook, verb, tense.name))
-  tables = tables_for(widths, sheet_width - cell_padding - least_width(labels))
+  tables = split_to_fit(labels, plan.tenses.map(tense => column_texts(notebook, verb, tense.name)))
     .map(columns => table_of(notebook, survey, verb, columns.map(at => plan.tenses[at].name)))
   """
     <section><h2>‘{verb}’</h2>
@@ -54,12 +47,12 @@ fn verb_section(notebook: Notebook, survey: Survey, verb: Str) -> Html {
     """
 }
 
-fn column_width(notebook: Notebook, verb: Str, tense: Str) -> Int {
+fn column_texts(notebook: Notebook, verb: Str, tense: Str) -> List<Text> {
   forms = notebook.plan.pronouns.flat_map(it => {
     notebook.record.forms(Cell { verb, subject: it.subject, tense })
   })
 
-  cell_padding + form_indents + max(remark_width, least_width(forms + [tense]))
+  forms + [tense]
 }
 
 // Each table names its verb, since it may be printed on a later sheet than the heading.
@@ -92,6 +85,7 @@ fn table_cell(record: Record, cell: Cell, finding: Finding) -> Html {
   "<td>{forms}<small>{remark}</small></td>"
 }
 
+// No browser breaks a run of just these, so it needs no span to hold it together.
 const plain_letters = ascii_set_where(c => c is 'a'..='z' | 'A'..='Z' | '0'..='9')
 
 // The text can wrap between its runs, and nowhere else. Left alone, a browser would break a word at
