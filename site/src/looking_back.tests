@@ -5,8 +5,8 @@ import ./rules/example { in_a_sentence, regular }
 import ./rules/samples { past_notebook }
 import ./rules/starter
 import ./steps {
-  asking, begin, by_last_word, download_all, end_session, in_session, open_notebook, quechua, saved,
-  small_notebook, waiting,
+  asking, begin, by_last_word, cells, download_all, end_session, in_session, open_notebook, quechua,
+  saved, small_notebook, waiting,
 }
 
 with test_tabs, Keeping = FakeKeeping {}
@@ -31,12 +31,11 @@ fn pick(row: Int, word: Str) -> Text {
 fn slip(row: Int) -> Text { css(".look-back li:nth-child({row}) .row input") }
 
 fn cell_text(tab: BrowserTab, cell: Cell) -> Text {
-  tab.click("Tables")
   plan = starter.quechua_plan()
   row = plan.pronouns.find_where(it => it.subject == cell.subject) else panic("it's in the plan")
   column = plan.tenses.find_where(it => it.name == cell.tense) else panic("it's in the plan")
   table = plan.verbs.find_where(it => it.meaning == cell.verb) else panic("it's in the plan")
-  tab.texts(css(".entry"))[table * 21 + row * 3 + column]
+  cells(tab)[table * 21 + row * 3 + column]
 }
 
 test "the list has the answers that were given, newest first, with their picks set off" {

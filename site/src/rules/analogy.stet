@@ -21,12 +21,6 @@ fn with_new_beginning(from: [Char], to: [Char], word: [Char]) -> List<Char>? {
   backward.reversed()
 }
 
-pub fn letters_of(text: Str) -> List<Char> {
-  var letters = List<Char>()
-  for letter in text.chars { letters.push(letter) }
-  letters
-}
-
 pub fn text_of(letters: [Char]) -> Text {
   var text = ""
   for letter in letters { text.push_char(letter) }

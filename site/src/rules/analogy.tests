@@ -1,5 +1,5 @@
 fn guess(from: Str, to: Str, word: Str) -> Text? {
-  text_of(try by_analogy(letters_of(from), letters_of(to), letters_of(word)))
+  text_of(try by_analogy(from.char_list(), to.char_list(), word.char_list()))
 }
 
 expect guess("rimani", "rimanki", "purini") == "purinki"

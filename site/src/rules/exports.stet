@@ -1,4 +1,5 @@
-// The files that can be taken away. Each is written from a `Shared`, which has nothing private.
+// The files that can be taken away, and the reading of a notebook file. Each is written from a
+// `Shared`, which has nothing that's marked private.
 import csv
 import json
 import unicode

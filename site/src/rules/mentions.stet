@@ -7,7 +7,7 @@ import ./sharing { Shared, has_private_sentence }
 
 pub data Mention { key secret: Text, places: List<Text>, is_name: Bool = false }
 
-// The private words that the exports still have.
+// The private words that the files still have, in the plan or in a form.
 pub fn mentions(notebook: Notebook) -> List<Mention> {
   places = places_in(Shared(notebook))
   var found = List<Mention>()

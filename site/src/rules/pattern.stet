@@ -1,7 +1,7 @@
 // Finds the forms that break the pattern of those collected so far. It can be wrong either way, and
 // all that follows from it is a second asking.
 import unicode
-import ./analogy { by_analogy, letters_of, text_of }
+import ./analogy { by_analogy, text_of }
 import ./cell { Cell, Subject }
 
 // A few witnesses are enough, and the limits keep a large notebook quick.
@@ -24,7 +24,7 @@ pub fn departures(forms: Map<Cell, Text>) -> Map<Cell, Departure> {
   var slots = Map<(Subject, Text), Int>(), paradigms = Map<Text, Paradigm>()
   for cell, form in forms {
     slot = slots.get_or_insert((cell.subject, cell.tense), slots.size)
-    paradigms.get_or_insert(cell.verb, Map())[slot] = letters_of(plain(form))
+    paradigms.get_or_insert(cell.verb, Map())[slot] = plain(form).char_list()
   }
 
   var found = Map<Cell, Departure>()

@@ -1,4 +1,4 @@
-// Small plans and cells that the tests of the rules share.
+// Small plans, answers and notebooks, for the tests of the rules and of the page.
 import json
 import ./cell { Cell, Subject }
 import ./change { Change }
