@@ -1,8 +1,44 @@
 import test_tabs { css, open_tab }
 import ./keeping { FakeKeeping, Keeping }
-import ./steps { answer, begin }
+import ./rules/cell { Cell }
+import ./steps { answer, begin, cells, download, end_session, offered, waiting }
 
 with test_tabs, Keeping = FakeKeeping {}
+
+test "README.md's first session runs as it says, whichever question comes first" {
+  tab = open_tab("/")
+  var firsts = Set<Cell>()
+  for _ in 0..4 {
+    tab.visit("/")
+    tab.click("Start a notebook")
+    tab.type("Language", "Quechua")
+    tab.click("Create")
+    expect tab.has_text(css(".plan-size"), "4 verbs × 7 persons × 3 tenses = 84 forms")
+    tab.type("The verb is usually", "the last word")
+    tab.click("On to the interview →")
+    tab.click("Begin the session")
+    first = waiting(tab)
+    firsts.add(first)
+    tab.type("Answer", "Qayna purirqani.")
+    expect offered(tab) == "Qayna *purirqani"
+    tab.press("enter")
+    expect waiting(tab) != first
+    end_session(tab)
+
+    expect cells(tab).filter(it => it != "—") == ["purirqani"]
+    tab.click(css(".entry", text: "purirqani"))
+    expect tab.texts(css(".details h2")) == [first.label()]
+    tab.click("Done")
+    tab.click("Export")
+    tables = download(tab, :tables)
+    expect tab.downloads().last()?.name == "quechua-tables.html"
+    expect tables.contains("<td><p><i>purirqani</i></p>")
+    expect tables.contains("Qayna <b>purirqani</b>.</i> ({first.label()})")
+    expect tables.split_text(". Not yet answered.</small></li>").list().size - 1 == 83
+  }
+
+  expect firsts.size > 1
+}
 
 test "a new notebook needs a language, and is still there after a reload" {
   tab = open_tab("/")
