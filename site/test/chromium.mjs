@@ -34,6 +34,9 @@ async function serve(request, response) {
 // opens another.
 export async function inChromium(profile, steps) {
   const flags = ["--headless", "--remote-debugging-pipe", `--user-data-dir=${profile}`];
+  // A page that was left keeps its lock for as long as Chromium caches it for Back. That's three
+  // minutes, which is cut to two seconds here.
+  flags.push("--enable-features=BackForwardCacheTimeToLiveControl:time_to_live_seconds/2");
   if (process.getuid() === 0) flags.push("--no-sandbox"); // Chromium won't start as root otherwise.
   const chromium = spawn(process.env.CHROME_PATH ?? process.env.CHROME ?? "chromium", flags, {
     stdio: ["ignore", "ignore", "ignore", "pipe", "pipe"],
