@@ -1,6 +1,6 @@
 // Serves the built site and drives Chromium, for the scripts beside this file.
 import { spawn } from "node:child_process";
-import { once } from "node:events";
+import { EventEmitter, once } from "node:events";
 import { mkdtemp, readFile, rm } from "node:fs/promises";
 import { createServer } from "node:http";
 import { tmpdir } from "node:os";
@@ -45,11 +45,15 @@ export async function inChromium(profile, steps) {
   const exited = once(chromium, "exit");
 
   const waiting = [];
+  const crashes = new EventEmitter();
   let unread = "";
   chromium.stdio[4].setEncoding("utf8").on("data", (text) => {
     const messages = (unread + text).split("\0");
     unread = messages.pop();
-    for (const message of messages.map((it) => JSON.parse(it))) waiting[message.id]?.(message);
+    for (const message of messages.map((it) => JSON.parse(it))) {
+      if (message.method === "Inspector.targetCrashed") crashes.emit(message.sessionId);
+      waiting[message.id]?.(message);
+    }
   });
 
   async function send(method, params, sessionId) {
@@ -62,7 +66,14 @@ export async function inChromium(profile, steps) {
   async function openTab() {
     const { targetId } = await send("Target.createTarget", { url: "about:blank" });
     const { sessionId } = await send("Target.attachToTarget", { targetId, flatten: true });
-    return tabOf((method, params) => send(method, params, sessionId));
+
+    // This waits for the tab's process to end, or a tab that's opened next could be given it.
+    async function crash() {
+      send("Page.crash", {}, sessionId); // It never replies.
+      await Promise.race([once(crashes, sessionId), exited]);
+    }
+
+    return { ...tabOf((method, params) => send(method, params, sessionId)), crash };
   }
 
   try {

@@ -41,7 +41,7 @@ await withSite(({ home, profile }) =>
     await third.sees(waiting);
 
     await answer(first, "huk", "1 answer this session");
-    first.send("Page.crash"); // It never replies.
+    await first.crash();
     await second.sees("1 answer this session");
     await answer(second, "iskay", "2 answers this session");
     await third.sees(waiting);
@@ -55,7 +55,7 @@ await withSite(({ home, profile }) =>
     await second.sees("3 answers this session");
 
     // A tab that's alone isn't left waiting, after its own crash or in a browser with no locks.
-    second.send("Page.crash");
+    await second.crash();
     for (const source of [
       "",
       "delete Navigator.prototype.locks",
