@@ -53,6 +53,33 @@ test "an apostrophe ends a word, and a private one alone is found in any text th
   expect download_all(tab).column("note") == ["[withheld]", exported]
 }
 
+// What Export points out, when walk, 1SG, past is private and sing, 2SG, past has the other
+// answers.
+fn pointed_out(private: Str, others: [Str]) -> List<Text> {
+  hidden = said(at("walk", me, "past"), private)
+  var notebook = past_notebook([hidden] + others.map(it => said(at("sing", you, "past"), it)))
+  act(edit notebook, :set_private(:form(hidden.cell), true))
+  tab = open_notebook(notebook, "export")
+  found = tab.texts(css(".mentions li"))
+  tab.close()
+  found
+}
+
+test "private words are pointed out within one answer, and not across two" {
+  expect pointed_out("puriq kani", ["takiq puriq", "kani takiq"]).is_empty()
+  expect pointed_out("puriq kani", ["takiq puriq", "kani takiq", "mana puriq kani"])
+    == ["“puriq kani” is in the answer for sing, 2SG, past."]
+}
+
+test "private words aren't pointed out across two of the plan's verbs" {
+  expect pointed_out("walk sing", []).is_empty()
+}
+
+test "a private apostrophe is pointed out in a form's later answer too" {
+  expect pointed_out("ʼ", ["takinki", "llamkʼanki"])
+    == ["“ʼ” is in the answer for sing, 2SG, past."]
+}
+
 test "a printout of any screen shows nothing private, and nor does the title above it" {
   set_time_limit(120s)
   var notebook = notebook_with(["walk", "taboo"], [said(at("walk"), "hush", note: "hush-note")])

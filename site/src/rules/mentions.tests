@@ -70,3 +70,46 @@ expect beside_private("Takiq karqani, *nini") == ("nini", [])
 expect beside_private("qayna takiq ñuqa karqani, *nini") == ("nini", [])
 expect beside_private("*takiq pay *karqani") == ("takiq karqani", ["takiq karqani"])
 expect beside_private("takiq karqani, nini") == ("takiq karqani, nini", ["takiq karqani"])
+
+// With so few words, private answers often share some, and one is often part of another.
+type Word = ka | kani | puriq | rosaqa
+type Phrase = List<Word> where 1 <= it.size <= 4
+
+fn typed_as(phrase: [Word]) -> Text { phrase.map(word => word.name).join(" ") }
+
+fn has_run(phrase: [Word], run: [Word]) -> Bool {
+  any from in 0..=phrase.size - run.size { phrase[from..from + run.size] == run }
+}
+
+// Each phrase that isn't private is both an answer and its note.
+test "among many private answers, just those that a plain search finds are pointed out and withheld" (
+  private: List<Phrase>,
+  mine: List<Phrase>,
+  yours: List<Phrase>,
+) {
+  given = [(at("sing"), mine), (at("sing", you), yours)]
+  var answers = private.map(phrase => said(at("walk"), typed_as(phrase)))
+  for (cell, phrases) in given {
+    answers.extend(phrases.map(it => said(cell, typed_as(it), note: typed_as(it))))
+  }
+
+  var notebook = notebook_with(["walk", "sing"], answers)
+  act(edit notebook, :set_private(:verb("walk"), true))
+  act(edit notebook, :edit_cover(:is_speaker_private(true)))
+
+  // The name comes first, and "rosaqa" is the only word that has it.
+  var sought: List<(Text, Phrase)> = [("Rosa", [:rosaqa])]
+  for phrase in Set.of(private) { sought.push((typed_as(phrase), phrase)) }
+  var expected = List<Mention>()
+  for (secret, run) in sought {
+    having = given.filter(((_, phrases)) => phrases.any(it => has_run(it, run)))
+    places: List<Text> = having.map(((cell, _)) => "the answer for {cell.label()}")
+    if not places.is_empty() {
+      expected.push(Mention { secret, places, is_name: secret == "Rosa" })
+    }
+  }
+
+  expect mentions(notebook) == expected
+  expect Shared(notebook).notebook.record.answers.map(it => it.note == "[withheld]")
+    == (mine + yours).map(phrase => sought.any(((_, run)) => has_run(phrase, run)))
+}
