@@ -77,7 +77,7 @@ pub fn past_notebook(answers: List<Answer> = []) -> Notebook {
 }
 
 // It's read from JSON, since the rules don't let a caller choose what's asked.
-fn after_one_session(cover: Cover, plan: Plan, answers: List<Answer>) -> Notebook {
+pub fn after_one_session(cover: Cover, plan: Plan, answers: List<Answer>) -> Notebook {
   text = json.fill(
     `{"cover":?,"plan":?,"sessions":["2027-01-05T15:00:00Z"],"record":{"answers":?}}`,
     cover,
