@@ -1,5 +1,6 @@
 // How much work Export does in a large notebook. In a test, CPU time isn't read from a clock. It's
 // a count of calls and loop passes, so it's the same on any machine, however busy.
+import json
 import tasks
 import ./cover { Cover }
 import ./exports { contents }
@@ -17,8 +18,14 @@ fn coined(number: Int) -> Text {
   number.zero_pad(3).bytes.map(digit => syllables[digit - '0']).join("")
 }
 
-// Each verb has 21 forms, and each form has one answer, which is "qayna" and then the verb.
-fn large_notebook(verb_count: Int, private_count: Int, has_wordings: Bool) -> Notebook {
+// Each verb has 21 forms, and each form has one answer, whose other words are always the same.
+fn large_notebook(
+  verb_count: Int,
+  private_count: Int,
+  has_wordings: Bool,
+  before: Str = "qayna ",
+  after: Str = "",
+) -> Notebook {
   var plan = Plan { ..quechua_plan(), verbs: [] }, verbs = List<Verb>(), answers = List<Answer>()
   for number in 0..verb_count {
     var verb = Verb { meaning: "{coined(number)}r" }
@@ -30,7 +37,7 @@ fn large_notebook(verb_count: Int, private_count: Int, has_wordings: Bool) -> No
       }
 
       question = "How would you say “Yesterday we {verb.words_for(cell.tense, cell.subject)}”?"
-      answer = picked(cell, "qayna *{coined(number)}{coined(slot)}", note: "said slowly")
+      answer = picked(cell, "{before}*{coined(number)}{coined(slot)}{after}", note: "said slowly")
       answers.push(Answer { ..answer, question })
     }
 
@@ -67,4 +74,23 @@ test "a large notebook's Export opens, and its tables download, with no more wor
   expect open_export(notebook, opening) == ([], [])
   expect download_tables(notebook, downloading).split_text("<section>").list().size - 1
     == verb_count - private_count
+}
+
+// The search needs up to about 200. Trying each secret on each text needs thousands.
+const steps_per_byte = 500
+
+type PrivateCount = Int where 0 <= it <= 60
+type WordCount = Int where 0 <= it <= 6
+
+test "the search's work goes by the notebook's size, however much is private or is worded alike" (
+  private_count: PrivateCount,
+  has_wordings: Bool,
+  words_before: WordCount,
+  words_after: WordCount,
+) {
+  set_time_limit(120s)
+  (before, after) = ("qayna ".repeat(words_before), " karqan".repeat(words_after))
+  notebook = large_notebook(60, private_count, has_wordings, before: before, after: after)
+  steps = json.encode(notebook).size * steps_per_byte
+  expect open_export(notebook, Duration.from_ms(steps / 1_000_000)) == ([], [])
 }
