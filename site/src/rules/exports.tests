@@ -3,7 +3,7 @@ import ./change { Change }
 import ./notebook { Occasion }
 import ./record { Answer, Entry }
 import ./samples { act, at, me, notebook_with, picked, said, she, you }
-import ./secrets { Secret, has_secret, secrets_of }
+import ./secrets { Secrets, has_secret, secrets_of }
 import ./sentence { VerbPlace, words_of }
 import ./sharing { public_text }
 
@@ -279,7 +279,7 @@ test "the copy and its files can be made, whatever was typed and whichever of it
   for format in Format.all { expect not contents(shared, format).is_empty() }
 }
 
-fn public_sentence(answer: Answer, secrets: [Secret]) -> Answer {
+fn public_sentence(answer: Answer, secrets: Secrets) -> Answer {
   is_clear = [answer.typed, answer.form()].all(text => not has_secret(text, secrets))
   if answer.picks.is_empty() or is_clear { return answer }
   Answer { ..answer, typed: answer.form(), picks: [], omission: :withheld }

@@ -2,18 +2,25 @@
 // around a form that has one is withheld. In the plan or a form it's for the researcher to judge,
 // since she can reword or mark those, and a match may be chance, as when two forms sound alike.
 import ./notebook { Notebook }
-import ./secrets { Searchable, has_secret, secrets_of }
+import ./secrets { has_secret, secrets_of }
 import ./sharing { Shared, has_private_sentence }
 
 pub data Mention { key secret: Text, places: List<Text>, is_name: Bool = false }
 
 // The private words that the files still have, in the plan or in a form.
 pub fn mentions(notebook: Notebook) -> List<Mention> {
-  places = places_in(Shared(notebook))
+  secrets = secrets_of(notebook)
+  var places_of = Map<Text, List<Text>>()
+  for place, texts in places_in(Shared(notebook)) {
+    for secret in texts.flat_map(text => secrets.found_in(text)) {
+      edit places = places_of.get_or_insert(secret.typed, [])
+      if places.last() != place { places.push(place) }
+    }
+  }
+
   var found = List<Mention>()
-  for secret in secrets_of(notebook) {
-    having = places.filter((_, texts) => texts.any(it => secret.is_in(it))).map((place, _) => place)
-    if having.is_empty() { continue }
+  for secret in secrets.all {
+    having = places_of.get(secret.typed) else continue
 
     // Where "Tʼika" is pointed out, "ika" needn't be.
     is_named =
@@ -27,7 +34,7 @@ pub fn mentions(notebook: Notebook) -> List<Mention> {
 }
 
 // The plan's texts, and each cell's forms, by the place's name.
-fn places_in(shared: Shared) -> Map<Text, List<Searchable>> {
+fn places_in(shared: Shared) -> Map<Text, List<Text>> {
   cover = shared.notebook.cover
   plan = shared.notebook.plan
   wordings = plan.verbs.flat_map(verb => verb.wordings)
@@ -37,11 +44,11 @@ fn places_in(shared: Shared) -> Map<Text, List<Searchable>> {
     + plan.pronouns.flat_map(pronoun => [pronoun.subject.kind, pronoun.words])
     + plan.tenses.flat_map(tense => [tense.name] + tense.templates)
 
-  var places = Map<Text, List<Searchable>>()
-  places["the plan"] = planned.map(it => Searchable(it))
+  var places = Map<Text, List<Text>>()
+  places["the plan"] = planned
   for answer in shared.notebook.record.answers {
     edit forms = places.get_or_insert("the answer for {answer.cell.label()}", [])
-    forms.push(Searchable(answer.form()))
+    forms.push(answer.form())
   }
 
   places

@@ -7,10 +7,11 @@ import ./notebook { Notebook }
 const least_name_letters = 3
 
 // A text as the search sees it, whatever its capitals and marks.
-pub type Searchable {
-  // There's a space on each side of each word, so that " ani " isn't found in " rimani ".
+type Searchable {
+  folded: Str,
+  runs: List<Str>,
+  // The runs, with a space on each side of each, so that " ani " isn't found in " rimani ".
   words: Text,
-  has_apostrophe: Bool,
 }
 
 type Matching =
@@ -25,33 +26,63 @@ pub type Secret {
   matching: Matching,
 }
 
-// Each is listed once, however many ways it was typed, and the names come first.
-pub fn secrets_of(notebook: Notebook) -> List<Secret> {
+// A large notebook has thousands of secrets, which is too many to try on each of its texts.
+pub type Secrets {
+  // Each is listed once, however many ways it was typed, and the names come first.
+  pub readonly all: List<Secret> = [],
+  // One that matches whole words is filed under one of them, and tried only where that word is.
+  by_word: Map<Text, List<Secret>> = Map(),
+  // The others, which are a name's words and a lone apostrophe, are tried everywhere.
+  unfiled: List<Secret> = [],
+}
+
+pub fn secrets_of(notebook: Notebook) -> Secrets {
   names: List<Text> = if notebook.cover.is_speaker_private { notebook.cover.names() } else { [] }
   all = names.flat_map(name => long_words(name)).filter_map(word => name_word(word))
     + names.filter(name => is_short_name(name)).filter_map(name => whole(name, is_name: true))
     + private_texts(notebook).filter_map(text => whole(text))
 
-  var by_words = Map<Text, Secret>()
-  for secret in take all {
-    if not by_words.has(secret.words) { by_words[copy secret.words] = secret }
+  var secrets = Secrets {}, seen = Set<Text>()
+  for secret in all {
+    if seen.add(secret.words) { secrets.add(secret) }
   }
 
-  by_words.values()
+  secrets
 }
 
-pub fn Secret.is_in(self, text: Searchable) -> Bool {
+fn Secret.is_in(self, text: Searchable) -> Bool {
   match @matching {
     :whole_words => text.words.contains(@words)
     :before_suffix => text.words.contains(@words.trim_end())
-    :any_apostrophe => text.has_apostrophe
+    :any_apostrophe => text.has_apostrophe()
   }
 }
 
-pub fn has_secret(text: Str, secrets: [Secret]) -> Bool {
-  if text.is_empty() or secrets.is_empty() { return false }
-  searchable = Searchable(text)
-  secrets.any(secret => secret.is_in(searchable))
+pub fn has_secret(text: Str, secrets: Secrets) -> Bool { not secrets.found_in(text).is_empty() }
+
+// Each is there once, in no particular order.
+pub fn Secrets.found_in(self, text: Str) -> List<Secret> {
+  if text.is_empty() or @all.is_empty() { return [] }
+  folded = fold(text)
+  searchable = Searchable(folded)
+  var found = @unfiled.filter(secret => secret.is_in(searchable))
+  for word in Set.of(searchable.runs.filter(it => @by_word.has(it))) {
+    filed = @by_word.get(word) else continue
+    found.append(filed.filter(secret => secret.is_in(searchable)))
+  }
+
+  found
+}
+
+// It goes under whichever word has the fewest, since every sentence may have the same "yesterday".
+fn Secrets.add(edit self, secret: Secret) {
+  @all.push(secret)
+  emptiest = letter_runs(secret.words).min_by(word => @by_word.get(word)?.size else 0)
+  if secret.matching == :whole_words and emptiest is some(word) {
+    @by_word.get_or_insert(word, []).push(secret)
+  } else {
+    @unfiled.push(secret)
+  }
 }
 
 // Whether there's a name to look for: the present one, or if that's blank, a former one.
@@ -62,12 +93,15 @@ pub fn is_name_known(cover: Cover) -> Bool {
 
 // It's none if the text has nothing to look for.
 fn whole(typed: Str, is_name: Bool = false) -> Secret? {
-  Searchable { words, has_apostrophe } = Searchable(typed)
+  folded = fold(typed)
+  searchable = Searchable(folded)
+  words = searchable.words
   if not words.is_blank() {
     return Secret { typed, is_name, words, matching: :whole_words }
   }
 
-  if has_apostrophe { Secret { typed, is_name, words, matching: :any_apostrophe } } else { none }
+  if not searchable.has_apostrophe() { return none }
+  Secret { typed, is_name, words, matching: :any_apostrophe }
 }
 
 // A name takes suffixes, as in "Rosaqa". But "Naʼ" is too short once its apostrophe has gone, and
@@ -122,13 +156,16 @@ fn private_texts(notebook: Notebook) -> List<Text> {
   texts
 }
 
-pub fn Searchable.new(text: Str) -> Searchable {
-  // `name_key` pairs I with i, keeps ı apart, and makes İ an i with a second dot.
-  folded = unicode.nfc(unicode.name_key(text).replace("ı", "i").replace("i\u{307}", "i"))
-  Searchable {
-    words: " {letter_runs(folded).join(" ")} ",
-    has_apostrophe: folded.chars.any(is_apostrophe),
-  }
+fn Searchable.new(folded: Str) -> Searchable {
+  runs = letter_runs(folded)
+  Searchable { folded, words: " {runs.join(" ")} ", runs }
+}
+
+fn Searchable.has_apostrophe(self) -> Bool { @folded.chars.any(is_apostrophe) }
+
+// `name_key` pairs I with i, keeps ı apart, and makes İ an i with a second dot.
+fn fold(text: Str) -> Text {
+  unicode.nfc(unicode.name_key(text).replace("ı", "i").replace("i\u{307}", "i"))
 }
 
 // The search's words. A hyphen or an apostrophe ends one, though it doesn't end an answer's word.

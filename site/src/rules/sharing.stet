@@ -6,7 +6,7 @@ import ./cover { Cover }
 import ./notebook { Notebook }
 import ./plan { Plan }
 import ./record { Answer, Record }
-import ./secrets { Secret, has_secret, secrets_of }
+import ./secrets { Secrets, has_secret, secrets_of }
 
 pub const withheld = "[withheld]"
 
@@ -118,7 +118,7 @@ pub fn public_cover(cover: Cover) -> Cover {
 
 // A private form leaves only its mark, so that a table can say that it was withheld, and a private
 // verb leaves nothing at all.
-fn public_record(record: Record, secrets: [Secret]) -> Record {
+fn public_record(record: Record, secrets: Secrets) -> Record {
   claim result.answers == record.answers
     .filter(it => not record.is_private(it.cell))
     .map(it => as_exported(it, secrets))
@@ -149,7 +149,7 @@ fn public_record(record: Record, secrets: [Secret]) -> Record {
 
 // An exported answer loses its question or its note just if that has a private word, and the words
 // around its form just if it has a pick and a private word. It loses no more.
-spec fn as_exported(answer: Answer, secrets: [Secret]) -> Answer {
+spec fn as_exported(answer: Answer, secrets: Secrets) -> Answer {
   question = if has_secret(answer.question, secrets) { "[withheld]" } else { answer.question }
   note = if has_secret(answer.note, secrets) { "[withheld]" } else { answer.note }
   if answer.picks.size > 0
@@ -160,7 +160,7 @@ spec fn as_exported(answer: Answer, secrets: [Secret]) -> Answer {
   }
 }
 
-fn public_answer(answer: Answer, secrets: [Secret]) -> Answer {
+fn public_answer(answer: Answer, secrets: Secrets) -> Answer {
   claim result == as_exported(answer, secrets)
 
   // Withholding a sentence leaves its form as it was.
@@ -177,12 +177,12 @@ fn public_answer(answer: Answer, secrets: [Secret]) -> Answer {
 }
 
 // An answer with no pick is all form, and a form is never withheld.
-pub fn has_private_sentence(answer: Answer, secrets: [Secret]) -> Bool {
+pub fn has_private_sentence(answer: Answer, secrets: Secrets) -> Bool {
   not answer.picks.is_empty()
     and (has_secret(answer.typed, secrets) or has_secret(answer.form(), secrets))
 }
 
 // The whole text goes, since the words around a private one may give it away.
-pub fn public_text(text: Str, secrets: [Secret]) -> Text {
+pub fn public_text(text: Str, secrets: Secrets) -> Text {
   if has_secret(text, secrets) { withheld } else { text }
 }
