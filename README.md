@@ -175,7 +175,7 @@ Where the section above doesn't call it proved, what follows is at most tested. 
 - **That takes the browser's locks,** which need https or localhost. Without them the page still opens, and warns to use just one tab. A tab that's running a version from before the locks isn't kept out.
 - **The browser is asked to keep the notebooks for good,** once there is one. It's asked at most once each time that the page is loaded, and never during a session. Until it has agreed, the list of notebooks warns that they may be cleared. It may refuse without asking anyone, and a person can still clear its data. The tests fake its answers.
 - **A network that answers for the site,** as a Wi-Fi login page can over plain http, is shown in place of the guide.
-- **A very large notebook is slow.** With 10,000 answers, Export takes about two seconds to open, and Tables about five.
+- **A very large notebook is slow.** With 10,000 answers, Tables takes about five seconds to open. Export takes under half a second, and downloading the tables a second or so.
 
 ## Working on it
 
@@ -185,5 +185,7 @@ It's written in Stet, whose pages are experimental. The rules are in site/src/ru
     stet test --scripts # also tries the built page: offline, in several tabs, and its downloaded tables
     stet prove          # proves the claims
     stet release        # writes the site to site/dist, which works in any folder of a web server
+
+Export's speed is tested in site/src/rules/effort.tests, which counts steps and reads no clock. The search's work has to go by the notebook's size, however much of it is private.
 
 Of Stet's parts, it uses the look, icons, dialog, toasts, tabs, uploads and extra/data_table. It leaves out combobox, since suggestions would show earlier answers and an answer's words are just a row of checkboxes, and shortcuts, since there's just one key to handle and Alt chords are how people type accents. It leaves out extra/sortable, since the page chooses the order of the questions. The downloaded tables are plain HTML, so that they need no script.
